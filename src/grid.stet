@@ -1,0 +1,126 @@
+// The map grid, and which of its cells and faces a point, an outline or a line falls on.
+//
+// Cells are numbered row by row from the south-west corner, so a cell's eastern neighbor is
+// `cell + 1` and its northern one is `cell + columns`.
+import json { Json }
+
+// Metres on a map projection, such as MGA. The range is half of the way around the Earth.
+pub type Coordinate = F64 where -2.0e7 <= it <= 2.0e7, "must be a map coordinate in metres"
+
+// An easting and a northing.
+pub type Point = (Coordinate, Coordinate)
+
+pub type CellSize = F64 where 0.1 <= it <= 100_000.0, "must be 0.1 to 100,000 metres"
+pub type CellCount = Int where 1 <= it <= 10_000
+
+pub data Grid is Json {
+  west: Coordinate,
+  south: Coordinate,
+  cell_size: CellSize,
+  columns: CellCount,
+  rows: CellCount,
+}
+
+pub type Edge = west | east | south | north
+
+// The boundary between a cell and its eastern or northern neighbor.
+pub type Face = east_of(Int) | north_of(Int)
+
+// A position in cell widths from the grid's south-west corner.
+data Position { x: F64, y: F64 }
+
+pub fn Grid.cell_count(self) -> Size { @columns * @rows }
+
+pub fn Grid.cell_area(self) -> F64 { @cell_size * @cell_size }
+
+pub fn Grid.is_on_edge(self, cell: Int, edge: Edge) -> Bool {
+  match edge {
+    :west => cell % @columns == 0
+    :east => cell % @columns == @columns - 1
+    :south => cell / @columns == 0
+    :north => cell / @columns == @rows - 1
+  }
+}
+
+fn Grid.position(self, point: Point) -> Position {
+  Position { x: (point.0 - @west) / @cell_size, y: (point.1 - @south) / @cell_size }
+}
+
+fn floor_to_int(x: F64) -> Int { x.floor().to_int() else panic("positions are bounded") }
+
+// Returns none for a point off the grid. A point on a face is in the cell to its east or north,
+// unless that face is the grid's own border.
+pub fn Grid.cell_at(self, point: Point) -> Int? {
+  at = @position(point)
+  if not (0.0 <= at.x <= F64(@columns) and 0.0 <= at.y <= F64(@rows)) { return none }
+  min(floor_to_int(at.y), @rows - 1) * @columns + min(floor_to_int(at.x), @columns - 1)
+}
+
+// Returns every cell that the polygon overlaps, however slightly, so that no corner of a pit goes
+// unchecked. A cell that it only touches is left out.
+pub fn Grid.cells_under(self, outline: [Point]) -> List<Int> {
+  corners = outline.map(point => @position(point))
+  sides = List.filled_by(corners.size, i => (corners[i], corners[(i + 1) % corners.size]))
+  var cells = List<Int>()
+  for row in 0..@rows {
+    south = F64(row)
+    near = sides.filter(((a, b)) => max(a.y, b.y) >= south and min(a.y, b.y) <= south + 1.0)
+    for column in 0..@columns {
+      center = Position { x: F64(column) + 0.5, y: south + 0.5 }
+      is_inside = near.count(((a, b)) => passes_east_of(center, a, b)) % 2 == 1
+      if is_inside or near.any(((a, b)) => cuts_cell(center, a, b)) {
+        cells.push(row * @columns + column)
+      }
+    }
+  }
+
+  cells
+}
+
+fn passes_east_of(point: Position, a: Position, b: Position) -> Bool {
+  (a.y <= point.y) != (b.y <= point.y)
+    and a.x + (b.x - a.x) * (point.y - a.y) / (b.y - a.y) > point.x
+}
+
+// Whether the segment from a to b enters the cell with this center.
+fn cuts_cell(center: Position, a: Position, b: Position) -> Bool {
+  reach = 0.5 - 1e-6  // An outline drawn along a face stays out, even after rounding.
+  (dx, dy) = (b.x - a.x, b.y - a.y)
+  (center.x - (a.x + b.x) / 2.0).abs() <= reach + dx.abs() / 2.0
+    and (center.y - (a.y + b.y) / 2.0).abs() <= reach + dy.abs() / 2.0
+    and (dx * (center.y - a.y) - dy * (center.x - a.x)).abs() <= reach * (dx.abs() + dy.abs())
+}
+
+// Returns the faces that follow a line, which may run off the grid. They are found by walking from
+// one cell corner to the next, so they have no gap even where the line hits a cell's center.
+pub fn Grid.faces_along(self, trace: [Point]) -> List<Face> {
+  var faces = List<Face>()
+  for i in 1..trace.size {
+    @walk(@position(trace[i - 1]), @position(trace[i]), edit faces)
+  }
+
+  faces
+}
+
+fn Grid.walk(self, from: Position, to: Position, edit faces: List<Face>) {
+  var x = floor_to_int(from.x + 0.5), y = floor_to_int(from.y + 0.5)
+  (last_x, last_y) = (floor_to_int(to.x + 0.5), floor_to_int(to.y + 0.5))
+  (step_x, step_y) = ((last_x - x).sign(), (last_y - y).sign())
+  while x != last_x or y != last_y {
+    // Go the way in which the line first comes nearer to another corner.
+    x_turn = (F64(x) + F64(step_x) / 2.0 - from.x).abs() * (to.y - from.y).abs()
+    y_turn = (F64(y) + F64(step_y) / 2.0 - from.y).abs() * (to.x - from.x).abs()
+    if y == last_y or (x != last_x and x_turn <= y_turn) {
+      column = min(x, x + step_x)
+      if 0 <= column < @columns and 0 < y < @rows {
+        faces.push(:north_of((y - 1) * @columns + column))
+      }
+
+      x += step_x
+    } else {
+      row = min(y, y + step_y)
+      if 0 <= row < @rows and 0 < x < @columns { faces.push(:east_of(row * @columns + x - 1)) }
+      y += step_y
+    }
+  }
+}
