@@ -1,0 +1,125 @@
+// Steps water levels through time, by the implicit (backward Euler) method.
+//
+// The levels at the end of a step are those at which every cell's flows, worked out from those same
+// levels, account for its change in storage. Newton's method finds them.
+import math
+import ./aquifer { Aquifer }
+import ./matrix { Matrix, total_size }
+
+pub data NoSolution {}
+
+// A step is solved when the water that's unaccounted for, added up over all cells with no
+// canceling, is below this share of the water that moved, or below `negligible_rate`.
+const accuracy = 1e-7
+const negligible_rate = 1e-6  // A millilitre a day.
+
+const max_iterations = 40
+const max_backtracks = 20
+const max_attempts = 500
+
+// The equations of one step.
+type Equations { aquifer: read Aquifer, before: [F64], days: F64 }
+
+// A guess at the levels. `surplus` is each cell's gain of water that its level doesn't show.
+type Guess { levels: List<F64>, surplus: List<F64>, error: F64, turnover: F64 }
+
+fn Equations.judge(self, take levels: List<F64>) -> Guess {
+  var surplus = List.filled(levels.size, 0.0), turnover = 0.0
+  @aquifer.each_link((from, to, link) => {
+    flow = link.flow(levels[from], levels[to])
+    surplus[from] -= flow
+    surplus[to] += flow
+  })
+
+  for cell, edit rate in surplus {
+    if @aquifer.is_held[cell] {
+      rate = 0.0
+      continue
+    }
+
+    stored = @aquifer.storage_area(cell) * (levels[cell] - @before[cell]) / @days
+    rain = @aquifer.recharge_rate(cell)
+    rate += rain - stored
+    turnover += rain + stored.abs()
+  }
+
+  Guess { levels, error: total_size(surplus), surplus, turnover }
+}
+
+// How each cell's surplus falls as the levels rise.
+fn Equations.slopes(self, levels: [F64]) -> Matrix {
+  columns = @aquifer.grid.columns
+  var matrix = Matrix.zero(columns, levels.size)
+  for cell, edit entry in matrix.diagonal { entry = @aquifer.storage_area(cell) / @days }
+  @aquifer.each_link((from, to, link) => {
+    by_from = link.conductance * link.depth(levels[from])
+    by_to = link.conductance * link.depth(levels[to])
+    matrix.diagonal[from] += by_from
+    matrix.diagonal[to] += by_to
+    if @aquifer.is_held[from] or @aquifer.is_held[to] { return }
+    if to == from + columns {
+      (matrix.north[from], matrix.south[to]) = (by_to, by_from)
+    } else {
+      (matrix.east[from], matrix.west[to]) = (by_to, by_from)
+    }
+  })
+
+  matrix
+}
+
+// The error that can be left just because levels are rounded to floats.
+fn rounding_error(slopes: Matrix, levels: [F64]) -> F64 {
+  2.0 * F64.epsilon() * math.sum_of_pairs(slopes.diagonal, levels, (a, b) => a * b.abs())
+}
+
+// Takes as much of the change as reduces the error.
+fn Equations.improve(self, guess: Guess, change: [F64]) -> Guess? {
+  var share = 1.0
+  for _ in 0..max_backtracks {
+    next = @judge(List.filled_by(change.size, cell => {
+      max(guess.levels[cell] + share * change[cell], @aquifer.cells[cell].base)
+    }))
+
+    if next.error < guess.error { return next }
+    share /= 2.0
+  }
+
+  none
+}
+
+fn Equations.solve_from(self, start: [F64]) -> List<F64>? {
+  var guess = @judge(start)
+  for _ in 0..max_iterations {
+    slopes = @slopes(guess.levels)
+    allowed = accuracy * guess.turnover + negligible_rate + rounding_error(slopes, guess.levels)
+    if guess.error <= allowed { return guess.levels }
+    change = slopes.solve(guess.surplus, max(0.003 * guess.error, allowed / 2.0))
+    guess = try @improve(guess, change)
+  }
+
+  none
+}
+
+// Newton's method can lose its way where cells are drying or wetting. Then this solves a shorter
+// step, and uses its answer as the first guess for a longer one, until it reaches the whole step.
+fn Equations.solve(self) -> List<F64>? {
+  var levels = copy @before, reached = 0.0, stride = @days
+  for _ in 0..max_attempts {
+    days = min(reached + stride, @days)
+    if Equations { ..self, days }.solve_from(levels) is some(found) {
+      if days == @days { return found }
+      (levels, reached, stride) = (found, days, 2.0 * stride)
+    } else {
+      stride /= 4.0
+    }
+  }
+
+  none
+}
+
+// Returns the levels after `days`.
+pub fn step(aquifer: Aquifer, before: [F64], days: F64) -> List<F64> {
+  require before.size == aquifer.cells.size, days > 0.0
+
+  Equations { aquifer, before, days }.solve() else fail NoSolution {}
+}

@@ -1,0 +1,96 @@
+import random
+import ./aquifer { Cell, Fault }
+import ./samples { grid_of, rough_ground, sand, spread, uniform }
+
+test "still water stays still" {
+  levels = List.filled(9, 50.0)
+  expect step(uniform(grid_of(3, 3, 10.0), sand), levels, 30.0) == levels
+}
+
+test "rain on a closed basin raises it by its depth over the storage" {
+  basin = uniform(grid_of(3, 2, 10.0), Cell { ..sand, recharge: 0.001 })
+  expect step(basin, [50.0; 6], 100.0).all(level => (level - 51.0).abs() < 1e-6)
+}
+
+test "between two held edges, one long step reaches Dupuit's curve" (is_turned: Bool) {
+  rock = Cell { ..sand, recharge: 0.002 }
+  strip = if is_turned {
+    uniform(grid_of(1, 21, 50.0), rock, [:south, :north])
+  } else {
+    uniform(grid_of(21, 1, 50.0), rock, [:west, :east])
+  }
+
+  levels = step(strip, [40.0] + List.filled(20, 10.0), 1e9)
+  for i, level in levels {
+    x = 50.0 * F64(i)
+    expected = (1600.0 - 1500.0 * x / 1000.0 + 0.002 / 5.0 * x * (1000.0 - x)).sqrt()
+    expect (level - expected).abs() < 1e-4
+  }
+}
+
+test "a sealing fault holds back water, and a leaky one slows it" {
+  before = [60.0, 60.0, 20.0, 20.0]
+  after = [0.0, 0.001, 1.0].map(leakage => {
+    fault = Fault { faces: [:east_of(1)], leakage }
+    step(uniform(grid_of(4, 1, 100.0), sand, faults: [fault]), before, 100.0)
+  })
+
+  expect after[0] == before
+  expect 20.0 < after[1][2] < after[2][2] < 40.0
+}
+
+test "a ledge drains to its base and no further" {
+  ledge = Aquifer(grid_of(2, 1, 10.0), [Cell { ..sand, base: 30.0 }, sand], [:east], [])
+  levels = step(ledge, [40.0, 5.0], 1e6)
+  expect 30.0 <= levels[0] < 30.01 and levels[1] == 5.0
+}
+
+// What flows into a cell from its neighbors, written out from the textbook formula.
+fn plain_inflow(ground: Aquifer, levels: [F64], cell: Int) -> F64 {
+  columns = ground.grid.columns
+  var total = 0.0
+  for other, rock in ground.cells {
+    apart = (other % columns - cell % columns).abs() + (other / columns - cell / columns).abs()
+    here = ground.cells[cell]
+    if apart != 1 or rock.permeability == 0.0 or here.permeability == 0.0 { continue }
+    sill = max(rock.base, here.base)
+    squares = max(levels[other] - sill, 0.0).powi(2) - max(levels[cell] - sill, 0.0).powi(2)
+    total += squares / (1.0 / rock.permeability + 1.0 / here.permeability)
+  }
+
+  total
+}
+
+test "in rough ground, each cell's flows account for its level" (seed: u32) {
+  var rng = random.new(u64(seed))
+  (ground, before) = rough_ground(edit rng)
+  days = spread(edit rng, 1.0, 365.0)
+  after = step(ground, before, days)
+  area = ground.grid.cell_size.powi(2)
+  stored = List.filled_by(after.size, i => ground.cells[i].storage * area * (after[i] - before[i]))
+  moved = total_size(stored) + ground.cells.sum(rock => rock.recharge * area * days)
+  for cell, rock in ground.cells {
+    expect after[cell] >= rock.base
+    if ground.is_held[cell] {
+      expect after[cell] == before[cell]
+    } else {
+      gained = (plain_inflow(ground, after, cell) + rock.recharge * area) * days
+      expect (gained - stored[cell]).abs() <= 1e-6 * moved + 0.001
+    }
+  }
+}
+
+test "a step that defeats Newton's method is reached by shorter ones" {
+  var hard = 0
+  for seed in 0..1500 {
+    var rng = random.new(u64(seed))
+    (aquifer, before) = rough_ground(edit rng)
+    equations = Equations { aquifer, before, days: spread(edit rng, 1.0, 365.0) }
+    if equations.solve_from(before) is none {
+      hard += 1
+      expect equations.solve() is not none
+    }
+  }
+
+  expect hard > 0
+}
