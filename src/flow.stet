@@ -4,6 +4,7 @@
 // levels, account for its change in storage. Newton's method finds them.
 import math
 import ./aquifer { Aquifer }
+import ./bore { Bore }
 import ./matrix { Matrix, total_size }
 
 pub data NoSolution {}
@@ -18,7 +19,7 @@ const max_backtracks = 20
 const max_attempts = 500
 
 // The equations of one step.
-type Equations { aquifer: read Aquifer, before: [F64], days: F64 }
+type Equations { aquifer: read Aquifer, bores: [Bore], before: [F64], days: F64 }
 
 // A guess at the levels. `surplus` is each cell's gain of water that its level doesn't show.
 type Guess { levels: List<F64>, surplus: List<F64>, error: F64, turnover: F64 }
@@ -30,6 +31,12 @@ fn Equations.judge(self, take levels: List<F64>) -> Guess {
     surplus[from] -= flow
     surplus[to] += flow
   })
+
+  for bore in @bores {
+    rate = bore.rate(levels[bore.cell])
+    surplus[bore.cell] -= rate
+    turnover += rate
+  }
 
   for cell, edit rate in surplus {
     if @aquifer.is_held[cell] {
@@ -51,6 +58,7 @@ fn Equations.slopes(self, levels: [F64]) -> Matrix {
   columns = @aquifer.grid.columns
   var matrix = Matrix.zero(columns, levels.size)
   for cell, edit entry in matrix.diagonal { entry = @aquifer.storage_area(cell) / @days }
+  for bore in @bores { matrix.diagonal[bore.cell] += bore.slope(levels[bore.cell]) }
   @aquifer.each_link((from, to, link) => {
     by_from = link.conductance * link.depth(levels[from])
     by_to = link.conductance * link.depth(levels[to])
@@ -72,29 +80,52 @@ fn rounding_error(slopes: Matrix, levels: [F64]) -> F64 {
   2.0 * F64.epsilon() * math.sum_of_pairs(slopes.diagonal, levels, (a, b) => a * b.abs())
 }
 
-// Takes as much of the change as reduces the error.
-fn Equations.improve(self, guess: Guess, change: [F64]) -> Guess? {
-  var share = 1.0
-  for _ in 0..max_backtracks {
-    next = @judge(List.filled_by(change.size, cell => {
-      max(guess.levels[cell] + share * change[cell], @aquifer.cells[cell].base)
-    }))
-
-    if next.error < guess.error { return next }
-    share /= 2.0
-  }
-
-  none
+fn Equations.move(self, guess: Guess, change: [F64], share: F64) -> Guess {
+  @judge(List.filled_by(change.size, cell => {
+    max(guess.levels[cell] + share * change[cell], @aquifer.cells[cell].base)
+  }))
 }
 
-fn Equations.solve_from(self, start: [F64]) -> List<F64>? {
+// The share of the change at which the first pump begins to be throttled.
+fn Equations.share_to_throttle(self, guess: Guess, change: [F64]) -> F64? {
+  shares = @bores.filter_map(bore => {
+    (level, rise) = (guess.levels[bore.cell], change[bore.cell])
+    bore.throttle_point(level, level + rise).map(point => (point - level) / rise)
+  })
+
+  shares.min_by(share => share)
+}
+
+// Takes as much of the change as reduces the error. A pump's rate bends sharply where it's
+// throttled, and halving alone would creep up to that bend and never get around it.
+fn Equations.improve(self, guess: Guess, change: [F64]) -> Guess? {
+  bend = @share_to_throttle(guess, change)
+  var share = 1.0
+  for _ in 0..max_backtracks {
+    next = @move(guess, change, share)
+    if next.error < guess.error { return next }
+    share = if bend is some(at) and share / 2.0 < at < share { at } else { share / 2.0 }
+  }
+
+  bend.map(at => @move(guess, change, at))
+}
+
+// Cautious iterations never wander, but crawl where the way to the answer is curved. Bold ones take
+// every change whole, even if the error grows for a while.
+type Pace = cautious | bold
+
+fn Equations.solve_from(self, start: [F64], pace: Pace) -> List<F64>? {
   var guess = @judge(start)
   for _ in 0..max_iterations {
+    if not guess.error.is_finite() { break }
     slopes = @slopes(guess.levels)
     allowed = accuracy * guess.turnover + negligible_rate + rounding_error(slopes, guess.levels)
     if guess.error <= allowed { return guess.levels }
     change = slopes.solve(guess.surplus, max(0.003 * guess.error, allowed / 2.0))
-    guess = try @improve(guess, change)
+    guess = match pace {
+      :cautious => try @improve(guess, change)
+      :bold => @move(guess, change, 1.0)
+    }
   }
 
   none
@@ -106,7 +137,8 @@ fn Equations.solve(self) -> List<F64>? {
   var levels = copy @before, reached = 0.0, stride = @days
   for _ in 0..max_attempts {
     days = min(reached + stride, @days)
-    if Equations { ..self, days }.solve_from(levels) is some(found) {
+    part = Equations { ..self, days }
+    if (part.solve_from(levels, :cautious) else part.solve_from(levels, :bold)) is some(found) {
       if days == @days { return found }
       (levels, reached, stride) = (found, days, 2.0 * stride)
     } else {
@@ -117,9 +149,22 @@ fn Equations.solve(self) -> List<F64>? {
   none
 }
 
-// Returns the levels after `days`.
-pub fn step(aquifer: Aquifer, before: [F64], days: F64) -> List<F64> {
-  require before.size == aquifer.cells.size, days > 0.0
+// The levels at the end of a step, and each bore's rate during it.
+pub data Step { levels: List<F64>, rates: List<F64> }
 
-  Equations { aquifer, before, days }.solve() else fail NoSolution {}
+// Runs a pump in each of the bores for `days`.
+pub fn step(aquifer: Aquifer, bores: [Bore], before: [F64], days: F64) -> Step {
+  require before.size == aquifer.cells.size, days > 0.0
+  claim if succeeds { result.rates.size == bores.size }
+
+  // A pump that drew any water still has water above its intake when the step ends.
+  claim if succeeds {
+    every i, bore in bores {
+      result.rates[i] == 0.0 or result.levels[bore.cell] > bore.intake
+    }
+  }
+
+  levels = Equations { aquifer, bores, before, days }.solve() else fail NoSolution {}
+  rates = bores.map(bore => bore.rate(levels[bore.cell]))
+  Step { levels, rates }
 }

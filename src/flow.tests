@@ -1,15 +1,19 @@
 import random
 import ./aquifer { Cell, Fault }
-import ./samples { grid_of, rough_ground, sand, spread, uniform }
+import ./samples { grid_of, random_bores, rough_ground, sand, spread, uniform }
+
+fn unpumped(ground: Aquifer, before: [F64], days: F64) -> List<F64> {
+  step(ground, [], before, days).levels
+}
 
 test "still water stays still" {
   levels = List.filled(9, 50.0)
-  expect step(uniform(grid_of(3, 3, 10.0), sand), levels, 30.0) == levels
+  expect unpumped(uniform(grid_of(3, 3, 10.0), sand), levels, 30.0) == levels
 }
 
 test "rain on a closed basin raises it by its depth over the storage" {
   basin = uniform(grid_of(3, 2, 10.0), Cell { ..sand, recharge: 0.001 })
-  expect step(basin, [50.0; 6], 100.0).all(level => (level - 51.0).abs() < 1e-6)
+  expect unpumped(basin, [50.0; 6], 100.0).all(level => (level - 51.0).abs() < 1e-6)
 }
 
 test "between two held edges, one long step reaches Dupuit's curve" (is_turned: Bool) {
@@ -20,7 +24,7 @@ test "between two held edges, one long step reaches Dupuit's curve" (is_turned: 
     uniform(grid_of(21, 1, 50.0), rock, [:west, :east])
   }
 
-  levels = step(strip, [40.0] + List.filled(20, 10.0), 1e9)
+  levels = unpumped(strip, [40.0] + List.filled(20, 10.0), 1e9)
   for i, level in levels {
     x = 50.0 * F64(i)
     expected = (1600.0 - 1500.0 * x / 1000.0 + 0.002 / 5.0 * x * (1000.0 - x)).sqrt()
@@ -32,7 +36,7 @@ test "a sealing fault holds back water, and a leaky one slows it" {
   before = [60.0, 60.0, 20.0, 20.0]
   after = [0.0, 0.001, 1.0].map(leakage => {
     fault = Fault { faces: [:east_of(1)], leakage }
-    step(uniform(grid_of(4, 1, 100.0), sand, faults: [fault]), before, 100.0)
+    unpumped(uniform(grid_of(4, 1, 100.0), sand, faults: [fault]), before, 100.0)
   })
 
   expect after[0] == before
@@ -41,7 +45,7 @@ test "a sealing fault holds back water, and a leaky one slows it" {
 
 test "a ledge drains to its base and no further" {
   ledge = Aquifer(grid_of(2, 1, 10.0), [Cell { ..sand, base: 30.0 }, sand], [:east], [])
-  levels = step(ledge, [40.0, 5.0], 1e6)
+  levels = unpumped(ledge, [40.0, 5.0], 1e6)
   expect 30.0 <= levels[0] < 30.01 and levels[1] == 5.0
 }
 
@@ -65,16 +69,23 @@ test "in rough ground, each cell's flows account for its level" (seed: u32) {
   var rng = random.new(u64(seed))
   (ground, before) = rough_ground(edit rng)
   days = spread(edit rng, 1.0, 365.0)
-  after = step(ground, before, days)
+  bores = random_bores(edit rng, ground)
+  Step { levels: after, rates } = step(ground, bores, before, days)
   area = ground.grid.cell_size.powi(2)
   stored = List.filled_by(after.size, i => ground.cells[i].storage * area * (after[i] - before[i]))
-  moved = total_size(stored) + ground.cells.sum(rock => rock.recharge * area * days)
+  moved =
+    total_size(stored) + ground.cells.sum(rock => rock.recharge * area * days) + rates.sum() * days
   for cell, rock in ground.cells {
     expect after[cell] >= rock.base
     if ground.is_held[cell] {
       expect after[cell] == before[cell]
     } else {
-      gained = (plain_inflow(ground, after, cell) + rock.recharge * area) * days
+      var pumped = 0.0
+      for i, bore in bores {
+        if bore.cell == cell { pumped += rates[i] }
+      }
+
+      gained = (plain_inflow(ground, after, cell) + rock.recharge * area - pumped) * days
       expect (gained - stored[cell]).abs() <= 1e-6 * moved + 0.001
     }
   }
@@ -85,12 +96,56 @@ test "a step that defeats Newton's method is reached by shorter ones" {
   for seed in 0..1500 {
     var rng = random.new(u64(seed))
     (aquifer, before) = rough_ground(edit rng)
-    equations = Equations { aquifer, before, days: spread(edit rng, 1.0, 365.0) }
-    if equations.solve_from(before) is none {
+    equations = Equations { aquifer, bores: [], before, days: spread(edit rng, 1.0, 365.0) }
+    if equations.solve_from(before, :cautious) is none {
       hard += 1
       expect equations.solve() is not none
     }
   }
 
   expect hard > 0
+}
+
+// Theis's well function, by its series.
+fn well_function(u: F64) -> F64 {
+  var total = -0.5772156649 - u.ln(), term = -1.0
+  for n in 1..30 {
+    term *= -u / F64(n)
+    total += term / F64(n)
+  }
+
+  total
+}
+
+test "the cone around a pump matches Theis's solution" {
+  ground = uniform(grid_of(61, 61, 25.0), sand)
+  bore = Bore(ground, 30 * 61 + 30, 10.0, 500.0, 0.3)
+  var levels = List.filled(61 * 61, 100.0)
+  for _ in 0..40 { levels = step(ground, [bore], levels, 0.5).levels }
+  for (east, north) in [(3, 0), (0, -6), (-6, 8)] {
+    distance = 25.0 * F64(east).hypot(F64(north))
+    u = distance * distance * 0.1 / (4.0 * 500.0 * 20.0)
+    expected = 500.0 / (4.0 * math.pi * 500.0) * well_function(u)
+    expect ((100.0 - levels[bore.cell + east + 61 * north]) / expected - 1.0).abs() < 0.02
+  }
+}
+
+test "a pump that could empty a basin in one step stops at its intake" {
+  basin = uniform(grid_of(3, 3, 10.0), sand)
+  after = step(basin, [Bore(basin, 4, 30.0, 1e6, 0.3)], [50.0; 9], 365.0)
+  expect after.levels.all(level => 30.0 < level < 30.05)
+  expect (after.rates[0] * 365.0 - 900.0 * 0.1 * 20.0).abs() < 2.0
+}
+
+test "rain lifts a nearly solid cell just past an intake" {
+  rock = uniform(grid_of(1, 1, 10.0), Cell { ..sand, storage: 1e-5, recharge: 0.001 })
+  after = step(rock, [Bore(rock, 0, 30.0, 3000.0, 0.3)], [20.0], 365.0)
+  expect 30.0 < after.levels[0] < 30.001 and (after.rates[0] - 0.1).abs() < 1e-4
+}
+
+test "ground in which the solver once stalled" {
+  var rng = random.new(each(40, 18804))
+  (ground, before) = rough_ground(edit rng)
+  days = spread(edit rng, 1.0, 365.0)
+  expect step(ground, random_bores(edit rng, ground), before, days) succeeds
 }

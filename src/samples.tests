@@ -1,6 +1,7 @@
 // Ground for the tests to share.
 import random
 import ./aquifer { Aquifer, Cell, Fault }
+import ./bore { Bore }
 import ./grid { CellCount, CellSize, Edge, Grid }
 
 pub const sand = Cell { permeability: 5.0, storage: 0.1, base: 0.0, recharge: 0.0 }
@@ -32,4 +33,13 @@ pub fn rough_ground(edit rng: random.Rng, max_side: Int = 8) -> (Aquifer, List<F
 
   levels = cells.map(cell => cell.base + if rng.chance(0.3) { 0.0 } else { 150.0 * rng.float() })
   (Aquifer(grid, cells, Edge.all.filter(_ => rng.chance(0.3)), []), levels)
+}
+
+// Up to four bores, weak or strong, with intakes from below the base to above the water.
+pub fn random_bores(edit rng: random.Rng, ground: Aquifer) -> List<Bore> {
+  cells = List.filled_by(rng.below(5), _ => rng.below(ground.cells.size))
+  cells.filter(cell => not ground.is_held[cell]).map(cell => {
+    intake = ground.cells[cell].base - 20.0 + 120.0 * rng.float()
+    Bore(ground, cell, intake, spread(edit rng, 1.0, 1e5), 0.15)
+  })
 }

@@ -1,0 +1,57 @@
+// How much a pump can draw from its bore.
+import math { pi }
+import ./aquifer { Aquifer }
+
+pub data Bore {
+  cell: Int,
+  intake: F64,       // an elevation
+  capacity: F64,     // the pump's full rate, in cubic metres a day
+  base: F64,         // the aquifer's base at the bore
+  conductance: F64,  // between the cell and the bore
+}
+
+// A cell's level is that of the water this share of its width away from a bore (Peaceman, 1978).
+const effective_radius = 0.2
+
+// A bore has to be well inside the effective radius.
+pub fn widest_diameter(cell_size: F64) -> F64 { effective_radius * cell_size }
+
+pub fn Bore.new(aquifer: Aquifer, cell: Int, intake: F64, capacity: F64, diameter: F64) -> Bore {
+  require 0.0 < diameter <= widest_diameter(aquifer.grid.cell_size)
+  claim result.cell == cell and identical(result.intake, intake)
+
+  rock = aquifer.cells[cell]
+  ratio = effective_radius * aquifer.grid.cell_size / (diameter / 2.0)
+  conductance = pi * rock.permeability / ratio.ln()
+  Bore { cell, intake, capacity, base: rock.base, conductance }
+}
+
+// The water in a pumped bore stands lower than in the cell around it. The pump runs at its capacity
+// until that would pull the bore's water below the intake, and then takes only what flows in with
+// the water held there (Thiem's formula).
+pub fn Bore.rate(self, level: F64) -> F64 {
+  claim if not (level > @intake) { result == 0.0 }
+  claim if @capacity >= 0.0 { 0.0 <= result <= @capacity }
+
+  if not (level > @intake) { return 0.0 }
+  lowest = max(@intake, @base)
+  supply = @conductance * (level - lowest) * (level + lowest - 2.0 * @base)
+  if supply >= @capacity { @capacity } else if supply > 0.0 { supply } else { 0.0 }
+}
+
+// How fast the rate grows with the level.
+pub fn Bore.slope(self, level: F64) -> F64 {
+  if 0.0 < @rate(level) < @capacity { 2.0 * @conductance * (level - @base) } else { 0.0 }
+}
+
+// If the level has to cross into the range in which the pump is throttled to get from `from` to
+// `to`, returns a level just inside that range.
+pub fn Bore.throttle_point(self, from: F64, to: F64) -> F64? {
+  if @conductance == 0.0 { return none }
+  stopped = max(@intake, @base)
+  full = @base + (stopped - @base).hypot((@capacity / @conductance).sqrt())
+  inset = min(1e-9, (full - stopped) / 2.0)
+  if from <= stopped and stopped + inset < to { return stopped + inset }
+  if from >= full and full - inset > to { return full - inset }
+  none
+}
