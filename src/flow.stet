@@ -80,9 +80,22 @@ fn rounding_error(slopes: Matrix, levels: [F64]) -> F64 {
   2.0 * F64.epsilon() * math.sum_of_pairs(slopes.diagonal, levels, (a, b) => a * b.abs())
 }
 
+// Water only runs downhill, so no level can pass the highest that rain alone would reach.
+fn Equations.ceiling(self) -> F64 {
+  var highest = -F64.infinity()
+  for cell, rock in @aquifer.cells {
+    highest = max(highest, @before[cell] + rock.recharge * @days / rock.storage)
+  }
+
+  highest
+}
+
+// Keeps the guess among the levels that are possible. One that ran away would be so large that
+// `rounding_error` excused any error in it.
 fn Equations.move(self, guess: Guess, change: [F64], share: F64) -> Guess {
+  ceiling = @ceiling()
   @judge(List.filled_by(change.size, cell => {
-    max(guess.levels[cell] + share * change[cell], @aquifer.cells[cell].base)
+    max(min(guess.levels[cell] + share * change[cell], ceiling), @aquifer.cells[cell].base)
   }))
 }
 
