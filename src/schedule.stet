@@ -1,0 +1,73 @@
+// Which pumps run when. Times are ticks, which are positions in the project's list of dates.
+
+// A pump at a site, from the tick `start` up to the tick `stop`. `stage` is the one it's added for.
+pub data Run { site: Int, stage: Int, start: Int, stop: Int }
+
+pub fn Run.covers(self, tick: Int) -> Bool {
+  claim result == (@start <= tick and tick < @stop)
+
+  @start <= tick < @stop
+}
+
+// The runs are in the order in which they were added.
+pub type Schedule { pub readonly owned: Size, pub readonly runs: List<Run> }
+  // Running pumps never outnumber those owned.
+  claim every tick: Int { @runs.count(run => run.covers(tick)) <= @owned }
+
+pub fn Schedule.new(owned: Size) -> Schedule {
+  claim result.owned == owned and result.runs.is_empty()
+
+  Schedule { owned, runs: [] }
+}
+
+// Whether both a pump and the site are free.
+fn has_room(runs: [Run], owned: Size, site: Int, tick: Int) -> Bool {
+  runs.count(run => run.covers(tick)) < owned
+    and not runs.any(run => run.site == site and run.covers(tick))
+}
+
+// Starts a run as much sooner as there's room for, but not before `earliest`.
+pub fn Schedule.bring_forward(edit self, index: Int, earliest: Int) {
+  claim @owned == old @owned
+
+  run = @runs[index]
+  var start = run.start
+  while start > earliest and has_room(@runs, @owned, run.site, start - 1) {
+    invariant start <= run.start
+    invariant every tick in start..run.start { @runs.count(other => other.covers(tick)) < @owned }
+
+    start -= 1
+  }
+
+  @runs[index].start = start
+}
+
+// Adds as much of the end of a run as there's room for, which may be none of it.
+pub fn Schedule.add(edit self, wanted: Run) {
+  claim @owned == old @owned
+
+  @runs.push(Run { ..wanted, start: wanted.stop })
+  @bring_forward(@runs.size - 1, wanted.start)
+}
+
+// Starts a run no sooner than `tick`. That may leave nothing of it.
+pub fn Schedule.delay(edit self, index: Int, tick: Int) {
+  claim @owned == old @owned
+
+  run = @runs[index]
+  @runs[index].start = max(run.start, min(tick, run.stop))
+}
+
+// Stops a run no later than `tick`. That may leave nothing of it.
+pub fn Schedule.stop_by(edit self, index: Int, tick: Int) {
+  claim @owned == old @owned
+
+  run = @runs[index]
+  @runs[index].stop = min(run.stop, max(tick, run.start))
+}
+
+pub fn Schedule.drop_empty_runs(edit self) {
+  claim @owned == old @owned
+
+  @runs.retain(run => run.start < run.stop)
+}

@@ -1,0 +1,44 @@
+fn spans(schedule: Schedule) -> List<(Int, Int)> { schedule.runs.map(run => (run.start, run.stop)) }
+
+test "a run waits for a pump to come free" {
+  var schedule = Schedule(1)
+  schedule.add(Run { site: 0, stage: 0, start: 2, stop: 5 })
+  schedule.add(Run { site: 1, stage: 0, start: 0, stop: 9 })
+  schedule.add(Run { site: 2, stage: 0, start: 0, stop: 9 })
+  expect spans(schedule) == [(2, 5), (5, 9), (9, 9)]
+
+  schedule.stop_by(0, 3)
+  schedule.bring_forward(1, 0)
+  schedule.drop_empty_runs()
+  expect spans(schedule) == [(2, 3), (3, 9)]
+
+  schedule.delay(0, 7)
+  schedule.delay(1, 7)
+  expect spans(schedule) == [(3, 3), (7, 9)]
+}
+
+type Small = Int where 0 <= it <= 5
+
+type Change =
+  | add(Small, Small, Small)
+  | sooner(Small, Small)
+  | later(Small, Small)
+  | stop(Small, Small)
+
+test "a site never has two pumps at once" (owned: Small, changes: List<Change>) {
+  var schedule = Schedule(owned)
+  for change in changes {
+    size = schedule.runs.size
+    match change {
+      :add(site, start, stop) => schedule.add(Run { site: site % 2, stage: 0, start, stop })
+      :sooner(index, tick) => if index < size { schedule.bring_forward(index, tick) }
+      :later(index, tick) => if index < size { schedule.delay(index, tick) }
+      :stop(index, tick) => if index < size { schedule.stop_by(index, tick) }
+    }
+
+    for tick in 0..6 {
+      sites = schedule.runs.filter(run => run.covers(tick)).map(run => run.site)
+      expect Set.of(sites).size == sites.size
+    }
+  }
+}
