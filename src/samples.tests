@@ -1,8 +1,11 @@
 // Ground for the tests to share.
 import random
+import time { Date }
 import ./aquifer { Aquifer, Cell, Fault }
 import ./bore { Bore }
 import ./grid { CellCount, CellSize, Edge, Grid }
+import ./project { Project, Site }
+import ./stage { Stage }
 
 pub const sand = Cell { permeability: 5.0, storage: 0.1, base: 0.0, recharge: 0.0 }
 
@@ -42,4 +45,31 @@ pub fn random_bores(edit rng: random.Rng, ground: Aquifer) -> List<Bore> {
     intake = ground.cells[cell].base - 20.0 + 120.0 * rng.float()
     Bore(ground, cell, intake, spread(edit rng, 1.0, 1e5), 0.15)
   })
+}
+
+// A project with steps of ten days, water at 100 m, and as yet no stages, sites or wells.
+pub fn project_on(take aquifer: Aquifer, steps: Size, pumps_owned: Size) -> Project {
+  start = Date { year: 2027, month: 1, day: 1 }
+  Project {
+    name: "Test",
+    initial_levels: List.filled(aquifer.cells.size, 100.0),
+    aquifer,
+    dates: List.filled_by(steps + 1, i => start.plus_days(10 * i) else panic("it's in range")),
+    stages: [],
+    sites: [],
+    wells: [],
+    pumps_owned,
+  }
+}
+
+// Adds a site that's always open.
+pub fn add_site(edit project: Project, cell: Int, capacity: F64, intake: F64 = 10.0) {
+  bore = Bore(project.aquifer, cell, intake, capacity, 0.3)
+  project.sites.push(Site { name: "site {cell}", bore, opens: 0, closes: project.last_tick() })
+}
+
+// Adds a stage that needs the water to be down to `target`.
+pub fn add_stage(edit project: Project, cells: [Int], target: F64, first: Int, last: Int) {
+  name = "stage {project.stages.size}"
+  project.stages.push(Stage { name, cells, floor: target + 2.0, margin: 2.0, first, last })
 }

@@ -1,0 +1,29 @@
+// All that a forecast is made from, checked and placed on the grid.
+import time { Date }
+import ./aquifer { Aquifer }
+import ./bore { Bore }
+import ./stage { Stage }
+
+// A place where a pump may run, from the tick `opens` up to the tick `closes`.
+pub data Site { name: Text, bore: Bore, opens: Int, closes: Int }
+
+// A neighbor's well, which is only watched.
+pub data Well { name: Text, cell: Int }
+
+pub data Project {
+  name: Text,
+  aquifer: Aquifer,
+  initial_levels: List<F64>,
+  dates: List<Date>,    // Levels are worked out for these. A position in the list is called a tick.
+  stages: List<Stage>,  // in order of their starts
+  sites: List<Site>,
+  wells: List<Well>,
+  pumps_owned: Size,
+}
+
+pub fn Project.last_tick(self) -> Int { @dates.size - 1 }
+
+// The length of the step that begins at `tick`.
+pub fn Project.step_days(self, tick: Int) -> F64 {
+  F64(time.days_between(@dates[tick], @dates[tick + 1]))
+}
