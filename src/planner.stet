@@ -65,10 +65,43 @@ fn Job.add_pump(self, schedule: Schedule, current: Trial) -> Trial? {
   @most_helpful(parallel.map(options, option => @attempt(option)), current)
 }
 
-fn Job.dry_stage(self, schedule: Schedule) -> Schedule {
-  var trial = @attempt(schedule)
+// Narrows down where a test begins to fail, between a tick that passes and one that fails, in
+// either order. Returns the passing tick that's next to that point.
+fn bisect<E>(passing: Int, failing: Int, passes: fn(Int) -> Bool fails E) -> Int {
+  var good = passing, bad = failing
+  while (good - bad).abs() > 1 {
+    middle = (good + bad) / 2
+    if passes(middle) { good = middle } else { bad = middle }
+  }
+
+  good
+}
+
+// Holds back the pumping that `schedule` has and `before` hasn't, until `tick`.
+fn held_back(take schedule: Schedule, before: Schedule, tick: Int) -> Schedule {
+  for i in 0..schedule.runs.size {
+    schedule.delay(i, if before.runs.get(i) is some(run) { min(tick, run.start) } else { tick })
+  }
+
+  schedule.drop_empty_runs()
+  schedule
+}
+
+// Starts the stage's extra pumping on the latest date that does as well, to spare the aquifer.
+fn Job.start_late(self, found: Trial, before: Schedule) -> Schedule {
+  latest = bisect(0, @project.stages[@stage].last, tick => {
+    trial = @attempt(held_back(found.schedule, before, tick))
+    is_no_worse(trial.watches[@stage], found.watches[@stage])
+      and @spares_earlier_stages(trial, found)
+  })
+
+  held_back(found.schedule, before, latest)
+}
+
+fn Job.dry_stage(self, before: Schedule) -> Schedule {
+  var trial = @attempt(before)
   while not trial.watches[@stage].is_dry { trial = @add_pump(trial.schedule, trial) else break }
-  trial.schedule
+  if trial.schedule.runs == before.runs { before } else { @start_late(trial, before) }
 }
 
 pub fn plan(project: Project) -> Schedule {

@@ -1,4 +1,4 @@
-import ./aquifer { Fault }
+import ./aquifer { Cell, Fault }
 import ./grid { Face }
 import ./samples { add_site, add_stage, grid_of, project_on, sand, uniform }
 
@@ -61,4 +61,22 @@ test "a pump goes on to another site when its own closes" {
   add_stage(edit project, [0], 80.5, 10, 15)
   expect plan(project).runs
     == [Run { site: 0, stage: 0, start: 0, stop: 5 }, Run { site: 1, stage: 1, start: 5, stop: 15 }]
+}
+
+test "pumps start as late as still dries their stage" {
+  var project = tanks(1, 3)
+  for capacity in [100.0, 50.0] { add_site(edit project, 0, capacity) }
+  add_stage(edit project, [0], 96.5, 10, 14)
+  add_stage(edit project, [0], 89.75, 14, 18)
+  expect plan(project).runs == [
+    Run { site: 0, stage: 0, start: 6, stop: 18 },
+    Run { site: 1, stage: 1, start: 9, stop: 18 },
+  ]
+}
+
+test "a pump comes on during a stage that rain would flood" {
+  var project = project_on(uniform(grid_of(1, 1, 100.0), Cell { ..sand, recharge: 0.01 }), 20, 1)
+  add_site(edit project, 0, 100.0)
+  add_stage(edit project, [0], 108.5, 2, 15)
+  expect plan(project).runs == [Run { site: 0, stage: 0, start: 8, stop: 15 }]
 }
