@@ -15,6 +15,8 @@ type Job { project: read Project, stage: Int }
 type Trial { schedule: Schedule, watches: List<Watch> }
 
 fn Job.attempt(self, take schedule: Schedule) -> Trial {
+  claim if succeeds { result.schedule.owned == old schedule.owned }
+
   until = last_worked(@project.stages[..=@stage])
   Trial { watches: watch_stages(@project, schedule.runs, until), schedule }
 }
@@ -35,15 +37,24 @@ fn Job.spares_earlier_stages(self, new: Trial, before: Trial) -> Bool {
   every i in 0..@stage { is_no_worse(new.watches[i], before.watches[i]) }
 }
 
-// The trial that helps the stage most, if any does. Of those that dry it, that's the one that
-// leaves the water lowest.
-fn Job.most_helpful(self, trials: [Trial], current: Trial) -> Trial? {
-  helpful = trials.filter(trial => {
-    is_better(trial.watches[@stage], current.watches[@stage])
-      and @spares_earlier_stages(trial, current)
+// Tries each option, and returns the one that helps the stage most, if any does. Of those that dry
+// it, that's the one that leaves the water lowest.
+fn Job.most_helpful(self, options: [Schedule], current: Trial) -> Trial? {
+  claim if succeeds and result is some(trial) {
+    any option in options { trial.schedule.owned == option.owned }
+  }
+
+  trials = parallel.map(options, option => @attempt(option))
+  helpful = List.filled_by(trials.size, i => i).filter(i => {
+    is_better(trials[i].watches[@stage], current.watches[@stage])
+      and @spares_earlier_stages(trials[i], current)
   })
 
-  helpful.min_by(trial => (trial.watches[@stage].excess, trial.watches[@stage].highest_level))
+  best = try helpful.min_by(i => {
+    (trials[i].watches[@stage].excess, trials[i].watches[@stage].highest_level)
+  })
+
+  Trial { schedule: options[best], watches: trials[best].watches }
 }
 
 // The longest run that a site allows. Pumps stop when the last stage is finished.
@@ -54,6 +65,8 @@ fn Job.longest_run(self, site: Int) -> Run {
 
 // Tries a free pump at each site, as early as it could start.
 fn Job.add_pump(self, schedule: Schedule, current: Trial) -> Trial? {
+  claim if succeeds and result is some(trial) { trial.schedule.owned == schedule.owned }
+
   var options = List<Schedule>()
   for site in 0..@project.sites.size {
     var option = copy schedule
@@ -62,7 +75,56 @@ fn Job.add_pump(self, schedule: Schedule, current: Trial) -> Trial? {
     if run.start < min(run.stop, @project.stages[@stage].last) { options.push(option) }
   }
 
-  @most_helpful(parallel.map(options, option => @attempt(option)), current)
+  @most_helpful(options, current)
+}
+
+// Starts every run as early as it could.
+fn Job.brought_forward(self, take schedule: Schedule) -> Schedule {
+  claim result.owned == old schedule.owned
+
+  for i in 0..schedule.runs.size {
+    schedule.bring_forward(i, @project.sites[schedule.runs[i].site].opens)
+  }
+
+  schedule
+}
+
+fn Job.start_sooner(self, current: Trial) -> Trial? {
+  claim if succeeds and result is some(trial) { trial.schedule.owned == current.schedule.owned }
+
+  schedule = @brought_forward(copy current.schedule)
+  if schedule.runs == current.schedule.runs { return none }
+  @most_helpful([schedule], current)
+}
+
+// Finds where one more pump would help most, and tries moving each planned pump there.
+fn Job.move_pump(self, current: Trial) -> Trial? {
+  claim if succeeds and result is some(trial) { trial.schedule.owned == current.schedule.owned }
+
+  schedule = @brought_forward(copy current.schedule)  // A pump that starts sooner is free sooner.
+  runs = schedule.runs
+  var with_spare = Schedule(schedule.owned + 1)
+  for run in runs { with_spare.add(run) }
+  wanted = (try @add_pump(with_spare, current)).schedule.runs[runs.size]
+
+  // Each move is made as soon as the earlier stages can do without that pump.
+  ticks = parallel.filled_by(runs.size, donor => {
+    first = max(runs[donor].start, wanted.start)
+    bisect(max(first, @project.stages[@stage].last), first - 1, tick => {
+      @spares_earlier_stages(@attempt(moved(schedule, donor, wanted, tick)), current)
+    })
+  })
+
+  moves = List.filled_by(runs.size, donor => moved(schedule, donor, wanted, ticks[donor]))
+  @most_helpful(moves, current)
+}
+
+fn moved(take schedule: Schedule, donor: Int, wanted: Run, tick: Int) -> Schedule {
+  claim result.owned == old schedule.owned
+
+  schedule.stop_by(donor, tick)
+  schedule.add(wanted)
+  schedule
 }
 
 // Narrows down where a test begins to fail, between a tick that passes and one that fails, in
@@ -77,35 +139,48 @@ fn bisect<E>(passing: Int, failing: Int, passes: fn(Int) -> Bool fails E) -> Int
   good
 }
 
-// Holds back the pumping that `schedule` has and `before` hasn't, until `tick`.
-fn held_back(take schedule: Schedule, before: Schedule, tick: Int) -> Schedule {
-  for i in 0..schedule.runs.size {
-    schedule.delay(i, if before.runs.get(i) is some(run) { min(tick, run.start) } else { tick })
-  }
+fn delayed(take schedule: Schedule, indexes: [Int], tick: Int) -> Schedule {
+  claim result.owned == old schedule.owned
 
-  schedule.drop_empty_runs()
+  for index in indexes { schedule.delay(index, tick) }
   schedule
 }
 
-// Starts the stage's extra pumping on the latest date that does as well, to spare the aquifer.
-fn Job.start_late(self, found: Trial, before: Schedule) -> Schedule {
-  latest = bisect(0, @project.stages[@stage].last, tick => {
-    trial = @attempt(held_back(found.schedule, before, tick))
-    is_no_worse(trial.watches[@stage], found.watches[@stage])
-      and @spares_earlier_stages(trial, found)
+// Delays these runs together, up to `limit`, for as long as the stages do as well as in `goal`.
+fn Job.start_late(self, edit schedule: Schedule, indexes: [Int], limit: Int, goal: Trial) {
+  claim schedule.owned == old schedule.owned
+
+  if indexes.all(index => schedule.runs[index].start >= limit) { return }
+  latest = bisect(0, limit + 1, tick => {
+    trial = @attempt(delayed(schedule, indexes, tick))
+    is_no_worse(trial.watches[@stage], goal.watches[@stage]) and @spares_earlier_stages(trial, goal)
   })
 
-  held_back(found.schedule, before, latest)
+  schedule = delayed(schedule, indexes, latest)
 }
 
-fn Job.dry_stage(self, before: Schedule) -> Schedule {
-  var trial = @attempt(before)
-  while not trial.watches[@stage].is_dry { trial = @add_pump(trial.schedule, trial) else break }
-  if trial.schedule.runs == before.runs { before } else { @start_late(trial, before) }
+fn Job.dry_stage(self, edit schedule: Schedule) {
+  claim schedule.owned == old schedule.owned
+
+  var best = @attempt(schedule)
+  while not best.watches[@stage].is_dry {
+    best = @add_pump(best.schedule, best) else @start_sooner(best) else @move_pump(best) else break
+  }
+
+  // The search started everything early. To spare the aquifer, the old runs go back toward their
+  // old dates, and the new ones start together on the latest date that does as well.
+  old_starts = schedule.runs.map(run => run.start)
+  schedule = copy best.schedule
+  for i, start in reverse old_starts { @start_late(edit schedule, [i], start, best) }
+  added = List.filled_by(schedule.runs.size - old_starts.size, i => old_starts.size + i)
+  @start_late(edit schedule, added, @project.stages[@stage].last, best)
+  schedule.drop_empty_runs()
 }
 
 pub fn plan(project: Project) -> Schedule {
+  claim if succeeds { result.owned == project.pumps_owned }
+
   var schedule = Schedule(project.pumps_owned)
-  for stage in 0..project.stages.size { schedule = Job { project, stage }.dry_stage(schedule) }
+  for stage in 0..project.stages.size { Job { project, stage }.dry_stage(edit schedule) }
   schedule
 }

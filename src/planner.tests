@@ -1,6 +1,8 @@
-import ./aquifer { Cell, Fault }
-import ./grid { Face }
-import ./samples { add_site, add_stage, grid_of, project_on, sand, uniform }
+import random
+import ./aquifer { Aquifer, Cell, Fault }
+import ./flow
+import ./grid { Edge, Face }
+import ./samples { add_site, add_stage, grid_of, project_on, sand, spread, uniform }
 
 // A row of sealed cells, over 20 steps. A pump of 100 lowers its own cell by a metre in each step.
 fn tanks(count: Int, pumps_owned: Size) -> Project {
@@ -79,4 +81,94 @@ test "a pump comes on during a stage that rain would flood" {
   add_site(edit project, 0, 100.0)
   add_stage(edit project, [0], 108.5, 2, 15)
   expect plan(project).runs == [Run { site: 0, stage: 0, start: 8, stop: 15 }]
+}
+
+test "with no pump to add, one that's planned starts sooner" {
+  var project = tanks(1, 1)
+  add_site(edit project, 0, 100.0)
+  add_stage(edit project, [0], 98.5, 10, 14)
+  add_stage(edit project, [0], 89.5, 14, 18)
+  expect plan(project).runs == [Run { site: 0, stage: 0, start: 3, stop: 18 }]
+}
+
+test "the only pump moves to the next pit once the first can spare it" {
+  var project = tanks(2, 1)
+  for cell in 0..2 { add_site(edit project, cell, 100.0) }
+  add_stage(edit project, [0], 96.5, 8, 12)
+  add_stage(edit project, [1], 90.5, 15, 18)
+  expect plan(project).runs
+    == [Run { site: 0, stage: 0, start: 0, stop: 4 }, Run { site: 1, stage: 1, start: 5, stop: 18 }]
+}
+
+test "a pump isn't taken from an earlier stage that needs it" {
+  var project = tanks(2, 1)
+  for cell in 0..2 { add_site(edit project, cell, 100.0) }
+  add_stage(edit project, [0], 90.5, 10, 18)
+  add_stage(edit project, [1], 90.5, 12, 18)
+  expect verdicts(project, plan(project)) == [true, false]
+}
+
+// A small mine in uneven rock, with sites that open and close and stages that overlap.
+fn random_mine(edit rng: random.Rng) -> Project {
+  cells = List.filled_by(12, _ => Cell {
+    ..sand,
+    permeability: spread(edit rng, 0.05, 5.0),
+    recharge: 0.002 * rng.float(),
+  })
+
+  held: List<Edge> = if rng.chance(0.5) { [:west] } else { [] }
+  var project = project_on(Aquifer(grid_of(4, 3, 50.0), cells, held, []), 10, rng.below(4))
+  for i in 0..rng.below(6) {
+    cell = 4 * rng.below(3) + rng.between(1, 3)
+    add_site(edit project, cell, spread(edit rng, 100.0, 3000.0), 60.0 + 40.0 * rng.float())
+    if rng.chance(0.3) { project.sites[i].opens = rng.below(5) }
+    if rng.chance(0.3) { project.sites[i].closes = rng.between(5, 10) }
+  }
+
+  for first in List.filled_by(rng.between(1, 3), _ => rng.below(10)).sorted() {
+    pit = List.filled_by(2, _ => 4 * rng.below(3) + rng.between(2, 3))
+    add_stage(edit project, pit, 101.0 - 12.0 * rng.float(), first, rng.between(first, 10))
+  }
+
+  project
+}
+
+// Steps through the schedule afresh, checking the pumps as it goes, and says which stages were dry.
+fn replay(project: Project, runs: [Run]) -> List<Bool> {
+  var levels = copy project.initial_levels, is_dry = List.filled(project.stages.size, true)
+  for tick in 0..=10 {
+    for i, stage in project.stages {
+      is_wet = stage.cells.any(cell => stage.floor - levels[cell] < stage.margin)
+      if stage.first <= tick <= stage.last and is_wet { is_dry[i] = false }
+    }
+
+    sites = runs.filter(run => run.start <= tick < run.stop).map(run => project.sites[run.site])
+    expect sites.size <= project.pumps_owned
+    expect sites.all(site => site.opens <= tick < site.closes)
+    levels = flow.step(project.aquifer, sites.map(site => site.bore), levels, 10.0).levels
+  }
+
+  is_dry
+}
+
+test "any plan keeps to the fleet and the sites' dates, and its verdicts hold" (seed: u32) {
+  var rng = random.new(u64(seed))
+  project = random_mine(edit rng)
+  schedule = plan(project)
+  expect schedule.runs.all(run => run.start < run.stop)
+  expect verdicts(project, schedule) == replay(project, schedule.runs)
+}
+
+test "planning a stage never wets an earlier one, and leaves a dry one alone" (seed: u32) {
+  var rng = random.new(u64(seed))
+  project = random_mine(edit rng)
+  var schedule = Schedule(project.pumps_owned)
+  for stage in 0..project.stages.size {
+    was_dry = replay(project, schedule.runs)
+    old_runs = schedule.runs
+    Job { project, stage }.dry_stage(edit schedule)
+    is_dry = replay(project, schedule.runs)
+    expect every i in 0..=stage { is_dry[i] or not was_dry[i] }
+    if was_dry[stage] { expect schedule.runs == old_runs }
+  }
 }
