@@ -1,0 +1,39 @@
+const small = Grid { west: 100.0, south: 200.0, cell_size: 10.0, columns: 3, rows: 2 }
+
+const sample = """
+  ncols 3
+  nrows 2
+  xllcorner 100
+  yllcorner 200
+  cellsize 10
+  NODATA_value -9999
+  1 2 3
+  4 5e-1 -6.5
+  """
+
+fn refusal(from: Str, to: Str) -> Text {
+  _ = parse(sample.replace(from, to), small) catch e { return e.reason }
+  "accepted"
+}
+
+test "the file's last row is the grid's first" {
+  expect parse(sample, small) == [4.0, 0.5, -6.5, 1.0, 2.0, 3.0]
+}
+
+test "other programs' spellings are read" {
+  expect refusal("\n", "\r\n") == "accepted"
+  expect refusal("ncols", "\u{feff}NCOLS") == "accepted"
+  expect refusal("-9999", "nan") == "accepted"
+  expect refusal("xllcorner 100\nyllcorner 200", "xllcenter 105\nyllcenter 205") == "accepted"
+}
+
+test "a file that doesn't fit the grid is refused" {
+  expect refusal("ncols 3", "ncols 2") == "its ncols is 2, but the project's grid needs 3"
+  expect refusal("200", "210") == "its yllcorner is 210, but the project's grid needs 200"
+  expect refusal("cellsize 10\n", "") == "its header has no cellsize"
+  expect refusal("nrows 2", "nrows two") == "its nrows isn't a number"
+  expect refusal("nrows 2", "ncols 3") == "its header has ncols twice"
+  expect refusal(" -6.5", "") == "it has 5 values, for 6 cells"
+  expect refusal("-6.5", "-9999.0") == "row 2, column 3 has no data"
+  expect refusal("1 2 3", "1 nan 3") == "row 1, column 2 isn't a number"
+}
