@@ -73,3 +73,29 @@ pub fn add_stage(edit project: Project, cells: [Int], target: F64, first: Int, l
   name = "stage {project.stages.size}"
   project.stages.push(Stage { name, cells, floor: target + 2.0, margin: 2.0, first, last })
 }
+
+// A project with every part of the format in it. Its western cell is held, and a fault seals that
+// off. The pump lowers the other two cells by 0.432 m a day.
+pub const project_json = """
+  \{
+    "name": "Tank", "start": "2027-01-01", "end": "2027-03-01", "step_days": 10,
+    "margin_m": 2, "pumps_owned": 1,
+    "grid": \{"west": 1000, "south": 5000, "cell_size": 100, "columns": 3, "rows": 1},
+    "aquifer": \{
+      "permeability_m_per_day": 500, "storage": 0.1, "base_m": "base.asc",
+      "initial_level_m": 100, "recharge_mm_per_year": 0, "held_edges": ["west"]
+    },
+    "faults": [\{"name": "Wall", "line": [[1100, 4000], [1100, 6000]], "leakage": 0}],
+    "sites": [\{
+      "name": "B1", "at": [1150, 5050], "intake_m": 20, "capacity_l_per_s": 10, "diameter_m": 0.2,
+      "opens": "2027-01-05", "closes": "2030-01-01"
+    }],
+    "stages": [\{
+      "name": "Cut", "start": "2027-02-05", "end": "2027-02-20", "floor_m": 97, "margin_m": 3,
+      "outline": [[1200, 5000], [1300, 5000], [1300, 5100]]
+    }],
+    "wells": [\{"name": "Near", "at": [1250, 5050]}, \{"name": "Far", "at": [1050, 5050]}]
+  }
+  """
+
+pub const base_asc = "ncols 3 nrows 1 xllcorner 1000 yllcorner 5000 cellsize 100\n0 1 2\n"

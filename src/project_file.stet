@@ -1,0 +1,73 @@
+// What project.json may hold, in the user's units, and the range of each value.
+import json { Json }
+import time { Date }
+import ./grid { Edge, Grid, Point }
+
+pub type Name = Text where not it.is_blank(), "can't be blank"
+pub type Elevation = F64 where -10_000.0 <= it <= 10_000.0, "must be -10,000 to 10,000 metres"
+pub type Margin = F64 where 0.0 <= it <= 10_000.0, "must be 0 to 10,000 metres"
+pub type Capacity = F64 where 0.0 < it <= 100_000.0, "must be above 0, and at most 100,000 L/s"
+pub type Diameter = F64 where it >= 0.01, "must be at least 0.01 metres"
+pub type Share = F64 where 0.0 <= it <= 1.0, "must be 0 to 1"
+pub type StepDays = Int where it >= 1, "must be at least 1"
+pub type PumpCount = Int where 0 <= it <= 1_000_000
+pub type Line = List<Point> where it.size >= 2, "needs at least 2 points"
+pub type Outline = List<Point> where it.size >= 3, "needs at least 3 points"
+pub type Stages = List<StageEntry> where it.size >= 1, "needs at least one stage"
+
+pub data ProjectFile is Json {
+  name: Name,
+  start: Date,
+  end: Date?,
+  step_days: StepDays = 7,
+  margin_m: Margin,
+  pumps_owned: PumpCount,
+  grid: Grid,
+  aquifer: AquiferEntry,
+  faults: List<FaultEntry> = [],
+  sites: List<SiteEntry>,
+  stages: Stages,
+  wells: List<WellEntry> = [],
+}
+
+// Each tree is a number for every cell, or the name of a grid file.
+pub data AquiferEntry {
+  permeability_m_per_day: json.Tree,
+  storage: json.Tree,
+  base_m: json.Tree,
+  initial_level_m: json.Tree,
+  recharge_mm_per_year: json.Tree,
+  held_edges: List<Edge>,
+}
+
+pub data FaultEntry { name: Name, line: Line, leakage: Share = 0.0 }
+
+pub data SiteEntry {
+  name: Name,
+  at: Point,
+  intake_m: Elevation,
+  capacity_l_per_s: Capacity,
+  diameter_m: Diameter = 0.3,
+  opens: Date?,
+  closes: Date?,
+}
+
+pub data StageEntry {
+  name: Name,
+  start: Date,
+  end: Date,
+  floor_m: Elevation,
+  margin_m: Margin?,
+  outline: Outline,
+}
+
+pub data WellEntry { name: Name, at: Point }
+
+// A mistake in the project, worded for the user.
+pub data Mistake { message: Text }
+
+pub fn parse(text: Str) -> ProjectFile {
+  json.decode_strict<ProjectFile>(text, accepts_non_finite: false) catch e {
+    fail Mistake { message: "{e}" }
+  }
+}
