@@ -1,0 +1,187 @@
+// Turns a project file into a project: places it on the grid and the calendar, converts its units,
+// and refuses parts that don't fit together.
+import json
+import time { Date }
+import ./aquifer { Aquifer, Cell, Fault }
+import ./bore { Bore }
+import ./grid { Grid, Point }
+import ./project { Project, Site, Well }
+import ./project_file { FaultEntry, Mistake, ProjectFile, SiteEntry, StageEntry }
+import ./raster
+import ./stage { Stage }
+
+// One litre a second, in cubic metres a day.
+pub const litre_per_second = 86.4
+
+const days_per_year = 365.25
+
+// A property of the aquifer, and the values that it may have.
+table Property           | low: F64  | high: F64 {
+  permeability_m_per_day | 0.0       | 100_000.0
+  storage                | 0.000001  | 1.0
+  base_m                 | -10_000.0 | 10_000.0
+  initial_level_m        | -10_000.0 | 10_000.0
+  recharge_mm_per_year   | 0.0       | 20_000.0
+}
+
+// `read_file` returns the text of a grid file that the project names.
+pub fn load<E>(file: ProjectFile, read_file: fn(Str) -> Text fails E) -> Project {
+  check_names("sites", file.sites.map(site => site.name))
+  check_names("stages", file.stages.map(stage => stage.name))
+  check_names("wells", file.wells.map(well => well.name))
+
+  (grid, entry) = (file.grid, file.aquifer)
+  permeability = values_of(:permeability_m_per_day, entry.permeability_m_per_day, grid, read_file)
+  storage = values_of(:storage, entry.storage, grid, read_file)
+  base = values_of(:base_m, entry.base_m, grid, read_file)
+  initial_levels = values_of(:initial_level_m, entry.initial_level_m, grid, read_file)
+  recharge = values_of(:recharge_mm_per_year, entry.recharge_mm_per_year, grid, read_file)
+  cells = List.filled_by(grid.cell_count(), i => Cell {
+    permeability: permeability[i],
+    storage: storage[i],
+    base: base[i],
+    recharge: recharge[i] / 1000.0 / days_per_year,
+  })
+
+  for cell, level in initial_levels {
+    if level < base[cell] {
+      fail Mistake { message: "initial_level_m is below base_m at {raster.place_of(grid, cell)}" }
+    }
+  }
+
+  aquifer = Aquifer(grid, cells, entry.held_edges, file.faults.map(fault => fault_on(grid, fault)))
+  dates = calendar(file)
+  Project {
+    name: file.name,
+    stages: file.stages.map(stage => stage_of(stage, file, dates)).sorted_by(stage => stage.first),
+    sites: file.sites.map(site => site_of(site, aquifer, dates)),
+    wells: file.wells.map(well => Well {
+      name: well.name,
+      cell: cell_of(grid, well.at, "well {well.name}"),
+    }),
+    pumps_owned: file.pumps_owned,
+    aquifer,
+    initial_levels,
+    dates,
+  }
+}
+
+fn check_names(list: Str, names: [Text]) {
+  var seen = Set<Text>()
+  for name in names {
+    if seen.has(name) { fail Mistake { message: "two {list} are named {name}" } }
+    seen.add(name)
+  }
+}
+
+fn values_of<E>(
+  property: Property,
+  source: json.Tree,
+  grid: Grid,
+  read_file: fn(Str) -> Text fails E,
+) -> List<F64> {
+  rule = "{property.name} must be {property.low} to {property.high}"
+  if source.as_float() is some(value) {
+    if not (property.low <= value <= property.high) { fail Mistake { message: rule } }
+    return List.filled(grid.cell_count(), value)
+  }
+
+  name = source.as_text()
+    else fail Mistake { message: "{property.name} must be a number or a file's name" }
+  text = read_file(name)
+  values = raster.parse(text, grid) catch e { fail Mistake { message: "{name}: {e.reason}" } }
+  if values.find_where(value => not (property.low <= value <= property.high)) is some(cell) {
+    fail Mistake { message: "{name}: {raster.place_of(grid, cell)} is {values[cell]}, but {rule}" }
+  }
+
+  values
+}
+
+fn cell_of(grid: Grid, point: Point, owner: Str) -> Int {
+  grid.cell_at(point) else fail Mistake { message: "{owner} is off the grid, at {point}" }
+}
+
+fn fault_on(grid: Grid, entry: FaultEntry) -> Fault {
+  faces = grid.faces_along(entry.line)
+  if faces.is_empty() {
+    fail Mistake { message: "fault {entry.name} doesn't pass between any two cells" }
+  }
+
+  Fault { faces, leakage: entry.leakage }
+}
+
+// Regular steps, which are split at each date on which a stage or a site begins or ends.
+fn calendar(file: ProjectFile) -> List<Date> {
+  last_dig = file.stages.map(stage => stage.end).max() else panic("there's at least one stage")
+  end = file.end else last_dig
+  for stage in file.stages {
+    if stage.end < stage.start {
+      fail Mistake { message: "stage {stage.name} ends before it starts" }
+    }
+
+    if stage.start < file.start or stage.end > end {
+      fail Mistake { message: "stage {stage.name} is outside the forecast, {file.start} to {end}" }
+    }
+  }
+
+  var dates: List<Date> = [end]
+  for i, date in file.start.through(end) {
+    if i % file.step_days == 0 { dates.push(date) }
+  }
+
+  for stage in file.stages { dates.extend([stage.start, stage.end]) }
+  for site in file.sites {
+    dates.extend([site.opens else file.start, site.closes else end])
+  }
+
+  dates.retain(date => file.start <= date <= end)
+  dates.sort()
+  dates.dedup()
+  dates
+}
+
+// A date before the forecast counts as its first tick, and one after it as its last.
+fn tick_of(dates: [Date], date: Date) -> Int {
+  min(dates.partition_point(each_date => each_date < date), dates.size - 1)
+}
+
+fn stage_of(entry: StageEntry, file: ProjectFile, dates: [Date]) -> Stage {
+  for point in entry.outline { _ = cell_of(file.grid, point, "stage {entry.name}") }
+  cells = file.grid.cells_under(entry.outline)
+  if cells.is_empty() {
+    fail Mistake { message: "stage {entry.name} covers no cell" }
+  }
+
+  Stage {
+    name: entry.name,
+    cells,
+    floor: entry.floor_m,
+    margin: entry.margin_m else file.margin_m,
+    first: tick_of(dates, entry.start),
+    last: tick_of(dates, entry.end),
+  }
+}
+
+fn site_of(entry: SiteEntry, aquifer: Aquifer, dates: [Date]) -> Site {
+  owner = "site {entry.name}"
+  cell = cell_of(aquifer.grid, entry.at, owner)
+  if aquifer.is_held[cell] {
+    fail Mistake { message: "{owner} is on a held edge, where the level can't fall" }
+  }
+
+  if entry.diameter_m > bore.widest_diameter(aquifer.grid.cell_size) {
+    fail Mistake { message: "{owner} has a diameter_m of over a fifth of the cell size" }
+  }
+
+  if entry.opens is some(opens) and entry.closes is some(closes) and closes <= opens {
+    fail Mistake { message: "{owner} has to open before it closes" }
+  }
+
+  capacity = entry.capacity_l_per_s * litre_per_second
+  Site {
+    name: entry.name,
+    bore: Bore(aquifer, cell, entry.intake_m, capacity, entry.diameter_m),
+    opens: entry.opens.map(date => tick_of(dates, date)) else 0,
+    closes: entry.closes.map(date => tick_of(dates, date)) else dates.size - 1,
+  }
+}
