@@ -1,0 +1,135 @@
+// The report that's printed.
+import printf
+import unicode
+import ./forecast { Forecast }
+import ./loading { litre_per_second }
+import ./project { Project }
+import ./stage { Stage, Watch }
+
+// Rounding first keeps a tiny negative number from printing as -0.00.
+pub fn fixed(value: F64, places: Int) -> Text { value.round_to(places).to_fixed(places) }
+
+fn megalitres(volume: F64, places: Int = 3) -> Text { fixed(volume / 1000.0, places) }
+
+pub fn report(project: Project, forecast: Forecast) -> Text {
+  sections = [
+    summary(project, forecast),
+    stages(project, forecast),
+    pumps(project, forecast),
+    wells(project, forecast),
+    water_balance(forecast),
+  ]
+
+  sections.join("\n")
+}
+
+fn summary(project: Project, forecast: Forecast) -> Text {
+  name = printf.replace_control_chars(project.name)
+  wet = forecast.wet_stages()
+  verdict = if wet == 0 {
+    "Every stage is dry."
+  } else {
+    "WET stages: {wet} of {project.stages.size}."
+  }
+
+  "{name}, {project.dates[0]} to {project.dates[project.last_tick()]}\n{verdict}\n"
+}
+
+fn stages(project: Project, forecast: Forecast) -> Text {
+  var rows: List<List<Text>> = [
+    ["stage", "start", "end", "floor", "target", "highest water", "on", ""],
+  ]
+  for i, stage in project.stages {
+    watch = forecast.pumped.watches[i]
+    rows.push([
+      stage.name,
+      "{project.dates[stage.first]}",
+      "{project.dates[stage.last]}",
+      fixed(stage.floor, 2),
+      fixed(stage.floor - stage.margin, 2),
+      fixed(watch.highest_level, 2),
+      "{project.dates[watch.highest_tick]}",
+      verdict_of(stage, watch),
+    ])
+  }
+
+  "Stages (levels in m)\n"
+    + unicode.format_table(rows, [:left, :left, :left, :right, :right, :right])
+}
+
+fn verdict_of(stage: Stage, watch: Watch) -> Text {
+  claim (result == "dry") == watch.is_dry
+
+  if watch.is_dry { return "dry" }
+
+  // This is rounded up, so that a near miss doesn't read as 0.00.
+  miss = ((watch.highest_level - (stage.floor - stage.margin)) * 100.0).ceil() / 100.0
+  "WET by {fixed(miss, 2)} m, in {watch.most_wet_cells} of {stage.cells.size.with_noun("cell", "cells")}"
+}
+
+fn pumps(project: Project, forecast: Forecast) -> Text {
+  runs = forecast.schedule.runs
+  most = runs.map(run => runs.count(other => other.covers(run.start))).max() else 0
+  title = "Pumps ({project.pumps_owned} owned, at most {most} running)\n"
+  if runs.is_empty() { return title + "none\n" }
+  var rows: List<List<Text>> = [
+    ["site", "added for", "start", "stop", "pumped ML", "first L/s", "last L/s"],
+  ]
+  for i, run in runs {
+    rows.push([
+      project.sites[run.site].name,
+      project.stages[run.stage].name,
+      "{project.dates[run.start]}",
+      "{project.dates[run.stop]}",
+      megalitres(forecast.volume(project, i)),
+      fixed(forecast.pumped.rates[i][run.start] / litre_per_second, 1),
+      fixed(forecast.pumped.rates[i][run.stop - 1] / litre_per_second, 1),
+    ])
+  }
+
+  title + unicode.format_table(rows, [:left, :left, :left, :left, :right, :right, :right])
+}
+
+// The greatest of a well's drops, and the first date that comes within a millimetre of it.
+fn worst_drop(project: Project, drops: [F64]) -> List<Text> {
+  worst = drops.max_by(drop => drop) else panic("a project has a date")
+  tick = drops.find_where(drop => drop >= worst - 0.001) else panic("the worst is one of them")
+  [fixed(worst, 2), if worst < 0.005 { "-" } else { "{project.dates[tick]}" }]
+}
+
+fn is_still_growing(drops: [F64]) -> Bool {
+  [.., before, last] = drops else return false
+  last >= 0.005 and last > before + 1e-5
+}
+
+fn wells(project: Project, forecast: Forecast) -> Text {
+  title = "Neighbors' wells (m)\n"
+  if project.wells.is_empty() { return title + "none\n" }
+  var rows: List<List<Text>> = [
+    ["well", "at start", "greatest fall", "on", "due to pumps", "on", ""],
+  ]
+  for i, well in project.wells {
+    drawdowns = forecast.drawdowns(i)
+    var row: List<Text> = [well.name, fixed(project.initial_levels[well.cell], 2)]
+    row += worst_drop(project, forecast.falls(i)) + worst_drop(project, drawdowns)
+    row.push(if is_still_growing(drawdowns) { "still growing" } else { "" })
+    rows.push(row)
+  }
+
+  title + unicode.format_table(rows, [:left, :right, :right, :left, :right])
+}
+
+fn water_balance(forecast: Forecast) -> Text {
+  balance = forecast.pumped.balance
+  rows: List<List<Text>> = [
+    ["recharge", megalitres(balance.flows.recharge, 6)],
+    ["in across edges", megalitres(balance.flows.edges_in, 6)],
+    ["out across edges", megalitres(-balance.flows.edges_out, 6)],
+    ["pumped", megalitres(-balance.flows.pumped, 6)],
+    ["storage change", megalitres(balance.storage_change, 6)],
+    ["mismatch", megalitres(balance.mismatch(), 6)],
+    ["tolerance", megalitres(balance.tolerance, 6)],
+  ]
+
+  "Water balance (ML)\n" + unicode.format_table(rows, [:left, :right])
+}
