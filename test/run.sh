@@ -1,6 +1,7 @@
 #!/bin/sh
 # Runs the built program, $PROGRAM, on real files.
 set -eu
+example=$(dirname "$0")/../example
 
 # Runs a command, saves what it prints in the files out and err, and checks its exit code.
 expect_exit() {
@@ -23,3 +24,14 @@ expect_text err 'no such file or folder'
 
 expect_exit 0 "$PROGRAM" --help
 expect_text out usage
+
+expect_exit 0 "$PROGRAM" "$example"
+expect_text out 'Every stage is dry.'
+expect_text out 'Pumps (6 owned, at most 6 running)'
+
+# With half the fleet, the deeper stages can't be dried.
+cp -R "$example" short
+sed 's/"pumps_owned": 6/"pumps_owned": 3/' "$example/project.json" > short/project.json
+expect_exit 1 "$PROGRAM" short
+expect_text out 'Pumps (3 owned, at most 3 running)'
+expect_text out 'WET by'
