@@ -1,4 +1,4 @@
-// dewater FOLDER
+// dewater FOLDER [--history FILE]
 //
 // Reads the project in the folder, plans its pumps and prints the forecast.
 import cli
@@ -6,6 +6,7 @@ import io
 import system
 import ./balance { Unbalanced }
 import ./forecast { Forecast }
+import ./history { history }
 import ./loading
 import ./project { Project }
 import ./project_file { Mistake }
@@ -14,9 +15,12 @@ import ./simulation { Stalled }
 
 // Plans the pumps that keep an open pit dry, and forecasts the fall at neighbors' wells. FOLDER
 // holds project.json and the grid files that it names. Exits with 1 if a stage is wet.
-data Options { folder: cli.File }
+data Options {
+  folder: cli.File,
+  history: cli.File?,  // also save each date's well levels and pump rates, as CSV
+}
 
-Options is cli.Cli { folder as "FOLDER" }
+Options is cli.Cli { folder as "FOLDER", history as "--history FILE" }
 
 table Exit    | code: u8 {
   dry         | 0
@@ -28,22 +32,32 @@ table Exit    | code: u8 {
 
 data Failure { exit: Exit, message: Text }
 
-fn read_project(folder: Path) -> Project {
-  file = project_file.parse(io.read_text("{folder}/project.json"))
+fn read_input(path: Path, options: Options) -> Text {
+  if options.history is some(output) and io.is_same_file(path, output.path()) {
+    fail Failure { exit: :bad_input, message: "--history names one of the project's own files" }
+  }
+
+  io.read_text(path)
+}
+
+fn read_project(options: Options) -> Project {
+  folder = options.folder.path()
+  file = project_file.parse(read_input("{folder}/project.json", options))
   loading.load(file, name => {
     path = folder.resolve_inside(name) catch _ {
       fail Mistake { message: "{name} isn't a file in the project's folder" }
     }
 
-    io.read_text(path)
+    read_input(path, options)
   })
 }
 
 fn run(options: Options) -> Exit {
-  project = read_project(options.folder.path()) catch e {
+  project = read_project(options) catch e {
     message = match e {
       Mistake(mistake) => "project.json: {mistake.message}"
       io.Error(error) => "{error}"
+      Failure(failure) => fail failure
     }
 
     fail Failure { exit: :bad_input, message }
@@ -62,6 +76,12 @@ fn run(options: Options) -> Exit {
 
   io.with_stdout(print => print(report(project, forecast))) catch e {
     fail Failure { exit: :output_lost, message: "the report is incomplete: {e}" }
+  }
+
+  if options.history is some(file) {
+    io.save_or_print(file.path(), add => add(history(project, forecast))) catch e {
+      fail Failure { exit: :output_lost, message: "the history wasn't saved: {e}" }
+    }
   }
 
   if forecast.wet_stages() == 0 { :dry } else { :wet }

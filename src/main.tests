@@ -1,5 +1,8 @@
 // These tests run the real main on a simulated machine.
-import server/scenarios { CommandResult, run_command, start_command, write_file }
+import server/scenarios {
+  CommandResult, check_all_or_nothing, check_concurrent, read_file, run_command, start_command,
+  write_file,
+}
 import ./samples { base_asc, project_json }
 
 fn with_tool(scene: fn()) {
@@ -97,4 +100,54 @@ test "a reader that goes away ends the tool with 141" with scenarios {
     process.close_output()
     expect process.wait_for_exit(1m) == 141
   })
+}
+
+const tank_history = """
+  date,Near level m,Near due to pumps m,Far level m,Far due to pumps m,B1 L/s
+  2027-01-01,100.000,0.000,100.000,0.000,
+  2027-01-05,100.000,0.000,100.000,0.000,
+  2027-01-11,100.000,0.000,100.000,0.000,
+  2027-01-21,100.000,0.000,100.000,0.000,10.000
+  2027-01-31,95.685,4.315,100.000,0.000,10.000
+  2027-02-05,93.525,6.475,100.000,0.000,10.000
+  2027-02-10,91.365,8.635,100.000,0.000,10.000
+  2027-02-20,87.045,12.955,100.000,0.000,
+  2027-03-01,87.040,12.960,100.000,0.000,
+
+  """
+
+test "the history has each date's levels and rates" with scenarios {
+  with_tool(() => {
+    expect run_command("tank --history out.csv") == CommandResult { stdout: tank_report }
+    expect read_file("out.csv") == tank_history
+  })
+}
+
+test "the history never replaces an input" with scenarios {
+  input = each("tank/project.json", "tank/./base.asc")
+  with_tool(() => {
+    expect run_command("tank --history {input}")
+      == refusal("--history names one of the project's own files")
+    expect run_command("tank") == CommandResult { stdout: tank_report }
+  })
+}
+
+test "if the history can't be saved, the report is still printed and the exit code is 3"
+    with scenarios {
+  with_tool(() => {
+    result = run_command("tank --history missing/out.csv")
+    expect result.exit_code == 3 and result.stdout == tank_report
+    expect result.stderr.starts_with("dewater: the history wasn't saved: ")
+  })
+}
+
+test "whatever fails, the history is the old one or the new one" with scenarios {
+  with_tool(() => {
+    write_file("out.csv", "old")
+    check_all_or_nothing("tank --history out.csv")
+  })
+}
+
+test "two runs that save the same history don't mix it up" with scenarios {
+  with_tool(() => check_concurrent("tank --history out.csv", "tank --history out.csv"))
 }

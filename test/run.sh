@@ -25,7 +25,8 @@ expect_text err 'no such file or folder'
 expect_exit 0 "$PROGRAM" --help
 expect_text out usage
 
-expect_exit 0 "$PROGRAM" "$example"
+expect_exit 0 "$PROGRAM" "$example" --history history.csv
+expect_text history.csv 'date,Glenroy homestead level m,'
 expect_text out 'Every stage is dry.'
 expect_text out 'Pumps (6 owned, at most 6 running)'
 
