@@ -172,3 +172,16 @@ test "planning a stage never wets an earlier one, and leaves a dry one alone" (s
     if was_dry[stage] { expect schedule.runs == old_runs }
   }
 }
+
+test "with a pump for every site, a stage is wet only if running them all leaves it wet" (
+  seed: u32,
+) {
+  var rng = random.new(u64(seed))
+  var project = random_mine(edit rng)
+  project.pumps_owned = project.sites.size
+  everything = List.filled_by(project.sites.size, site => {
+    Run { site, stage: 0, start: project.sites[site].opens, stop: project.sites[site].closes }
+  })
+
+  expect verdicts(project, plan(project)) == replay(project, everything)
+}
