@@ -40,8 +40,9 @@ pub fn Link.depth(self, level: F64) -> F64 {
 
 // Dupuit's formula, in cubic metres a day.
 pub fn Link.flow(self, from_level: F64, to_level: F64) -> F64 {
-  (from, to) = (@depth(from_level), @depth(to_level))
-  @conductance * (from - to) * (from + to) / 2.0
+  // Subtracting the depths instead would round away a small fall over a deep base.
+  fall = max(from_level, @sill) - max(to_level, @sill)
+  @conductance * fall * (@depth(from_level) + @depth(to_level)) / 2.0
 }
 
 pub fn Aquifer.new(

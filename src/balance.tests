@@ -39,3 +39,11 @@ test "the budget closes in rough ground" (seed: u32) { expect rough_balance(seed
 test "a guess that runs away isn't taken for an answer" {
   expect rough_balance(each(2467, 3312, 4915)) succeeds
 }
+
+test "the budget closes in a wide basin that's only leveling out" {
+  basin = uniform(grid_of(12, 12, 2000.0), sand)
+  first = List.filled_by(144, cell => 50.0 + F64(cell))
+  var levels = copy first
+  for _ in 0..100 { levels = flow.step(basin, [], levels, 365.0).levels }
+  expect Balance(Flows {}, storage_change(basin, first, levels)).tolerance == 1.0
+}

@@ -10,7 +10,8 @@ import ./matrix { Matrix, total_size }
 pub data NoSolution {}
 
 // A step is solved when the water that's unaccounted for, added up over all cells with no
-// canceling, is below this share of the water that moved, or below `negligible_rate`.
+// canceling, is below this share of the rain and the pumping, plus `negligible_rate`. That keeps
+// the water balance well inside its tolerance.
 const accuracy = 1e-7
 const negligible_rate = 1e-6  // A millilitre a day.
 
@@ -47,7 +48,7 @@ fn Equations.judge(self, take levels: List<F64>) -> Guess {
     stored = @aquifer.storage_area(cell) * (levels[cell] - @before[cell]) / @days
     rain = @aquifer.recharge_rate(cell)
     rate += rain - stored
-    turnover += rain + stored.abs()
+    turnover += rain
   }
 
   Guess { levels, error: total_size(surplus), surplus, turnover }
@@ -131,9 +132,17 @@ fn Equations.solve_from(self, start: [F64], pace: Pace) -> List<F64>? {
   var guess = @judge(start)
   for _ in 0..max_iterations {
     if not guess.error.is_finite() { break }
-    slopes = @slopes(guess.levels)
-    allowed = accuracy * guess.turnover + negligible_rate + rounding_error(slopes, guess.levels)
+    allowed = accuracy * guess.turnover + negligible_rate
     if guess.error <= allowed { return guess.levels }
+    slopes = @slopes(guess.levels)
+    noise = allowed + rounding_error(slopes, guess.levels)
+    if guess.error <= noise {
+      // Rounding errors cancel over the grid, but they may hide a loss that doesn't. One more whole
+      // change removes it.
+      last = @move(guess, slopes.solve(guess.surplus, allowed / 2.0), 1.0)
+      return if last.error <= noise { last.levels } else { guess.levels }
+    }
+
     change = slopes.solve(guess.surplus, max(0.003 * guess.error, allowed / 2.0))
     guess = match pace {
       :cautious => try @improve(guess, change)

@@ -149,3 +149,16 @@ test "ground in which the solver once stalled" {
   days = spread(edit rng, 1.0, 365.0)
   expect step(ground, random_bores(edit rng, ground), before, days) succeeds
 }
+
+test "water near sea level, over a deep base, is solved" {
+  gravel = Cell { permeability: 1e5, storage: 0.2, base: -1000.0, recharge: 3e-5 }
+  coast = uniform(grid_of(8, 4, 1.0), gravel, [:west])
+  after = step(coast, [Bore(coast, 5, -200.0, 0.1, 0.1)], [-10.0; 32], 30.0)
+  expect after.rates == [0.1] and after.levels.all(level => (level + 10.0).abs() < 1e-6)
+}
+
+test "light rain on open rock isn't mistaken for rounding" {
+  karst = Cell { permeability: 1e5, storage: 0.01, base: 3000.0, recharge: 1e-5 }
+  levels = unpumped(uniform(grid_of(4, 4, 1.0), karst), [4000.0; 16], 100.0)
+  expect levels.all(level => (level - 4000.1).abs() < 1e-4)
+}
