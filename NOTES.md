@@ -13,3 +13,18 @@
 4. The change in stored water matches inflow minus pumping, within the tolerance that the report gives.
 5. No water crosses a sealing fault.
 6. Pumps are added only for a stage that would be wet, most helpful first, and never at the cost of an earlier stage.
+
+## Other rules
+- A stage's cells are all those that its outline overlaps, however slightly. Water exactly at the margin counts as dry.
+- A date means the start of that day. A stage is checked on its start, its end and each step date between them.
+- A fault follows the nearest cell faces. Where faults share a face, the tighter one counts.
+- A well's level is that of its cell. A neighbor's own pumping isn't modeled.
+- There's no ground surface, so rain on sealed rock raises its level without limit.
+- A level never falls below the aquifer's base, so a stage whose target is below the base is always wet.
+- "Most helpful" means that it leaves the least water above the target, added up over the stage's cells and dates. Among pumps that dry the stage, it's the one that leaves the water lowest.
+- A pump or a move that cuts that total by less than 0.1% isn't made. A change of that size doesn't count as a cost to a stage that's wet anyway.
+- Using few pumps comes before starting them late. The pumps that are added for one stage start together, on a step date, unless a site or a pump isn't free until later.
+- A pump runs until the last stage ends, its site closes or it's moved. It counts as running even while its bore is dry.
+- A move takes no time, and any pump gives its site's capacity. A site holds one pump at a time.
+- A well is marked "still growing" if the drop that's due to the pumps grew in the last step.
+- Refused as mistakes: a site, a well or a stage off the grid, a site on a held edge, a bore wider than a fifth of a cell, a fault that separates no cells, a stage outside the forecast's dates, an initial level below the base, a repeated name, an unknown key, a grid file outside the project's folder, and a `--history` that names an input.
