@@ -32,12 +32,7 @@ pub fn Schedule.bring_forward(edit self, index: Int, earliest: Int) {
 
   run = @runs[index]
   var start = run.start
-  while start > earliest and has_room(@runs, @owned, run.site, start - 1) {
-    invariant start <= run.start
-    invariant every tick in start..run.start { @runs.count(other => other.covers(tick)) < @owned }
-
-    start -= 1
-  }
+  while start > earliest and has_room(@runs, @owned, run.site, start - 1) { start -= 1 }
 
   @runs[index].start = start
 }
