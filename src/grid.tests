@@ -1,5 +1,3 @@
-import arrays
-
 const small = Grid { west: 1000.0, south: 5000.0, cell_size: 10.0, columns: 4, rows: 4 }
 
 // A distance in quarters of a cell, so that points often fall on centers, faces and corners.
@@ -30,9 +28,10 @@ test "an outline leaves out its own notch" {
 }
 
 test "every point inside a triangle is in one of its cells" (corners: [(Quarters, Quarters); 3]) {
-  [a, b, c] = arrays.map(corners, ((x, y)) => point_at(x, y))
+  points = corners.map(((x, y)) => point_at(x, y))
+  (a, b, c) = (points[0], points[1], points[2])
   if (b.0 - a.0) * (c.1 - a.1) == (b.1 - a.1) * (c.0 - a.0) { return }  // It has no inside.
-  cells = small.cells_under([a, b, c])
+  cells = small.cells_under(points)
   for i in 1..16 {
     for j in 1..16 - i {
       (u, v) = (F64(i) / 16.0, F64(j) / 16.0)
