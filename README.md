@@ -29,13 +29,13 @@ The rock is one unconfined layer, stepped by the implicit Euler method. A pump r
 
 Stages are planned in order of their starts. For a wet one, a pump is simulated at every free site, and the one that helps most is added, until the stage is dry. If none can be added, pumps are started sooner or moved, as far as earlier stages allow. The new pumps then get the latest start that still does the job. This search is greedy, so a better plan may exist, even for a stage that it calls wet.
 
-Keep the grid's edges far from the pit and the farms, since a held edge understates the fall near it and a closed one overstates it. On four cores, the example's 1,920 cells take about a second, 10,000 take about 15 seconds, and 40,000 take about two minutes.
+Keep the grid's edges far from the pit and the farms, since a held edge understates the fall near it and a closed one overstates it. On four cores, the example's 1,920 cells take under two seconds, 10,000 take about 15 seconds, and 40,000 take about two minutes.
 
 ## What's checked
 **Proved:**
-- On each date that a stage is checked, it stays dry only if every one of its cells clears the margin, and the report says "dry" only for a stage that stayed so. Finding a stage's cells, and checking it on each of its step dates, are only tested.
+- On each date that a stage is checked, it stays dry only if every one of its cells clears the margin, and its verdict reads "dry" only if it stayed so. Finding a stage's cells, checking it on each of its step dates, and laying out the report are only tested.
 - A pump that draws water in a step still has its cell's water above its intake when that step ends, and its rate is never negative or over its capacity. The further drop inside the bore is only tested.
-- The forecast's schedule never has more pumps running than the project owns.
+- The forecast's schedule never has more pumps running than the project owns. That the simulation follows the schedule is only tested.
 
 **Checked on every run:** storage change matches inflow minus pumping within the reported tolerance, which is one cubic metre plus a millionth of the water that came and went. It's proved that no balance can be made without passing this check. Adding up the volumes is only tested.
 

@@ -186,6 +186,13 @@ pub fn step(aquifer: Aquifer, bores: [Bore], before: [F64], days: F64) -> Step {
     }
   }
 
+  // No pump runs backward, or faster than it can.
+  claim if succeeds {
+    every i, bore in bores {
+      if bore.capacity >= 0.0 { 0.0 <= result.rates[i] <= bore.capacity }
+    }
+  }
+
   levels = Equations { aquifer, bores, before, days }.solve() else fail NoSolution {}
   rates = bores.map(bore => bore.rate(levels[bore.cell]))
   Step { levels, rates }
