@@ -3,7 +3,7 @@ import server/scenarios {
   CommandResult, check_all_or_nothing, check_concurrent, read_file, run_command, start_command,
   write_file,
 }
-import ./samples { base_asc, project_json }
+import ./samples { base_asc, basin_json, project_json }
 
 fn with_tool(scene: fn()) {
   files: List<(Str, [u8])> = [("tank/project.json", project_json), ("tank/base.asc", base_asc)]
@@ -150,4 +150,251 @@ test "whatever fails, the history is the old one or the new one" with scenarios 
 
 test "two runs that save the same history don't mix it up" with scenarios {
   with_tool(() => check_concurrent("tank --history out.csv", "tank --history out.csv"))
+}
+
+fn run_basin(faults: [(Str, Str)], site_at: Str, wells: [(Str, Str)]) -> CommandResult {
+  write_file("tank/project.json", basin_json(faults, site_at, wells))
+  run_command("tank")
+}
+
+test "a site just beyond a sealing fault can't dry the stage" with scenarios {
+  expected = """
+    Fault test, 2027-01-01 to 2027-05-11
+    WET stages: 1 of 1.
+
+    Stages (levels in m)
+    stage     start       end         floor  target  highest water  on
+    95 bench  2027-04-11  2027-05-11  95.00   93.00         100.00  2027-04-11  WET by 7.00 m, in 1 of 1 cell
+
+    Pumps (2 owned, at most 0 running)
+    none
+
+    Neighbors' wells (m)
+    well     at start  greatest fall  on  due to pumps  on
+    Glenroy    100.00           0.00  -           0.00  -
+
+    Water balance (ML)
+    recharge          0.000000
+    in across edges   0.000000
+    out across edges  0.000000
+    pumped            0.000000
+    storage change    0.000000
+    mismatch          0.000000
+    tolerance         0.001000
+
+    """
+  with_tool(() => {
+    result =
+      run_basin([("F1", "[[370, -10], [370, 510]]")], "[390, 250]", [("Glenroy", "[550, 250]")])
+    expect result == CommandResult { exit_code: 1, stdout: expected }
+  })
+}
+
+test "a well just inside a sealing fault falls with the pit" with scenarios {
+  expected = """
+    Fault test, 2027-01-01 to 2027-05-11
+    Every stage is dry.
+
+    Stages (levels in m)
+    stage     start       end         floor  target  highest water  on
+    95 bench  2027-04-11  2027-05-11  95.00   93.00          92.71  2027-04-11  dry
+
+    Pumps (2 owned, at most 1 running)
+    site  added for  start       stop        pumped ML  first L/s  last L/s
+    DW1   95 bench   2027-03-02  2027-05-11    120.960       20.0      20.0
+
+    Neighbors' wells (m)
+    well       at start  greatest fall  on          due to pumps  on
+    Glenroy      100.00          11.60  2027-05-11         11.60  2027-05-11  still growing
+    Kurrajong    100.00           0.00  -                   0.00  -
+
+    Water balance (ML)
+    recharge             0.000000
+    in across edges      0.000000
+    out across edges     0.000000
+    pumped            -120.960000
+    storage change    -120.960000
+    mismatch             0.000000
+    tolerance            0.001121
+
+    """
+  with_tool(() => {
+    result = run_basin([("F1", "[[440, -10], [440, 510]]")], "[150, 250]", [
+      ("Glenroy", "[410, 250]"),
+      ("Kurrajong", "[460, 250]"),
+    ])
+    expect result == CommandResult { stdout: expected }
+  })
+}
+
+test "a site just inside a sealing fault dries the stage, and spares the far side" with scenarios {
+  expected = """
+    Fault test, 2027-01-01 to 2027-05-11
+    Every stage is dry.
+
+    Stages (levels in m)
+    stage     start       end         floor  target  highest water  on
+    95 bench  2027-04-11  2027-05-11  95.00   93.00          92.12  2027-04-11  dry
+
+    Pumps (2 owned, at most 1 running)
+    site  added for  start       stop        pumped ML  first L/s  last L/s
+    DW1   95 bench   2027-03-02  2027-05-11    120.960       20.0      20.0
+
+    Neighbors' wells (m)
+    well       at start  greatest fall  on  due to pumps  on
+    Kurrajong    100.00           0.00  -           0.00  -
+
+    Water balance (ML)
+    recharge             0.000000
+    in across edges      0.000000
+    out across edges     0.000000
+    pumped            -120.960000
+    storage change    -120.960000
+    mismatch             0.000000
+    tolerance            0.001121
+
+    """
+  with_tool(() => {
+    result =
+      run_basin([("F1", "[[440, -10], [440, 510]]")], "[420, 250]", [("Kurrajong", "[550, 250]")])
+    expect result == CommandResult { stdout: expected }
+  })
+}
+
+test "wells on each side of a leaky fault get their own side's fall" with scenarios {
+  expected = """
+    Fault test, 2027-01-01 to 2027-05-11
+    Every stage is dry.
+
+    Stages (levels in m)
+    stage     start       end         floor  target  highest water  on
+    95 bench  2027-04-11  2027-05-11  95.00   93.00          91.80  2027-04-11  dry
+
+    Pumps (2 owned, at most 1 running)
+    site  added for  start       stop        pumped ML  first L/s  last L/s
+    DW1   95 bench   2027-02-20  2027-05-11    138.240       20.0      20.0
+
+    Neighbors' wells (m)
+    well       at start  greatest fall  on          due to pumps  on
+    Glenroy      100.00          11.25  2027-05-11         11.25  2027-05-11  still growing
+    Kurrajong    100.00           3.58  2027-05-11          3.58  2027-05-11  still growing
+
+    Water balance (ML)
+    recharge             0.000000
+    in across edges      0.000000
+    out across edges     0.000000
+    pumped            -138.240000
+    storage change    -138.239999
+    mismatch             0.000001
+    tolerance            0.001138
+
+    """
+  with_tool(() => {
+    result = run_basin([("F1", `[[370, -10], [370, 510]], "leakage": 0.05`)], "[150, 250]", [
+      ("Glenroy", "[360, 250]"),
+      ("Kurrajong", "[390, 250]"),
+    ])
+    expect result == CommandResult { stdout: expected }
+  })
+}
+
+test "a fault through a cell's center parts the wells in that cell" with scenarios {
+  expected = """
+    Fault test, 2027-01-01 to 2027-05-11
+    Every stage is dry.
+
+    Stages (levels in m)
+    stage     start       end         floor  target  highest water  on
+    95 bench  2027-04-11  2027-05-11  95.00   93.00          92.11  2027-04-11  dry
+
+    Pumps (2 owned, at most 1 running)
+    site  added for  start       stop        pumped ML  first L/s  last L/s
+    DW1   95 bench   2027-02-20  2027-05-11    138.240       20.0      20.0
+
+    Neighbors' wells (m)
+    well       at start  greatest fall  on          due to pumps  on
+    Glenroy      100.00          10.97  2027-05-11         10.97  2027-05-11  still growing
+    Kurrajong    100.00           0.00  -                   0.00  -
+
+    Water balance (ML)
+    recharge             0.000000
+    in across edges      0.000000
+    out across edges     0.000000
+    pumped            -138.240000
+    storage change    -138.239999
+    mismatch             0.000001
+    tolerance            0.001138
+
+    """
+  with_tool(() => {
+    result = run_basin([("F1", "[[200, 0], [700, 500]]")], "[150, 250]", [
+      ("Glenroy", "[425, 275]"),
+      ("Kurrajong", "[475, 225]"),
+    ])
+    expect result == CommandResult { stdout: expected }
+  })
+}
+
+test "a fault that ends moves just the wells that it cuts off" with scenarios {
+  expected = """
+    Fault test, 2027-01-01 to 2027-05-11
+    Every stage is dry.
+
+    Stages (levels in m)
+    stage     start       end         floor  target  highest water  on
+    95 bench  2027-04-11  2027-05-11  95.00   93.00          92.07  2027-04-11  dry
+
+    Pumps (2 owned, at most 1 running)
+    site  added for  start       stop        pumped ML  first L/s  last L/s
+    DW1   95 bench   2027-02-20  2027-05-11    138.240       20.0      20.0
+
+    Neighbors' wells (m)
+    well       at start  greatest fall  on          due to pumps  on
+    Glenroy      100.00           6.41  2027-05-11          6.41  2027-05-11  still growing
+    Yarrabee     100.00          11.03  2027-05-11         11.03  2027-05-11  still growing
+    Kurrajong    100.00           4.05  2027-05-11          4.05  2027-05-11  still growing
+
+    Water balance (ML)
+    recharge             0.000000
+    in across edges      0.000000
+    out across edges     0.000000
+    pumped            -138.240000
+    storage change    -138.239999
+    mismatch             0.000001
+    tolerance            0.001138
+
+    """
+  with_tool(() => {
+    result = run_basin([("F1", "[[440, -10], [440, 360]]")], "[150, 250]", [
+      ("Glenroy", "[410, 450]"),
+      ("Yarrabee", "[410, 200]"),
+      ("Kurrajong", "[460, 150]"),
+    ])
+    expect result == CommandResult { stdout: expected }
+  })
+}
+
+test "a well on a fault's line is refused" with scenarios {
+  with_tool(() => {
+    result =
+      run_basin([("F1", "[[440, -10], [440, 510]]")], "[150, 250]", [("Glenroy", "[440, 250]")])
+    expect result == refusal(
+      "project.json: well Glenroy is cut off from every nearby cell's center, with fault F1 in "
+        + "its way; move it, or use smaller cells"
+    )
+  })
+}
+
+test "a site that's squeezed between two faults is refused" with scenarios {
+  with_tool(() => {
+    result = run_basin(
+      [("F1", "[[370, -10], [370, 510]]"), ("F2", "[[430, -10], [430, 510]]")],
+      "[400, 250]",
+      [],
+    )
+    expect result == refusal(
+      "project.json: site DW1 is cut off from every nearby cell's center, with fault F2 in "
+        + "its way; move it, or use smaller cells"
+    )
+  })
 }

@@ -99,3 +99,27 @@ pub const project_json = """
   """
 
 pub const base_asc = "ncols 3 nrows 1 xllcorner 1000 yllcorner 5000 cellsize 100\n0 1 2\n"
+
+// A closed basin of 6 by 5 cells, each 100 m wide, whose stage is the cell at [250, 250]. Its one
+// site is DW1. A fault is its name and its line, which its leakage may follow.
+pub fn basin_json(faults: [(Str, Str)], site_at: Str, wells: [(Str, Str)]) -> Text {
+  fault_list = faults.map(((name, rest)) => "\{\"name\": \"{name}\", \"line\": {rest}}").join(", ")
+  well_list = wells.map(((name, at)) => "\{\"name\": \"{name}\", \"at\": {at}}").join(", ")
+  """
+    \{
+      "name": "Fault test", "start": "2027-01-01", "step_days": 10, "margin_m": 2, "pumps_owned": 2,
+      "grid": \{"west": 0, "south": 0, "cell_size": 100, "columns": 6, "rows": 5},
+      "aquifer": \{
+        "permeability_m_per_day": 2, "storage": 0.05, "base_m": 0, "initial_level_m": 100,
+        "recharge_mm_per_year": 0, "held_edges": []
+      },
+      "faults": [{fault_list}],
+      "sites": [\{"name": "DW1", "at": {site_at}, "intake_m": 40, "capacity_l_per_s": 20}],
+      "stages": [\{
+        "name": "95 bench", "start": "2027-04-11", "end": "2027-05-11", "floor_m": 95,
+        "outline": [[200, 200], [300, 200], [300, 300], [200, 300]]
+      }],
+      "wells": [{well_list}]
+    }
+    """
+}

@@ -36,3 +36,10 @@ sed 's/"pumps_owned": 6/"pumps_owned": 3/' "$example/project.json" > short/proje
 expect_exit 1 "$PROGRAM" short
 expect_text out 'Pumps (3 owned, at most 3 running)'
 expect_text out 'WET by'
+
+# A farm 29 m from the Eastern fault, on the pit's side, falls with the pit.
+cp -R "$example" moved
+sed 's/\[643750, 6381850\]/[643210, 6381850]/' "$example/project.json" > moved/project.json
+expect_exit 0 "$PROGRAM" moved
+grep '^Kurrajong Downs' out | awk '{ print "due to pumps: " $6 }' > well
+expect_text well 'due to pumps: 62.51'
