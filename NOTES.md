@@ -13,6 +13,7 @@
 4. The change in stored water matches inflow minus pumping, within the tolerance that the report gives.
 5. No water crosses a sealing fault.
 6. Pumps are added only for a stage that would be wet, most helpful first, and never at the cost of an earlier stage.
+7. No site draws from, and no well reports the level of, a cell across a fault from where it stands.
 
 ## Other rules
 - A stage's cells are all those that its outline overlaps, however slightly. Water exactly at the margin counts as dry.

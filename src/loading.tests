@@ -1,4 +1,6 @@
-import ./samples { base_asc, project_json }
+import random
+import ./project_file { WellEntry }
+import ./samples { base_asc, basin_json, project_json }
 
 fn load_text(text: Str, raster_text: Str = base_asc) -> Project {
   load(project_file.parse(text), _ => copy raster_text)
@@ -79,5 +81,146 @@ test "damaged files are loaded or refused, with no panic" (position: u16, new_by
   _ = load_text(project_text, raster_text else "") catch e {
     expect not e.message.is_empty()
     return
+  }
+}
+
+// A place in tenths of a cell from the basin's south-west corner. Whole numbers keep the checks
+// below exact, and often fall on centers, faces and each other's lines.
+type Tenths = (Int, Int)
+
+// Where the basin lies on the map, in centimetres. A float can't hold most of these as metres.
+table Frame | west: Int      | south: Int    | tenth: Int {
+  round     | 0              | 0             | 1000
+  surveyed  | 64_000_030     | 638_000_070   | 333
+  farthest  | -1_999_990_001 | 1_999_990_007 | 1
+}
+
+fn Frame.point(self, at: Tenths) -> Point {
+  (F64(@west + at.0 * @tenth) / 100.0, F64(@south + at.1 * @tenth) / 100.0)
+}
+
+// The basin with a sealing fault along each line, named by its position in the list.
+fn Frame.basin(self, lines: [List<Tenths>]) -> ProjectFile {
+  var file = project_file.parse(basin_json([], "[0, 0]", [("W", "[0, 0]")]))
+  (west, south) = @point((0, 0))
+  file.grid = Grid { ..file.grid, west, south, cell_size: F64(@tenth) / 10.0 }
+  file.stages[0].outline = [@point((20, 20)), @point((30, 20)), @point((30, 30))]
+  file.sites[0].diameter_m = 0.01
+  for i, line in lines {
+    file.faults.push(FaultEntry { name: "{i}", line: line.map(at => @point(at)) })
+  }
+
+  file
+}
+
+// Loads the basin with just its site at the point, or else just its well.
+fn load_at(take file: ProjectFile, point: Point, is_site: Bool) -> (Aquifer, Int) {
+  file.sites = if is_site { [SiteEntry { ..file.sites[0], at: point }] } else { [] }
+  file.wells = if is_site { [] } else { [WellEntry { name: "W", at: point }] }
+  project = load(file, _ => copy base_asc)
+  cell = if is_site { project.sites[0].bore.cell } else { project.wells[0].cell }
+  (project.aquifer, cell)
+}
+
+// A place inside the basin, or up to `beyond` outside it.
+fn random_place(edit rng: random.Rng, beyond: Int = -1) -> Tenths {
+  (x, y) = (rng.between(-beyond, 60 + beyond), rng.between(-beyond, 50 + beyond))
+  if x >= 5 and y >= 5 and rng.chance(0.6) { (x - x % 5, y - y % 5) } else { (x, y) }
+}
+
+// 1 if c is to the left of the way from a to b, -1 if it's to the right, and 0 if it's in line.
+fn turn(a: Tenths, b: Tenths, c: Tenths) -> Int {
+  ((b.0 - a.0) * (c.1 - a.1) - (b.1 - a.1) * (c.0 - a.0)).sign()
+}
+
+// Numbers the cells, so that two have the same number if water can pass between them.
+fn compartments(ground: Aquifer) -> List<Int> {
+  var numbers = List.filled_by(ground.cells.size, cell => cell)
+  ground.each_link((a, b, link) => if link.conductance > 0.0 {
+    (from, to) = (numbers[a], numbers[b])
+    numbers = numbers.map(number => if number == from { to } else { number })
+  })
+
+  numbers
+}
+
+test "sites and wells on opposite sides of a sealing fault never share water" (seed: u64) {
+  var rng = random.new(seed)
+  for frame in Frame.all {
+    // The fault crosses the whole basin, with one bend.
+    bend = (rng.between(2, 10) * 5, rng.between(1, 9) * 5)
+    line: List<Tenths> = [(rng.between(0, 12) * 5, -5), bend, (rng.between(0, 12) * 5, 55)]
+    file = frame.basin([line])
+    var west = Set<Int>(), east = Set<Int>()
+    for _ in 0..60 {
+      at = random_place(edit rng)
+      side = if at.1 < bend.1 { turn(line[0], bend, at) } else { turn(bend, line[2], at) }
+      (ground, cell) = load_at(file, frame.point(at), rng.chance(0.5)) catch _ { continue }
+      if side >= 0 { west.add(compartments(ground)[cell]) }
+      if side <= 0 { east.add(compartments(ground)[cell]) }
+    }
+
+    expect not west.has_any(east)
+    expect west.size + east.size > 0
+  }
+}
+
+fn is_on(at: Tenths, a: Tenths, b: Tenths) -> Bool {
+  turn(a, b, at) == 0 and min(a, b) <= at <= max(a, b)
+}
+
+fn meets(from: Tenths, to: Tenths, line: [Tenths]) -> Bool {
+  any i in 1..line.size {
+    (a, b) = (line[i - 1], line[i])
+    (turn(a, b, from) * turn(a, b, to) < 0 and turn(from, to, a) * turn(from, to, b) < 0)
+      or is_on(from, a, b)
+      or is_on(to, a, b)
+      or is_on(a, from, to)
+      or is_on(b, from, to)
+  }
+}
+
+fn center_of(cell: Int) -> Tenths { (cell % 6 * 10 + 5, cell / 6 * 10 + 5) }
+
+// README.md's rule for the cell that a site or a well stands in, tried on every cell of the basin.
+fn model_cell(at: Tenths, own: Int, lines: [List<Tenths>]) -> Int? {
+  reached = List
+    .filled_by(30, cell => cell)
+    .filter(cell => (cell % 6 - own % 6).abs() <= 1 and (cell / 6 - own / 6).abs() <= 1)
+    .filter(cell => not lines.any(line => meets(at, center_of(cell), line)))
+  if reached.has(own) { return own }
+  reached.min_by(cell => {
+    (x, y) = center_of(cell)
+    ((x - at.0).pow(2) + (y - at.1).pow(2), y, x)
+  })
+}
+
+test "among any faults, a site or a well gets the cell that an exact model gives" (seed: u64) {
+  var rng = random.new(seed)
+  for frame in Frame.all {
+    grid = frame.basin([]).grid
+    lines = List
+      .filled_by(rng.below(5), _ => {
+        List.filled_by(rng.between(2, 4), _ => random_place(edit rng, beyond: 10))
+      })
+      .filter(line => not grid.faces_along(line.map(at => frame.point(at))).is_empty())
+    var file = frame.basin(lines)
+    for edit fault in file.faults { fault.leakage = F64(rng.below(3)) / 2.0 }
+    for _ in 0..60 {
+      (at, is_site) = (random_place(edit rng), rng.chance(0.5))
+      own = grid.cell_at(frame.point(at)) else panic("it's inside the basin")
+      expected = model_cell(at, own, lines)
+      (_, cell) = load_at(file, frame.point(at), is_site) catch e {
+        expect expected is none
+        expect e.message.starts_with(if is_site { "site DW1 " } else { "well W " })
+        expect any i in 0..lines.size {
+          e.message.contains("fault {i} ") and meets(at, center_of(own), lines[i])
+        }
+
+        continue
+      }
+
+      expect expected == cell
+    }
   }
 }
