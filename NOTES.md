@@ -19,7 +19,9 @@
 - A stage's cells are all those that its outline overlaps, however slightly. Water exactly at the margin counts as dry.
 - A date means the start of that day. A stage is checked on its start, its end and each step date between them.
 - A fault follows the nearest cell faces. Where faults share a face, the tighter one counts.
-- A well's level is that of its cell. A neighbor's own pumping isn't modeled.
+- In placing a site or a well, lengths within a ten-thousandth of a millimetre count as equal, so that rounding can't decide a touch or a tie.
+- A refusal for reaching no cell names the first listed fault that's between the point and its own cell's center.
+- A well's level is that of the cell that it counts as standing in. A neighbor's own pumping isn't modeled.
 - There's no ground surface, so rain on sealed rock raises its level without limit.
 - A level never falls below the aquifer's base, so a stage whose target is below the base is always wet.
 - "Most helpful" means that it leaves the least water above the target, added up over the stage's cells and dates. Among pumps that dry the stage, it's the one that leaves the water lowest.

@@ -27,6 +27,13 @@ A project is a folder that holds project.json and the grid files that it names. 
 ## How it works
 The rock is one unconfined layer, stepped by the implicit Euler method. A pump runs at its capacity until the water in its bore reaches the intake, and then takes only what flows in. The pit itself drains nothing.
 
+A fault, sealing or leaky, follows the nearest cell faces, and sites and wells are kept on their own side of it:
+- If the straight line from a site or a well to its cell's center neither crosses nor touches a fault's line, it stays in that cell.
+- Otherwise it counts as standing in one of the up to eight cells around that one: the cell with the nearest center that it can reach by such a line. Ties go to the southernmost, then the westernmost. It takes that cell's rock and levels, and a site that lands on a held edge is refused.
+- If it can reach none, as when it's on a fault's line or squeezed between two faults, the project is refused with exit code 2. Move it, or use smaller cells.
+
+Stages are still judged by whole cells, so an outline that ends within a cell of a fault needs a finer grid.
+
 Stages are planned in order of their starts. For a wet one, a pump is simulated at every free site, and the one that helps most is added, until the stage is dry. If none can be added, pumps are started sooner or moved, as far as earlier stages allow. The new pumps then get the latest start that still does the job. This search is greedy, so a better plan may exist, even for a stage that it calls wet.
 
 Keep the grid's edges far from the pit and the farms, since a held edge understates the fall near it and a closed one overstates it. On four cores, the example's 1,920 cells take under two seconds, 10,000 take about 15 seconds, and 40,000 take about two minutes.
@@ -39,4 +46,4 @@ Keep the grid's edges far from the pit and the farms, since a held edge understa
 
 **Checked on every run:** storage change matches inflow minus pumping within the reported tolerance, which is one cubic metre plus a millionth of the water that came and went. It's proved that no balance can be made without passing this check. Adding up the volumes is only tested.
 
-**Only tested:** the levels, against Theis's and Dupuit's solutions and cell by cell in random rough ground; that faults seal; the choice of pumps and dates; reading the files; and the report's figures.
+**Only tested:** the levels, against Theis's and Dupuit's solutions and cell by cell in random rough ground; that faults seal; the cell that a site or a well stands in, against an exact model; the choice of pumps and dates; reading the files; and the report's figures.

@@ -42,6 +42,25 @@ pub fn Grid.is_on_edge(self, cell: Int, edge: Edge) -> Bool {
   }
 }
 
+// The easting and northing of a cell's center.
+pub fn Grid.center(self, cell: Int) -> (F64, F64) {
+  (column, row) = (F64(cell % @columns), F64(cell / @columns))
+  (@west + (column + 0.5) * @cell_size, @south + (row + 0.5) * @cell_size)
+}
+
+// The cells that share a face or a corner with this one, in the order of their numbers.
+pub fn Grid.cells_around(self, cell: Int) -> List<Int> {
+  (x, y) = (cell % @columns, cell / @columns)
+  var cells = List<Int>()
+  for row in max(y - 1, 0)..min(y + 2, @rows) {
+    for column in max(x - 1, 0)..min(x + 2, @columns) {
+      if (column, row) != (x, y) { cells.push(row * @columns + column) }
+    }
+  }
+
+  cells
+}
+
 fn Grid.position(self, point: Point) -> Position {
   Position { x: (point.0 - @west) / @cell_size, y: (point.1 - @south) / @cell_size }
 }
@@ -49,7 +68,8 @@ fn Grid.position(self, point: Point) -> Position {
 fn floor_to_int(x: F64) -> Int { x.floor().to_int() else panic("positions are bounded") }
 
 // Returns none for a point off the grid. A point on a face is in the cell to its east or north,
-// unless that face is the grid's own border.
+// unless that face is the grid's own border. This ignores faults, so a site or a well gets its cell
+// from placement.cell_for.
 pub fn Grid.cell_at(self, point: Point) -> Int? {
   at = @position(point)
   if not (0.0 <= at.x <= F64(@columns) and 0.0 <= at.y <= F64(@rows)) { return none }

@@ -5,6 +5,7 @@ import time { Date }
 import ./aquifer { Aquifer, Cell, Fault }
 import ./bore { Bore }
 import ./grid { Grid, Point }
+import ./placement
 import ./project { Project, Site, Well }
 import ./project_file { FaultEntry, Mistake, ProjectFile, SiteEntry, StageEntry }
 import ./raster
@@ -54,10 +55,10 @@ pub fn load<E>(file: ProjectFile, read_file: fn(Str) -> Text fails E) -> Project
   Project {
     name: file.name,
     stages: file.stages.map(stage => stage_of(stage, file, dates)).sorted_by(stage => stage.first),
-    sites: file.sites.map(site => site_of(site, aquifer, dates)),
+    sites: file.sites.map(site => site_of(site, aquifer, file.faults, dates)),
     wells: file.wells.map(well => Well {
       name: well.name,
-      cell: cell_of(grid, well.at, "well {well.name}"),
+      cell: standing_cell(grid, file.faults, well.at, "well {well.name}"),
     }),
     pumps_owned: file.pumps_owned,
     aquifer,
@@ -99,6 +100,18 @@ fn values_of<E>(
 
 fn cell_of(grid: Grid, point: Point, owner: Str) -> Int {
   grid.cell_at(point) else fail Mistake { message: "{owner} is off the grid, at {point}" }
+}
+
+// The cell that a site or a well counts as standing in.
+fn standing_cell(grid: Grid, faults: [FaultEntry], point: Point, owner: Str) -> Int {
+  own = cell_of(grid, point, owner)
+  if placement.cell_for(grid, faults, point, own) is some(cell) { return cell }
+  fault = faults.first_where(each_fault => placement.is_in_way(grid, each_fault, point, own))
+    else panic("a point keeps its cell unless a fault is in its way")
+  fail Mistake {
+    message: "{owner} is cut off from every nearby cell's center, with fault {fault.name} in its "
+      + "way; move it, or use smaller cells",
+  }
 }
 
 fn fault_on(grid: Grid, entry: FaultEntry) -> Fault {
@@ -162,9 +175,9 @@ fn stage_of(entry: StageEntry, file: ProjectFile, dates: [Date]) -> Stage {
   }
 }
 
-fn site_of(entry: SiteEntry, aquifer: Aquifer, dates: [Date]) -> Site {
+fn site_of(entry: SiteEntry, aquifer: Aquifer, faults: [FaultEntry], dates: [Date]) -> Site {
   owner = "site {entry.name}"
-  cell = cell_of(aquifer.grid, entry.at, owner)
+  cell = standing_cell(aquifer.grid, faults, entry.at, owner)
   if aquifer.is_held[cell] {
     fail Mistake { message: "{owner} is on a held edge, where the level can't fall" }
   }

@@ -65,6 +65,20 @@ test "things in impossible places are refused" {
   expect refusal("Far", "Near") == "two wells are named Near"
 }
 
+test "a site beside a fault has the rock and the edge of the cell that it lands in" {
+  // The fault leaves the middle cell's center to its west, so a site to its east takes cell 2.
+  east = project_json.replace("[1100, ", "[1160, ").replace("[1150, ", "[1180, ")
+  bore = load_text(east).sites[0].bore
+  expect (bore.cell, bore.base) == (2, 2.0)
+  expect load_text(east.replace(`["west"]`, `["east"]`)) fails Mistake {
+    message: "site B1 is on a held edge, where the level can't fall",
+  }
+
+  // This one is in the held cell, but cut off from its center.
+  west = project_json.replace("[1100, ", "[1060, ").replace("[1150, ", "[1080, ")
+  expect load_text(west).sites[0].bore.cell == 1
+}
+
 test "dates out of order are refused" {
   expect refusal("2027-02-20", "2027-02-04") == "stage Cut ends before it starts"
   outside = "stage Cut is outside the forecast, 2027-01-01 to 2027-03-01"

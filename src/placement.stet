@@ -1,0 +1,72 @@
+// Which cell a site or a well stands in.
+//
+// A fault follows the nearest cell faces, so each cell that it cuts belongs wholly to the side that
+// its center is on. A point in the rest of that cell has to take a neighbor on its own side.
+import ./grid { Grid, Point }
+import ./project_file { FaultEntry }
+
+// An easting and a northing. Unlike a Point, a cell's center may be beyond the map's range.
+type Spot = (F64, F64)
+
+data Segment { from: Spot, to: Spot }
+
+// Lengths within this many metres count as equal, which is more than rounding can move a point on
+// the map. Without it, a center on a fault's line could pass for being on one side of it, while the
+// fault's faces put it on the other.
+const rounding = 1e-7
+
+// Returns `own`, the cell that holds the point, if the point can reach its center. Otherwise it's
+// the cell around that one with the nearest center that it can reach, if there is one.
+pub fn cell_for(grid: Grid, faults: [FaultEntry], point: Point, own: Int) -> Int? {
+  if can_reach(grid, faults, point, own) { return own }
+  reached = grid.cells_around(own).filter(cell => can_reach(grid, faults, point, cell))
+  nearest = try reached.min_by(cell => path(grid, point, cell).length())
+
+  // The first of the cells that tie is the southernmost, and then the westernmost.
+  limit = path(grid, point, nearest).length() + rounding
+  reached.first_where(cell => path(grid, point, cell).length() <= limit)
+    else panic("the nearest cell ties with itself")
+}
+
+fn can_reach(grid: Grid, faults: [FaultEntry], point: Point, cell: Int) -> Bool {
+  not faults.any(fault => is_in_way(grid, fault, point, cell))
+}
+
+// Whether the straight line from the point to the cell's center crosses or touches the fault.
+pub fn is_in_way(grid: Grid, fault: FaultEntry, point: Point, cell: Int) -> Bool {
+  way = path(grid, point, cell)
+  any i in 1..fault.line.size {
+    way.meets(Segment { from: fault.line[i - 1], to: fault.line[i] })
+  }
+}
+
+fn path(grid: Grid, point: Point, cell: Int) -> Segment {
+  Segment { from: point, to: grid.center(cell) }
+}
+
+fn Segment.length(self) -> F64 { (@to.0 - @from.0).hypot(@to.1 - @from.1) }
+
+// Either segment may be a single point, and both may lie along one line.
+fn Segment.meets(self, other: Segment) -> Bool {
+  not (@is_west_or_south_of(other)
+    or other.is_west_or_south_of(self)
+    or @is_to_one_side_of(other)
+    or other.is_to_one_side_of(self))
+}
+
+fn Segment.is_west_or_south_of(self, other: Segment) -> Bool {
+  max(@from.0, @to.0) + rounding < min(other.from.0, other.to.0)
+    or max(@from.1, @to.1) + rounding < min(other.from.1, other.to.1)
+}
+
+// Whether both ends are on the same side of the endless line through `other`.
+fn Segment.is_to_one_side_of(self, other: Segment) -> Bool {
+  (from, to) = (other.leftward(@from), other.leftward(@to))
+  touching = rounding * other.length()
+  min(from, to) > touching or max(from, to) < -touching
+}
+
+// How far the spot is to the left of the segment's line, times the segment's length.
+fn Segment.leftward(self, spot: Spot) -> F64 {
+  (@to.0 - @from.0) * (spot.1 - @from.1) - (@to.1 - @from.1) * (spot.0 - @from.0)
+}
