@@ -43,6 +43,7 @@ Keep the grid's edges far from the pit and the farms, since a held edge understa
 - On each date that a stage is checked, it stays dry only if every one of its cells clears the margin, and its verdict reads "dry" only if it stayed so. Finding a stage's cells, checking it on each of its step dates, and laying out the report are only tested.
 - A pump that draws water in a step still has its cell's water above its intake when that step ends, and its rate is never negative or over its capacity. The further drop inside the bore is only tested.
 - The forecast's schedule never has more pumps running than the project owns. That the simulation follows the schedule is only tested.
+- In a project that's accepted, every site and well has a cell whose center it reaches with no fault in its way. Finding whether a fault is in the way, choosing among the cells, and using that cell in the forecast are only tested.
 
 **Checked on every run:** storage change matches inflow minus pumping within the reported tolerance, which is one cubic metre plus a millionth of the water that came and went. It's proved that no balance can be made without passing this check. Adding up the volumes is only tested.
 

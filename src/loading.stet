@@ -27,6 +27,19 @@ table Property           | low: F64  | high: F64 {
 
 // `read_file` returns the text of a grid file that the project names.
 pub fn load<E>(file: ProjectFile, read_file: fn(Str) -> Text fails E) -> Project {
+  // No site or well is given a cell that's across a fault from where it stands.
+  claim if succeeds {
+    result.sites.size == file.sites.size and every i, site in file.sites {
+      placement.can_reach(file.grid, file.faults, site.at, result.sites[i].bore.cell)
+    }
+  }
+
+  claim if succeeds {
+    result.wells.size == file.wells.size and every i, well in file.wells {
+      placement.can_reach(file.grid, file.faults, well.at, result.wells[i].cell)
+    }
+  }
+
   check_names("sites", file.sites.map(site => site.name))
   check_names("stages", file.stages.map(stage => stage.name))
   check_names("wells", file.wells.map(well => well.name))

@@ -18,6 +18,12 @@ const rounding = 1e-7
 // Returns `own`, the cell that holds the point, if the point can reach its center. Otherwise it's
 // the cell around that one with the nearest center that it can reach, if there is one.
 pub fn cell_for(grid: Grid, faults: [FaultEntry], point: Point, own: Int) -> Int? {
+  claim if result is some(cell) { can_reach(grid, faults, point, cell) }
+  claim if can_reach(grid, faults, point, own) { result == own }
+  claim if result is none {
+    not grid.cells_around(own).any(cell => can_reach(grid, faults, point, cell))
+  }
+
   if can_reach(grid, faults, point, own) { return own }
   reached = grid.cells_around(own).filter(cell => can_reach(grid, faults, point, cell))
   nearest = try reached.min_by(cell => path(grid, point, cell).length())
@@ -28,7 +34,7 @@ pub fn cell_for(grid: Grid, faults: [FaultEntry], point: Point, own: Int) -> Int
     else panic("the nearest cell ties with itself")
 }
 
-fn can_reach(grid: Grid, faults: [FaultEntry], point: Point, cell: Int) -> Bool {
+pub fn can_reach(grid: Grid, faults: [FaultEntry], point: Point, cell: Int) -> Bool {
   not faults.any(fault => is_in_way(grid, fault, point, cell))
 }
 
