@@ -26,6 +26,7 @@
 - A level never falls below the aquifer's base, so a stage whose target is below the base is always wet.
 - "Most helpful" means that it leaves the least water above the target, added up over the stage's cells and dates. Among pumps that dry the stage, it's the one that leaves the water lowest.
 - A pump or a move that cuts that total by less than 0.1% isn't made. A change of that size doesn't count as a cost to a stage that's wet anyway.
+- Every run in a plan helps: without it, some stage would be wet, or wetter.
 - Using few pumps comes before starting them late. The pumps that are added for one stage start together, on a step date, unless a site or a pump isn't free until later.
 - A pump runs until the last stage ends, its site closes or it's moved. It counts as running even while its bore is dry.
 - A move takes no time, and any pump gives its site's capacity. A site holds one pump at a time.

@@ -398,3 +398,40 @@ test "a site that's squeezed between two faults is refused" with scenarios {
     )
   })
 }
+
+// C is the strongest, so it's added first. But its intake is at the floor, and once the others are
+// running the water never reaches it.
+const shallow_site_json = """
+  \{
+    "name": "Strip", "start": "2027-01-01", "step_days": 30, "margin_m": 0, "pumps_owned": 3,
+    "grid": \{"west": 0, "south": 0, "cell_size": 100, "columns": 4, "rows": 1},
+    "aquifer": \{
+      "permeability_m_per_day": 5, "storage": 0.01, "base_m": 0, "initial_level_m": 100,
+      "recharge_mm_per_year": 0, "held_edges": []
+    },
+    "sites": [
+      \{"name": "A", "at": [50, 50], "intake_m": 20, "capacity_l_per_s": 1},
+      \{"name": "B", "at": [50, 50], "intake_m": 85, "capacity_l_per_s": 1},
+      \{"name": "C", "at": [150, 50], "intake_m": 90, "capacity_l_per_s": 5}
+    ],
+    "stages": [\{
+      "name": "Cut", "start": "2027-01-31", "end": "2027-04-01", "floor_m": 90,
+      "outline": [[300, 0], [400, 0], [400, 100], [300, 100]]
+    }]
+  }
+  """
+
+test "a pump that later ones leave with nothing to draw isn't planned" with scenarios {
+  with_tool(() => {
+    write_file("tank/project.json", shallow_site_json)
+    result = run_command("tank")
+    expect result.exit_code == 0
+    expect result.stdout.contains("""
+      Pumps (3 owned, at most 2 running)
+      site  added for  start       stop        pumped ML  first L/s  last L/s
+      B     Cut        2027-01-01  2027-04-01      2.592        1.0       0.0
+      A     Cut        2027-01-01  2027-04-01      7.776        1.0       1.0
+
+      """)
+  })
+}

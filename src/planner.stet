@@ -37,6 +37,10 @@ fn Job.spares_earlier_stages(self, new: Trial, before: Trial) -> Bool {
   every i in 0..@stage { is_no_worse(new.watches[i], before.watches[i]) }
 }
 
+fn Job.does_as_well(self, new: Trial, goal: Trial) -> Bool {
+  is_no_worse(new.watches[@stage], goal.watches[@stage]) and @spares_earlier_stages(new, goal)
+}
+
 // Tries each option, and returns the one that helps the stage most, if any does. Of those that dry
 // it, that's the one that leaves the water lowest.
 fn Job.most_helpful(self, options: [Schedule], current: Trial) -> Trial? {
@@ -139,6 +143,29 @@ fn bisect<E>(passing: Int, failing: Int, passes: fn(Int) -> Bool fails E) -> Int
   good
 }
 
+fn without(take schedule: Schedule, index: Int) -> Schedule {
+  claim result.owned == old schedule.owned
+
+  schedule.cancel(index)
+  schedule
+}
+
+// A run that helped when it was added may be of no use beside those that came after it. This
+// cancels runs, newest first, for as long as the stages do as well as in `goal`.
+fn Job.cancel_spare_runs(self, edit schedule: Schedule, goal: Trial) {
+  claim schedule.owned == old schedule.owned
+
+  loop {
+    is_spare = parallel.filled_by(schedule.runs.size, i => {
+      schedule.runs[i].start < schedule.runs[i].stop
+        and @does_as_well(@attempt(without(schedule, i)), goal)
+    })
+
+    newest = is_spare.find_last_where(is_so => is_so) else return
+    schedule = without(schedule, newest)
+  }
+}
+
 fn delayed(take schedule: Schedule, indexes: [Int], tick: Int) -> Schedule {
   claim result.owned == old schedule.owned
 
@@ -152,8 +179,7 @@ fn Job.start_late(self, edit schedule: Schedule, indexes: [Int], limit: Int, goa
 
   if indexes.all(index => schedule.runs[index].start >= limit) { return }
   latest = bisect(0, limit + 1, tick => {
-    trial = @attempt(delayed(schedule, indexes, tick))
-    is_no_worse(trial.watches[@stage], goal.watches[@stage]) and @spares_earlier_stages(trial, goal)
+    @does_as_well(@attempt(delayed(schedule, indexes, tick)), goal)
   })
 
   schedule = delayed(schedule, indexes, latest)
@@ -163,14 +189,17 @@ fn Job.dry_stage(self, edit schedule: Schedule) {
   claim schedule.owned == old schedule.owned
 
   var best = @attempt(schedule)
+  if best.watches[@stage].is_dry { return }
   while not best.watches[@stage].is_dry {
     best = @add_pump(best.schedule, best) else @start_sooner(best) else @move_pump(best) else break
   }
 
-  // The search started everything early. To spare the aquifer, the old runs go back toward their
-  // old dates, and the new ones start together on the latest date that does as well.
   old_starts = schedule.runs.map(run => run.start)
   schedule = copy best.schedule
+  @cancel_spare_runs(edit schedule, best)
+
+  // The search started everything early. To spare the aquifer, the old runs go back toward their
+  // old dates, and the new ones start together on the latest date that does as well.
   for i, start in reverse old_starts { @start_late(edit schedule, [i], start, best) }
   added = List.filled_by(schedule.runs.size - old_starts.size, i => old_starts.size + i)
   @start_late(edit schedule, added, @project.stages[@stage].last, best)

@@ -185,3 +185,30 @@ test "with a pump for every site, a stage is wet only if running them all leaves
 
   expect verdicts(project, plan(project)) == replay(project, everything)
 }
+
+// Whether each stage is dry under `runs`, or else no wetter than under `goal`.
+fn does_as_well(project: Project, runs: [Run], goal: [Run]) -> Bool {
+  theirs = watch_stages(project, goal, project.last_tick())
+  every i, watch in watch_stages(project, runs, project.last_tick()) {
+    watch.excess <= theirs[i].excess
+  }
+}
+
+fn expect_each_run_to_help(project: Project) {
+  schedule = plan(project)
+  rates = simulation.outcome(project, schedule).rates
+  for i in 0..schedule.runs.size {
+    var others = copy schedule.runs
+    _ = others.remove(i)
+    expect not does_as_well(project, others, schedule.runs)
+    expect rates[i].sum() > 0.0
+  }
+}
+
+test "some stage would be wetter without any one of a plan's runs" (seed: u32) {
+  var rng = random.new(u64(seed))
+  var project = random_mine(edit rng)
+  expect_each_run_to_help(project)
+  project.pumps_owned = project.sites.size
+  expect_each_run_to_help(project)
+}

@@ -61,6 +61,13 @@ pub fn Schedule.stop_by(edit self, index: Int, tick: Int) {
   @runs[index].stop = min(run.stop, max(tick, run.start))
 }
 
+// Leaves nothing of a run, and no earlier tick for it to be brought forward to.
+pub fn Schedule.cancel(edit self, index: Int) {
+  claim @owned == old @owned
+
+  @runs[index] = Run { ..@runs[index], start: 0, stop: 0 }
+}
+
 pub fn Schedule.drop_empty_runs(edit self) {
   claim @owned == old @owned
 

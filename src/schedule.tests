@@ -24,6 +24,7 @@ type Change =
   | sooner(Small, Small)
   | later(Small, Small)
   | stop(Small, Small)
+  | cancel(Small)
 
 test "a site never has two pumps at once" (owned: Small, changes: List<Change>) {
   var schedule = Schedule(owned)
@@ -34,6 +35,7 @@ test "a site never has two pumps at once" (owned: Small, changes: List<Change>) 
       :sooner(index, tick) => if index < size { schedule.bring_forward(index, tick) }
       :later(index, tick) => if index < size { schedule.delay(index, tick) }
       :stop(index, tick) => if index < size { schedule.stop_by(index, tick) }
+      :cancel(index) => if index < size { schedule.cancel(index) }
     }
 
     for tick in 0..6 {
