@@ -107,8 +107,7 @@ fn Job.move_pump(self, current: Trial) -> Trial? {
 
   schedule = @brought_forward(copy current.schedule)  // A pump that starts sooner is free sooner.
   runs = schedule.runs
-  var with_spare = Schedule(schedule.owned + 1)
-  for run in runs { with_spare.add(run) }
+  with_spare = schedule.with_fleet(schedule.owned + 1)
   wanted = (try @add_pump(with_spare, current)).schedule.runs[runs.size]
 
   // Each move is made as soon as the earlier stages can do without that pump.
@@ -143,26 +142,29 @@ fn bisect<E>(passing: Int, failing: Int, passes: fn(Int) -> Bool fails E) -> Int
   good
 }
 
-fn without(take schedule: Schedule, index: Int) -> Schedule {
-  claim result.owned == old schedule.owned
+// Cancels a run, and starts the others as early as they could without needing another pump.
+fn Job.without(self, schedule: Schedule, index: Int) -> Schedule {
+  claim result.owned == schedule.owned
 
-  schedule.cancel(index)
-  schedule
+  var others = schedule.with_fleet(schedule.most_running())
+  others.cancel(index)
+  @brought_forward(others).with_fleet(schedule.owned)
 }
 
-// A run that helped when it was added may be of no use beside those that came after it. This
-// cancels runs, newest first, for as long as the stages do as well as in `goal`.
+// A run that helped when it was added may be of no use beside those that came after it, or once
+// the others start sooner. This cancels runs, newest first, for as long as the stages do as well as
+// in `goal`.
 fn Job.cancel_spare_runs(self, edit schedule: Schedule, goal: Trial) {
   claim schedule.owned == old schedule.owned
 
   loop {
     is_spare = parallel.filled_by(schedule.runs.size, i => {
       schedule.runs[i].start < schedule.runs[i].stop
-        and @does_as_well(@attempt(without(schedule, i)), goal)
+        and @does_as_well(@attempt(@without(schedule, i)), goal)
     })
 
     newest = is_spare.find_last_where(is_so => is_so) else return
-    schedule = without(schedule, newest)
+    schedule = @without(schedule, newest)
   }
 }
 

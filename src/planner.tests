@@ -65,11 +65,22 @@ test "a pump goes on to another site when its own closes" {
     == [Run { site: 0, stage: 0, start: 0, stop: 5 }, Run { site: 1, stage: 1, start: 5, stop: 15 }]
 }
 
-test "pumps start as late as still dries their stage" {
+// The first pump could dry both stages by itself, from tick 3.
+fn two_benches() -> Project {
   var project = tanks(1, 3)
   for capacity in [100.0, 50.0] { add_site(edit project, 0, capacity) }
   add_stage(edit project, [0], 96.5, 10, 14)
   add_stage(edit project, [0], 89.75, 14, 18)
+  project
+}
+
+test "one pump that starts early comes before two that start late" {
+  expect plan(two_benches()).runs == [Run { site: 0, stage: 0, start: 3, stop: 18 }]
+}
+
+test "pumps start as late as still dries their stage" {
+  var project = two_benches()
+  project.sites[0].opens = 4
   expect plan(project).runs == [
     Run { site: 0, stage: 0, start: 6, stop: 18 },
     Run { site: 1, stage: 1, start: 9, stop: 18 },
@@ -211,4 +222,20 @@ test "some stage would be wetter without any one of a plan's runs" (seed: u32) {
   expect_each_run_to_help(project)
   project.pumps_owned = project.sites.size
   expect_each_run_to_help(project)
+}
+
+test "in a plan with no moves, no pump could go if the others started as soon as they can" (
+  seed: u32,
+) {
+  var rng = random.new(u64(seed))
+  var project = random_mine(edit rng)
+  project.pumps_owned = project.sites.size
+  for edit site in project.sites { site.closes = 10 }
+  schedule = plan(project)
+  if schedule.most_running() < schedule.runs.size { return }
+  for i in 0..schedule.runs.size {
+    var others = schedule.runs.map(run => Run { ..run, start: project.sites[run.site].opens })
+    _ = others.remove(i)
+    expect not does_as_well(project, others, schedule.runs)
+  }
 }

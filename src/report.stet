@@ -69,7 +69,7 @@ fn verdict_of(stage: Stage, watch: Watch) -> Text {
 
 fn pumps(project: Project, forecast: Forecast) -> Text {
   runs = forecast.schedule.runs
-  most = runs.map(run => runs.count(other => other.covers(run.start))).max() else 0
+  most = forecast.schedule.most_running()
   title = "Pumps ({project.pumps_owned} owned, at most {most} running)\n"
   if runs.is_empty() { return title + "none\n" }
   var rows: List<List<Text>> = [

@@ -20,6 +20,20 @@ pub fn Schedule.new(owned: Size) -> Schedule {
   Schedule { owned, runs: [] }
 }
 
+// The most pumps that run at once.
+pub fn Schedule.most_running(self) -> Size {
+  @runs.map(run => @runs.count(other => other.covers(run.start))).max() else 0
+}
+
+// The same runs, or as much of them as there's room for, with another number of pumps.
+pub fn Schedule.with_fleet(self, owned: Size) -> Schedule {
+  claim result.owned == owned
+
+  var schedule = Schedule(owned)
+  for run in @runs { schedule.add(run) }
+  schedule
+}
+
 // Whether both a pump and the site are free.
 fn has_room(runs: [Run], owned: Size, site: Int, tick: Int) -> Bool {
   runs.count(run => run.covers(tick)) < owned

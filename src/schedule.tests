@@ -44,3 +44,13 @@ test "a site never has two pumps at once" (owned: Small, changes: List<Change>) 
     }
   }
 }
+
+test "a fleet of the most that run at once holds every run, and a smaller one doesn't" (
+  wanted: List<(Small, Small, Small)>,
+) {
+  var schedule = Schedule(6)
+  for (site, start, stop) in wanted { schedule.add(Run { site, stage: 0, start, stop }) }
+  most = schedule.most_running()
+  expect schedule.with_fleet(most).runs == schedule.runs
+  if most > 0 { expect schedule.with_fleet(most - 1).runs != schedule.runs }
+}

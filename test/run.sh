@@ -28,7 +28,13 @@ expect_text out usage
 expect_exit 0 "$PROGRAM" "$example" --history history.csv
 expect_text history.csv 'date,Glenroy homestead level m,'
 expect_text out 'Every stage is dry.'
-expect_text out 'Pumps (6 owned, at most 6 running)'
+expect_text out 'Pumps (6 owned, at most 5 running)'
+
+# The example needs all five of those pumps.
+cp -R "$example" four
+sed 's/"pumps_owned": 6/"pumps_owned": 4/' "$example/project.json" > four/project.json
+expect_exit 1 "$PROGRAM" four
+expect_text out 'WET stages: 1 of 4.'
 
 # With half the fleet, the deeper stages can't be dried.
 cp -R "$example" short
@@ -42,4 +48,4 @@ cp -R "$example" moved
 sed 's/\[643750, 6381850\]/[643210, 6381850]/' "$example/project.json" > moved/project.json
 expect_exit 0 "$PROGRAM" moved
 grep '^Kurrajong Downs' out | awk '{ print "due to pumps: " $6 }' > well
-expect_text well 'due to pumps: 62.51'
+expect_text well 'due to pumps: 58.65'
