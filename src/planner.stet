@@ -151,20 +151,36 @@ fn Job.without(self, schedule: Schedule, index: Int) -> Schedule {
   @brought_forward(others).with_fleet(schedule.owned)
 }
 
+// The same sites with one pump fewer. Those that stop first get a pump first, as early as they
+// could, and the others wait for one to come free.
+fn Job.with_a_pump_fewer(self, schedule: Schedule) -> Schedule {
+  require schedule.most_running() > 0
+  claim result.owned == schedule.owned
+
+  var fewer = Schedule(schedule.most_running() - 1)
+  for run in schedule.runs { fewer.add(Run { ..run, start: run.stop }) }
+  for i in List.filled_by(fewer.runs.size, i => i).sorted_by(i => schedule.runs[i].stop) {
+    fewer.bring_forward(i, @project.sites[fewer.runs[i].site].opens)
+  }
+
+  fewer.with_fleet(schedule.owned)
+}
+
 // A run that helped when it was added may be of no use beside those that came after it, or once
-// the others start sooner. This cancels runs, newest first, for as long as the stages do as well as
-// in `goal`.
-fn Job.cancel_spare_runs(self, edit schedule: Schedule, goal: Trial) {
+// the others start sooner. This does without runs, newest first, and then without pumps, for as
+// long as the stages do as well as in `goal`.
+fn Job.economize(self, edit schedule: Schedule, goal: Trial) {
   claim schedule.owned == old schedule.owned
 
   loop {
-    is_spare = parallel.filled_by(schedule.runs.size, i => {
-      schedule.runs[i].start < schedule.runs[i].stop
-        and @does_as_well(@attempt(@without(schedule, i)), goal)
-    })
+    var options = List<Schedule>()
+    for i, run in reverse schedule.runs {
+      if run.start < run.stop { options.push(@without(schedule, i)) }
+    }
 
-    newest = is_spare.find_last_where(is_so => is_so) else return
-    schedule = @without(schedule, newest)
+    if schedule.most_running() > 1 { options.push(@with_a_pump_fewer(schedule)) }
+    passes = parallel.map(options, option => @does_as_well(@attempt(option), goal))
+    schedule = copy options[passes.find(true) else return]
   }
 }
 
@@ -198,7 +214,7 @@ fn Job.dry_stage(self, edit schedule: Schedule) {
 
   old_starts = schedule.runs.map(run => run.start)
   schedule = copy best.schedule
-  @cancel_spare_runs(edit schedule, best)
+  @economize(edit schedule, best)
 
   // The search started everything early. To spare the aquifer, the old runs go back toward their
   // old dates, and the new ones start together on the latest date that does as well.

@@ -78,6 +78,17 @@ test "one pump that starts early comes before two that start late" {
   expect plan(two_benches()).runs == [Run { site: 0, stage: 0, start: 3, stop: 18 }]
 }
 
+test "a pump starts sooner if it can then go on from a site that closes to the next" {
+  var project = tanks(2, 2)
+  for cell in 0..2 { add_site(edit project, cell, 100.0) }
+  (closing, open) = each((0, 1), (1, 0))
+  project.sites[closing].closes = 8
+  add_stage(edit project, [0, 1], 95.5, 13, 15)
+  schedule = plan(project)
+  expect schedule.most_running() == 1 and verdicts(project, schedule) == [true]
+  expect schedule.runs.has(Run { site: open, stage: 0, start: 8, stop: 15 })
+}
+
 test "pumps start as late as still dries their stage" {
   var project = two_benches()
   project.sites[0].opens = 4
