@@ -250,3 +250,34 @@ test "in a plan with no moves, no pump could go if the others started as soon as
     expect not does_as_well(project, others, schedule.runs)
   }
 }
+
+type Tens = Int where 1 <= it <= 30
+type Capacities = List<Tens> where it.size <= 5
+type Tick = Int where 1 <= it <= 12
+type Fall = Int where 0 <= it <= 40
+
+// In a sealed tank, a pump of ten lowers the water by a tenth of a metre in each step. So the best
+// that some number of pumps can do is to run at the strongest sites from the first day.
+test "a tank gets the fewest pumps that could dry it, and none could start later" (
+  capacities: Capacities,
+  benches: [(Tick, Fall); 3],
+) {
+  var project = tanks(1, 5)
+  for tens in capacities { add_site(edit project, 0, 10.0 * F64(tens)) }
+  for (tick, fall) in benches.sorted() {
+    add_stage(edit project, [0], 100.05 - F64(fall), tick, tick + 1)
+  }
+
+  strongest = capacities.sorted().reversed()
+  schedule = plan(project)
+  for count in 0..=strongest.size {
+    tens = strongest[..count].sum(each_site => Int(each_site))
+    if not benches.all(((tick, fall)) => tens * tick >= 10 * fall) { continue }
+    expect verdicts(project, schedule) == [true, true, true] and schedule.runs.size == count
+    later = schedule.runs.map(run => Run { ..run, start: run.start + 1 })
+    expect count == 0 or not does_as_well(project, later, schedule.runs)
+    return
+  }
+
+  expect verdicts(project, schedule).has(false)
+}
