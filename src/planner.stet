@@ -191,16 +191,29 @@ fn delayed(take schedule: Schedule, indexes: [Int], tick: Int) -> Schedule {
   schedule
 }
 
+fn Job.can_wait(self, schedule: Schedule, indexes: [Int], tick: Int, goal: Trial) -> Bool {
+  @does_as_well(@attempt(delayed(schedule, indexes, tick)), goal)
+}
+
 // Delays these runs together, up to `limit`, for as long as the stages do as well as in `goal`.
 fn Job.start_late(self, edit schedule: Schedule, indexes: [Int], limit: Int, goal: Trial) {
   claim schedule.owned == old schedule.owned
 
   if indexes.all(index => schedule.runs[index].start >= limit) { return }
-  latest = bisect(0, limit + 1, tick => {
-    @does_as_well(@attempt(delayed(schedule, indexes, tick)), goal)
-  })
-
+  latest = bisect(0, limit + 1, tick => @can_wait(schedule, indexes, tick, goal))
   schedule = delayed(schedule, indexes, latest)
+}
+
+// Delays a run that was brought forward. Most can go all the way back, so that's tried first.
+fn Job.put_back(self, edit schedule: Schedule, index: Int, start: Int, goal: Trial) {
+  claim schedule.owned == old schedule.owned
+
+  if schedule.runs[index].start >= start { return }
+  if @can_wait(schedule, [index], start, goal) {
+    schedule.delay(index, start)
+  } else {
+    @start_late(edit schedule, [index], start - 1, goal)
+  }
 }
 
 fn Job.dry_stage(self, edit schedule: Schedule) {
@@ -218,7 +231,7 @@ fn Job.dry_stage(self, edit schedule: Schedule) {
 
   // The search started everything early. To spare the aquifer, the old runs go back toward their
   // old dates, and the new ones start together on the latest date that does as well.
-  for i, start in reverse old_starts { @start_late(edit schedule, [i], start, best) }
+  for i, start in reverse old_starts { @put_back(edit schedule, i, start, best) }
   added = List.filled_by(schedule.runs.size - old_starts.size, i => old_starts.size + i)
   @start_late(edit schedule, added, @project.stages[@stage].last, best)
   schedule.drop_empty_runs()
