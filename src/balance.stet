@@ -27,6 +27,17 @@ pub fn storage_change(aquifer: Aquifer, first: [F64], last: [F64]) -> F64 {
   math.sum(List.filled_by(first.size, i => aquifer.storage_area(i) * (last[i] - first[i])))
 }
 
+// README.md's tolerance: a cubic metre, plus a millionth of the water that came and went.
+spec fn stated_tolerance(flows: Flows) -> F64 {
+  1.0 + 1e-6 * (flows.recharge + flows.edges_in + flows.edges_out + flows.pumped)
+}
+
+// Whether storage change matches inflow minus pumping, within that tolerance.
+spec fn closes(flows: Flows, storage_change: F64) -> Bool {
+  gain = flows.recharge + flows.edges_in - flows.edges_out - flows.pumped
+  (storage_change - gain).abs() <= stated_tolerance(flows)
+}
+
 // A budget that closes.
 pub type Balance {
   pub readonly flows: Flows,
@@ -35,12 +46,14 @@ pub type Balance {
 }
   // Storage change matches inflow minus pumping.
   claim (@storage_change - (@flows.inflow() - @flows.pumped)).abs() <= @tolerance
+  // The tolerance that it reports is the stated one, and the one that it meets.
+  claim @tolerance == stated_tolerance(@flows) and closes(@flows, @storage_change)
 
 pub data Unbalanced { mismatch: F64, tolerance: F64 }
 
-// The tolerance is a cubic metre, plus a millionth of the water that came and went. It doesn't
-// depend on the mismatch.
 pub fn Balance.new(flows: Flows, storage_change: F64) -> Balance {
+  // A budget is refused only if it doesn't close.
+  claim succeeds == closes(flows, storage_change)
   claim if succeeds {
     identical(result.flows, flows) and identical(result.storage_change, storage_change)
   }
