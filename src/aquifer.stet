@@ -2,6 +2,7 @@
 //
 // Here and in the rest of the model, lengths are in metres and times are in days.
 import ./grid { Edge, Face, Grid }
+import ./project_file { Share }
 
 pub data Cell {
   permeability: F64,  // hydraulic conductivity
@@ -11,7 +12,7 @@ pub data Cell {
 }
 
 // `leakage` is the share of the usual flow that gets through.
-pub data Fault { faces: List<Face>, leakage: F64 }
+pub data Fault { faces: List<Face>, leakage: Share }
 
 // The way between two neighboring cells. Only water above the sill, which is the higher of their
 // bases, can pass. So a cell that has drained to its base gives no more.
@@ -40,10 +41,27 @@ pub fn Link.depth(self, level: F64) -> F64 {
 
 // Dupuit's formula, in cubic metres a day.
 pub fn Link.flow(self, from_level: F64, to_level: F64) -> F64 {
+  // A link with no conductance passes no water either way, whatever the levels.
+  claim if @conductance == 0.0 { not (result > 0.0 or result < 0.0) }
+
   // Subtracting the depths instead would round away a small fall over a deep base.
   fall = max(from_level, @sill) - max(to_level, @sill)
   @conductance * fall * (@depth(from_level) + @depth(to_level)) / 2.0
 }
+
+// Leaves a share of the usual flow.
+fn Link.narrow(edit self, share: F64) {
+  @conductance = if share > 0.0 { @conductance * share } else { 0.0 }
+}
+
+spec fn is_shut(east_links: [Link], north_links: [Link], face: Face) -> Bool {
+  match face {
+    :east_of(cell) => east_links.get(cell) is some(link) and link.conductance == 0.0
+    :north_of(cell) => north_links.get(cell) is some(link) and link.conductance == 0.0
+  }
+}
+
+pub spec fn Aquifer.is_sealed(self, face: Face) -> Bool { is_shut(@east_links, @north_links, face) }
 
 pub fn Aquifer.new(
   grid: Grid,
@@ -53,12 +71,35 @@ pub fn Aquifer.new(
 ) -> Aquifer {
   require cells.size == grid.cell_count()
 
+  // No water crosses any face of a sealing fault, whatever other faults share it.
+  claim every fault in faults {
+    fault.leakage > 0.0 or every face in fault.faces { result.is_sealed(face) }
+  }
+
   // Where faults share a face, the tightest one counts.
   var leakage = Map<Face, F64>()
-  for fault in faults {
-    for face in fault.faces {
+  for i, fault in faults {
+    invariant every _, least in leakage { least >= 0.0 }
+    invariant every done in faults[..i] {
+      every face in done.faces { leakage.get(face) is some(least) and least <= done.leakage }
+    }
+
+    for j, face in fault.faces {
+      invariant every _, least in leakage { least >= 0.0 }
+      invariant every done in faults[..i] {
+        every other in done.faces { leakage.get(other) is some(least) and least <= done.leakage }
+      }
+
+      invariant every other in fault.faces[..j] {
+        leakage.get(other) is some(least) and least <= fault.leakage
+      }
+
       leakage[face] = min(fault.leakage, leakage.get(face) else 1.0)
     }
+  }
+
+  prove every fault in faults {
+    every face in fault.faces { leakage.get(face) is some(least) and least <= fault.leakage }
   }
 
   var east_links = List.filled_by(cells.size, i => {
@@ -71,9 +112,13 @@ pub fn Aquifer.new(
   })
 
   for face, share in leakage {
+    invariant every done, left in leakage {
+      _rest.has(done) or left > 0.0 or is_shut(east_links, north_links, done)
+    }
+
     match face {
-      :east_of(cell) => east_links[cell].conductance *= share
-      :north_of(cell) => north_links[cell].conductance *= share
+      :east_of(cell) => east_links[cell].narrow(share)
+      :north_of(cell) => north_links[cell].narrow(share)
     }
   }
 

@@ -1,5 +1,6 @@
 import random
 import ./aquifer { Cell, Fault }
+import ./grid { Edge, Face }
 import ./samples { grid_of, random_bores, rough_ground, sand, spread, uniform }
 
 fn unpumped(ground: Aquifer, before: [F64], days: F64) -> List<F64> {
@@ -41,6 +42,52 @@ test "a sealing fault holds back water, and a leaky one slows it" {
 
   expect after[0] == before
   expect 20.0 < after[1][2] < after[2][2] < 40.0
+}
+
+test "where faults share a face, the tighter one counts" {
+  faults = each([0.25, 0.5], [0.5, 0.25])
+    .map(leakage => { Fault { faces: [:east_of(0), :north_of(1)], leakage } })
+
+  ground = uniform(grid_of(2, 2, 100.0), sand, faults: faults)
+  expect ground.east_links.map(link => link.conductance) == [1.25, 0.0, 5.0, 0.0]
+  expect ground.north_links.map(link => link.conductance) == [5.0, 1.25, 0.0, 0.0]
+}
+
+test "cells that a sealing fault rings keep their own water, whatever goes on outside" (seed: u32) {
+  var rng = random.new(u64(seed))
+  (open, before) = rough_ground(edit rng)
+  grid = open.grid
+  is_inside = open.is_held.map(is_held => not is_held and rng.chance(0.5))
+  var faces = List<Face>()
+  for cell, side in is_inside {
+    if not grid.is_on_edge(cell, :east) and is_inside[cell + 1] != side {
+      faces.push(:east_of(cell))
+    }
+
+    if not grid.is_on_edge(cell, :north) and is_inside[cell + grid.columns] != side {
+      faces.push(:north_of(cell))
+    }
+  }
+
+  // Leaky faults along the same faces mustn't open it again.
+  faults = [rng.float(), 0.0, rng.float()].map(leakage => Fault { faces, leakage })
+  held_edges = Edge.all.filter(edge => {
+    every cell, is_held in open.is_held { is_held or not grid.is_on_edge(cell, edge) }
+  })
+
+  ground = Aquifer(grid, open.cells, held_edges, faults)
+  bores = random_bores(edit rng, ground).filter(bore => not is_inside[bore.cell])
+  days = spread(edit rng, 1.0, 365.0)
+  Step { levels: after, rates } = step(ground, bores, before, days)
+  var unexplained = 0.0, moved = rates.sum() * days
+  for cell, rock in ground.cells {
+    stored = rock.storage * grid.cell_area() * (after[cell] - before[cell])
+    rain = rock.recharge * grid.cell_area() * days
+    moved += stored.abs() + rain
+    if is_inside[cell] { unexplained += stored - rain }
+  }
+
+  expect unexplained.abs() <= 1e-6 * moved + 0.001
 }
 
 test "a ledge drains to its base and no further" {

@@ -40,6 +40,14 @@ pub fn load<E>(file: ProjectFile, read_file: fn(Str) -> Text fails E) -> Project
     }
   }
 
+  // No water crosses a face that a sealing fault follows.
+  claim if succeeds {
+    every fault in file.faults {
+      fault.leakage > 0.0
+        or every face in file.grid.faces_along(fault.line) { result.aquifer.is_sealed(face) }
+    }
+  }
+
   check_names("sites", file.sites.map(site => site.name))
   check_names("stages", file.stages.map(stage => stage.name))
   check_names("wells", file.wells.map(well => well.name))
