@@ -14,6 +14,15 @@ pub fn Forecast.new(project: Project) -> Forecast {
     }
   }
 
+  // A stage is dry just if, with the schedule's pumps and no others, every one of its cells clears
+  // the margin on every one of its dates.
+  claim if succeeds {
+    result.pumped.watches.size == project.stages.size and every i, stage in project.stages {
+      result.pumped.watches[i].is_dry
+        == simulation.stays_dry(project, result.schedule.runs, stage, project.dates.size)
+    }
+  }
+
   schedule = planner.plan(project)
   Forecast { pumped: outcome(project, schedule), unpumped: outcome(project, Schedule(0)), schedule }
 }

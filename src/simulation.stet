@@ -4,23 +4,77 @@ import ./balance { Balance, Flows, storage_change }
 import ./flow { Step }
 import ./project { Project }
 import ./schedule { Run, Schedule }
-import ./stage { Watch }
+import ./stage { Stage, Watch }
 
 // No levels were found for the step that begins on this date.
 pub data Stalled { date: Date }
 
+// The step that begins at `tick`, with a pump at the site of each run that's going then and at no
+// other. It's none if there's no such step.
+spec fn scheduled_step(project: Project, runs: [Run], tick: Int, before: [F64]) -> Step? {
+  going = runs.filter(run => run.start <= tick and tick < run.stop)
+  if runs.size > 1 << 48 or not going.all(run => 0 <= run.site < project.sites.size) { return none }
+  if not (0 <= tick < project.last_tick()) or before.size != project.aquifer.cells.size {
+    return none
+  }
+
+  (bores, days) = (going.map(run => project.sites[run.site].bore), project.step_days(tick))
+  if days > 0.0 and flow.step(project.aquifer, bores, before, days) returns step {
+    step
+  } else {
+    none
+  }
+}
+
+// The levels on a date, if every step before it follows the runs. The claims below are all about
+// these, so none of them could hold of a simulation that ran other pumps.
+pub spec fn levels_on(project: Project, runs: [Run], tick: Int) -> [F64] {
+  if tick <= 0 { return project.initial_levels }
+  before = levels_on(project, runs, tick - 1)
+  if scheduled_step(project, runs, tick - 1, before) is some(step) { step.levels } else { [] }
+}
+
+// Whether every cell of a stage clears the margin, on each of the stage's dates before `end`.
+pub spec fn stays_dry(project: Project, runs: [Run], stage: Stage, end: Int) -> Bool {
+  every tick in 0..end {
+    if stage.first <= tick <= stage.last { stage.is_clear(levels_on(project, runs, tick)) }
+  }
+}
+
 // Steps from the start to the tick `until`, and returns a watch for each stage. `visit` is given
 // each step, with the tick at which it began. Its rates are those of the runs that cover that tick.
 fn simulate(project: Project, runs: [Run], until: Int, visit: fn(Int, Step)) -> List<Watch> {
+  claim if succeeds {
+    result.size == project.stages.size and every i, stage in project.stages {
+      result[i].is_dry == stays_dry(project, runs, stage, until + 1)
+    }
+  }
+
   var levels = copy project.initial_levels, watches = project.stages.map(stage => Watch(stage))
   for tick in 0..=until {
-    for i, edit watch in watches { watch.observe(project.stages[i], tick, levels) }
+    invariant identical(levels, levels_on(project, runs, tick))
+
+    for i, edit watch in watches {
+      invariant watches.size == project.stages.size
+      invariant every j, stage in project.stages {
+        watches[j].is_dry == stays_dry(project, runs, stage, if j < i { tick + 1 } else { tick })
+      }
+
+      watch.observe(project.stages[i], tick, levels)
+    }
+
     if tick == until { break }
     bores = runs.filter(run => run.covers(tick)).map(run => project.sites[run.site].bore)
     step = flow.step(project.aquifer, bores, levels, project.step_days(tick)) catch _ {
       fail Stalled { date: project.dates[tick] }
     }
 
+    prove identical(
+      bores,
+      runs
+        .filter(run => run.start <= tick and tick < run.stop)
+        .map(run => project.sites[run.site].bore),
+    )
     visit(tick, step)
     levels = take step.levels
   }

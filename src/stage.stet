@@ -3,6 +3,13 @@
 // The stage is worked from the tick `first` to the tick `last`, both included.
 pub data Stage { name: Text, cells: List<Int>, floor: F64, margin: F64, first: Int, last: Int }
 
+// Whether every one of the stage's cells clears the margin.
+pub spec fn Stage.is_clear(self, levels: [F64]) -> Bool {
+  every cell in @cells {
+    levels.get(cell) is some(level) and level <= @floor - @margin
+  }
+}
+
 // What has been seen of a stage's water so far.
 pub type Watch {
   pub readonly is_dry: Bool,
