@@ -3,8 +3,20 @@ import ./planner
 import ./project { Project }
 import ./schedule { Schedule }
 import ./simulation { Outcome, outcome }
+import ./stage { Stage }
 
 pub data Forecast { schedule: Schedule, pumped: Outcome, unpumped: Outcome }
+
+// Whether, with the schedule's pumps and no others, every one of a stage's cells clears the margin
+// on every one of its dates.
+pub spec fn Forecast.dries(self, project: Project, stage: Stage) -> Bool {
+  simulation.stays_dry(project, @schedule.runs, stage, project.dates.size)
+}
+
+pub spec fn Forecast.has_true_verdicts(self, project: Project) -> Bool {
+  @pumped.watches.size == project.stages.size
+    and every i, stage in project.stages { @pumped.watches[i].is_dry == @dries(project, stage) }
+}
 
 pub fn Forecast.new(project: Project) -> Forecast {
   // Running pumps never outnumber those that the project owns.
@@ -14,14 +26,7 @@ pub fn Forecast.new(project: Project) -> Forecast {
     }
   }
 
-  // A stage is dry just if, with the schedule's pumps and no others, every one of its cells clears
-  // the margin on every one of its dates.
-  claim if succeeds {
-    result.pumped.watches.size == project.stages.size and every i, stage in project.stages {
-      result.pumped.watches[i].is_dry
-        == simulation.stays_dry(project, result.schedule.runs, stage, project.dates.size)
-    }
-  }
+  claim if succeeds { result.has_true_verdicts(project) }
 
   schedule = planner.plan(project)
   Forecast { pumped: outcome(project, schedule), unpumped: outcome(project, Schedule(0)), schedule }

@@ -53,6 +53,13 @@ fn read_project(options: Options) -> Project {
 }
 
 fn run(options: Options) -> Exit {
+  // The exit code is 0 just if every stage is dry.
+  claim if succeeds {
+    any report(project, forecast) returned _ {
+      (result.code == 0) == every stage in project.stages { forecast.dries(project, stage) }
+    }
+  }
+
   project = read_project(options) catch e {
     message = match e {
       Mistake(mistake) => "project.json: {mistake.message}"

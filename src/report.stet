@@ -12,6 +12,8 @@ pub fn fixed(value: F64, places: Int) -> Text { value.round_to(places).to_fixed(
 fn megalitres(volume: F64, places: Int = 3) -> Text { fixed(volume / 1000.0, places) }
 
 pub fn report(project: Project, forecast: Forecast) -> Text {
+  proved require forecast.has_true_verdicts(project)
+
   sections = [
     summary(project, forecast),
     stages(project, forecast),
@@ -24,37 +26,52 @@ pub fn report(project: Project, forecast: Forecast) -> Text {
 }
 
 fn summary(project: Project, forecast: Forecast) -> Text {
-  name = printf.replace_control_chars(project.name)
-  wet = forecast.wet_stages()
-  verdict = if wet == 0 {
-    "Every stage is dry."
-  } else {
-    "WET stages: {wet} of {project.stages.size}."
-  }
+  proved require forecast.has_true_verdicts(project)
 
+  name = printf.replace_control_chars(project.name)
+  verdict = overall_verdict(project, forecast)
   "{name}, {project.dates[0]} to {project.dates[project.last_tick()]}\n{verdict}\n"
 }
 
+fn overall_verdict(project: Project, forecast: Forecast) -> Text {
+  proved require forecast.has_true_verdicts(project)
+  claim (result == "Every stage is dry.")
+    == every stage in project.stages { forecast.dries(project, stage) }
+
+  wet = forecast.wet_stages()
+  if wet == 0 { "Every stage is dry." } else { "WET stages: {wet} of {project.stages.size}." }
+}
+
 fn stages(project: Project, forecast: Forecast) -> Text {
+  proved require forecast.has_true_verdicts(project)
+
   var rows: List<List<Text>> = [
     ["stage", "start", "end", "floor", "target", "highest water", "on", ""],
   ]
-  for i, stage in project.stages {
-    watch = forecast.pumped.watches[i]
-    rows.push([
-      stage.name,
-      "{project.dates[stage.first]}",
-      "{project.dates[stage.last]}",
-      fixed(stage.floor, 2),
-      fixed(stage.floor - stage.margin, 2),
-      fixed(watch.highest_level, 2),
-      "{project.dates[watch.highest_tick]}",
-      verdict_of(stage, watch),
-    ])
-  }
+  for i in 0..project.stages.size { rows.push(stage_row(project, forecast, i)) }
 
   "Stages (levels in m)\n"
     + unicode.format_table(rows, [:left, :left, :left, :right, :right, :right])
+}
+
+fn stage_row(project: Project, forecast: Forecast, index: Int) -> List<Text> {
+  proved require forecast.has_true_verdicts(project)
+
+  // The word "dry" stands beside a stage's name just if that stage is.
+  claim result.first() == project.stages[index].name
+    and (result.last() == "dry") == forecast.dries(project, project.stages[index])
+
+  (stage, watch) = (project.stages[index], forecast.pumped.watches[index])
+  [
+    stage.name,
+    "{project.dates[stage.first]}",
+    "{project.dates[stage.last]}",
+    fixed(stage.floor, 2),
+    fixed(stage.floor - stage.margin, 2),
+    fixed(watch.highest_level, 2),
+    "{project.dates[watch.highest_tick]}",
+    verdict_of(stage, watch),
+  ]
 }
 
 fn verdict_of(stage: Stage, watch: Watch) -> Text {
