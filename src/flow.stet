@@ -179,6 +179,11 @@ pub fn step(aquifer: Aquifer, bores: [Bore], before: [F64], days: F64) -> Step {
   require before.size == aquifer.cells.size, days > 0.0
   claim if succeeds { result.rates.size == bores.size }
 
+  // Each pump draws what its bore gives at the level that the step ends with.
+  claim if succeeds {
+    every i, bore in bores { result.rates[i] == bore.rate(result.levels[bore.cell]) }
+  }
+
   // A pump that drew any water still has water above its intake when the step ends.
   claim if succeeds {
     every i, bore in bores {

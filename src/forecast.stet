@@ -1,7 +1,7 @@
 // A plan and its results, beside what would have happened with no pumps.
 import ./planner
 import ./project { Project }
-import ./schedule { Schedule }
+import ./schedule { Run, Schedule }
 import ./simulation { Outcome, outcome }
 import ./stage { Stage }
 
@@ -18,11 +18,32 @@ pub spec fn Forecast.has_true_verdicts(self, project: Project) -> Bool {
     and every i, stage in project.stages { @pumped.watches[i].is_dry == @dries(project, stage) }
 }
 
+spec fn Forecast.can_draw(self, project: Project, run: Run, tick: Int, rate: F64) -> Bool {
+  site = project.sites.get(run.site) else return false
+  after = simulation.levels_on(project, @schedule.runs, tick + 1)
+  level = after.get(site.bore.cell) else return false
+  level > site.bore.intake and if site.bore.capacity >= 0.0 { 0.0 < rate <= site.bore.capacity }
+}
+
 pub fn Forecast.new(project: Project) -> Forecast {
   // Running pumps never outnumber those that the project owns.
   claim if succeeds {
     every tick: Int {
       result.schedule.runs.count(run => run.covers(tick)) <= project.pumps_owned
+    }
+  }
+
+  // The figures come from running just the schedule's pumps, and are compared with running none.
+  claim if succeeds {
+    result.pumped.follows(project, result.schedule.runs) and result.unpumped.follows(project, [])
+  }
+
+  // No pump draws outside its run, backward, over its capacity or from below its intake.
+  claim if succeeds {
+    every i, run in result.schedule.runs {
+      every tick, rate in result.pumped.rates[i] {
+        rate == 0.0 or (run.start <= tick < run.stop and result.can_draw(project, run, tick, rate))
+      }
     }
   }
 

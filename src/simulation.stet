@@ -95,21 +95,89 @@ pub data Outcome {
   balance: Balance,
 }
 
+// What a run draws in the step that begins at `tick`: all that its bore gives while the run is
+// going, and nothing at any other time.
+pub spec fn rate_on(project: Project, runs: [Run], run: Run, tick: Int) -> F64 {
+  opaque
+  if not (run.start <= tick < run.stop) { return 0.0 }
+  site = project.sites.get(run.site) else return 0.0
+  level = levels_on(project, runs, tick + 1).get(site.bore.cell) else return 0.0
+  site.bore.rate(level)
+}
+
+// Whether the pumps' rates and the wells' levels are those that come of following the runs.
+pub spec fn Outcome.follows(self, project: Project, runs: [Run]) -> Bool {
+  steps = max(project.last_tick(), 0)
+  has_rates(project, runs, @rates, steps) and has_well_levels(project, runs, @well_levels, steps)
+}
+
+spec fn has_rates(project: Project, runs: [Run], rates: [List<F64>], steps: Int) -> Bool {
+  rates.size == runs.size and every i, run in runs {
+    rates[i].size == steps
+      and every tick, rate in rates[i] { rate == rate_on(project, runs, run, tick) }
+  }
+}
+
+spec fn has_well_levels(project: Project, runs: [Run], levels: [List<F64>], steps: Int) -> Bool {
+  levels.size == project.wells.size and every i, well in project.wells {
+    levels[i].size == steps + 1 and every tick, level in levels[i] {
+      levels_on(project, runs, tick).get(well.cell) is some(in_cell) and identical(level, in_cell)
+    }
+  }
+}
+
+// A run's place among those that are going.
+proof fn has_its_place(runs: [Run], tick: Int, index: Int) {
+  require 0 <= index < runs.size, runs[index].covers(tick)
+
+  spec going = runs.filter(run => run.covers(tick))
+  claim going.get(runs[..index].count(run => run.covers(tick))) == runs[index]
+
+  prove runs == runs[..index] + runs[index..]
+  prove runs[index..] == [runs[index]] + runs[index + 1..]
+}
+
+// A step has rates only for the runs that cover its tick. This gives one for every run.
+fn rates_of_runs(runs: [Run], tick: Int, step: Step) -> List<F64> {
+  List.filled_by(runs.size, i => {
+    if not runs[i].covers(tick) { return 0.0 }
+    step.rates[runs[..i].count(run => run.covers(tick))]
+  })
+}
+
+// Adds each value to the end of its own series.
+fn record(edit series: List<List<F64>>, values: [F64]) {
+  claim series.size == old series.size
+    and every i in 0..series.size { identical(series[i], (old series)[i] + [values[i]]) }
+
+  for i, edit one in series { one.push(values[i]) }
+}
+
 pub fn outcome(project: Project, schedule: Schedule) -> Outcome {
-  var rates = schedule.runs.map(_ => List.filled(project.last_tick(), 0.0))
+  claim if succeeds { result.follows(project, schedule.runs) }
+
+  var rates = schedule.runs.map(_ => List<F64>())
   var well_levels = project.wells.map(well => List.filled(1, project.initial_levels[well.cell]))
   var flows = Flows {}, stored = 0.0
+  spec var done = 0
   watches = simulate(project, schedule.runs, project.last_tick(), (tick, step) => {
-    var running = 0
-    for i, run in schedule.runs {
-      if not run.covers(tick) { continue }
-      rates[i][tick] = step.rates[running]
-      running += 1
+    invariant done == tick
+    invariant has_rates(project, schedule.runs, rates, done)
+    invariant has_well_levels(project, schedule.runs, well_levels, done)
+
+    prove identical(step.levels, levels_on(project, schedule.runs, tick + 1))
+    now = rates_of_runs(schedule.runs, tick, step)
+    prove every i, run in schedule.runs {
+      now[i] == rate_on(project, schedule.runs, run, tick)
+    } by {
+      if run.covers(tick) { has_its_place(schedule.runs, tick, i) }
     }
 
-    for i, well in project.wells { well_levels[i].push(step.levels[well.cell]) }
+    record(edit rates, now)
+    record(edit well_levels, project.wells.map(well => step.levels[well.cell]))
     flows.add(project.aquifer, step, project.step_days(tick))
     stored = storage_change(project.aquifer, project.initial_levels, step.levels)
+    spec done += 1
   })
 
   Outcome { watches, rates, well_levels, balance: Balance(flows, stored) }
