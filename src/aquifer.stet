@@ -79,11 +79,6 @@ pub fn Aquifer.new(
   // Where faults share a face, the tightest one counts.
   var leakage = Map<Face, F64>()
   for i, fault in faults {
-    invariant every _, least in leakage { least >= 0.0 }
-    invariant every done in faults[..i] {
-      every face in done.faces { leakage.get(face) is some(least) and least <= done.leakage }
-    }
-
     for j, face in fault.faces {
       invariant every _, least in leakage { least >= 0.0 }
       invariant every done in faults[..i] {

@@ -25,6 +25,15 @@ table Property           | low: F64  | high: F64 {
   recharge_mm_per_year   | 0.0       | 20_000.0
 }
 
+spec fn is_stage_for(stage: Stage, entry: StageEntry, file: ProjectFile, dates: [Date]) -> Bool {
+  stage.name == entry.name
+    and stage.floor == entry.floor_m
+    and stage.margin == (entry.margin_m else file.margin_m)
+    and dates.get(stage.first) == entry.start
+    and dates.get(stage.last) == entry.end
+    and stage.first <= stage.last
+}
+
 // `read_file` returns the text of a grid file that the project names.
 pub fn load<E>(file: ProjectFile, read_file: fn(Str) -> Text fails E) -> Project {
   // No site or well is given a cell that's across a fault from where it stands.
@@ -45,6 +54,18 @@ pub fn load<E>(file: ProjectFile, read_file: fn(Str) -> Text fails E) -> Project
     every fault in file.faults {
       fault.leakage > 0.0
         or every face in file.grid.faces_along(fault.line) { result.aquifer.is_sealed(face) }
+    }
+  }
+
+  // The rules are kept for the file's own fleet, intakes, floors, margins and dates.
+  claim if succeeds {
+    result.pumps_owned == file.pumps_owned
+      and every i, site in file.sites { result.sites[i].bore.intake == site.intake_m }
+  }
+
+  claim if succeeds {
+    result.stages.size == file.stages.size and every entry in file.stages {
+      any stage in result.stages { is_stage_for(stage, entry, file, result.dates) }
     }
   }
 
@@ -144,8 +165,17 @@ fn fault_on(grid: Grid, entry: FaultEntry) -> Fault {
   Fault { faces, leakage: entry.leakage }
 }
 
+spec fn has_stage_dates(dates: [Date], stages: [StageEntry]) -> Bool {
+  every stage in stages { dates.has(stage.start) and dates.has(stage.end) }
+}
+
 // Regular steps, which are split at each date on which a stage or a site begins or ends.
 fn calendar(file: ProjectFile) -> List<Date> {
+  claim if succeeds { result.is_sorted() and has_stage_dates(result, file.stages) }
+  claim if succeeds {
+    every stage in file.stages { stage.start <= stage.end }
+  }
+
   last_dig = file.stages.map(stage => stage.end).max() else panic("there's at least one stage")
   end = file.end else last_dig
   for stage in file.stages {
@@ -163,23 +193,40 @@ fn calendar(file: ProjectFile) -> List<Date> {
     if i % file.step_days == 0 { dates.push(date) }
   }
 
-  for stage in file.stages { dates.extend([stage.start, stage.end]) }
+  for i, stage in file.stages {
+    invariant has_stage_dates(dates, file.stages[..i])
+
+    dates.extend([stage.start, stage.end])
+  }
+
   for site in file.sites {
+    invariant has_stage_dates(dates, file.stages)
+
     dates.extend([site.opens else file.start, site.closes else end])
   }
 
   dates.retain(date => file.start <= date <= end)
+  prove has_stage_dates(dates, file.stages)
   dates.sort()
+  prove has_stage_dates(dates, file.stages)
   dates.dedup()
   dates
 }
 
 // A date before the forecast counts as its first tick, and one after it as its last.
 fn tick_of(dates: [Date], date: Date) -> Int {
+  claim if dates.is_sorted() and dates.has(date) {
+    dates.get(result) == date and every earlier in 0..result { dates[earlier] < date }
+  }
+
   min(dates.partition_point(each_date => each_date < date), dates.size - 1)
 }
 
 fn stage_of(entry: StageEntry, file: ProjectFile, dates: [Date]) -> Stage {
+  proved require dates.is_sorted() and dates.has(entry.start) and dates.has(entry.end)
+  proved require entry.start <= entry.end
+  claim if succeeds { is_stage_for(result, entry, file, dates) }
+
   for point in entry.outline { _ = cell_of(file.grid, point, "stage {entry.name}") }
   cells = file.grid.cells_under(entry.outline)
   if cells.is_empty() {
@@ -197,6 +244,11 @@ fn stage_of(entry: StageEntry, file: ProjectFile, dates: [Date]) -> Stage {
 }
 
 fn site_of(entry: SiteEntry, aquifer: Aquifer, faults: [FaultEntry], dates: [Date]) -> Site {
+  claim if succeeds {
+    placement.can_reach(aquifer.grid, faults, entry.at, result.bore.cell)
+      and result.bore.intake == entry.intake_m
+  }
+
   owner = "site {entry.name}"
   cell = standing_cell(aquifer.grid, faults, entry.at, owner)
   if aquifer.is_held[cell] {
