@@ -60,6 +60,9 @@ fn run(options: Options) -> Exit {
     }
   }
 
+  // A run that's cut short can't pass for a verdict.
+  claim if fails failure { failure.exit.code >= 2 }
+
   project = read_project(options) catch e {
     message = match e {
       Mistake(mistake) => "project.json: {mistake.message}"
@@ -95,6 +98,9 @@ fn run(options: Options) -> Exit {
 }
 
 fn main() -> u8 {
+  claim every run(_) returned exit { result == exit.code }
+  claim every run(_) failed _ { result >= 2 }
+
   options = cli.read<Options>("dewater") catch e { return cli.report(e) }
   exit = run(options) catch failure {
     return io.report(failure.exit.code, "dewater: {system.unquoted_line(failure.message)}")
