@@ -130,6 +130,71 @@ test "a pump isn't taken from an earlier stage that needs it" {
   expect verdicts(project, plan(project)) == [true, false]
 }
 
+test "a pump is added only if it cuts a wet stage's excess by a thousandth" {
+  // The excess is 50 m, and these would lower the water by 0.045 m and 0.055 m.
+  (capacity, runs) = each((0.45, 0), (0.55, 1))
+  var project = tanks(1, 1)
+  add_site(edit project, 0, capacity)
+  add_stage(edit project, [0], 50.0, 10, 10)
+  expect plan(project).runs.size == runs
+}
+
+test "a stage that's wet anyway is left at most a thousandth wetter, for a later start" {
+  // The excess is about 50 m, and each step's delay adds 0.02 m.
+  var project = tanks(1, 1)
+  add_site(edit project, 0, 2.0)
+  add_stage(edit project, [0], 50.0, 10, 10)
+  expect plan(project).runs == [Run { site: 0, stage: 0, start: 2, stop: 10 }]
+}
+
+test "a pump isn't moved at the cost of a stage that's wet anyway" {
+  var project = tanks(2, 1)
+  add_site(edit project, 0, 10.0)
+  add_site(edit project, 1, 100.0)
+  add_stage(edit project, [0], 50.0, 10, 10)
+  add_stage(edit project, [1], 97.5, 12, 12)
+  expect plan(project).runs == [
+    Run { site: 0, stage: 0, start: 0, stop: 10 },
+    Run { site: 1, stage: 1, start: 10, stop: 12 },
+  ]
+}
+
+test "of two pumps that could each do it all, the more helpful stays" {
+  var project = two_benches()
+  project.sites[1].bore.capacity = 90.0
+  expect sites_of(plan(project)) == [0]
+}
+
+test "only the pump that has to make up for a canceled one starts sooner" {
+  var project = tanks(2, 3)
+  for (cell, capacity) in [(0, 100.0), (1, 100.0), (1, 50.0)] {
+    add_site(edit project, cell, capacity)
+  }
+
+  add_stage(edit project, [0], 96.5, 10, 18)
+  add_stage(edit project, [1], 96.5, 14, 18)
+  add_stage(edit project, [1], 88.5, 18, 18)
+  expect plan(project).runs == [
+    Run { site: 0, stage: 0, start: 6, stop: 18 },
+    Run { site: 1, stage: 1, start: 6, stop: 18 },
+  ]
+}
+
+test "a run isn't canceled if making up for it would take another pump" {
+  var project = tanks(3, 3)
+  for (cell, capacity) in [(0, 100.0), (1, 100.0), (2, 100.0), (2, 50.0)] {
+    add_site(edit project, cell, capacity)
+  }
+
+  for site in 0..2 { project.sites[site].closes = 5 }
+  project.sites[3].opens = 6
+  add_stage(edit project, [0, 1], 95.5, 5, 5)
+  add_stage(edit project, [2], 96.5, 10, 10)
+  add_stage(edit project, [2], 88.75, 14, 14)
+  schedule = plan(project)
+  expect schedule.most_running() == 2 and verdicts(project, schedule) == [true, true, true]
+}
+
 // A small mine in uneven rock, with sites that open and close and stages that overlap.
 fn random_mine(edit rng: random.Rng) -> Project {
   cells = List.filled_by(12, _ => Cell {
