@@ -45,6 +45,44 @@ test "stages are taken in order of their starts" {
   expect load(file, _ => copy base_asc).stages.map(stage => stage.name) == ["Cut", "Last"]
 }
 
+type Day = Int where 0 <= it <= 3000
+type Interval = Int where 1 <= it <= 400
+
+test "the calendar has each step date and each stage's and site's date, and no other" (
+  step_days: Interval,
+  worked: (Day, Day),
+  open: (Day, Day),
+  days_after: Day,
+) {
+  var file = project_file.parse(project_json)
+  start = file.start
+  (first, last) = (min(worked.0, worked.1), max(worked.0, worked.1))
+  (opens, closes) = (min(open.0, open.1) - 10, max(open.0, open.1))
+  end = last + days_after
+  (file.step_days, file.end) = (step_days, start.plus_days(end))
+  file.stages[0].start = start.plus_days(first) else panic("it's in range")
+  file.stages[0].end = start.plus_days(last) else panic("it's in range")
+  file.sites[0].opens = start.plus_days(opens)
+  file.sites[0].closes = start.plus_days(closes)
+
+  project = load(file, _ => copy base_asc)
+  days = project.dates.map(date => time.days_between(start, date))
+  expect days == List.filled_by(end + 1, day => day).filter(day => {
+    day % step_days == 0 or [first, last, opens, closes, end].has(day)
+  })
+
+  site = project.sites[0]
+  expect (days[site.opens], days[site.closes]) == (opens.clamp(0, end), min(closes, end))
+}
+
+test "two sites or two stages can't have one name" {
+  var file = project_file.parse(project_json)
+  list = each("sites", "stages")
+  if list == "sites" { file.sites.push(file.sites[0]) } else { file.stages.push(file.stages[0]) }
+  name = if list == "sites" { "B1" } else { "Cut" }
+  expect load(file, _ => copy base_asc) fails Mistake { message: "two {list} are named {name}" }
+}
+
 test "rock that can't exist is refused" {
   expect refusal("0.1,", "0,") == "storage must be 0.000001 to 1"
   expect refusal("0.1,", "[],") == "storage must be a number or a file's name"
