@@ -1,8 +1,8 @@
 import random
-import ./aquifer { Aquifer, Cell, Fault }
+import ./aquifer { Cell, Fault }
 import ./flow
-import ./grid { Edge, Face }
-import ./samples { add_site, add_stage, grid_of, project_on, sand, spread, uniform }
+import ./grid { Face }
+import ./samples { add_site, add_stage, grid_of, project_on, random_mine, sand, uniform }
 
 // A row of sealed cells, over 20 steps. A pump of 100 lowers its own cell by a metre in each step.
 fn tanks(count: Int, pumps_owned: Size) -> Project {
@@ -193,31 +193,6 @@ test "a run isn't canceled if making up for it would take another pump" {
   add_stage(edit project, [2], 88.75, 14, 14)
   schedule = plan(project)
   expect schedule.most_running() == 2 and verdicts(project, schedule) == [true, true, true]
-}
-
-// A small mine in uneven rock, with sites that open and close and stages that overlap.
-fn random_mine(edit rng: random.Rng) -> Project {
-  cells = List.filled_by(12, _ => Cell {
-    ..sand,
-    permeability: spread(edit rng, 0.05, 5.0),
-    recharge: 0.002 * rng.float(),
-  })
-
-  held: List<Edge> = if rng.chance(0.5) { [:west] } else { [] }
-  var project = project_on(Aquifer(grid_of(4, 3, 50.0), cells, held, []), 10, rng.below(4))
-  for i in 0..rng.below(6) {
-    cell = 4 * rng.below(3) + rng.between(1, 3)
-    add_site(edit project, cell, spread(edit rng, 100.0, 3000.0), 60.0 + 40.0 * rng.float())
-    if rng.chance(0.3) { project.sites[i].opens = rng.below(5) }
-    if rng.chance(0.3) { project.sites[i].closes = rng.between(5, 10) }
-  }
-
-  for first in List.filled_by(rng.between(1, 3), _ => rng.below(10)).sorted() {
-    pit = List.filled_by(2, _ => 4 * rng.below(3) + rng.between(2, 3))
-    add_stage(edit project, pit, 101.0 - 12.0 * rng.float(), first, rng.between(first, 10))
-  }
-
-  project
 }
 
 // Steps through the schedule afresh, checking the pumps as it goes, and says which stages were dry.

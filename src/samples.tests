@@ -74,6 +74,31 @@ pub fn add_stage(edit project: Project, cells: [Int], target: F64, first: Int, l
   project.stages.push(Stage { name, cells, floor: target + 2.0, margin: 2.0, first, last })
 }
 
+// A small mine in uneven rock, with sites that open and close and stages that overlap.
+pub fn random_mine(edit rng: random.Rng) -> Project {
+  cells = List.filled_by(12, _ => Cell {
+    ..sand,
+    permeability: spread(edit rng, 0.05, 5.0),
+    recharge: 0.002 * rng.float(),
+  })
+
+  held: List<Edge> = if rng.chance(0.5) { [:west] } else { [] }
+  var project = project_on(Aquifer(grid_of(4, 3, 50.0), cells, held, []), 10, rng.below(4))
+  for i in 0..rng.below(6) {
+    cell = 4 * rng.below(3) + rng.between(1, 3)
+    add_site(edit project, cell, spread(edit rng, 100.0, 3000.0), 60.0 + 40.0 * rng.float())
+    if rng.chance(0.3) { project.sites[i].opens = rng.below(5) }
+    if rng.chance(0.3) { project.sites[i].closes = rng.between(5, 10) }
+  }
+
+  for first in List.filled_by(rng.between(1, 3), _ => rng.below(10)).sorted() {
+    pit = List.filled_by(2, _ => 4 * rng.below(3) + rng.between(2, 3))
+    add_stage(edit project, pit, 101.0 - 12.0 * rng.float(), first, rng.between(first, 10))
+  }
+
+  project
+}
+
 // A project with every part of the format in it. Its western cell is held, and a fault seals that
 // off. The pump lowers the other two cells by 0.432 m a day.
 pub const project_json = """
