@@ -4,6 +4,7 @@
 - **How long must a stage stay dry?** The spec says "before each new level is dug". Here it has to be dry from its start date to its end date, so that a pit can't refill while people work in it.
 - **Is a farm's drop measured from today's level, or from what it would have been with no mine?** Both are reported.
 - **What if the pumps can't dry a stage?** The pumps that help are still planned, and the stage is reported as wet. The calendar is never moved.
+- **Should a pump be moved to save one, while others stand idle?** Here it isn't: a plan saves pumps by starting them sooner, and moves one only when none is free. So a smaller fleet sometimes dries every stage too, as in about one in twenty of the tests' random mines that dry with several pumps. Searching for those plans as well took about half as long again.
 - **Is one layer enough?** The spec gives one grid, so the rock is one unconfined aquifer. Perched water and pressure under the floor aren't modeled.
 
 ## Rules that must always hold
@@ -27,7 +28,8 @@
 - "Most helpful" means that it leaves the least water above the target, added up over the stage's cells and dates. Among pumps that dry the stage, it's the one that leaves the water lowest.
 - A pump or a move that cuts that total by less than 0.1% isn't made. A change of that size doesn't count as a cost to a stage that's wet anyway.
 - Every run in a plan helps: without it, some stage would be wet, or wetter.
-- Using few pumps comes before starting them late. The pumps that are added for one stage start together, on a step date, unless a site or a pump isn't free until later.
+- Using few pumps comes before starting them late, across stages too, so a later stage can bring an earlier one's pump forward or take its place. Of the runs that could be done without, the last one added goes first.
+- The pumps that are added for one stage start together, on a step date, unless a site or a pump isn't free until later.
 - A pump runs until the last stage ends, its site closes or it's moved. It counts as running even while its bore is dry.
 - A move takes no time, and any pump gives its site's capacity. A site holds one pump at a time.
 - A well is marked "still growing" if the drop that's due to the pumps grew in the last step.

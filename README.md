@@ -34,17 +34,23 @@ A fault, sealing or leaky, follows the nearest cell faces, and sites and wells a
 
 Stages are still judged by whole cells, so an outline that ends within a cell of a fault needs a finer grid.
 
-Stages are planned in order of their starts. For a wet one, a pump is simulated at every free site, and the one that helps most is added, until the stage is dry. If none can be added, pumps are started sooner or moved, as far as earlier stages allow. The new pumps then get the latest start that still does the job. This search is greedy, so a better plan may exist, even for a stage that it calls wet.
+Stages are planned in order of their starts. For a wet one, a pump is simulated at every free site, and the one that helps most is added, until the stage is dry. If none can be added, pumps are started sooner or moved, as far as earlier stages allow. A run is then canceled if the stages do as well without it, even if the others have to start sooner, and a pump is saved if one can go on from a site that closes. The new pumps then get the latest start that still does the job. This search is greedy, so a better plan may exist, even for a stage that it calls wet. It doesn't move a pump while another is free, so to see whether moves would let you do with fewer, lower `pumps_owned`.
 
-Keep the grid's edges far from the pit and the farms, since a held edge understates the fall near it and a closed one overstates it. On four cores, the example's 1,920 cells take under two seconds, 10,000 take about 15 seconds, and 40,000 take about two minutes.
+Keep the grid's edges far from the pit and the farms, since a held edge understates the fall near it and a closed one overstates it. On four cores, the example's 1,920 cells take under two seconds, 12,000 take about 15 seconds, and 40,000 take two to four minutes.
 
 ## What's checked
-**Proved:**
-- On each date that a stage is checked, it stays dry only if every one of its cells clears the margin, and its verdict reads "dry" only if it stayed so. Finding a stage's cells, checking it on each of its step dates, and laying out the report are only tested.
-- A pump that draws water in a step still has its cell's water above its intake when that step ends, and its rate is never negative or over its capacity. The further drop inside the bore is only tested.
-- The forecast's schedule never has more pumps running than the project owns. That the simulation follows the schedule is only tested.
-- In a project that's accepted, every site and well has a cell whose center it reaches with no fault in its way. Finding whether a fault is in the way, choosing among the cells, and using that cell in the forecast are only tested.
+**Proved,** for any run that finishes:
+- The forecast steps through every date of its calendar with a pump at just the sites that the schedule has running. The stages' verdicts, the pumps' rates and the wells' levels all come from those steps, and the wells are compared with steps that have no pumps. That a step finds the right levels is only tested.
+- A stage's row reads "dry" exactly when every one of its cells clears the margin on every date of the calendar from the stage's start to its end. The summary says "Every stage is dry", and a forecast exits with 0, only if they all do. Every stage in the file is judged, by its own floor, margin, start and end. Finding a stage's cells, the step dates between its start and end, and putting the rows on the page are only tested.
+- A pump draws only during its run. If it draws in a step, its cell's water is still above the file's intake when that step ends, and its rate is never negative or over its capacity. Converting the capacity from L/s, and the further drop inside the bore, are only tested.
+- The schedule never has more pumps running than the file says are owned.
+- Every face that a sealing fault follows is shut, whatever other faults share it, and a shut face passes no water at any levels. That those faces leave no gap along the fault, and that the solver moves water only by the faces' own flows, are only tested.
+- In a project that's accepted, every site and well has a cell whose center it reaches with no fault in its way. Finding whether a fault is in the way, and choosing among the cells, are only tested.
 
-**Checked on every run:** storage change matches inflow minus pumping within the reported tolerance, which is one cubic metre plus a millionth of the water that came and went. It's proved that no balance can be made without passing this check. Adding up the volumes is only tested.
+**Checked on every run:** storage change matches inflow minus pumping within the reported tolerance, which is one cubic metre plus a millionth of the water that came and went. It's proved that the tolerance is just that, and that a balance is accepted exactly when it's within it. Adding up the volumes and the storage change is only tested.
 
-**Only tested:** the levels, against Theis's and Dupuit's solutions and cell by cell in random rough ground; that faults seal; the cell that a site or a well stands in, against an exact model; the choice of pumps and dates; reading the files; and the report's figures.
+**Only tested:**
+- The levels, against Theis's and Dupuit's solutions and cell by cell in random rough ground, and that cells ringed by a sealing fault keep their own water.
+- The cell that a site or a well stands in, and the calendar, against exact models.
+- The choice of pumps and dates. In random mines, planning a stage never wets an earlier one, every run helps, and in a plan with no moves no pump could be saved by starting the others sooner. In a single sealed cell, the plan has the fewest pumps that could dry it.
+- Reading the files, and the figures in the report and the history.
