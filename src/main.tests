@@ -374,6 +374,15 @@ test "a fault that ends moves just the wells that it cuts off" with scenarios {
   })
 }
 
+test "a site can't dry a stage through the place where two sealing faults meet" with scenarios {
+  line = each("[[0, 300], [300, 0]]", "[[300, 0], [0, 300]]")
+  with_tool(() => {
+    result = run_basin([("F1", line), ("F2", "[[150, 150], [600, 150]]")], "[350, 50]", [])
+    expect result.exit_code == 1 and result.stdout.contains("  WET by 7.00 m, in 1 of 1 cell\n")
+    expect result.stdout.contains("Pumps (2 owned, at most 0 running)\nnone\n")
+  })
+}
+
 test "a well on a fault's line is refused" with scenarios {
   with_tool(() => {
     result =
