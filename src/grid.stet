@@ -26,6 +26,10 @@ pub type Edge = west | east | south | north
 // The boundary between a cell and its eastern or northern neighbor.
 pub type Face = east_of(Int) | north_of(Int)
 
+// Lengths within this many metres count as equal, which is more than rounding can move a point on
+// the map.
+pub const rounding = 1e-7
+
 // A position in cell widths from the grid's south-west corner.
 data Position { x: F64, y: F64 }
 
@@ -113,6 +117,9 @@ fn cuts_cell(center: Position, a: Position, b: Position) -> Bool {
 
 // Returns the faces that follow a line, which may run off the grid. They are found by walking from
 // one cell corner to the next, so they have no gap even where the line hits a cell's center.
+//
+// Every line counts as lying a hair east of where it's drawn, and a far smaller one north. So all
+// the lines that meet at a center agree on which side of them it is, and leave no gap between them.
 pub fn Grid.faces_along(self, trace: [Point]) -> List<Face> {
   var faces = List<Face>()
   for i in 1..trace.size {
@@ -123,14 +130,18 @@ pub fn Grid.faces_along(self, trace: [Point]) -> List<Face> {
 }
 
 fn Grid.walk(self, from: Position, to: Position, edit faces: List<Face>) {
-  var x = floor_to_int(from.x + 0.5), y = floor_to_int(from.y + 0.5)
-  (last_x, last_y) = (floor_to_int(to.x + 0.5), floor_to_int(to.y + 0.5))
+  // This has to stay under `rounding`. A center whose side it decides then touches the line, and so
+  // no site or well is placed there.
+  hair = rounding / 2.0 / @cell_size
+  var x = floor_to_int(from.x + 0.5 + hair), y = floor_to_int(from.y + 0.5 + hair)
+  (last_x, last_y) = (floor_to_int(to.x + 0.5 + hair), floor_to_int(to.y + 0.5 + hair))
   (step_x, step_y) = ((last_x - x).sign(), (last_y - y).sign())
+  head_start = F64(step_x) * hair * (to.x - from.x).hypot(to.y - from.y)
   while x != last_x or y != last_y {
     // Go the way in which the line first comes nearer to another corner.
     x_turn = (F64(x) + F64(step_x) / 2.0 - from.x).abs() * (to.y - from.y).abs()
     y_turn = (F64(y) + F64(step_y) / 2.0 - from.y).abs() * (to.x - from.x).abs()
-    if y == last_y or (x != last_x and x_turn <= y_turn) {
+    if y == last_y or (x != last_x and x_turn <= y_turn + head_start) {
       column = min(x, x + step_x)
       if 0 <= column < @columns and 0 < y < @rows {
         faces.push(:north_of((y - 1) * @columns + column))

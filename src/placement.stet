@@ -2,18 +2,13 @@
 //
 // A fault follows the nearest cell faces, so each cell that it cuts belongs wholly to the side that
 // its center is on. A point in the rest of that cell has to take a neighbor on its own side.
-import ./grid { Grid, Point }
+import ./grid { Grid, Point, rounding }
 import ./project_file { FaultEntry }
 
 // An easting and a northing. Unlike a Point, a cell's center may be beyond the map's range.
 type Spot = (F64, F64)
 
 data Segment { from: Spot, to: Spot }
-
-// Lengths within this many metres count as equal, which is more than rounding can move a point on
-// the map. Without it, a center on a fault's line could pass for being on one side of it, while the
-// fault's faces put it on the other.
-const rounding = 1e-7
 
 // Returns `own`, the cell that holds the point, if the point can reach its center. Otherwise it's
 // the cell around that one with the nearest center that it can reach, if there is one.
