@@ -27,6 +27,12 @@ test "an outline leaves out its own notch" {
   expect small.cells_under(corners.map(((x, y)) => point_at(x, y))) == [0, 1, 2, 4, 6]
 }
 
+test "an outline that goes around its middle twice still takes it" {
+  crest = [point_at(0, 0), point_at(16, 0), point_at(16, 16), point_at(0, 16), point_at(0, 0)]
+  toe = [point_at(3, 3), point_at(13, 3), point_at(13, 13), point_at(3, 13), point_at(3, 3)]
+  expect small.cells_under(crest + each(crest, toe)).size == 16
+}
+
 test "every point inside a triangle is in one of its cells" (corners: [(Quarters, Quarters); 3]) {
   points = corners.map(((x, y)) => point_at(x, y))
   (a, b, c) = (points[0], points[1], points[2])
