@@ -48,6 +48,27 @@ test "every point inside a triangle is in one of its cells" (corners: [(Quarters
   }
 }
 
+type Triangle = [(Quarters, Quarters); 3]
+
+// Its corners in the given direction, with the first again at the end.
+fn ring_of(corners: Triangle, is_clockwise: Bool) -> List<Point> {
+  (a, b, c) = (corners[0], corners[1], corners[2])
+  turns_right = (b.0 - a.0) * (c.1 - a.1) < (b.1 - a.1) * (c.0 - a.0)
+  ring = [a, b, c, a].map(((x, y)) => point_at(x, y))
+  if turns_right == is_clockwise { copy ring } else { ring.reversed() }
+}
+
+test "an outline takes every cell that any of its loops does" (
+  loops: List<Triangle>,
+  is_clockwise: Bool,
+) {
+  rings = loops.map(corners => ring_of(corners, is_clockwise))
+
+  // The outline sets out from one point to each ring, and comes back the same way.
+  cells = small.cells_under(rings.flat_map(ring => ring + [point_at(0, 0)]))
+  for ring in rings { expect small.cells_under(ring).all(cell => cells.has(cell)) }
+}
+
 test "a line follows the nearest faces, and stops where it ends" {
   expect small.faces_along([point_at(7, -40), point_at(7, 8)]) == [:east_of(1), :east_of(5)]
   expect small.faces_along([point_at(0, 4), point_at(4, 4)]) == [:north_of(0)]
