@@ -91,7 +91,7 @@ pub fn Grid.cells_under(self, outline: [Point]) -> List<Int> {
     near = sides.filter(((a, b)) => max(a.y, b.y) >= south and min(a.y, b.y) <= south + 1.0)
     for column in 0..@columns {
       center = Position { x: F64(column) + 0.5, y: south + 0.5 }
-      is_inside = near.count(((a, b)) => passes_east_of(center, a, b)) % 2 == 1
+      is_inside = near.sum(((a, b)) => winding(center, a, b)) != 0
       if is_inside or near.any(((a, b)) => cuts_cell(center, a, b)) {
         cells.push(row * @columns + column)
       }
@@ -101,9 +101,12 @@ pub fn Grid.cells_under(self, outline: [Point]) -> List<Int> {
   cells
 }
 
-fn passes_east_of(point: Position, a: Position, b: Position) -> Bool {
-  (a.y <= point.y) != (b.y <= point.y)
+// 1 if the side from a to b goes north past the point's east, -1 if it goes south, and otherwise 0.
+// Over a whole outline, that adds up to the number of times that it goes around the point.
+fn winding(point: Position, a: Position, b: Position) -> Int {
+  passes_east = (a.y <= point.y) != (b.y <= point.y)
     and a.x + (b.x - a.x) * (point.y - a.y) / (b.y - a.y) > point.x
+  if not passes_east { 0 } else if a.y < b.y { 1 } else { -1 }
 }
 
 // Whether the segment from a to b enters the cell with this center.

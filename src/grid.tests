@@ -27,6 +27,12 @@ test "an outline leaves out its own notch" {
   expect small.cells_under(corners.map(((x, y)) => point_at(x, y))) == [0, 1, 2, 4, 6]
 }
 
+test "a ring that's drawn the other way around is a hole" {
+  crest = [point_at(0, 0), point_at(12, 0), point_at(12, 12), point_at(0, 12), point_at(0, 0)]
+  hole = [point_at(4, 4), point_at(4, 8), point_at(8, 8), point_at(8, 4), point_at(4, 4)]
+  expect small.cells_under(crest[..] + hole) == [0, 1, 2, 4, 6, 8, 9, 10]
+}
+
 test "an outline that goes around its middle twice still takes it" {
   crest = [point_at(0, 0), point_at(16, 0), point_at(16, 16), point_at(0, 16), point_at(0, 0)]
   toe = [point_at(3, 3), point_at(13, 3), point_at(13, 13), point_at(3, 13), point_at(3, 3)]
