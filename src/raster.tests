@@ -37,3 +37,8 @@ test "a file that doesn't fit the grid is refused" {
   expect refusal("-6.5", "-9999.0") == "row 2, column 3 has no data"
   expect refusal("1 2 3", "1 nan 3") == "row 1, column 2 isn't a number"
 }
+
+test "-9999 is a gap even if the header doesn't say so" {
+  text = sample.replace("NODATA_value -9999\n", "").replace("-6.5", "-9999")
+  expect parse(text, small) fails BadRaster { reason: "row 2, column 3 has no data" }
+}
