@@ -34,4 +34,5 @@
 - A pump runs until the last stage ends, its site closes or it's moved. It counts as running even while its bore is dry.
 - A move takes no time, and any pump gives its site's capacity. A site holds one pump at a time.
 - A well is marked "still growing" if the drop that's due to the pumps grew in the last step.
+- In a grid file with no `NODATA_value` line, -9999 is a gap, as in Esri's format.
 - Refused as mistakes: a site, a well or a stage off the grid, a site on a held edge, a bore wider than a fifth of a cell, a fault that separates no cells, a stage outside the forecast's dates, an initial level below the base, a repeated name, an unknown key, a grid file outside the project's folder, and a `--history` that names an input.

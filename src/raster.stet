@@ -7,6 +7,9 @@ const header_names: List<Text> = [
   "ncols", "nrows", "xllcorner", "yllcorner", "xllcenter", "yllcenter", "cellsize", "nodata_value",
 ]
 
+// What marks a gap if the header has no NODATA_value, as the format allows.
+const default_no_data = -9999.0
+
 // Where a cell is in the file, whose first row is the northern one.
 pub fn place_of(grid: Grid, cell: Int) -> Text {
   "row {grid.rows - cell / grid.columns}, column {cell % grid.columns + 1}"
@@ -32,7 +35,7 @@ pub fn parse(text: Str, grid: Grid) -> List<F64> {
     fail BadRaster { reason: "it has {cells.size} values, for {grid.cell_count()} cells" }
   }
 
-  no_data = header.get("nodata_value")
+  no_data = header.get("nodata_value") else default_no_data
   List.filled_by(cells.size, cell => {
     word = cells[(grid.rows - 1 - cell / grid.columns) * grid.columns + cell % grid.columns]
     value = word.to_float() else fail BadRaster { reason: "{place_of(grid, cell)} isn't a number" }
