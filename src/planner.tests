@@ -122,6 +122,24 @@ test "the only pump moves to the next pit once the first can spare it" {
     == [Run { site: 0, stage: 0, start: 0, stop: 4 }, Run { site: 1, stage: 1, start: 5, stop: 18 }]
 }
 
+test "a pump works at another site while it waits for its own to open" {
+  var project = tanks(1, 1)
+  for capacity in [300.0, 100.0] { add_site(edit project, 0, capacity) }
+  project.sites[0].opens = 6
+  add_stage(edit project, [0], 84.5, 10, 15)
+  expect plan(project).runs
+    == [Run { site: 0, stage: 0, start: 6, stop: 15 }, Run { site: 1, stage: 0, start: 2, stop: 6 }]
+}
+
+test "a pump isn't held back from a stage that it could dry once a weaker run is canceled" {
+  var project = tanks(1, 1)
+  for capacity in [100.0, 50.0] { add_site(edit project, 0, capacity) }
+  project.sites[1].closes = 6
+  add_stage(edit project, [0], 99.5, 8, 8)
+  add_stage(edit project, [0], 91.5, 9, 9)
+  expect plan(project).runs == [Run { site: 0, stage: 0, start: 0, stop: 9 }]
+}
+
 test "a pump isn't taken from an earlier stage that needs it" {
   var project = tanks(2, 1)
   for cell in 0..2 { add_site(edit project, cell, 100.0) }
