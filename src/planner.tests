@@ -266,6 +266,36 @@ test "with a pump for every site, a stage is wet only if running them all leaves
   expect verdicts(project, plan(project)) == replay(project, everything)
 }
 
+// The runs, with a pump at this site too in every step when one is idle and the site is free.
+fn with_idle_pumps(project: Project, runs: [Run], site: Int) -> List<Run> {
+  var more = copy runs
+  for tick in project.sites[site].opens..project.sites[site].closes {
+    going = runs.filter(run => run.covers(tick))
+    if going.size < project.pumps_owned and not going.any(run => run.site == site) {
+      more.push(Run { site, stage: 0, start: tick, stop: tick + 1 })
+    }
+  }
+
+  more
+}
+
+test "a stage isn't left wet while an idle pump could help it at a free site" (seed: u32) {
+  var rng = random.new(u64(seed))
+  var project = random_mine(edit rng)
+  project.pumps_owned = rng.between(1, 2)
+  for edit site in project.sites { site.opens = rng.below(5) }
+  var schedule = Schedule(project.pumps_owned)
+  for stage in 0..project.stages.size {
+    Job { project, stage }.dry_stage(edit schedule)
+    excess = watch_stages(project, schedule.runs, 10)[stage].excess
+    for site in 0..project.sites.size {
+      // The planner may pass over a few changes of a thousandth each.
+      more = with_idle_pumps(project, schedule.runs, site)
+      expect watch_stages(project, more, 10)[stage].excess >= 0.99 * excess
+    }
+  }
+}
+
 // Whether each stage is dry under `runs`, or else no wetter than under `goal`.
 fn does_as_well(project: Project, runs: [Run], goal: [Run]) -> Bool {
   theirs = watch_stages(project, goal, project.last_tick())
