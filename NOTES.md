@@ -31,7 +31,7 @@
 - Every run in a plan helps: without it, some stage would be wet, or wetter.
 - Using few pumps comes before starting them late, across stages too, so a later stage can bring an earlier one's pump forward or take its place. Of the runs that could be done without, the last one added goes first.
 - The pumps that are added for one stage start together, on a step date, unless a site or a pump isn't free until later.
-- A pump runs until the last stage ends, its site closes or it's moved. It counts as running even while its bore is dry.
+- A pump runs until the last stage ends, its site closes or it's moved. One that's put to work in an idle spell moves when it's due at its next site. It counts as running even while its bore is dry.
 - A move takes no time, and any pump gives its site's capacity. A site holds one pump at a time.
 - A well is marked "still growing" if the drop that's due to the pumps grew in the last step.
 - In a grid file with no `NODATA_value` line, -9999 is a gap, as in Esri's format.

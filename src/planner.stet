@@ -216,24 +216,55 @@ fn Job.put_back(self, edit schedule: Schedule, index: Int, start: Int, goal: Tri
   }
 }
 
+// The search starts everything early. To spare the aquifer, the old runs go back toward their old
+// dates, and the new ones start together on the latest date that does as well.
+fn Job.trimmed(self, goal: Trial, old_starts: [Int]) -> Schedule {
+  claim if succeeds { result.owned == goal.schedule.owned }
+
+  var schedule = copy goal.schedule
+  @economize(edit schedule, goal)
+  for i, start in reverse old_starts { @put_back(edit schedule, i, start, goal) }
+  added = List.filled_by(schedule.runs.size - old_starts.size, i => old_starts.size + i)
+  @start_late(edit schedule, added, @project.stages[@stage].last, goal)
+  schedule
+}
+
+// Tries each spell in which a pump is idle, at each site that's free then. Unlike add_pump's runs,
+// these may stop early, when the pump is due at another site.
+fn Job.use_idle_pump(self, schedule: Schedule, current: Trial) -> Trial? {
+  claim if succeeds and result is some(trial) { trial.schedule.owned == schedule.owned }
+
+  var options = List<Schedule>()
+  for site in 0..@project.sites.size {
+    for run in schedule.free_parts(@longest_run(site)) {
+      var option = copy schedule
+      option.add(run)
+      if run.start < @project.stages[@stage].last { options.push(option) }
+    }
+  }
+
+  @most_helpful(options, current)
+}
+
 fn Job.dry_stage(self, edit schedule: Schedule) {
   claim schedule.owned == old schedule.owned
 
   var best = @attempt(schedule)
   if best.watches[@stage].is_dry { return }
-  while not best.watches[@stage].is_dry {
-    best = @add_pump(best.schedule, best) else @start_sooner(best) else @move_pump(best) else break
+  old_starts = schedule.runs.map(run => run.start)
+  loop {
+    while not best.watches[@stage].is_dry {
+      best =
+        @add_pump(best.schedule, best) else @start_sooner(best) else @move_pump(best) else break
+    }
+
+    schedule = @trimmed(best, old_starts)
+    if best.watches[@stage].is_dry { break }
+
+    // This comes after the trimming, which can leave pumps idle too.
+    best = @use_idle_pump(schedule, best) else break
   }
 
-  old_starts = schedule.runs.map(run => run.start)
-  schedule = copy best.schedule
-  @economize(edit schedule, best)
-
-  // The search started everything early. To spare the aquifer, the old runs go back toward their
-  // old dates, and the new ones start together on the latest date that does as well.
-  for i, start in reverse old_starts { @put_back(edit schedule, i, start, best) }
-  added = List.filled_by(schedule.runs.size - old_starts.size, i => old_starts.size + i)
-  @start_late(edit schedule, added, @project.stages[@stage].last, best)
   schedule.drop_empty_runs()
 }
 

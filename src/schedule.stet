@@ -40,6 +40,21 @@ fn has_room(runs: [Run], owned: Size, site: Int, tick: Int) -> Bool {
     and not runs.any(run => run.site == site and run.covers(tick))
 }
 
+// The stretches of a run for which both a pump and its site are free.
+pub fn Schedule.free_parts(self, wanted: Run) -> List<Run> {
+  var parts = List<Run>()
+  for tick in wanted.start..wanted.stop {
+    if not has_room(@runs, @owned, wanted.site, tick) { continue }
+    if edit parts.last() is some(latest) and latest.stop == tick {
+      latest.stop += 1
+    } else {
+      parts.push(Run { ..wanted, start: tick, stop: tick + 1 })
+    }
+  }
+
+  parts
+}
+
 // Starts a run as much sooner as there's room for, but not before `earliest`.
 pub fn Schedule.bring_forward(edit self, index: Int, earliest: Int) {
   claim @owned == old @owned
