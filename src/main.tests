@@ -61,6 +61,20 @@ test "a wet stage is named, and the exit code is 1" with scenarios {
   })
 }
 
+test "water that's exactly at the margin is dry, and a miss is shown as it is" with scenarios {
+  (level, exit_code, verdict) =
+    each(("92.9", 0, "dry"), ("100", 1, "WET by 7.10 m, in 1 of 1 cell"))
+  with_tool(() => {
+    text = basin_json([], "[150, 250]", [])
+      .replace(`"pumps_owned": 2`, `"pumps_owned": 0`)
+      .replace(`"floor_m": 95`, `"floor_m": 95.1, "margin_m": 2.2`)
+      .replace(`"initial_level_m": 100`, "\"initial_level_m\": {level}")
+    write_file("tank/project.json", text)
+    result = run_command("tank")
+    expect result.exit_code == exit_code and result.stdout.contains("  {verdict}\n")
+  })
+}
+
 test "a well is flagged only while its drop is still growing" with scenarios {
   with_tool(() => {
     expect run_edited("2027-03-01", "2027-02-20").stdout.contains("2027-02-20  still growing\n")
