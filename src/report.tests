@@ -1,5 +1,6 @@
 // These tests read the figures back from the report and the history, as a user would.
 import random
+import ./aquifer { Cell }
 import ./history { history }
 import ./project { Well }
 import ./samples { add_stage, grid_of, project_on, random_mine, sand, uniform }
@@ -83,4 +84,21 @@ test "a stage that misses by a millimetre doesn't read as missing by nothing" {
   add_stage(edit project, [0], 100.0, 1, 2)
   rows = rows_of(report(project, Forecast(project)), "Stages")[1..]
   expect rows.map(row => row[7]) == ["WET by 0.01 m, in 1 of 1 cell", "dry"]
+}
+
+test "levels in millimetres get the verdict that exact arithmetic gives" (seed: u32) {
+  var rng = random.new(u64(seed))
+  (floor, margin) = (rng.between(-9_000_000, 9_000_000), rng.below(20_000))
+  for miss in [-1, 0, 1, 10 * rng.between(1, 9000), rng.between(1, 90_000)] {
+    rock = Cell { ..sand, base: -10_000.0 }
+    var project = project_on(uniform(grid_of(1, 1, 100.0), rock), 1, 0)
+    project.initial_levels = [F64(floor - margin + miss) / 1000.0]
+    add_stage(edit project, [0], 0.0, 0, 1)
+    (project.stages[0].floor, project.stages[0].margin) =
+      (F64(floor) / 1000.0, F64(margin) / 1000.0)
+
+    verdict = rows_of(report(project, Forecast(project)), "Stages")[1][7]
+    shown = "{miss.ceil_div(10) / 100}.{(miss.ceil_div(10) % 100).zero_pad(2)}"
+    expect verdict == if miss <= 0 { "dry" } else { "WET by {shown} m, in 1 of 1 cell" }
+  }
 }
