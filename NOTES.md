@@ -17,7 +17,7 @@
 7. No site draws from, and no well reports the level of, a cell across a fault from where it stands.
 
 ## Other rules
-- A stage's cells are all those that its outline overlaps, however slightly. Water exactly at the margin counts as dry.
+- A stage's cells are all those that its outline overlaps, however slightly. Water exactly at the margin counts as dry, with the floor less the margin taken to the nearest nanometre.
 - An outline may cross itself, and covers all that it goes around, once or more. An inner ring that's drawn the other way around is a hole.
 - A date means the start of that day. A stage is checked on its start, its end and each step date between them.
 - A fault follows the nearest cell faces. One that runs through a cell's center passes to its east, or to its north if it runs due east and west. Where faults share a face, the tighter one counts.

@@ -67,7 +67,7 @@ fn stage_row(project: Project, forecast: Forecast, index: Int) -> List<Text> {
     "{project.dates[stage.first]}",
     "{project.dates[stage.last]}",
     fixed(stage.floor, 2),
-    fixed(stage.floor - stage.margin, 2),
+    fixed(stage.target(), 2),
     fixed(watch.highest_level, 2),
     "{project.dates[watch.highest_tick]}",
     verdict_of(stage, watch),
@@ -79,8 +79,10 @@ fn verdict_of(stage: Stage, watch: Watch) -> Text {
 
   if watch.is_dry { return "dry" }
 
-  // This is rounded up, so that a near miss doesn't read as 0.00.
-  miss = ((watch.highest_level - (stage.floor - stage.margin)) * 100.0).ceil() / 100.0
+  // This is rounded up, so that a near miss doesn't read as 0.00. A float's own error is dropped
+  // first, or an exact 7.10 could read as 7.11.
+  centimetres = ((watch.highest_level - stage.target()) * 100.0).round_to(7)
+  miss = max(centimetres.ceil(), 1.0) / 100.0
   "WET by {fixed(miss, 2)} m, in {watch.most_wet_cells} of {stage.cells.size.with_noun("cell", "cells")}"
 }
 

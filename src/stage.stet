@@ -3,10 +3,14 @@
 // The stage is worked from the tick `first` to the tick `last`, both included.
 pub data Stage { name: Text, cells: List<Int>, floor: F64, margin: F64, first: Int, last: Int }
 
+// The highest level that clears the margin. In floats, 95.1 - 2.2 is a little under 92.9, so this
+// is rounded to the nanometre.
+pub fn Stage.target(self) -> F64 { (@floor - @margin).round_to(9) }
+
 // Whether every one of the stage's cells clears the margin.
 pub spec fn Stage.is_clear(self, levels: [F64]) -> Bool {
   every cell in @cells {
-    levels.get(cell) is some(level) and level <= @floor - @margin
+    levels.get(cell) is some(level) and level <= (@floor - @margin).round_to(9)
   }
 }
 
@@ -36,14 +40,13 @@ pub fn Watch.new(stage: Stage) -> Watch {
 pub fn Watch.observe(edit self, stage: Stage, tick: Int, levels: [F64]) {
   // While it's worked, a stage stays dry just as long as every one of its cells clears the margin.
   claim if stage.first <= tick <= stage.last {
-    @is_dry
-      == (old @is_dry and every cell in stage.cells { levels[cell] <= stage.floor - stage.margin })
+    @is_dry == (old @is_dry and every cell in stage.cells { levels[cell] <= stage.target() })
   } else {
     @is_dry == old @is_dry
   }
 
   if tick < stage.first or tick > stage.last { return }
-  target = stage.floor - stage.margin
+  target = stage.target()
   wet_cells = stage.cells.count(cell => not (levels[cell] <= target))
   if wet_cells > 0 { @is_dry = false }
   @most_wet_cells = max(@most_wet_cells, wet_cells)
