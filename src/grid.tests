@@ -13,6 +13,12 @@ test "points on the grid have a cell, and others don't" {
   expect small.cell_at((1010.0, 5040.1)) is none
 }
 
+test "a point on a face or the border is there even if a float can't hold it" {
+  grid = Grid { west: 640000.0, south: 6380000.0, cell_size: 12.3, columns: 6, rows: 6 }
+  expect grid.cell_at((640073.8, 6380000.0)) == 5
+  expect grid.cell_at((640024.6, 6380000.0)) == 2
+}
+
 test "an outline along faces takes just the cells inside it" {
   square = [point_at(4, 4), point_at(12, 4), point_at(12, 12), point_at(4, 12)]
   expect small.cells_under(square) == [5, 6, 9, 10]
