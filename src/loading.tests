@@ -313,8 +313,8 @@ test "among any faults, a site or a well gets the cell that an exact model gives
     var file = frame.basin(lines)
     for edit fault in file.faults { fault.leakage = F64(rng.below(3)) / 2.0 }
     for _ in 0..60 {
-      (at, is_site) = (random_place(edit rng), rng.chance(0.5))
-      own = grid.cell_at(frame.point(at)) else panic("it's inside the basin")
+      (at, is_site) = (random_place(edit rng, beyond: 0), rng.chance(0.5))
+      own = min(at.1 / 10, 4) * 6 + min(at.0 / 10, 5)
       expected = model_cell(at, own, lines)
       (_, cell) = load_at(file, frame.point(at), is_site) catch e {
         expect expected is none
