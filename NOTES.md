@@ -22,6 +22,7 @@
 - A date means the start of that day. A stage is checked on its start, its end and each step date between them.
 - A fault follows the nearest cell faces. One that runs through a cell's center passes to its east, or to its north if it runs due east and west. Where faults share a face, the tighter one counts.
 - In placing a site or a well, lengths within a ten-thousandth of a millimetre count as equal, so that rounding can't decide a touch or a tie.
+- A point on a face is in the cell to its east or north, and one on the grid's border is on the grid.
 - A refusal for reaching no cell names the first listed fault that's between the point and its own cell's center.
 - A well's level is that of the cell that it counts as standing in. A neighbor's own pumping isn't modeled.
 - There's no ground surface, so rain on sealed rock raises its level without limit.

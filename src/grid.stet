@@ -76,8 +76,14 @@ fn floor_to_int(x: F64) -> Int { x.floor().to_int() else panic("positions are bo
 // from placement.cell_for.
 pub fn Grid.cell_at(self, point: Point) -> Int? {
   at = @position(point)
-  if not (0.0 <= at.x <= F64(@columns) and 0.0 <= at.y <= F64(@rows)) { return none }
-  min(floor_to_int(at.y), @rows - 1) * @columns + min(floor_to_int(at.x), @columns - 1)
+  (try @index_at(at.y, @rows)) * @columns + (try @index_at(at.x, @columns))
+}
+
+// Which of `count` rows or columns holds a distance from the grid's corner, in cell widths.
+fn Grid.index_at(self, distance: F64, count: CellCount) -> Int? {
+  slack = rounding / @cell_size
+  if not (-slack <= distance <= F64(count) + slack) { return none }
+  min(floor_to_int(distance + slack), count - 1)
 }
 
 // Returns every cell that the polygon overlaps, however slightly, so that no corner of a pit goes
