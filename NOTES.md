@@ -4,13 +4,6 @@
 - **Should a stage that's within a cell of a fault be refused, or judged on both sides of it?** Here it's judged by whole cells, as asked, with no warning. A pit that cuts 25 m through a sealing fault reads "dry" with 100 m cells, and "WET by 7.00 m" with 10 m cells. One that stops 20 m short of a fault can get a pump on the far side, which lowered a farm there by 14 m.
 - **Should a leaky fault's `leakage` be independent of the grid?** Here it's a share of the flow between two cells, so smaller cells make the same fault leakier. Behind a fault of 0.01, a farm fell 1.44 m with 100 m cells and 4.93 m with 25 m cells. A width and a permeability for the fault wouldn't depend on the cells.
 - **Should a well on a held edge be refused, as a site is?** Here it's accepted, and always shows no fall, however hard the mine pumps.
-- **Should a long `step_days` be refused, or checked against a shorter one?** Here any is accepted. A long step understates how fast water comes back after a site closes: one stage was dry by 0.88 m with 90-day steps, and wet by 0.52 m with daily ones. Weekly steps were 0.12 m out.
-- **How long must a stage stay dry?** The spec says "before each new level is dug". Here it has to be dry from its start date to its end date, so that a pit can't refill while people work in it.
-- **Is a farm's drop measured from today's level, or from what it would have been with no mine?** Both are reported.
-- **What if the pumps can't dry a stage?** The pumps that help are still planned, and the stage is reported as wet. The calendar is never moved. It keeps those pumps even if that leaves a later stage wet that they could have dried.
-- **Should a pump be tried at one site and then another, as a single choice?** Here each choice adds one run. So one pump can stay at a weak site and leave a stage wet, where three weeks at a strong site that soon closes, and then the weak one, would dry it.
-- **Should a pump be moved to save one, while others stand idle?** Here it isn't: a plan saves pumps by starting them sooner, and moves one only when none is free. So a smaller fleet sometimes dries every stage too, as in about one in twenty of the tests' random mines that dry with several pumps. Searching for those plans as well took about half as long again.
-- **Is one layer enough?** The spec gives one grid, so the rock is one unconfined aquifer. Perched water and pressure under the floor aren't modeled, and a stage whose target is below the aquifer's base is always wet.
 
 ## Rules that must always hold
 1. A stage is called dry only when every one of its cells clears the margin.
@@ -24,15 +17,20 @@
 ## Other rules
 - A stage's cells are all those that its outline overlaps, however slightly. Water exactly at the margin counts as dry, with the floor less the margin taken to the nearest nanometre.
 - An outline may cross itself, and covers all that it goes around, once or more. An inner ring that's drawn the other way around is a hole.
-- A date means the start of that day. A stage is checked on its start, its end and each step date between them.
+- A date means the start of that day. A stage must be dry from its start to its end, and is checked on those dates and each step date between them.
+- Any `step_days` is accepted, though a long step understates how fast water comes back after a site closes.
 - A fault follows the nearest cell faces. One that runs through a cell's center passes to its east, or to its north if it runs due east and west. Where faults share a face, the tighter one counts.
 - In placing a site or a well, lengths within a ten-thousandth of a millimetre count as equal, so that rounding can't decide a touch or a tie.
 - A point on a face is in the cell to its east or north, and one on the grid's border is on the grid.
 - A refusal for reaching no cell names the first listed fault that's between the point and its own cell's center.
 - A well's level is that of the cell that it counts as standing in. A neighbor's own pumping isn't modeled.
+- A farm's fall is reported both from its level at the start, and from what it would have been with no pumps.
+- The rock is one unconfined layer, with no perched water or pressure under the floor. A stage whose target is below its base is wet.
 - There's no ground surface, so rain on sealed rock raises its level without limit.
 - A level never falls below the aquifer's base.
 - "Most helpful" means that it leaves the least water above the target, added up over the stage's cells and dates. Among pumps that dry the stage, it's the one that leaves the water lowest.
+- Each choice adds one run, and a pump is moved only when none is free. So a smaller fleet, or one pump at two sites in turn, sometimes does better than the plan.
+- A stage that can't be dried keeps the pumps that help it, even if they could have dried a later one. The calendar is never moved.
 - A pump or a move that cuts that total by less than 0.1% isn't made. A change of that size doesn't count as a cost to a stage that's wet anyway.
 - Every run in a plan helps: without it, some stage would be wet, or wetter.
 - Using few pumps comes before starting them late, across stages too, so a later stage can bring an earlier one's pump forward or take its place. Of the runs that could be done without, the last one added goes first.
