@@ -458,3 +458,13 @@ test "a pump that later ones leave with nothing to draw isn't planned" with scen
       """)
   })
 }
+
+test "a grid with a mistyped size is refused at once" with scenarios {
+  with_tool(() => {
+    text =
+      basin_json([("F1", "[[400, -10], [400, 510]]")], "[150, 250]", [("Glenroy", "[550, 250]")])
+    write_file("tank/project.json", text.replace(`6, "rows": 5`, `20000, "rows": 20000`))
+    expect run_command("tank")
+      == refusal("project.json: the grid has 400,000,000 cells, and the limit is 1,000,000")
+  })
+}
