@@ -67,6 +67,9 @@ pub data WellEntry { name: Name, at: Point }
 pub data Mistake { message: Text }
 
 pub fn parse(text: Str) -> ProjectFile {
+  // A grid that's too large is refused here, before anything is kept for each of its cells.
+  claim if succeeds { result.grid.columns * result.grid.rows <= 1_000_000 }
+
   json.decode_strict<ProjectFile>(text, accepts_non_finite: false) catch e {
     fail Mistake { message: "{e}" }
   }

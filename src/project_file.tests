@@ -22,3 +22,13 @@ test "a mistake is refused, with where it is" {
     == `"sites[0].at[1]": must be a map coordinate in metres`
   expect refusal(`"Tank",`, `"Tank"`) == "must be JSON, but has a syntax error at line 2, column 18"
 }
+
+const sides: List<Int> = [1, 2, 101, 1000, 1001, 9901, 1_000_000, 1_000_001, Int.max_value()]
+
+test "a grid of any shape is refused just if it has over a million cells, and is told how many" {
+  (columns, rows) = (each(sides), each(sides))
+  message = refusal(`"columns": 3, "rows": 1`, "\"columns\": {columns}, \"rows\": {rows}")
+  count = i128(columns) * rows
+  too_many = "the grid has {count} cells and the limit is 1000000"
+  expect message.replace(",", "") == if count <= 1_000_000 { "accepted" } else { too_many }
+}
