@@ -17,7 +17,7 @@ A project is a folder that holds project.json and the grid files that it names. 
 | `step_days` | The time step, 7 by default. Steps are also split at each stage's and site's dates. |
 | `margin_m` | How far below a stage's floor the water must stay. |
 | `pumps_owned` | The most pumps that may run at once. |
-| `grid` | `west`, `south`, `cell_size`, `columns` and `rows`. |
+| `grid` | `west`, `south`, `cell_size`, `columns` and `rows`. A grid of more than 1,000,000 cells is refused. |
 | `aquifer` | `permeability_m_per_day`, `storage` (specific yield), `base_m`, `initial_level_m` and `recharge_mm_per_year`. Each is a number, or the name of an Esri ASCII grid that matches `grid` and has no gaps. `held_edges` lists which of `west`, `east`, `south` and `north` keep their initial level. No water crosses the other edges. |
 | `faults` | Optional. Each has a `name` and a `line` of points. It seals, unless `leakage` gives the share of the usual flow that passes. |
 | `sites` | Each has a `name`, `at`, `intake_m` and `capacity_l_per_s`, and may have the bore's `diameter_m` (0.3 by default), and dates on which it `opens` and `closes`. |
@@ -48,6 +48,7 @@ On four cores, the example's 1,920 cells take under two seconds, 12,000 take abo
 - The schedule never has more pumps running than the file says are owned.
 - Every face that a sealing fault follows is shut, whatever other faults share it, and a shut face passes no water at any levels. That those faces leave no gap, along a fault or where two meet, and that the solver moves water only by the faces' own flows, are only tested.
 - In a project that's accepted, every site and well has a cell whose center it reaches with no fault in its way. Finding whether a fault is in the way, and choosing among the cells, are only tested.
+- A project file that's accepted has a grid of at most 1,000,000 cells.
 
 **Checked on every run:** storage change matches inflow minus pumping within the reported tolerance, which is one cubic metre plus a millionth of the water that came and went. It's proved that the tolerance is just that, and that a balance is accepted exactly when it's within it. Adding up the volumes and the storage change is only tested.
 

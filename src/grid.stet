@@ -11,7 +11,7 @@ pub type Coordinate = F64 where -2.0e7 <= it <= 2.0e7, "must be a map coordinate
 pub type Point = (Coordinate, Coordinate)
 
 pub type CellSize = F64 where 0.1 <= it <= 100_000.0, "must be 0.1 to 100,000 metres"
-pub type CellCount = Int where 1 <= it <= 1_000_000
+pub type CellCount = Int where it >= 1, "must be at least 1"
 
 pub data Grid is Json {
   west: Coordinate,

@@ -3,6 +3,8 @@ import json { Json }
 import time { Date }
 import ./grid { Edge, Grid, Point }
 
+const max_cells = 1_000_000
+
 pub type Name = Text where not it.is_blank(), "can't be blank"
 pub type Elevation = F64 where -10_000.0 <= it <= 10_000.0, "must be -10,000 to 10,000 metres"
 pub type Margin = F64 where 0.0 <= it <= 10_000.0, "must be 0 to 10,000 metres"
@@ -70,7 +72,17 @@ pub fn parse(text: Str) -> ProjectFile {
   // A grid that's too large is refused here, before anything is kept for each of its cells.
   claim if succeeds { result.grid.columns * result.grid.rows <= 1_000_000 }
 
-  json.decode_strict<ProjectFile>(text, accepts_non_finite: false) catch e {
+  file = json.decode_strict<ProjectFile>(text, accepts_non_finite: false) catch e {
     fail Mistake { message: "{e}" }
   }
+
+  cells = i128(file.grid.columns) * file.grid.rows
+  if cells > max_cells {
+    fail Mistake {
+      message: "the grid has {cells.text().with_commas()} cells, and the limit is "
+        + max_cells.with_commas(),
+    }
+  }
+
+  file
 }
