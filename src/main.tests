@@ -468,3 +468,15 @@ test "a grid with a mistyped size is refused at once" with scenarios {
       == refusal("project.json: the grid has 400,000,000 cells, and the limit is 1,000,000")
   })
 }
+
+test "a well on a held edge is refused" with scenarios {
+  with_tool(() => {
+    text = basin_json([("F1", "[[400, -10], [400, 510]]")], "[150, 250]", [
+      ("Glenroy", "[50, 250]"),
+      ("Kurrajong", "[150, 350]"),
+    ])
+    write_file("tank/project.json", text.replace(`"held_edges": []`, `"held_edges": ["west"]`))
+    expect run_command("tank")
+      == refusal("project.json: well Glenroy is on a held edge, where the level can't fall")
+  })
+}
