@@ -49,6 +49,12 @@ pub fn load<E>(file: ProjectFile, read_file: fn(Str) -> Text fails E) -> Project
     }
   }
 
+  // Nor does one stand in a held cell, whose level can't fall.
+  claim if succeeds {
+    (every site in result.sites { result.aquifer.is_held.get(site.bore.cell) == false })
+      and every well in result.wells { result.aquifer.is_held.get(well.cell) == false }
+  }
+
   // No water crosses a face that a sealing fault follows.
   claim if succeeds {
     every fault in file.faults {

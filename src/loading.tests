@@ -1,4 +1,5 @@
 import random
+import ./grid { Edge }
 import ./project_file { WellEntry }
 import ./samples { base_asc, basin_json, project_json }
 
@@ -343,5 +344,33 @@ test "a fault follows the same faces from either end, wherever the basin is on t
     })
 
     expect faces.all(((forward, backward)) => forward == faces[0].0 and backward == forward)
+  }
+}
+
+test "a site or a well is refused just where it counts as standing on a held edge" (seed: u64) {
+  var rng = random.new(seed)
+  frame = Frame.round
+
+  // The fault moves some points into the western or eastern cells, and others out of them.
+  line: List<Tenths> = [(rng.between(6, 54), -5), (rng.between(6, 54), 55)]
+  var file = frame.basin([line])
+  file.aquifer.held_edges = Edge.all.filter(_ => rng.chance(0.5))
+  for _ in 0..100 {
+    (at, is_site) = (random_place(edit rng), rng.chance(0.5))
+    cell = model_cell(at, at.1 / 10 * 6 + at.0 / 10, [line]) else continue
+    edges: List<(Edge, Bool)> = [
+      (:west, cell % 6 == 0),
+      (:east, cell % 6 == 5),
+      (:south, cell < 6),
+      (:north, cell >= 24),
+    ]
+    if edges.any(((edge, is_on_it)) => is_on_it and file.aquifer.held_edges.has(edge)) {
+      owner = if is_site { "site DW1" } else { "well W" }
+      expect load_at(file, frame.point(at), is_site) fails Mistake {
+        message: "{owner} is on a held edge, where the level can't fall",
+      }
+    } else {
+      expect load_at(file, frame.point(at), is_site).1 == cell
+    }
   }
 }
