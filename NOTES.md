@@ -3,7 +3,6 @@
 ## Open questions about the spec
 - **Should a stage that's within a cell of a fault be refused, or judged on both sides of it?** Here it's judged by whole cells, as asked, with no warning. A pit that cuts 25 m through a sealing fault reads "dry" with 100 m cells, and "WET by 7.00 m" with 10 m cells. One that stops 20 m short of a fault can get a pump on the far side, which lowered a farm there by 14 m.
 - **Should a leaky fault's `leakage` be independent of the grid?** Here it's a share of the flow between two cells, so smaller cells make the same fault leakier. Behind a fault of 0.01, a farm fell 1.44 m with 100 m cells and 4.93 m with 25 m cells. A width and a permeability for the fault wouldn't depend on the cells.
-- **Should a well on a held edge be refused, as a site is?** Here it's accepted, and always shows no fall, however hard the mine pumps.
 
 ## Rules that must always hold
 1. A stage is called dry only when every one of its cells clears the margin.
@@ -39,4 +38,4 @@
 - A move takes no time, and any pump gives its site's capacity. A site holds one pump at a time.
 - A well is marked "still growing" if the drop that's due to the pumps grew in the last step.
 - In a grid file with no `NODATA_value` line, -9999 is a gap, as in Esri's format.
-- Refused as mistakes: a site, a well or a stage off the grid, a site on a held edge, a bore wider than a fifth of a cell, a fault that separates no cells, a stage outside the forecast's dates, an initial level below the base, a repeated name, an unknown key, a grid file outside the project's folder, and a `--history` that names an input.
+- Refused as mistakes: a site, a well or a stage off the grid, a site or a well that counts as standing on a held edge, a bore wider than a fifth of a cell, a fault that separates no cells, a stage outside the forecast's dates, an initial level below the base, a repeated name, an unknown key, a grid file outside the project's folder, and a `--history` that names an input.

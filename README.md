@@ -29,14 +29,15 @@ The rock is one unconfined layer, stepped by the implicit Euler method. A pump r
 
 A fault, sealing or leaky, follows the nearest cell faces, and sites and wells are kept on their own side of it:
 - If the straight line from a site or a well to its cell's center neither crosses nor touches a fault's line, it stays in that cell.
-- Otherwise it counts as standing in one of the up to eight cells around that one: the cell with the nearest center that it can reach by such a line. Ties go to the southernmost, then the westernmost. It takes that cell's rock and levels, and a site that lands on a held edge is refused.
+- Otherwise it counts as standing in one of the up to eight cells around that one: the cell with the nearest center that it can reach by such a line. Ties go to the southernmost, then the westernmost. It takes that cell's rock and levels.
 - If it can reach none, as when it's on a fault's line or squeezed between two faults, the project is refused with exit code 2. Move it, or use smaller cells.
+- A site or a well that counts as standing on a held edge is refused too, since the level there can't fall.
 
 Stages are still judged by whole cells, so an outline that ends within a cell of a fault needs a finer grid. Without one, a stage that cuts through the fault can be called dry while the part beyond it is wet. Smaller cells make a leaky fault leakier, so when you halve the cell size, about halve a small `leakage` too.
 
 Stages are planned in order of their starts. For a wet one, a pump is simulated at every free site, and the one that helps most is added, until the stage is dry. If none can be added, pumps are started sooner or moved, as far as earlier stages allow. A run is then canceled if the stages do as well without it, even if the others have to start sooner, and a pump is saved if one can go on from a site that closes. The new pumps then get the latest start that still does the job. If the stage is still wet, each spell in which a pump stands idle is tried at every free site, and the search goes on from the best. This search is greedy, so a better plan may exist, even for a stage that it calls wet. It doesn't move a pump while another is free, so to see whether moves would let you do with fewer, lower `pumps_owned`.
 
-Keep the grid's edges far from the pit and the farms, since a held edge understates the fall near it and a closed one overstates it. A well on a held edge never falls. Keep `step_days` short if a site closes, since long steps understate how fast the water comes back.
+Keep the grid's edges far from the pit and the farms, since a held edge understates the fall near it and a closed one overstates it. Keep `step_days` short if a site closes, since long steps understate how fast the water comes back.
 
 On four cores, the example's 1,920 cells take under two seconds, 12,000 take about 15 seconds, and 40,000 take two to four minutes.
 
@@ -47,7 +48,7 @@ On four cores, the example's 1,920 cells take under two seconds, 12,000 take abo
 - A pump draws only during its run. If it draws in a step, its cell's water is still above the file's intake when that step ends, and its rate is never negative or over its capacity. Converting the capacity from L/s, and the further drop inside the bore, are only tested.
 - The schedule never has more pumps running than the file says are owned.
 - Every face that a sealing fault follows is shut, whatever other faults share it, and a shut face passes no water at any levels. That those faces leave no gap, along a fault or where two meet, and that the solver moves water only by the faces' own flows, are only tested.
-- In a project that's accepted, every site and well has a cell whose center it reaches with no fault in its way. Finding whether a fault is in the way, and choosing among the cells, are only tested.
+- In a project that's accepted, every site and well has a cell that isn't held, and whose center it reaches with no fault in its way. Finding whether a fault is in the way, choosing among the cells, and which cells are held, are only tested.
 - A project file that's accepted has a grid of at most 1,000,000 cells.
 
 **Checked on every run:** storage change matches inflow minus pumping within the reported tolerance, which is one cubic metre plus a millionth of the water that came and went. It's proved that the tolerance is just that, and that a balance is accepted exactly when it's within it. Adding up the volumes and the storage change is only tested.

@@ -106,7 +106,7 @@ pub fn load<E>(file: ProjectFile, read_file: fn(Str) -> Text fails E) -> Project
     sites: file.sites.map(site => site_of(site, aquifer, file.faults, dates)),
     wells: file.wells.map(well => Well {
       name: well.name,
-      cell: standing_cell(grid, file.faults, well.at, "well {well.name}"),
+      cell: standing_cell(aquifer, file.faults, well.at, "well {well.name}"),
     }),
     pumps_owned: file.pumps_owned,
     aquifer,
@@ -151,15 +151,28 @@ fn cell_of(grid: Grid, point: Point, owner: Str) -> Int {
 }
 
 // The cell that a site or a well counts as standing in.
-fn standing_cell(grid: Grid, faults: [FaultEntry], point: Point, owner: Str) -> Int {
-  own = cell_of(grid, point, owner)
-  if placement.cell_for(grid, faults, point, own) is some(cell) { return cell }
-  fault = faults.first_where(each_fault => placement.is_in_way(grid, each_fault, point, own))
-    else panic("a point keeps its cell unless a fault is in its way")
-  fail Mistake {
-    message: "{owner} is cut off from every nearby cell's center, with fault {fault.name} in its "
-      + "way; move it, or use smaller cells",
+fn standing_cell(aquifer: Aquifer, faults: [FaultEntry], point: Point, owner: Str) -> Int {
+  claim if succeeds {
+    placement.can_reach(aquifer.grid, faults, point, result)
+      and aquifer.is_held.get(result) == false
   }
+
+  grid = aquifer.grid
+  own = cell_of(grid, point, owner)
+  cell = placement.cell_for(grid, faults, point, own) else {
+    fault = faults.first_where(each_fault => placement.is_in_way(grid, each_fault, point, own))
+      else panic("a point keeps its cell unless a fault is in its way")
+    fail Mistake {
+      message: "{owner} is cut off from every nearby cell's center, with fault {fault.name} in its "
+        + "way; move it, or use smaller cells",
+    }
+  }
+
+  if aquifer.is_held[cell] {
+    fail Mistake { message: "{owner} is on a held edge, where the level can't fall" }
+  }
+
+  cell
 }
 
 fn fault_on(grid: Grid, entry: FaultEntry) -> Fault {
@@ -252,15 +265,12 @@ fn stage_of(entry: StageEntry, file: ProjectFile, dates: [Date]) -> Stage {
 fn site_of(entry: SiteEntry, aquifer: Aquifer, faults: [FaultEntry], dates: [Date]) -> Site {
   claim if succeeds {
     placement.can_reach(aquifer.grid, faults, entry.at, result.bore.cell)
+      and aquifer.is_held.get(result.bore.cell) == false
       and result.bore.intake == entry.intake_m
   }
 
   owner = "site {entry.name}"
-  cell = standing_cell(aquifer.grid, faults, entry.at, owner)
-  if aquifer.is_held[cell] {
-    fail Mistake { message: "{owner} is on a held edge, where the level can't fall" }
-  }
-
+  cell = standing_cell(aquifer, faults, entry.at, owner)
   if entry.diameter_m > bore.widest_diameter(aquifer.grid.cell_size) {
     fail Mistake { message: "{owner} has a diameter_m of over a fifth of the cell size" }
   }

@@ -7,10 +7,12 @@ fn load_text(text: Str, raster_text: Str = base_asc) -> Project {
   load(project_file.parse(text), _ => copy raster_text)
 }
 
-fn refusal(from: Str, to: Str) -> Text {
-  _ = load_text(project_json.replace(from, to), base_asc.replace(from, to)) catch e {
-    return e.message
-  }
+// The sample with its western cell held, and so with no well there.
+const held_json =
+  project_json.replace(`[]`, `["west"]`).replace(`, {"name": "Far", "at": [1050, 5050]}`, "")
+
+fn refusal(from: Str, to: Str, text: Str = project_json) -> Text {
+  _ = load_text(text.replace(from, to), base_asc.replace(from, to)) catch e { return e.message }
 
   "accepted"
 }
@@ -23,7 +25,7 @@ test "the project is placed on its grid and calendar, in the model's units" {
     == [Stage { name: "Cut", cells: [2], floor: 97.0, margin: 3.0, first: 5, last: 7 }]
   expect project.aquifer.cells[2]
     == Cell { permeability: 500.0, storage: 0.1, base: 2.0, recharge: 0.001 }
-  expect project.aquifer.is_held == [true, false, false]
+  expect load_text(held_json).aquifer.is_held == [true, false, false]
   expect project.aquifer.east_links.map(link => link.conductance) == [0.0, 500.0, 0.0]
   site = project.sites[0]
   expect (site.bore.cell, site.bore.intake, site.bore.capacity) == (1, 20.0, 864.0)
@@ -116,7 +118,8 @@ test "a gap is refused and located, in any property's grid file and however it's
 
 test "things in impossible places are refused" {
   expect refusal("[1150, 5050]", "[5050, 1150]") == "site B1 is off the grid, at (5050, 1150)"
-  expect refusal("[1150, ", "[1050, ") == "site B1 is on a held edge, where the level can't fall"
+  expect refusal("[1150, ", "[1050, ", held_json)
+    == "site B1 is on a held edge, where the level can't fall"
   expect refusal("0.2,", "21,") == "site B1 has a diameter_m of over a fifth of the cell size"
   expect refusal("[1250, ", "[1350, ") == "well Near is off the grid, at (1350, 5050)"
   expect refusal("[1300, 5100]", "[1300, 5101]") == "stage Cut is off the grid, at (1300, 5101)"
@@ -127,7 +130,7 @@ test "things in impossible places are refused" {
 
 test "a site beside a fault has the rock and the edge of the cell that it lands in" {
   // The fault leaves the middle cell's center to its west, so a site to its east takes cell 2.
-  east = project_json.replace("[1100, ", "[1160, ").replace("[1150, ", "[1180, ")
+  east = held_json.replace("[1100, ", "[1160, ").replace("[1150, ", "[1180, ")
   bore = load_text(east).sites[0].bore
   expect (bore.cell, bore.base) == (2, 2.0)
   expect load_text(east.replace(`["west"]`, `["east"]`)) fails Mistake {
@@ -135,7 +138,7 @@ test "a site beside a fault has the rock and the edge of the cell that it lands 
   }
 
   // This one is in the held cell, but cut off from its center.
-  west = project_json.replace("[1100, ", "[1060, ").replace("[1150, ", "[1080, ")
+  west = held_json.replace("[1100, ", "[1060, ").replace("[1150, ", "[1080, ")
   expect load_text(west).sites[0].bore.cell == 1
 }
 

@@ -15,8 +15,7 @@ test "a mistake is refused, with where it is" {
   expect refusal(`"leakage": 0`, `"leakage": 2`) == `"faults[0].leakage": must be 0 to 1`
   expect refusal(`"margin_m": 2,`, "") == `"margin_m": is needed`
   expect refusal("02-20", "02-30") == `"stages[0].end": must be a date, such as 2026-01-02`
-  expect refusal(`["west"]`, `["left"]`)
-    == `"aquifer.held_edges[0]": must be west, east, south or north`
+  expect refusal(`[]`, `["left"]`) == `"aquifer.held_edges[0]": must be west, east, south or north`
   expect refusal(", [1300, 5100]", "") == `"stages[0].outline": needs at least 3 points`
   expect refusal("[1150, 5050]", "[1150, 5e9]")
     == `"sites[0].at[1]": must be a map coordinate in metres`

@@ -99,8 +99,8 @@ pub fn random_mine(edit rng: random.Rng) -> Project {
   project
 }
 
-// A project with every part of the format in it. Its western cell is held, and a fault seals that
-// off. The pump lowers the other two cells by 0.432 m a day.
+// A project with every part of the format in it. A fault seals off its western cell. The pump
+// lowers the other two cells by 0.432 m a day.
 pub const project_json = """
   \{
     "name": "Tank", "start": "2027-01-01", "end": "2027-03-01", "step_days": 10,
@@ -108,7 +108,7 @@ pub const project_json = """
     "grid": \{"west": 1000, "south": 5000, "cell_size": 100, "columns": 3, "rows": 1},
     "aquifer": \{
       "permeability_m_per_day": 500, "storage": 0.1, "base_m": "base.asc",
-      "initial_level_m": 100, "recharge_mm_per_year": 0, "held_edges": ["west"]
+      "initial_level_m": 100, "recharge_mm_per_year": 0, "held_edges": []
     },
     "faults": [\{"name": "Wall", "line": [[1100, 4000], [1100, 6000]], "leakage": 0}],
     "sites": [\{
