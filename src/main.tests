@@ -480,3 +480,64 @@ test "a well on a held edge is refused" with scenarios {
       == refusal("project.json: well Glenroy is on a held edge, where the level can't fall")
   })
 }
+
+const fault_zone = `[[400, -10], [400, 510]], "width_m": 4.95, "permeability_m_per_day": 0.001`
+
+test "a fault may give its width and permeability" with scenarios {
+  expected = """
+    Fault test, 2027-01-01 to 2027-05-11
+    Every stage is dry.
+
+    Stages (levels in m)
+    stage     start       end         floor  target  highest water  on
+    95 bench  2027-04-11  2027-05-11  95.00   93.00          91.43  2027-04-11  dry
+
+    Pumps (2 owned, at most 1 running)
+    site  added for  start       stop        pumped ML  first L/s  last L/s
+    DW1   95 bench   2027-02-20  2027-05-11    138.240       20.0      20.0
+
+    Neighbors' wells (m)
+    well     at start  greatest fall  on          due to pumps  on
+    Glenroy    100.00           0.98  2027-05-11          0.98  2027-05-11  still growing
+
+    Water balance (ML)
+    recharge             0.000000
+    in across edges      0.000000
+    out across edges     0.000000
+    pumped            -138.240000
+    storage change    -138.239997
+    mismatch             0.000003
+    tolerance            0.001138
+
+    """
+  with_tool(() => {
+    text = basin_json([("F1", fault_zone)], "[175, 275]", [("Glenroy", "[525, 275]")])
+    finer = text.replace(`100, "columns": 6, "rows": 5`, `50, "columns": 12, "rows": 10`)
+    write_file("tank/project.json", finer)
+    expect run_command("tank") == CommandResult { stdout: expected }
+  })
+}
+
+test "a farm behind such a fault falls about as far with small cells as with large" with scenarios {
+  with_tool(() => {
+    text = basin_json([("F1", fault_zone)], "[150, 250]", [("Glenroy", "[550, 250]")])
+    falls = [`100, "columns": 6, "rows": 5`, `20, "columns": 30, "rows": 25`].map(grid => {
+      write_file("tank/project.json", text.replace(`100, "columns": 6, "rows": 5`, grid))
+      result = run_command("tank")
+      expect result.stderr == ""
+      row = result.stdout.lines().first_where(line => line.starts_with("Glenroy"))
+      row?.words().get(2)?.to_float() else panic("the well has a row")
+    })
+
+    expect falls[0] > 0.5 and (falls[1] / falls[0] - 1.0).abs() < 0.05
+  })
+}
+
+test "a fault that gives a leakage as well is refused" with scenarios {
+  with_tool(() => {
+    line =
+      `[[400, -10], [400, 510]], "leakage": 0.01, "width_m": 5, "permeability_m_per_day": 0.001`
+    expect run_basin([("F1", line)], "[150, 250]", [("Glenroy", "[550, 250]")])
+      == refusal("project.json: fault F1 can't have leakage with width_m or permeability_m_per_day")
+  })
+}
