@@ -1,7 +1,7 @@
 import random
 import ./grid { Edge }
 import ./project_file { WellEntry }
-import ./samples { base_asc, basin_json, project_json }
+import ./samples { base_asc, basin_json, project_json, spread }
 
 fn load_text(text: Str, raster_text: Str = base_asc) -> Project {
   load(project_file.parse(text), _ => copy raster_text)
@@ -376,4 +376,71 @@ test "a site or a well is refused just where it counts as standing on a held edg
       expect load_at(file, frame.point(at), is_site).1 == cell
     }
   }
+}
+
+// Two cells, side by side or one above the other, with a fault on the face between them for each
+// description. A description is the keys that follow the fault's line.
+fn load_pair(size: F64, rock: (F64, F64), is_turned: Bool, descriptions: [Text]) -> Aquifer {
+  (columns, rows) = if is_turned { (1, 2) } else { (2, 1) }
+  start = if is_turned { "[0, {size}]" } else { "[{size}, 0]" }
+  lines = descriptions.map(keys => "[{start}, [{size}, {size}]]{keys}")
+  var file = project_file.parse(basin_json(lines.map(line => ("F", line[..])), "[0, 0]", []))
+  file.grid = Grid { ..file.grid, cell_size: size, columns, rows }
+  file.stages[0].outline = [(0.0, 0.0), (size, 0.0), (0.0, size)]
+  file.sites = []
+  file.aquifer.permeability_m_per_day = json.from_text("rock.asc")
+  header = "ncols {columns} nrows {rows} xllcorner 0 yllcorner 0 cellsize {size}"
+  load(file, _ => "{header}\n{rock.0} {rock.1}").aquifer
+}
+
+fn zone(width: F64, permeability: F64) -> Text {
+  ", \"width_m\": {width}, \"permeability_m_per_day\": {permeability}"
+}
+
+// Water crosses half of each cell and the fault in turn, so their resistances add up.
+test "a fault's width and permeability add the same resistance on any grid" (seed: u64) {
+  var rng = random.new(seed)
+  (size, is_turned) = (spread(edit rng, 1.0, 1000.0), rng.chance(0.5))
+  rock = (spread(edit rng, 1e-3, 1e3), spread(edit rng, 1e-3, 1e3))
+  of_rock = size / 2.0 / rock.0 + size / 2.0 / rock.1
+  var descriptions = List<Text>(), greatest = of_rock
+  for _ in 0..rng.between(1, 3) {
+    if rng.chance(0.7) {
+      (width, permeability) = (spread(edit rng, 0.01, 100.0), spread(edit rng, 1e-6, 1e3))
+      descriptions.push(zone(width, permeability))
+      greatest = max(greatest, of_rock + width / permeability)
+    } else {
+      leakage = spread(edit rng, 1e-4, 1.0)
+      descriptions.push(", \"leakage\": {leakage}")
+      greatest = max(greatest, of_rock / leakage)
+    }
+  }
+
+  ground = load_pair(size, rock, is_turned, descriptions)
+  link = if is_turned { ground.north_links[0] } else { ground.east_links[0] }
+  expect (size / link.conductance / greatest - 1.0).abs() < 1e-12
+}
+
+test "a sealing fault passes no water, however it's described and whatever shares its face" {
+  seal = each("", `, "leakage": 0`, zone(5.0, 0.0), zone(5e-324, 0.0), zone(5.0, -0.0))
+  leak = each(`, "leakage": 1`, zone(5.0, 1.0), zone(5e-324, 1e308), zone(1e308, 5e-324))
+  rock = each((2.0, 3.0), (0.0, 3.0), (0.0, 0.0))
+  ground = load_pair(0.1, rock, each(false, true), [leak, seal, leak])
+  expect (ground.east_links[0].conductance, ground.north_links[0].conductance) == (0.0, 0.0)
+}
+
+test "a fault that's described in part, twice or out of range is refused by name" {
+  (keys, problem) = each(
+    (`"width_m": 5`, "needs both width_m and permeability_m_per_day"),
+    (`"permeability_m_per_day": 0`, "needs both width_m and permeability_m_per_day"),
+    (`"leakage": 0, "width_m": 5`, "can't have leakage with width_m or permeability_m_per_day"),
+    (
+      `"leakage": 0, "permeability_m_per_day": 0`,
+      "can't have leakage with width_m or permeability_m_per_day",
+    ),
+    (`"width_m": 0, "permeability_m_per_day": 1`, "needs a width_m above 0"),
+    (`"width_m": -5, "permeability_m_per_day": 0`, "needs a width_m above 0"),
+    (`"width_m": 5, "permeability_m_per_day": -1`, "needs a permeability_m_per_day of 0 or more"),
+  )
+  expect refusal(`"leakage": 0`, keys) == "fault Wall {problem}"
 }
