@@ -2,14 +2,13 @@
 
 ## Open questions about the spec
 - **Should a stage that's within a cell of a fault be refused, or judged on both sides of it?** Here it's judged by whole cells, as asked, with no warning. A pit that cuts 25 m through a sealing fault reads "dry" with 100 m cells, and "WET by 7.00 m" with 10 m cells. One that stops 20 m short of a fault can get a pump on the far side, which lowered a farm there by 14 m.
-- **Should a leaky fault's `leakage` be independent of the grid?** Here it's a share of the flow between two cells, so smaller cells make the same fault leakier. Behind a fault of 0.01, a farm fell 1.44 m with 100 m cells and 4.93 m with 25 m cells. A width and a permeability for the fault wouldn't depend on the cells.
 
 ## Rules that must always hold
 1. A stage is called dry only when every one of its cells clears the margin.
 2. No pump draws from below its intake.
 3. Running pumps never outnumber those owned.
 4. The change in stored water matches inflow minus pumping, within the tolerance that the report gives.
-5. No water crosses a sealing fault.
+5. No water crosses a sealing fault, however it's described.
 6. Pumps are added only for a stage that would be wet, most helpful first, and never at the cost of an earlier stage.
 7. No site draws from, and no well reports the level of, a cell across a fault from where it stands.
 
@@ -18,7 +17,7 @@
 - An outline may cross itself, and covers all that it goes around, once or more. An inner ring that's drawn the other way around is a hole.
 - A date means the start of that day. A stage must be dry from its start to its end, and is checked on those dates and each step date between them.
 - Any `step_days` is accepted, though a long step understates how fast water comes back after a site closes.
-- A fault follows the nearest cell faces. One that runs through a cell's center passes to its east, or to its north if it runs due east and west. Where faults share a face, the tighter one counts.
+- A fault follows the nearest cell faces. One that runs through a cell's center passes to its east, or to its north if it runs due east and west. Where faults share a face, the one that passes the smaller share counts.
 - In placing a site or a well, lengths within a ten-thousandth of a millimetre count as equal, so that rounding can't decide a touch or a tie.
 - A point on a face is in the cell to its east or north, and one on the grid's border is on the grid.
 - A refusal for reaching no cell names the first listed fault that's between the point and its own cell's center.
@@ -38,4 +37,4 @@
 - A move takes no time, and any pump gives its site's capacity. A site holds one pump at a time.
 - A well is marked "still growing" if the drop that's due to the pumps grew in the last step.
 - In a grid file with no `NODATA_value` line, -9999 is a gap, as in Esri's format.
-- Refused as mistakes: a site, a well or a stage off the grid, a site or a well that counts as standing on a held edge, a bore wider than a fifth of a cell, a fault that separates no cells, a stage outside the forecast's dates, an initial level below the base, a repeated name, an unknown key, a grid file outside the project's folder, and a `--history` that names an input.
+- Refused as mistakes: a site, a well or a stage off the grid, a site or a well that counts as standing on a held edge, a bore wider than a fifth of a cell, a fault that separates no cells, a null for any of its keys, a stage outside the forecast's dates, an initial level below the base, a repeated name, an unknown key, a grid file outside the project's folder, and a `--history` that names an input.

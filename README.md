@@ -19,7 +19,7 @@ A project is a folder that holds project.json and the grid files that it names. 
 | `pumps_owned` | The most pumps that may run at once. |
 | `grid` | `west`, `south`, `cell_size`, `columns` and `rows`. A grid of more than 1,000,000 cells is refused. |
 | `aquifer` | `permeability_m_per_day`, `storage` (specific yield), `base_m`, `initial_level_m` and `recharge_mm_per_year`. Each is a number, or the name of an Esri ASCII grid that matches `grid` and has no gaps. `held_edges` lists which of `west`, `east`, `south` and `north` keep their initial level. No water crosses the other edges. |
-| `faults` | Optional. Each has a `name` and a `line` of points. It seals, unless `leakage` gives the share of the usual flow that passes. |
+| `faults` | Optional. Each has a `name` and a `line` of points. It seals, unless it gives both its `width_m` (above 0) and its `permeability_m_per_day` (0 or more, where 0 seals). That's the recommended way to describe a leaky fault. In place of those two, `leakage` can give the share of the usual flow that passes. |
 | `sites` | Each has a `name`, `at`, `intake_m` and `capacity_l_per_s`, and may have the bore's `diameter_m` (0.3 by default), and dates on which it `opens` and `closes`. |
 | `stages` | Each has a `name`, `start`, `end`, `floor_m` and an `outline` of points, and may have its own `margin_m`. |
 | `wells` | Optional. Each has a `name` and `at`. |
@@ -33,7 +33,9 @@ A fault, sealing or leaky, follows the nearest cell faces, and sites and wells a
 - If it can reach none, as when it's on a fault's line or squeezed between two faults, the project is refused with exit code 2. Move it, or use smaller cells.
 - A site or a well that counts as standing on a held edge is refused too, since the level there can't fall.
 
-Stages are still judged by whole cells, so an outline that ends within a cell of a fault needs a finer grid. Without one, a stage that cuts through the fault can be called dry while the part beyond it is wet. Smaller cells make a leaky fault leakier, so when you halve the cell size, about halve a small `leakage` too.
+Stages are still judged by whole cells, so an outline that ends within a cell of a fault needs a finer grid. Without one, a stage that cuts through the fault can be called dry while the part beyond it is wet.
+
+Each face that a fault with a width and a permeability follows passes 1 / (1 + K × width / (permeability × cell size)) of its usual flow, where K is the harmonic mean of the two cells' permeabilities. So the fault holds back water equally on any grid. A `leakage` doesn't: smaller cells make that fault leakier. Either way, a fault that runs diagonally follows a staircase of faces that's up to 41% longer than its line, and can leak that much more.
 
 Stages are planned in order of their starts. For a wet one, a pump is simulated at every free site, and the one that helps most is added, until the stage is dry. If none can be added, pumps are started sooner or moved, as far as earlier stages allow. A run is then canceled if the stages do as well without it, even if the others have to start sooner, and a pump is saved if one can go on from a site that closes. The new pumps then get the latest start that still does the job. If the stage is still wet, each spell in which a pump stands idle is tried at every free site, and the search goes on from the best. This search is greedy, so a better plan may exist, even for a stage that it calls wet. It doesn't move a pump while another is free, so to see whether moves would let you do with fewer, lower `pumps_owned`.
 
@@ -47,7 +49,7 @@ On four cores, the example's 1,920 cells take under two seconds, 12,000 take abo
 - A stage's row reads "dry" exactly when every one of its cells clears the margin on every date of the calendar from the stage's start to its end. The summary says "Every stage is dry", and a forecast exits with 0, only if they all do. Every stage in the file is judged, by its own floor, margin, start and end. Finding a stage's cells, the step dates between its start and end, and putting the rows on the page are only tested.
 - A pump draws only during its run. If it draws in a step, its cell's water is still above the file's intake when that step ends, and its rate is never negative or over its capacity. Converting the capacity from L/s, and the further drop inside the bore, are only tested.
 - The schedule never has more pumps running than the file says are owned.
-- Every face that a sealing fault follows is shut, whatever other faults share it, and a shut face passes no water at any levels. That those faces leave no gap, along a fault or where two meet, and that the solver moves water only by the faces' own flows, are only tested.
+- Every face that a sealing fault follows is shut, however the fault is described and whatever other faults share it, and a shut face passes no water at any levels. That those faces leave no gap, along a fault or where two meet, and that the solver moves water only by the faces' own flows, are only tested.
 - In a project that's accepted, every site and well has a cell that isn't held, and whose center it reaches with no fault in its way. Finding whether a fault is in the way, choosing among the cells, and which cells are held, are only tested.
 - A project file that's accepted has a grid of at most 1,000,000 cells.
 
@@ -55,6 +57,7 @@ On four cores, the example's 1,920 cells take under two seconds, 12,000 take abo
 
 **Only tested:**
 - The levels, against Theis's and Dupuit's solutions and cell by cell in random rough ground, and that cells ringed by a sealing fault keep their own water.
+- What a leaky fault passes, against the resistances of the rock and the fault in series.
 - The cell that a site or a well stands in, and the calendar, against exact models.
 - The choice of pumps and dates. In random mines, planning a stage never wets an earlier one, no idle pump could help the stage that was just planned, every run helps, and in a plan with no moves no pump could be saved by starting the others sooner. In a single sealed cell, the plan has the fewest pumps that could dry it.
 - Reading the files, and the figures in the report and the history.

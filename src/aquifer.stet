@@ -11,8 +11,32 @@ pub data Cell {
   recharge: F64,      // the depth of rain that reaches the water table each day
 }
 
-// `leakage` is the share of the usual flow that gets through.
-pub data Fault { faces: List<Face>, leakage: Share }
+// How a fault holds back water.
+pub type Barrier =
+  | leakage(Share)                       // the share of the usual flow that gets through
+  | zone(width: F64, permeability: F64)  // a band of other rock
+
+pub data Fault { faces: List<Face>, barrier: Barrier }
+
+pub spec fn Barrier.seals(self) -> Bool {
+  match self {
+    :leakage(share) => share == 0.0
+    :zone(_, permeability) => permeability == 0.0
+  }
+}
+
+// The share of the usual flow that gets through a face, where the rock has this permeability.
+fn Barrier.share(self, rock: F64, cell_size: F64) -> Share {
+  claim if @seals() { result == 0.0 }
+
+  match self {
+    :leakage(share) => share
+    :zone(width, permeability) => {
+      if permeability == 0.0 or rock == 0.0 { return 0.0 }
+      1.0 / (1.0 + rock * (width / permeability) / cell_size)
+    }
+  }
+}
 
 // The way between two neighboring cells. Only water above the sill, which is the higher of their
 // bases, can pass. So a cell that has drained to its base gives no more.
@@ -73,28 +97,7 @@ pub fn Aquifer.new(
 
   // No water crosses any face of a sealing fault, whatever other faults share it.
   claim every fault in faults {
-    fault.leakage > 0.0 or every face in fault.faces { result.is_sealed(face) }
-  }
-
-  // Where faults share a face, the tightest one counts.
-  var leakage = Map<Face, F64>()
-  for i, fault in faults {
-    for j, face in fault.faces {
-      invariant every _, least in leakage { least >= 0.0 }
-      invariant every done in faults[..i] {
-        every other in done.faces { leakage.get(other) is some(least) and least <= done.leakage }
-      }
-
-      invariant every other in fault.faces[..j] {
-        leakage.get(other) is some(least) and least <= fault.leakage
-      }
-
-      leakage[face] = min(fault.leakage, leakage.get(face) else 1.0)
-    }
-  }
-
-  prove every fault in faults {
-    every face in fault.faces { leakage.get(face) is some(least) and least <= fault.leakage }
+    not fault.barrier.seals() or every face in fault.faces { result.is_sealed(face) }
   }
 
   var east_links = List.filled_by(cells.size, i => {
@@ -105,6 +108,32 @@ pub fn Aquifer.new(
     if grid.is_on_edge(i, :north) { return no_link }
     Link.between(cells[i], cells[i + grid.columns])
   })
+
+  // Where faults share a face, the tightest one counts.
+  var leakage = Map<Face, F64>()
+  for i, fault in faults {
+    for j, face in fault.faces {
+      invariant every _, least in leakage { least >= 0.0 }
+      invariant every done in faults[..i] {
+        not done.barrier.seals() or every other in done.faces { leakage.get(other) == 0.0 }
+      }
+
+      invariant not fault.barrier.seals()
+        or every other in fault.faces[..j] { leakage.get(other) == 0.0 }
+
+      link = match face {
+        :east_of(cell) => east_links[cell]
+        :north_of(cell) => north_links[cell]
+      }
+
+      share = fault.barrier.share(link.conductance, grid.cell_size)
+      leakage[face] = min(share, leakage.get(face) else 1.0)
+    }
+  }
+
+  prove every fault in faults {
+    not fault.barrier.seals() or every face in fault.faces { leakage.get(face) == 0.0 }
+  }
 
   for face, share in leakage {
     invariant every done, left in leakage {

@@ -36,7 +36,7 @@ test "between two held edges, one long step reaches Dupuit's curve" (is_turned: 
 test "a sealing fault holds back water, and a leaky one slows it" {
   before = [60.0, 60.0, 20.0, 20.0]
   after = [0.0, 0.001, 1.0].map(leakage => {
-    fault = Fault { faces: [:east_of(1)], leakage }
+    fault = Fault { faces: [:east_of(1)], barrier: :leakage(leakage) }
     unpumped(uniform(grid_of(4, 1, 100.0), sand, faults: [fault]), before, 100.0)
   })
 
@@ -45,8 +45,9 @@ test "a sealing fault holds back water, and a leaky one slows it" {
 }
 
 test "where faults share a face, the tighter one counts" {
-  faults = each([0.25, 0.5], [0.5, 0.25])
-    .map(leakage => { Fault { faces: [:east_of(0), :north_of(1)], leakage } })
+  faults = each([0.25, 0.5], [0.5, 0.25]).map(leakage => {
+    Fault { faces: [:east_of(0), :north_of(1)], barrier: :leakage(leakage) }
+  })
 
   ground = uniform(grid_of(2, 2, 100.0), sand, faults: faults)
   expect ground.east_links.map(link => link.conductance) == [1.25, 0.0, 5.0, 0.0]
@@ -70,7 +71,8 @@ test "cells that a sealing fault rings keep their own water, whatever goes on ou
   }
 
   // Leaky faults along the same faces mustn't open it again.
-  faults = [rng.float(), 0.0, rng.float()].map(leakage => Fault { faces, leakage })
+  faults =
+    [rng.float(), 0.0, rng.float()].map(leakage => Fault { faces, barrier: :leakage(leakage) })
   held_edges = Edge.all.filter(edge => {
     every cell, is_held in open.is_held { is_held or not grid.is_on_edge(cell, edge) }
   })

@@ -2,7 +2,7 @@
 // and refuses parts that don't fit together.
 import json
 import time { Date }
-import ./aquifer { Aquifer, Cell, Fault }
+import ./aquifer { Aquifer, Barrier, Cell, Fault }
 import ./bore { Bore }
 import ./grid { Grid, Point }
 import ./placement
@@ -34,6 +34,11 @@ spec fn is_stage_for(stage: Stage, entry: StageEntry, file: ProjectFile, dates: 
     and stage.first <= stage.last
 }
 
+// A fault seals unless it gives a leakage or a permeability above 0.
+spec fn is_sealing(fault: FaultEntry) -> Bool {
+  (fault.leakage else 0.0) == 0.0 and (fault.permeability_m_per_day else 0.0) == 0.0
+}
+
 // `read_file` returns the text of a grid file that the project names.
 pub fn load<E>(file: ProjectFile, read_file: fn(Str) -> Text fails E) -> Project {
   // No site or well is given a cell that's across a fault from where it stands.
@@ -58,7 +63,7 @@ pub fn load<E>(file: ProjectFile, read_file: fn(Str) -> Text fails E) -> Project
   // No water crosses a face that a sealing fault follows.
   claim if succeeds {
     every fault in file.faults {
-      fault.leakage > 0.0
+      not is_sealing(fault)
         or every face in file.grid.faces_along(fault.line) { result.aquifer.is_sealed(face) }
     }
   }
@@ -181,7 +186,29 @@ fn fault_on(grid: Grid, entry: FaultEntry) -> Fault {
     fail Mistake { message: "fault {entry.name} doesn't pass between any two cells" }
   }
 
-  Fault { faces, leakage: entry.leakage }
+  Fault { faces, barrier: barrier_of(entry) }
+}
+
+fn barrier_of(entry: FaultEntry) -> Barrier {
+  claim if succeeds { result.seals() == is_sealing(entry) }
+
+  if entry.width_m is none and entry.permeability_m_per_day is none {
+    return :leakage(entry.leakage else 0.0)
+  }
+
+  owner = "fault {entry.name}"
+  if entry.leakage is not none {
+    fail Mistake { message: "{owner} can't have leakage with width_m or permeability_m_per_day" }
+  }
+
+  (some(width), some(permeability)) = (entry.width_m, entry.permeability_m_per_day)
+    else fail Mistake { message: "{owner} needs both width_m and permeability_m_per_day" }
+  if not (width > 0.0) { fail Mistake { message: "{owner} needs a width_m above 0" } }
+  if not (permeability >= 0.0) {
+    fail Mistake { message: "{owner} needs a permeability_m_per_day of 0 or more" }
+  }
+
+  :zone(width, permeability)
 }
 
 spec fn has_stage_dates(dates: [Date], stages: [StageEntry]) -> Bool {

@@ -520,7 +520,9 @@ test "a fault may give its width and permeability" with scenarios {
 
 test "a farm behind such a fault falls about as far with small cells as with large" with scenarios {
   with_tool(() => {
-    text = basin_json([("F1", fault_zone)], "[150, 250]", [("Glenroy", "[550, 250]")])
+    // The pump is needed from the day that its site opens, so both grids pump the same water.
+    site = `[150, 250], "opens": "2027-03-02"`
+    text = basin_json([("F1", fault_zone)], site, [("Glenroy", "[550, 250]")])
     falls = [`100, "columns": 6, "rows": 5`, `20, "columns": 30, "rows": 25`].map(grid => {
       write_file("tank/project.json", text.replace(`100, "columns": 6, "rows": 5`, grid))
       result = run_command("tank")

@@ -6,7 +6,7 @@ import ./samples { add_site, add_stage, grid_of, project_on, random_mine, sand, 
 
 // A row of sealed cells, over 20 steps. A pump of 100 lowers its own cell by a metre in each step.
 fn tanks(count: Int, pumps_owned: Size) -> Project {
-  walls = Fault { faces: List.filled_by(count - 1, i => Face.east_of(i)), leakage: 0.0 }
+  walls = Fault { faces: List.filled_by(count - 1, i => Face.east_of(i)), barrier: :leakage(0.0) }
   project_on(uniform(grid_of(count, 1, 100.0), sand, faults: [walls]), 20, pumps_owned)
 }
 

@@ -42,7 +42,17 @@ pub data AquiferEntry {
   held_edges: List<Edge>,
 }
 
-pub data FaultEntry { name: Name, line: Line, leakage: Share = 0.0 }
+// The width and the permeability are checked in loading, where a refusal can name the fault.
+pub data FaultEntry {
+  name: Name,
+  line: Line,
+  leakage: Share? = none,
+  width_m: F64? = none,
+  permeability_m_per_day: F64? = none,
+}
+
+// A fault with none of the three seals, so a null mustn't pass for a key that's left out.
+pub FaultEntry is Json { null_is_none = false }
 
 pub data SiteEntry {
   name: Name,

@@ -7,12 +7,13 @@ fn refusal(from: Str, to: Str) -> Text {
 
 test "what's left out takes its default" {
   file = parse(project_json.replace(`"step_days": 10,`, "").replace(`, "leakage": 0`, ""))
-  expect file.step_days == 7 and file.faults[0].leakage == 0.0
+  expect file.step_days == 7 and file.faults[0].leakage is none
 }
 
 test "a mistake is refused, with where it is" {
   expect refusal(`"leakage"`, `"leakge"`).ends_with("Did you mean leakage?")
   expect refusal(`"leakage": 0`, `"leakage": 2`) == `"faults[0].leakage": must be 0 to 1`
+  expect refusal(`"leakage": 0`, `"leakage": null`).starts_with(`"faults[0].leakage": `)
   expect refusal(`"margin_m": 2,`, "") == `"margin_m": is needed`
   expect refusal("02-20", "02-30") == `"stages[0].end": must be a date, such as 2026-01-02`
   expect refusal(`[]`, `["left"]`) == `"aquifer.held_edges[0]": must be west, east, south or north`

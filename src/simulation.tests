@@ -41,7 +41,7 @@ test "a stage is judged on each of its dates, the project's first and last inclu
 test "a well behind a sealing fault doesn't feel the pump" {
   grid = grid_of(9, 9, 50.0)
   line: List<Point> = [(-10.0, -10.0), (225.0, 225.0), (300.0, 500.0)]
-  fault = Fault { faces: grid.faces_along(line), leakage: 0.0 }
+  fault = Fault { faces: grid.faces_along(line), barrier: :leakage(0.0) }
   var project = project_on(uniform(grid, sand, faults: [fault]), 10, 1)
   add_site(edit project, 4 * 9 + 2, 2000.0)
   project.wells = [Well { name: "near", cell: 8 * 9 }, Well { name: "behind", cell: 3 * 9 + 4 }]
