@@ -290,17 +290,20 @@ fn meets(from: Tenths, to: Tenths, line: [Tenths]) -> Bool {
   }
 }
 
-fn center_of(cell: Int) -> Tenths { (cell % 6 * 10 + 5, cell / 6 * 10 + 5) }
+// With a `zoom`, places are in that many parts of a tenth.
+fn center_of(cell: Int, zoom: Int = 1) -> Tenths {
+  ((cell % 6 * 10 + 5) * zoom, (cell / 6 * 10 + 5) * zoom)
+}
 
 // README.md's rule for the cell that a site or a well stands in, tried on every cell of the basin.
-fn model_cell(at: Tenths, own: Int, lines: [List<Tenths>]) -> Int? {
+fn model_cell(at: Tenths, own: Int, lines: [List<Tenths>], zoom: Int = 1) -> Int? {
   reached = List
     .filled_by(30, cell => cell)
     .filter(cell => (cell % 6 - own % 6).abs() <= 1 and (cell / 6 - own / 6).abs() <= 1)
-    .filter(cell => not lines.any(line => meets(at, center_of(cell), line)))
+    .filter(cell => not lines.any(line => meets(at, center_of(cell, zoom), line)))
   if reached.has(own) { return own }
   reached.min_by(cell => {
-    (x, y) = center_of(cell)
+    (x, y) = center_of(cell, zoom)
     ((x - at.0).pow(2) + (y - at.1).pow(2), y, x)
   })
 }
@@ -443,4 +446,87 @@ test "a fault that's described in part, twice or out of range is refused by name
     (`"width_m": 5, "permeability_m_per_day": -1`, "needs a permeability_m_per_day of 0 or more"),
   )
   expect refusal(`"leakage": 0`, keys) == "fault Wall {problem}"
+}
+
+fn stage_cells(take file: ProjectFile, outline: [Point]) -> List<Int> {
+  (file.sites, file.wells) = ([], [])
+  file.stages[0].outline = copy outline
+  load(file, _ => copy base_asc).stages[0].cells
+}
+
+// README.md's rule for the cell that a triangle's ground counts in, at a place in thousandths of a
+// cell. It's none outside the triangle.
+fn model_ground(at: Tenths, corners: [Tenths], lines: [List<Tenths>]) -> Int? {
+  turns = [0, 1, 2].map(i => turn(corners[i], corners[(i + 1) % 3], at))
+  if turns.sum().abs() < 3 { return none }
+  own = at.1 / 1000 * 6 + at.0 / 1000
+  model_cell(at, own, lines, zoom: 100) else own
+}
+
+// The rim of a circle that's a fiftieth of a cell across, in thousandths.
+const rim: List<Tenths> = [
+  (10, 0),
+  (8, 6),
+  (6, 8),
+  (0, 10),
+  (-6, 8),
+  (-8, 6),
+  (-10, 0),
+  (-8, -6),
+  (-6, -8),
+  (0, -10),
+  (6, -8),
+  (8, -6),
+]
+
+test "among any faults, all of a stage's ground counts where an exact model says" (seed: u64) {
+  var rng = random.new(seed)
+  frame = rng.choice(Frame.all) else panic("there are three")
+  lines = List
+    .filled_by(rng.between(1, 4), _ => {
+      List.filled_by(rng.between(2, 4), _ => random_place(edit rng, beyond: 10))
+    })
+    .filter(
+      line => not frame.basin([]).grid.faces_along(line.map(at => frame.point(at))).is_empty()
+    )
+  corners = List.filled_by(3, _ => random_place(edit rng))
+  if turn(corners[0], corners[1], corners[2]) == 0 { return }  // It has no inside.
+  var file = frame.basin(lines)
+  for edit fault in file.faults { fault.leakage = F64(rng.below(3)) / 2.0 }
+  cells = stage_cells(file, corners.map(at => frame.point(at)))
+  expect cells.is_sorted() and Set.of(cells).size == cells.size
+
+  fine_corners = corners.map(((x, y)) => (100 * x, 100 * y))
+  fine_lines = lines.map(line => line.map(((x, y)) => (100 * x, 100 * y)))
+  for _ in 0..3000 {
+    (x, y) = (rng.below(6000), rng.below(5000))
+    cell = model_ground((x, y), fine_corners, fine_lines) else continue
+    expect cells.has(cell)
+      or rim.any(((dx, dy)) => model_ground((x + dx, y + dy), fine_corners, fine_lines) != cell)
+  }
+}
+
+test "a stage on one side of a fault has no cell beyond it, even with a wall along it" (seed: u64) {
+  var rng = random.new(seed)
+  for frame in Frame.all {
+    // The stage keeps a cell from the border, so all of its ground can reach some center.
+    (x, y) = (rng.between(-3, 3), rng.between(-3, 3))
+    middle = (rng.between(5, 7) * 5 + rng.below(2), 25 + rng.below(2))
+    (back, on) = (far_from(middle, (-x, -y)), far_from(middle, (x, y)))
+    wall = [rng.between(-4, 0), rng.between(1, 4)].map(n => (middle.0 + n * x, middle.1 + n * y))
+    corners = List.filled_by(3, i => {
+      if i < 2 and rng.chance(0.7) { wall[i] } else { (rng.between(10, 50), rng.between(10, 40)) }
+    })
+
+    sides = Set.of(corners.map(at => turn(back, on, at)).filter(side => side != 0))
+    if sides.size != 1 or turn(corners[0], corners[1], corners[2]) == 0 { continue }
+    line: List<Tenths> = if rng.chance(0.5) {
+      [back, on]
+    } else {
+      List.filled_by(121, n => (back.0 + n * x, back.1 + n * y))
+    }
+
+    cells = stage_cells(frame.basin([line]), corners.map(at => frame.point(at)))
+    expect Set.of(cells.map(cell => turn(back, on, center_of(cell)))) == sides
+  }
 }
