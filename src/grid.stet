@@ -3,12 +3,7 @@
 // Cells are numbered row by row from the south-west corner, so a cell's eastern neighbor is
 // `cell + 1` and its northern one is `cell + columns`.
 import json { Json }
-
-// Metres on a map projection, such as MGA. The range is half of the way around the Earth.
-pub type Coordinate = F64 where -2.0e7 <= it <= 2.0e7, "must be a map coordinate in metres"
-
-// An easting and a northing.
-pub type Point = (Coordinate, Coordinate)
+import ./geometry { Coordinate, Point, Spot, Square, encloses, rounding, sides_of }
 
 pub type CellSize = F64 where 0.1 <= it <= 100_000.0, "must be 0.1 to 100,000 metres"
 pub type CellCount = Int where it >= 1, "must be at least 1"
@@ -26,10 +21,6 @@ pub type Edge = west | east | south | north
 // The boundary between a cell and its eastern or northern neighbor.
 pub type Face = east_of(Int) | north_of(Int)
 
-// Lengths within this many metres count as equal, which is more than rounding can move a point on
-// the map.
-pub const rounding = 1e-7
-
 // A position in cell widths from the grid's south-west corner.
 data Position { x: F64, y: F64 }
 
@@ -46,10 +37,14 @@ pub fn Grid.is_on_edge(self, cell: Int, edge: Edge) -> Bool {
   }
 }
 
-// The easting and northing of a cell's center.
-pub fn Grid.center(self, cell: Int) -> (F64, F64) {
+pub fn Grid.center(self, cell: Int) -> Spot {
   (column, row) = (F64(cell % @columns), F64(cell / @columns))
   (@west + (column + 0.5) * @cell_size, @south + (row + 0.5) * @cell_size)
+}
+
+// All of a cell but its very rim, so that a line drawn along a face stays out, even after rounding.
+pub fn Grid.interior(self, cell: Int) -> Square {
+  Square { center: @center(cell), reach: (0.5 - 1e-6) * @cell_size }
 }
 
 // The cells that share a face or a corner with this one, in the order of their numbers.
@@ -89,39 +84,17 @@ fn Grid.index_at(self, distance: F64, count: CellCount) -> Int? {
 // Returns every cell that the polygon overlaps, however slightly, so that no corner of a pit goes
 // unchecked. A cell that it only touches is left out.
 pub fn Grid.cells_under(self, outline: [Point]) -> List<Int> {
-  corners = outline.map(point => @position(point))
-  sides = List.filled_by(corners.size, i => (corners[i], corners[(i + 1) % corners.size]))
+  sides = sides_of(outline)
   var cells = List<Int>()
-  for row in 0..@rows {
-    south = F64(row)
-    near = sides.filter(((a, b)) => max(a.y, b.y) >= south and min(a.y, b.y) <= south + 1.0)
-    for column in 0..@columns {
-      center = Position { x: F64(column) + 0.5, y: south + 0.5 }
-      is_inside = near.sum(((a, b)) => winding(center, a, b)) != 0
-      if is_inside or near.any(((a, b)) => cuts_cell(center, a, b)) {
-        cells.push(row * @columns + column)
-      }
+  for first in 0..@cell_count() by @columns {
+    near = sides.filter(side => side.is_level_with(@interior(first)))
+    for cell in first..first + @columns {
+      square = @interior(cell)
+      if encloses(near, square.center) or near.any(side => side.enters(square)) { cells.push(cell) }
     }
   }
 
   cells
-}
-
-// 1 if the side from a to b goes north past the point's east, -1 if it goes south, and otherwise 0.
-// Over a whole outline, that adds up to the number of times that it goes around the point.
-fn winding(point: Position, a: Position, b: Position) -> Int {
-  passes_east = (a.y <= point.y) != (b.y <= point.y)
-    and a.x + (b.x - a.x) * (point.y - a.y) / (b.y - a.y) > point.x
-  if not passes_east { 0 } else if a.y < b.y { 1 } else { -1 }
-}
-
-// Whether the segment from a to b enters the cell with this center.
-fn cuts_cell(center: Position, a: Position, b: Position) -> Bool {
-  reach = 0.5 - 1e-6  // An outline drawn along a face stays out, even after rounding.
-  (dx, dy) = (b.x - a.x, b.y - a.y)
-  (center.x - (a.x + b.x) / 2.0).abs() <= reach + dx.abs() / 2.0
-    and (center.y - (a.y + b.y) / 2.0).abs() <= reach + dy.abs() / 2.0
-    and (dx * (center.y - a.y) - dy * (center.x - a.x)).abs() <= reach * (dx.abs() + dy.abs())
 }
 
 // Returns the faces that follow a line, which may run off the grid. They are found by walking from

@@ -4,7 +4,8 @@ import json
 import time { Date }
 import ./aquifer { Aquifer, Barrier, Cell, Fault }
 import ./bore { Bore }
-import ./grid { Grid, Point }
+import ./geometry { Point }
+import ./grid { Grid }
 import ./placement
 import ./project { Project, Site, Well }
 import ./project_file { FaultEntry, Mistake, ProjectFile, SiteEntry, StageEntry }

@@ -2,13 +2,9 @@
 //
 // A fault follows the nearest cell faces, so each cell that it cuts belongs wholly to the side that
 // its center is on. A point in the rest of that cell has to take a neighbor on its own side.
-import ./grid { Grid, Point, rounding }
+import ./geometry { Point, Segment, rounding }
+import ./grid { Grid }
 import ./project_file { FaultEntry }
-
-// An easting and a northing. Unlike a Point, a cell's center may be beyond the map's range.
-type Spot = (F64, F64)
-
-data Segment { from: Spot, to: Spot }
 
 // Returns `own`, the cell that holds the point, if the point can reach its center. Otherwise it's
 // the cell around that one with the nearest center that it can reach, if there is one.
@@ -43,31 +39,4 @@ pub fn is_in_way(grid: Grid, fault: FaultEntry, point: Point, cell: Int) -> Bool
 
 fn path(grid: Grid, point: Point, cell: Int) -> Segment {
   Segment { from: point, to: grid.center(cell) }
-}
-
-fn Segment.length(self) -> F64 { (@to.0 - @from.0).hypot(@to.1 - @from.1) }
-
-// Either segment may be a single point, and both may lie along one line.
-fn Segment.meets(self, other: Segment) -> Bool {
-  not (@is_west_or_south_of(other)
-    or other.is_west_or_south_of(self)
-    or @is_to_one_side_of(other)
-    or other.is_to_one_side_of(self))
-}
-
-fn Segment.is_west_or_south_of(self, other: Segment) -> Bool {
-  max(@from.0, @to.0) + rounding < min(other.from.0, other.to.0)
-    or max(@from.1, @to.1) + rounding < min(other.from.1, other.to.1)
-}
-
-// Whether both ends are on the same side of the endless line through `other`.
-fn Segment.is_to_one_side_of(self, other: Segment) -> Bool {
-  (from, to) = (other.leftward(@from), other.leftward(@to))
-  touching = rounding * other.length()
-  min(from, to) > touching or max(from, to) < -touching
-}
-
-// How far the spot is to the left of the segment's line, times the segment's length.
-fn Segment.leftward(self, spot: Spot) -> F64 {
-  (@to.0 - @from.0) * (spot.1 - @from.1) - (@to.1 - @from.1) * (spot.0 - @from.0)
 }

@@ -1,7 +1,8 @@
 // What project.json may hold, in the user's units, and the range of each value.
 import json { Json }
 import time { Date }
-import ./grid { Edge, Grid, Point }
+import ./geometry { Point }
+import ./grid { Edge, Grid }
 
 const max_cells = 1_000_000
 

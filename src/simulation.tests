@@ -1,5 +1,5 @@
 import ./aquifer { Fault }
-import ./grid { Point }
+import ./geometry { Point }
 import ./project { Well }
 import ./samples { add_site, add_stage, grid_of, project_on, sand, uniform }
 
