@@ -1,7 +1,7 @@
 # Notes
 
 ## Open questions about the spec
-- **Should a stage that's within a cell of a fault be refused, or judged on both sides of it?** Here it's judged by whole cells, as asked, with no warning. A pit that cuts 25 m through a sealing fault reads "dry" with 100 m cells, and "WET by 7.00 m" with 10 m cells. One that stops 20 m short of a fault can get a pump on the far side, which lowered a farm there by 14 m.
+None.
 
 ## Rules that must always hold
 1. A stage is called dry only when every one of its cells clears the margin.
@@ -11,9 +11,12 @@
 5. No water crosses a sealing fault, however it's described.
 6. Pumps are added only for a stage that would be wet, most helpful first, and never at the cost of an earlier stage.
 7. No site draws from, and no well reports the level of, a cell across a fault from where it stands.
+8. Within the limits that README.md gives, a stage is called dry only when the water clears the margin on every side of a fault that the pit reaches.
+9. Within those limits, no stage is judged by water across a fault that its outline doesn't cross.
 
 ## Other rules
-- A stage's cells are all those that its outline overlaps, however slightly. Water exactly at the margin counts as dry, with the floor less the margin taken to the nearest nanometre.
+- In a cell that a fault passes through, ground counts only if the ground a thousandth of a cell around it counts in the same cell. So a wall that's rounded to just beyond a fault takes nothing from there. If that leaves a stage no cell, it goes by the ground just inside its walls.
+- Water exactly at the margin counts as dry, with the floor less the margin taken to the nearest nanometre.
 - An outline may cross itself, and covers all that it goes around, once or more. An inner ring that's drawn the other way around is a hole.
 - A date means the start of that day. A stage must be dry from its start to its end, and is checked on those dates and each step date between them.
 - Any `step_days` is accepted, though a long step understates how fast water comes back after a site closes.

@@ -33,7 +33,10 @@ A fault, sealing or leaky, follows the nearest cell faces, and sites and wells a
 - If it can reach none, as when it's on a fault's line or squeezed between two faults, the project is refused with exit code 2. Move it, or use smaller cells.
 - A site or a well that counts as standing on a held edge is refused too, since the level there can't fall.
 
-Stages are still judged by whole cells, so an outline that ends within a cell of a fault needs a finer grid. Without one, a stage that cuts through the fault can be called dry while the part beyond it is wet.
+A stage is judged on each side of a fault that it reaches. Each point inside its outline counts in the cell that a well at that point would count in, and the stage's cells are all of those. A wall that's drawn along a fault takes nothing from beyond it. These limits remain, and smaller cells shrink them all:
+- In a cell that a fault passes through, a part of the stage that's narrower than a fiftieth of a cell may be overlooked, though a stage never loses all its cells that way. So with 100 m cells, a pit that cuts less than 2 m through a fault may be called dry while that strip is wet. Any other cell counts however slightly it's overlapped.
+- Ground that can reach no center counts in the cell that holds it, whose water may be across a fault. That can happen between two close faults, inside a sharp bend of one, or between a fault and the grid's border.
+- Each cell has one level, which is that of its center. A cell whose center is right on a fault's line can't be reached, so its ground counts in the cells around it.
 
 Each face that a fault with a width and a permeability follows passes 1 / (1 + K × width / (permeability × cell size)) of its usual flow, where K is the harmonic mean of the two cells' permeabilities. So the fault holds back water equally on any grid. A `leakage` doesn't: smaller cells make that fault leakier. Either way, a fault that runs diagonally follows a staircase of faces that's up to 41% longer than its line, and can leak that much more.
 
@@ -59,5 +62,6 @@ On four cores, the example's 1,920 cells take under two seconds, 12,000 take abo
 - The levels, against Theis's and Dupuit's solutions and cell by cell in random rough ground, and that cells ringed by a sealing fault keep their own water.
 - What a leaky fault passes, against the resistances of the rock and the fault in series.
 - The cell that a site or a well stands in, and the calendar, against exact models.
+- A stage's cells: that among random faults no ground is missed, against an exact model, and that none is taken from beyond a straight fault that the stage doesn't cross.
 - The choice of pumps and dates. In random mines, planning a stage never wets an earlier one, no idle pump could help the stage that was just planned, every run helps, and in a plan with no moves no pump could be saved by starting the others sooner. In a single sealed cell, the plan has the fewest pumps that could dry it.
 - Reading the files, and the figures in the report and the history.

@@ -20,23 +20,24 @@ pub data Square { center: Spot, reach: F64 }
 
 pub fn Segment.length(self) -> F64 { (@to.0 - @from.0).hypot(@to.1 - @from.1) }
 
-// Either segment may be a single point, and both may lie along one line.
-pub fn Segment.meets(self, other: Segment) -> Bool {
-  not (@is_west_or_south_of(other)
-    or other.is_west_or_south_of(self)
-    or @is_to_one_side_of(other)
-    or other.is_to_one_side_of(self))
+// It's false only if the segments are more than `slack` apart. Either may be a single point, and
+// both may lie along one line.
+pub fn Segment.meets(self, other: Segment, slack: F64) -> Bool {
+  not (@is_west_or_south_of(other, slack)
+    or other.is_west_or_south_of(self, slack)
+    or @is_to_one_side_of(other, slack)
+    or other.is_to_one_side_of(self, slack))
 }
 
-fn Segment.is_west_or_south_of(self, other: Segment) -> Bool {
-  max(@from.0, @to.0) + rounding < min(other.from.0, other.to.0)
-    or max(@from.1, @to.1) + rounding < min(other.from.1, other.to.1)
+fn Segment.is_west_or_south_of(self, other: Segment, slack: F64) -> Bool {
+  max(@from.0, @to.0) + slack < min(other.from.0, other.to.0)
+    or max(@from.1, @to.1) + slack < min(other.from.1, other.to.1)
 }
 
 // Whether both ends are on the same side of the endless line through `other`.
-fn Segment.is_to_one_side_of(self, other: Segment) -> Bool {
+fn Segment.is_to_one_side_of(self, other: Segment, slack: F64) -> Bool {
   (from, to) = (other.leftward(@from), other.leftward(@to))
-  touching = rounding * other.length()
+  touching = slack * other.length()
   min(from, to) > touching or max(from, to) < -touching
 }
 
@@ -58,6 +59,19 @@ pub fn Segment.is_level_with(self, square: Square) -> Bool {
     and min(@from.1, @to.1) <= square.center.1 + square.reach
 }
 
+// Cuts the square into `count` by `count` smaller ones.
+pub fn Square.parts(self, count: Size) -> List<Square> {
+  reach = @reach / F64(count)
+  offsets = List.filled_by(count, i => F64(2 * i + 1 - count) * reach)
+  offsets.flat_map(y => offsets.map(x => Square { center: (@center.0 + x, @center.1 + y), reach }))
+}
+
+pub fn segments_of(line: [Point]) -> List<Segment> {
+  require not line.is_empty()
+
+  List.filled_by(line.size - 1, i => Segment { from: line[i], to: line[i + 1] })
+}
+
 pub fn sides_of(outline: [Point]) -> List<Segment> {
   List.filled_by(outline.size, i => Segment {
     from: outline[i],
@@ -74,4 +88,54 @@ fn Segment.winding(self, spot: Spot) -> Int {
   if @from.1 <= spot.1 < @to.1 and @leftward(spot) > 0.0 { return 1 }
   if @to.1 <= spot.1 < @from.1 and @leftward(spot) < 0.0 { return -1 }
   0
+}
+
+// Ground that's narrower than this many metres has no area. It's more than `rounding`, so a spot
+// this far inside a wall doesn't touch a fault that runs along the wall.
+const hairline = 1e-6
+
+// A share of a length at which nobody would draw a line on purpose, as they might at a half.
+const odd_share = 0.381966011
+
+// Returns spots in the square that are inside an outline, of which there's at least one if they
+// overlap by any area. Such an overlap either fills the square or has a wall in it.
+pub fn spots_inside(sides: [Segment], square: Square) -> List<Spot> {
+  level =
+    sides.filter(side => side.is_level_with(Square { ..square, reach: square.reach + hairline }))
+  walls = level.filter(side => side.enters(square) and side.length() > hairline)
+  var spots = walls.flat_map(wall => wall.spots_beside(square, walls))
+  spots.push((square.center.0 + odd_share * square.reach, square.center.1 + square.reach / 7.0))
+  spots.filter(spot => encloses(level, spot))
+}
+
+// Spots a hairline to each side of the segment's part in the square. An outline that turns back
+// along itself encloses nothing there, so each stretch between two corners gets its own.
+fn Segment.spots_beside(self, square: Square, walls: [Segment]) -> List<Spot> {
+  length = @length()
+  (east, north) = ((@to.0 - @from.0) / length, (@to.1 - @from.1) / length)
+  across = crossing(square.center.0 - @from.0, square.reach, east)
+  up = crossing(square.center.1 - @from.1, square.reach, north)
+  (first, last) = (max(0.0, max(across.0, up.0)), min(length, min(across.1, up.1)))
+  corners = walls
+    .filter(wall => @leftward(wall.from).abs() <= hairline * length)
+    .map(wall => (wall.from.0 - @from.0) * east + (wall.from.1 - @from.1) * north)
+  stops = (corners.filter(at => first < at < last) + [first, last]).sorted_by(at => at)
+
+  var spots = List<Spot>()
+  for i in 1..stops.size {
+    if stops[i] - stops[i - 1] <= hairline { continue }
+    along = stops[i - 1] + odd_share * (stops[i] - stops[i - 1])
+    for left in [hairline, -hairline] {
+      spots.push((@from.0 + along * east - left * north, @from.1 + along * north + left * east))
+    }
+  }
+
+  spots
+}
+
+// How far along a line it enters and leaves the band within `reach` of `middle`, if it moves across
+// the band by `pace` for each metre. A line that doesn't move across is taken to be in the band.
+fn crossing(middle: F64, reach: F64, pace: F64) -> (F64, F64) {
+  if pace == 0.0 { return (-F64.infinity(), F64.infinity()) }
+  (middle / pace - reach / pace.abs(), middle / pace + reach / pace.abs())
 }

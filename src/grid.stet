@@ -3,7 +3,7 @@
 // Cells are numbered row by row from the south-west corner, so a cell's eastern neighbor is
 // `cell + 1` and its northern one is `cell + columns`.
 import json { Json }
-import ./geometry { Coordinate, Point, Spot, Square, encloses, rounding, sides_of }
+import ./geometry { Coordinate, Point, Segment, Spot, Square, encloses, rounding, sides_of }
 
 pub type CellSize = F64 where 0.1 <= it <= 100_000.0, "must be 0.1 to 100,000 metres"
 pub type CellCount = Int where it >= 1, "must be at least 1"
@@ -82,15 +82,27 @@ fn Grid.index_at(self, distance: F64, count: CellCount) -> Int? {
 }
 
 // Returns every cell that the polygon overlaps, however slightly, so that no corner of a pit goes
-// unchecked. A cell that it only touches is left out.
+// unchecked. A cell that it only touches is left out. This ignores faults, so a stage gets its
+// cells from footprint.cells_of.
 pub fn Grid.cells_under(self, outline: [Point]) -> List<Int> {
-  sides = sides_of(outline)
+  @cells_where(sides_of(outline), (square, near) => {
+    encloses(near, square.center) or near.any(side => side.enters(square))
+  })
+}
+
+// Returns the cells that any of the segments passes through.
+pub fn Grid.cells_cut_by(self, segments: [Segment]) -> List<Int> {
+  @cells_where(segments, (square, near) => near.any(segment => segment.enters(square)))
+}
+
+// Tests each cell's interior, with just the segments that come near its row.
+fn Grid.cells_where(self, segments: [Segment], test: fn(Square, [Segment]) -> Bool) -> List<Int> {
   var cells = List<Int>()
   for first in 0..@cell_count() by @columns {
-    near = sides.filter(side => side.is_level_with(@interior(first)))
+    band = Square { center: @center(first), reach: @cell_size }
+    near = segments.filter(segment => segment.is_level_with(band))
     for cell in first..first + @columns {
-      square = @interior(cell)
-      if encloses(near, square.center) or near.any(side => side.enters(square)) { cells.push(cell) }
+      if test(@interior(cell), near) { cells.push(cell) }
     }
   }
 

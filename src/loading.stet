@@ -4,6 +4,7 @@ import json
 import time { Date }
 import ./aquifer { Aquifer, Barrier, Cell, Fault }
 import ./bore { Bore }
+import ./footprint
 import ./geometry { Point }
 import ./grid { Grid }
 import ./placement
@@ -275,7 +276,7 @@ fn stage_of(entry: StageEntry, file: ProjectFile, dates: [Date]) -> Stage {
   claim if succeeds { is_stage_for(result, entry, file, dates) }
 
   for point in entry.outline { _ = cell_of(file.grid, point, "stage {entry.name}") }
-  cells = file.grid.cells_under(entry.outline)
+  cells = footprint.cells_of(file.grid, file.faults, entry.outline)
   if cells.is_empty() {
     fail Mistake { message: "stage {entry.name} covers no cell" }
   }
