@@ -113,3 +113,9 @@ test "a diagonal through the cells' centers leaves no gap" {
   expect not reachable(3, small.faces_along([point_at(0, 0), point_at(16, 16)])).has(12)
   expect not reachable(0, small.faces_along([point_at(16, 0), point_at(0, 16)])).has(15)
 }
+
+test "the way from one loop of an outline to another takes no cell" {
+  west = [point_at(1, 2), point_at(3, 2), point_at(1, 3), point_at(1, 2)]
+  east = [point_at(13, 2), point_at(15, 2), point_at(13, 3), point_at(13, 2)]
+  expect small.cells_under(west[..] + east) == [0, 3]
+}
