@@ -70,7 +70,22 @@ fn ring_of(corners: Triangle, is_clockwise: Bool) -> List<Point> {
   if turns_right == is_clockwise { copy ring } else { ring.reversed() }
 }
 
-test "an outline takes every cell that any of its loops does" (
+// Whether a triangle and a cell share some area. They don't if a straight line fits between them,
+// and then one of their own sides is such a line.
+fn overlaps(corners: Triangle, cell: Int) -> Bool {
+  (west, south) = (cell % 4 * 4, cell / 4 * 4)
+  square = [(west, south), (west + 4, south), (west, south + 4), (west + 4, south + 4)]
+  sides = [0, 1, 2].map(
+    i => (corners[(i + 1) % 3].0 - corners[i].0, corners[(i + 1) % 3].1 - corners[i].1)
+  )
+  (sides[..] + [(1, 0), (0, 1)]).all(((dx, dy)) => {
+    ours = corners.map(((x, y)) => dx * y - dy * x).sorted()
+    theirs = square.map(((x, y)) => dx * y - dy * x).sorted()
+    max(ours[0], theirs[0]) < min(ours[2], theirs[3])
+  })
+}
+
+test "an outline takes just the cells that its loops share some area with" (
   loops: List<Triangle>,
   is_clockwise: Bool,
 ) {
@@ -78,7 +93,21 @@ test "an outline takes every cell that any of its loops does" (
 
   // The outline sets out from one point to each ring, and comes back the same way.
   cells = small.cells_under(rings.flat_map(ring => ring + [point_at(0, 0)]))
-  for ring in rings { expect small.cells_under(ring).all(cell => cells.has(cell)) }
+  expect cells == List
+    .filled_by(16, cell => cell)
+    .filter(cell => loops.any(corners => overlaps(corners, cell)))
+}
+
+test "a triangle keeps its cells if each side overshoots and turns back" (corners: Triangle) {
+  points = corners.map(((x, y)) => point_at(x, y))
+  outline = [0, 1, 2].flat_map(i => {
+    (from, to) = (corners[i], corners[(i + 1) % 3])
+    ends: List<Point> = [points[i], point_at(9 * to.0 - 8 * from.0, 9 * to.1 - 8 * from.1)]
+    ends
+  })
+
+  expect small.cells_under(outline)
+    == List.filled_by(16, cell => cell).filter(cell => overlaps(corners, cell))
 }
 
 test "a line follows the nearest faces, and stops where it ends" {
