@@ -18,6 +18,7 @@ None.
 - In a cell that a fault passes through, ground counts only if the ground a thousandth of a cell around it counts in the same cell. So a wall that's rounded to just beyond a fault takes nothing from there. If that leaves a stage no cell, it goes by the ground just inside its walls.
 - Water exactly at the margin counts as dry, with the floor less the margin taken to the nearest nanometre.
 - An outline may cross itself, and covers all that it goes around, once or more. An inner ring that's drawn the other way around is a hole.
+- Ground that's narrower than a thousandth of a millimetre has no area. So a stretch where an outline runs out and back takes no cell, and a stage that's only a line is refused.
 - A date means the start of that day. A stage must be dry from its start to its end, and is checked on those dates and each step date between them.
 - Any `step_days` is accepted, though a long step understates how fast water comes back after a site closes.
 - A fault follows the nearest cell faces. One that runs through a cell's center passes to its east, or to its north if it runs due east and west. Where faults share a face, the one that passes the smaller share counts.

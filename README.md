@@ -33,7 +33,7 @@ A fault, sealing or leaky, follows the nearest cell faces, and sites and wells a
 - If it can reach none, as when it's on a fault's line or squeezed between two faults, the project is refused with exit code 2. Move it, or use smaller cells.
 - A site or a well that counts as standing on a held edge is refused too, since the level there can't fall.
 
-A stage is judged on each side of a fault that it reaches. Each point inside its outline counts in the cell that a well at that point would count in, and the stage's cells are all of those. A wall that's drawn along a fault takes nothing from beyond it. These limits remain, and smaller cells shrink them all:
+A stage is judged on each side of a fault that it reaches. Each point inside its outline counts in the cell that a well at that point would count in, and the stage's cells are all of those. Only ground with some area counts, so a wall that's drawn along a fault takes nothing from beyond it. These limits remain, and smaller cells shrink them all:
 - In a cell that a fault passes through, a part of the stage that's narrower than a fiftieth of a cell may be overlooked, though a stage never loses all its cells that way. So with 100 m cells, a pit that cuts less than 2 m through a fault may be called dry while that strip is wet. Any other cell counts however slightly it's overlapped.
 - Ground that can reach no center counts in the cell that holds it, whose water may be across a fault. That can happen between two close faults, inside a sharp bend of one, or between a fault and the grid's border.
 - Each cell has one level, which is that of its center. A cell whose center is right on a fault's line can't be reached, so its ground counts in the cells around it.

@@ -3,7 +3,7 @@
 // Cells are numbered row by row from the south-west corner, so a cell's eastern neighbor is
 // `cell + 1` and its northern one is `cell + columns`.
 import json { Json }
-import ./geometry { Coordinate, Point, Segment, Spot, Square, encloses, rounding, sides_of }
+import ./geometry { Coordinate, Point, Segment, Spot, Square, rounding, sides_of, spots_inside }
 
 pub type CellSize = F64 where 0.1 <= it <= 100_000.0, "must be 0.1 to 100,000 metres"
 pub type CellCount = Int where it >= 1, "must be at least 1"
@@ -81,13 +81,10 @@ fn Grid.index_at(self, distance: F64, count: CellCount) -> Int? {
   min(floor_to_int(distance + slack), count - 1)
 }
 
-// Returns every cell that the polygon overlaps, however slightly, so that no corner of a pit goes
-// unchecked. A cell that it only touches is left out. This ignores faults, so a stage gets its
-// cells from footprint.cells_of.
+// Returns every cell that the polygon overlaps by any area, however slight, so that no corner of a
+// pit goes unchecked. This ignores faults, so a stage gets its cells from footprint.cells_of.
 pub fn Grid.cells_under(self, outline: [Point]) -> List<Int> {
-  @cells_where(sides_of(outline), (square, near) => {
-    encloses(near, square.center) or near.any(side => side.enters(square))
-  })
+  @cells_where(sides_of(outline), (square, near) => not spots_inside(near, square).is_empty())
 }
 
 // Returns the cells that any of the segments passes through.

@@ -124,6 +124,7 @@ test "things in impossible places are refused" {
   expect refusal("[1250, ", "[1350, ") == "well Near is off the grid, at (1350, 5050)"
   expect refusal("[1300, 5100]", "[1300, 5101]") == "stage Cut is off the grid, at (1300, 5101)"
   expect refusal("[1300, 5100]", "[1250, 5000]") == "stage Cut covers no cell"
+  expect refusal("[1300, 5000]", "[1250, 5050]") == "stage Cut covers no cell"
   expect refusal("[1100, 6000]", "[1100, 4500]") == "fault Wall doesn't pass between any two cells"
   expect refusal("Far", "Near") == "two wells are named Near"
 }
