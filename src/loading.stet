@@ -183,6 +183,10 @@ fn standing_cell(aquifer: Aquifer, faults: [FaultEntry], point: Point, owner: St
 }
 
 fn fault_on(grid: Grid, entry: FaultEntry) -> Fault {
+  claim if succeeds {
+    result.faces == grid.faces_along(entry.line) and result.barrier.seals() == is_sealing(entry)
+  }
+
   faces = grid.faces_along(entry.line)
   if faces.is_empty() {
     fail Mistake { message: "fault {entry.name} doesn't pass between any two cells" }
