@@ -44,7 +44,7 @@ Stages are planned in order of their starts. For a wet one, a pump is simulated 
 
 Keep the grid's edges far from the pit and the farms, since a held edge understates the fall near it and a closed one overstates it. Keep `step_days` short if a site closes, since long steps understate how fast the water comes back.
 
-On four cores, the example's 1,920 cells take under two seconds, 12,000 take about 15 seconds, and 40,000 take two to four minutes.
+On four cores, the example's 1,920 cells take under two seconds, 12,000 take about 15 seconds, and 40,000 take two to four minutes. A million cells, with one site and four steps, take about a minute and 210 MB.
 
 ## What's checked
 **Proved,** for any run that finishes:
@@ -62,6 +62,6 @@ On four cores, the example's 1,920 cells take under two seconds, 12,000 take abo
 - The levels, against Theis's and Dupuit's solutions and cell by cell in random rough ground, and that cells ringed by a sealing fault keep their own water.
 - What a leaky fault passes, against the resistances of the rock and the fault in series.
 - The cell that a site or a well stands in, and the calendar, against exact models.
-- A stage's cells: that among random faults no ground is missed, against an exact model, and that none is taken from beyond a straight fault that the stage doesn't cross.
+- A stage's cells: that among random faults no part that's a fiftieth of a cell across is missed, against an exact model, and that none is taken from beyond a straight fault that the stage doesn't cross.
 - The choice of pumps and dates. In random mines, planning a stage never wets an earlier one, no idle pump could help the stage that was just planned, every run helps, and in a plan with no moves no pump could be saved by starting the others sooner. In a single sealed cell, the plan has the fewest pumps that could dry it.
 - Reading the files, and the figures in the report and the history.
