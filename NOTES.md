@@ -1,7 +1,7 @@
 # Notes
 
 ## Open questions about the spec
-None.
+- With a licence, should a pump rest between two stages that both need it? For now it runs on, if the licence lets it, since the old rules prefer fewer runs. Stopping it and starting it again would often take less water.
 
 ## Rules that must always hold
 1. A stage is called dry only when every one of its cells clears the margin.
@@ -13,6 +13,9 @@ None.
 7. No site draws from, and no well reports the level of, a cell across a fault from where it stands.
 8. Within the limits that README.md gives, a stage is called dry only when the water clears the margin on every side of a fault that the pit reaches.
 9. Within those limits, no stage is judged by water across a fault that its outline doesn't cross.
+10. In no water year do the pumps take more than its allowance.
+11. A stage is called dry only if it's dry with the pumps as they're turned down and stopped.
+12. A project with no licence has no water years, settings or early stops, in its plan, its report or its history.
 
 ## Other rules
 - In a cell that a fault passes through, ground counts only if the ground a thousandth of a cell around it counts in the same cell. So a wall that's rounded to just beyond a fault takes nothing from there. If that leaves a stage no cell, it goes by the ground just inside its walls.
@@ -36,8 +39,14 @@ None.
 - A pump or a move that cuts that total by less than 0.1% isn't made. A change of that size doesn't count as a cost to a stage that's wet anyway.
 - Every run in a plan helps: without it, some stage would be wet, or wetter.
 - Using few pumps comes before starting them late, across stages too, so a later stage can bring an earlier one's pump forward or take its place. Of the runs that could be done without, the last one added goes first.
-- The pumps that are added for one stage start together, on a step date, unless a site or a pump isn't free until later.
-- A pump runs until the last stage ends, its site closes or it's moved. One that's put to work in an idle spell moves when it's due at its next site. It counts as running even while its bore is dry.
+- The pumps that are added for one stage start together, on a step date, unless a site or a pump isn't free until later. With a licence they may also start apart, if no shared date does as well.
+- Without a licence, a pump runs until the last stage ends, its site closes or it's moved. One that's put to work in an idle spell moves when it's due at its next site. It counts as running even while its bore is dry.
+- With a licence, no run in the finished plan could stop a step sooner with every stage doing as well. The newest run is cut short first. A pump that has stopped is free, and so is its site.
+- With a licence, a late start counts for more than an early stop. Before a stage is left wet, stopping runs sooner is tried, and so is starting a new pump later than it could.
+- A water year's allowance is its `ml_per_year`, plus what the year before left of its own allowance, up to `carry_over_ml`. Each of those, and each year's pumping, is taken to the nearest litre.
+- A water year's setting is the highest, in tenths of a percent, at which the pumps take no more than its allowance. A pump counts as running even at a setting of 0.
+- The forecast's last day is the one before `end`, so a water year that begins on `end` has no row. A forecast that ends on its start has a row for that date's year.
+- A `licence` of null is no licence. Entries of `ml_per_year` beyond the forecast are checked, and not used.
 - A move takes no time, and any pump gives its site's capacity. A site holds one pump at a time.
 - A well is marked "still growing" if the drop that's due to the pumps grew in the last step.
 - In a grid file with no `NODATA_value` line, -9999 is a gap, as in Esri's format.
