@@ -7,9 +7,10 @@ import ./bore { Bore }
 import ./footprint
 import ./geometry { Point }
 import ./grid { Grid }
+import ./licence { Licence, WaterYear }
 import ./placement
 import ./project { Project, Site, Well }
-import ./project_file { FaultEntry, Mistake, ProjectFile, SiteEntry, StageEntry }
+import ./project_file { FaultEntry, LicenceEntry, Mistake, ProjectFile, SiteEntry, StageEntry }
 import ./raster
 import ./stage { Stage }
 
@@ -116,6 +117,7 @@ pub fn load<E>(file: ProjectFile, read_file: fn(Str) -> Text fails E) -> Project
       cell: standing_cell(aquifer, file.faults, well.at, "well {well.name}"),
     }),
     pumps_owned: file.pumps_owned,
+    licence: file.licence.map(terms => licence_of(terms, dates)),
     aquifer,
     initial_levels,
     dates,
@@ -221,7 +223,8 @@ spec fn has_stage_dates(dates: [Date], stages: [StageEntry]) -> Bool {
   every stage in stages { dates.has(stage.start) and dates.has(stage.end) }
 }
 
-// Regular steps, which are split at each date on which a stage or a site begins or ends.
+// Regular steps, which are split at each date on which a stage, a site or a water year begins or
+// ends.
 fn calendar(file: ProjectFile) -> List<Date> {
   claim if succeeds { result.is_sorted() and has_stage_dates(result, file.stages) }
   claim if succeeds {
@@ -242,7 +245,8 @@ fn calendar(file: ProjectFile) -> List<Date> {
 
   var dates: List<Date> = [end]
   for i, date in file.start.through(end) {
-    if i % file.step_days == 0 { dates.push(date) }
+    begins_year = file.licence is some(terms) and date.month == terms.first_month and date.day == 1
+    if i % file.step_days == 0 or begins_year { dates.push(date) }
   }
 
   for i, stage in file.stages {
@@ -320,3 +324,37 @@ fn site_of(entry: SiteEntry, aquifer: Aquifer, faults: [FaultEntry], dates: [Dat
     closes: entry.closes.map(date => tick_of(dates, date)) else dates.size - 1,
   }
 }
+
+fn licence_of(entry: LicenceEntry, dates: [Date]) -> Licence {
+  grants = grants_of(entry.ml_per_year)
+  var years = List<WaterYear>()
+
+  // No step begins on the last date, but a forecast that has only that date still has its year.
+  for tick in 0..max(dates.size - 1, 1) {
+    date = dates[tick]
+    begins_in: Int = if date.month >= entry.first_month { date.year } else { date.year - 1 }
+    stop = min(tick + 1, dates.size - 1)
+    if edit years.last() is some(year) and year.begins_in == begins_in {
+      year.stop = stop
+    } else {
+      grant = grants[min(years.size, grants.size - 1)]
+      years.push(WaterYear { begins_in, first: tick, stop, grant })
+    }
+  }
+
+  Licence { first_month: entry.first_month, years, carry_over: litres_in(entry.carry_over_ml) }
+}
+
+fn grants_of(ml_per_year: json.Tree) -> List<F64> {
+  items: List<json.Tree> = if ml_per_year is :list(list) { list } else { [ml_per_year] }
+  amounts = items.filter_map(item => item.as_float()).filter(ml => ml.is_finite() and ml >= 0.0)
+  if items.is_empty() or amounts.size < items.size {
+    fail Mistake {
+      message: "ml_per_year must be a number that's 0 or more, or a list of at least one of those",
+    }
+  }
+
+  amounts.map(ml => litres_in(ml))
+}
+
+fn litres_in(megalitres: F64) -> F64 { (megalitres * 1e6).round() }

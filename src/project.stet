@@ -2,6 +2,7 @@
 import time { Date }
 import ./aquifer { Aquifer }
 import ./bore { Bore }
+import ./licence { Licence }
 import ./stage { Stage }
 
 // A place where a pump may run, from the tick `opens` up to the tick `closes`.
@@ -19,6 +20,7 @@ pub data Project {
   sites: List<Site>,
   wells: List<Well>,
   pumps_owned: Size,
+  licence: Licence? = none,
 }
 
 pub fn Project.last_tick(self) -> Int { @dates.size - 1 }

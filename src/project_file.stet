@@ -12,6 +12,7 @@ pub type Margin = F64 where 0.0 <= it <= 10_000.0, "must be 0 to 10,000 metres"
 pub type Capacity = F64 where 0.0 < it <= 100_000.0, "must be above 0, and at most 100,000 L/s"
 pub type Diameter = F64 where it >= 0.01, "must be at least 0.01 metres"
 pub type Share = F64 where 0.0 <= it <= 1.0, "must be 0 to 1"
+pub type Megalitres = F64 where it >= 0.0, "must be 0 or more"
 pub type StepDays = Int where it >= 1, "must be at least 1"
 pub type PumpCount = Int where 0 <= it <= 1_000_000
 pub type Line = List<Point> where it.size >= 2, "needs at least 2 points"
@@ -31,6 +32,7 @@ pub data ProjectFile is Json {
   sites: List<SiteEntry>,
   stages: Stages,
   wells: List<WellEntry> = [],
+  licence: LicenceEntry?,
 }
 
 // Each tree is a number for every cell, or the name of a grid file.
@@ -76,6 +78,13 @@ pub data StageEntry {
 
 pub data WellEntry { name: Name, at: Point }
 
+// The tree is a number for every water year, or a list with one for each.
+pub data LicenceEntry {
+  ml_per_year: json.Tree,
+  first_month: time.Month = 7,
+  carry_over_ml: Megalitres = 0.0,
+}
+
 // A mistake in the project, worded for the user.
 pub data Mistake { message: Text }
 
@@ -84,6 +93,8 @@ pub fn parse(text: Str) -> ProjectFile {
   claim if succeeds { result.grid.columns * result.grid.rows <= 1_000_000 }
 
   file = json.decode_strict<ProjectFile>(text, accepts_non_finite: false) catch e {
+    // An error's own text leaves out the name of an unknown key.
+    if e.path.starts_with("licence.") { fail Mistake { message: "\"{e.path}\": {e.reason}" } }
     fail Mistake { message: "{e}" }
   }
 
