@@ -1,6 +1,7 @@
 // How much a pump can draw from its bore.
 import math { pi }
 import ./aquifer { Aquifer }
+import ./licence { Throttle }
 
 pub data Bore {
   cell: Int,
@@ -24,6 +25,10 @@ pub fn Bore.new(aquifer: Aquifer, cell: Int, intake: F64, capacity: F64, diamete
   ratio = effective_radius * aquifer.grid.cell_size / (diameter / 2.0)
   conductance = pi * rock.permeability / ratio.ln()
   Bore { cell, intake, capacity, base: rock.base, conductance }
+}
+
+pub fn Bore.turned_down(self, setting: Throttle) -> Bore {
+  Bore { ..self, capacity: @capacity * (F64(setting) / 1000.0) }
 }
 
 // The water in a pumped bore stands lower than in the cell around it. The pump runs at its capacity

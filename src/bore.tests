@@ -13,6 +13,13 @@ test "a pump runs at its capacity, then throttles, then stops" {
   expect bore.rate(20.0) == 0.0 and bore.rate(3.0) == 0.0
 }
 
+test "turning a pump down cuts its capacity, and not what flows in" {
+  bore = bore_with(20.0, 1000.0)
+  expect bore.turned_down(1000) == bore and bore.turned_down(0).rate(60.0) == 0.0
+  expect bore.turned_down(500).rate(60.0) == 500.0
+  expect bore.turned_down(500).rate(21.0) == bore.rate(21.0)
+}
+
 test "an intake below the aquifer draws no more than one at its base" {
   expect bore_with(-30.0, 1000.0).rate(2.0) == bore_with(0.0, 1000.0).rate(2.0)
   expect bore_with(-30.0, 1000.0).rate(0.0) == 0.0

@@ -10,7 +10,7 @@ pub data Forecast { schedule: Schedule, pumped: Outcome, unpumped: Outcome }
 // Whether, with the schedule's pumps and no others, every one of a stage's cells clears the margin
 // on every one of its dates.
 pub spec fn Forecast.dries(self, project: Project, stage: Stage) -> Bool {
-  simulation.stays_dry(project, @schedule.runs, stage, project.dates.size)
+  simulation.stays_dry(project, @schedule.runs, [], stage, project.dates.size)
 }
 
 pub spec fn Forecast.has_true_verdicts(self, project: Project) -> Bool {
@@ -20,7 +20,7 @@ pub spec fn Forecast.has_true_verdicts(self, project: Project) -> Bool {
 
 spec fn Forecast.can_draw(self, project: Project, run: Run, tick: Int, rate: F64) -> Bool {
   site = project.sites.get(run.site) else return false
-  after = simulation.levels_on(project, @schedule.runs, tick + 1)
+  after = simulation.levels_on(project, @schedule.runs, [], tick + 1)
   level = after.get(site.bore.cell) else return false
   level > site.bore.intake and if site.bore.capacity >= 0.0 { 0.0 < rate <= site.bore.capacity }
 }
@@ -35,7 +35,8 @@ pub fn Forecast.new(project: Project) -> Forecast {
 
   // The figures come from running just the schedule's pumps, and are compared with running none.
   claim if succeeds {
-    result.pumped.follows(project, result.schedule.runs) and result.unpumped.follows(project, [])
+    result.pumped.follows(project, result.schedule.runs, [])
+      and result.unpumped.follows(project, [], [])
   }
 
   // No pump draws outside its run, backward, over its capacity or from below its intake.

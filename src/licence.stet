@@ -11,3 +11,8 @@ pub data WaterYear {
 
 // The years are in order, and each step of the forecast is in just one of them.
 pub data Licence { first_month: time.Month, years: List<WaterYear>, carry_over: F64 }
+
+// A setting of the pumps, in tenths of a percent of their capacity.
+pub type Throttle = Int where 0 <= it <= 1000
+
+pub const full: Throttle = 1000

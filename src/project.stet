@@ -2,7 +2,7 @@
 import time { Date }
 import ./aquifer { Aquifer }
 import ./bore { Bore }
-import ./licence { Licence }
+import ./licence { Licence, Throttle, full }
 import ./stage { Stage }
 
 // A place where a pump may run, from the tick `opens` up to the tick `closes`.
@@ -28,4 +28,13 @@ pub fn Project.last_tick(self) -> Int { @dates.size - 1 }
 // The length of the step that begins at `tick`.
 pub fn Project.step_days(self, tick: Int) -> F64 {
   F64(time.days_between(@dates[tick], @dates[tick + 1]))
+}
+
+// The setting for the step that begins at `tick`, given one for each water year. Where there's no
+// such year or no setting for it, the pumps aren't turned down.
+pub fn Project.setting_at(self, settings: [Throttle], tick: Int) -> Throttle {
+  terms = @licence else return full
+  year =
+    terms.years.find_where(each_year => each_year.first <= tick < each_year.stop) else return full
+  settings.get(year) else full
 }

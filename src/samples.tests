@@ -4,6 +4,7 @@ import time { Date }
 import ./aquifer { Aquifer, Cell, Fault }
 import ./bore { Bore }
 import ./grid { CellCount, CellSize, Edge, Grid }
+import ./licence { Licence, WaterYear }
 import ./project { Project, Site }
 import ./stage { Stage }
 
@@ -72,6 +73,19 @@ pub fn add_site(edit project: Project, cell: Int, capacity: F64, intake: F64 = 1
 pub fn add_stage(edit project: Project, cells: [Int], target: F64, first: Int, last: Int) {
   name = "stage {project.stages.size}"
   project.stages.push(Stage { name, cells, floor: target + 2.0, margin: 2.0, first, last })
+}
+
+// Gives the project a water year for each of these ticks, which begins there and is granted that
+// many cubic metres. The first has to be 0.
+pub fn add_licence(edit project: Project, grants: [(Int, F64)], carry_over: F64 = 0.0) {
+  years = List.filled_by(grants.size, i => WaterYear {
+    begins_in: 2027 + i,
+    first: grants[i].0,
+    stop: if i + 1 < grants.size { grants[i + 1].0 } else { project.last_tick() },
+    grant: (1000.0 * grants[i].1).round(),
+  })
+
+  project.licence = Licence { first_month: 1, years, carry_over: (1000.0 * carry_over).round() }
 }
 
 // A small mine in uneven rock, with sites that open and close and stages that overlap.

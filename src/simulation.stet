@@ -4,6 +4,7 @@ part simulation_spec
 import time { Date }
 import ./balance { Balance, Flows, storage_change }
 import ./flow { Step }
+import ./licence { Throttle }
 import ./project { Project }
 import ./schedule { Run, Schedule }
 import ./stage { Stage, Watch }
@@ -11,40 +12,51 @@ import ./stage { Stage, Watch }
 // No levels were found for the step that begins on this date.
 pub data Stalled { date: Date }
 
+pub fn step_at(project: Project, runs: [Run], setting: Throttle, tick: Int, levels: [F64]) -> Step {
+  going = runs.filter(run => run.covers(tick))
+  bores = going.map(run => project.sites[run.site].bore.turned_down(setting))
+  prove identical(
+    bores,
+    runs
+      .filter(run => run.start <= tick and tick < run.stop)
+      .map(run => project.sites[run.site].bore.turned_down(setting)),
+  )
+  flow.step(project.aquifer, bores, levels, project.step_days(tick)) catch _ {
+    fail Stalled { date: project.dates[tick] }
+  }
+}
+
 // Steps from the start to the tick `until`, and returns a watch for each stage. `visit` is given
 // each step, with the tick at which it began. Its rates are those of the runs that cover that tick.
-fn simulate(project: Project, runs: [Run], until: Int, visit: fn(Int, Step)) -> List<Watch> {
+fn simulate(
+  project: Project,
+  runs: [Run],
+  settings: [Throttle],
+  until: Int,
+  visit: fn(Int, Step),
+) -> List<Watch> {
   claim if succeeds {
     result.size == project.stages.size and every i, stage in project.stages {
-      result[i].is_dry == stays_dry(project, runs, stage, until + 1)
+      result[i].is_dry == stays_dry(project, runs, settings, stage, until + 1)
     }
   }
 
   var levels = copy project.initial_levels, watches = project.stages.map(stage => Watch(stage))
   for tick in 0..=until {
-    invariant identical(levels, levels_on(project, runs, tick))
+    invariant identical(levels, levels_on(project, runs, settings, tick))
 
     for i, edit watch in watches {
       invariant watches.size == project.stages.size
       invariant every j, stage in project.stages {
-        watches[j].is_dry == stays_dry(project, runs, stage, if j < i { tick + 1 } else { tick })
+        watches[j].is_dry
+          == stays_dry(project, runs, settings, stage, if j < i { tick + 1 } else { tick })
       }
 
       watch.observe(project.stages[i], tick, levels)
     }
 
     if tick == until { break }
-    bores = runs.filter(run => run.covers(tick)).map(run => project.sites[run.site].bore)
-    step = flow.step(project.aquifer, bores, levels, project.step_days(tick)) catch _ {
-      fail Stalled { date: project.dates[tick] }
-    }
-
-    prove identical(
-      bores,
-      runs
-        .filter(run => run.start <= tick and tick < run.stop)
-        .map(run => project.sites[run.site].bore),
-    )
+    step = step_at(project, runs, project.setting_at(settings, tick), tick, levels)
     visit(tick, step)
     levels = take step.levels
   }
@@ -52,9 +64,9 @@ fn simulate(project: Project, runs: [Run], until: Int, visit: fn(Int, Step)) -> 
   watches
 }
 
-// How the stages fare up to the tick `until`.
+// How the stages fare up to the tick `until`, with no pump turned down.
 pub fn watch_stages(project: Project, runs: [Run], until: Int) -> List<Watch> {
-  simulate(project, runs, until, (_, _) => {})
+  simulate(project, runs, [], until, (_, _) => {})
 }
 
 // A schedule's results, through to the project's last date.
@@ -81,22 +93,22 @@ fn record(edit series: List<List<F64>>, values: [F64]) {
   for i, edit one in series { one.push(values[i]) }
 }
 
-pub fn outcome(project: Project, schedule: Schedule) -> Outcome {
-  claim if succeeds { result.follows(project, schedule.runs) }
+pub fn outcome(project: Project, schedule: Schedule, settings: [Throttle] = []) -> Outcome {
+  claim if succeeds { result.follows(project, schedule.runs, settings) }
 
   var rates = schedule.runs.map(_ => List<F64>())
   var well_levels = project.wells.map(well => List.filled(1, project.initial_levels[well.cell]))
   var flows = Flows {}, stored = 0.0
   spec var done = 0
-  watches = simulate(project, schedule.runs, project.last_tick(), (tick, step) => {
+  watches = simulate(project, schedule.runs, settings, project.last_tick(), (tick, step) => {
     invariant done == tick
-    invariant has_rates(project, schedule.runs, rates, done)
-    invariant has_well_levels(project, schedule.runs, well_levels, done)
+    invariant has_rates(project, schedule.runs, settings, rates, done)
+    invariant has_well_levels(project, schedule.runs, settings, well_levels, done)
 
-    prove identical(step.levels, levels_on(project, schedule.runs, tick + 1))
+    prove identical(step.levels, levels_on(project, schedule.runs, settings, tick + 1))
     now = rates_of_runs(schedule.runs, tick, step)
     prove every i, run in schedule.runs {
-      now[i] == rate_on(project, schedule.runs, run, tick)
+      now[i] == rate_on(project, schedule.runs, settings, run, tick)
     } by {
       if run.covers(tick) { has_its_place(schedule.runs, tick, i) }
     }

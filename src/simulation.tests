@@ -1,7 +1,7 @@
 import ./aquifer { Fault }
 import ./geometry { Point }
 import ./project { Well }
-import ./samples { add_site, add_stage, grid_of, project_on, sand, uniform }
+import ./samples { add_licence, add_site, add_stage, grid_of, project_on, sand, uniform }
 
 // One closed cell, which falls by a metre for each 1,000 cubic metres. The first site takes that
 // much in a step, and the second twice as much.
@@ -26,6 +26,16 @@ test "each pump draws only during its run" {
     == [100.0, 100.0, 99.0, 96.0, 94.0, 94.0]
   expect result.balance.flows.pumped == 6000.0
   expect (result.balance.storage_change + 6000.0).abs() < 1e-3
+}
+
+test "a year's setting turns every pump down, for just that year" {
+  var project = tank()
+  add_licence(edit project, [(0, 0.0), (2, 0.0), (3, 0.0)])
+  result = outcome(project, schedule_of([(1, 1, 4), (0, 0, 5)]), [250, 0, 1000])
+  expect result.rates == [[0.0, 50.0, 0.0, 200.0, 0.0], [25.0, 25.0, 0.0, 100.0, 100.0]]
+  expect result.well_levels[0].map(level => level.round_to(6))
+    == [100.0, 99.75, 99.0, 99.0, 96.0, 95.0]
+  expect result.balance.flows.pumped == 5000.0
 }
 
 test "a stage is judged on each of its dates, the project's first and last included" {
