@@ -16,3 +16,39 @@ pub data Licence { first_month: time.Month, years: List<WaterYear>, carry_over: 
 pub type Throttle = Int where 0 <= it <= 1000
 
 pub const full: Throttle = 1000
+
+pub fn litres(cubic_metres: F64) -> F64 { (cubic_metres * 1000.0).round() }
+
+// A water year's figures.
+pub data Account { allowed: F64, pumped: F64, setting: Throttle }
+
+pub fn Account.left(self) -> F64 { @allowed - @pumped }
+
+// The allowance of the year that follows these.
+pub fn Licence.allowance(self, earlier: [Account]) -> F64 {
+  grant = @years[earlier.size].grant
+  if earlier.last() is some(before) { grant + min(before.left(), @carry_over) } else { grant }
+}
+
+// After this many guesses, the search for a setting just halves its range.
+const max_guesses = 8
+
+// The pumps take nothing at 0, and never less at a higher setting. Each try costs a year's
+// simulation, so the next is guessed from the line through the last two.
+pub fn highest_setting<E>(allowed: F64, pumped_at: fn(Throttle) -> F64 fails E) -> Throttle {
+  var fits: Throttle = 0, too_high: Int = full + 1, next: Throttle = full
+  var last_setting = 0.0, last_pumped = 0.0, tries = 0
+  loop {
+    (setting, pumped) = (F64(next), pumped_at(next))
+    if pumped <= allowed { fits = next } else { too_high = next }
+    if too_high - fits <= 1 { return fits }
+
+    guess = setting + (allowed - pumped) * (setting - last_setting) / (pumped - last_pumped)
+    (last_setting, last_pumped, tries) = (setting, pumped, tries + 1)
+    next = if tries <= max_guesses and F64(fits) <= guess <= F64(too_high) {
+      guess.to_int_clamped(fits + 1, too_high - 1)
+    } else {
+      (fits + too_high) / 2
+    }
+  }
+}

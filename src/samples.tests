@@ -162,3 +162,13 @@ pub fn basin_json(faults: [(Str, Str)], site_at: Str, wells: [(Str, Str)]) -> Te
     }
     """
 }
+
+// Up to four water years for a random mine, whose grants range from nothing to plenty.
+pub fn add_random_licence(edit project: Project, edit rng: random.Rng) {
+  firsts = List.filled_by(10, tick => tick).filter(tick => tick == 0 or rng.chance(0.2))
+  grants = firsts.first_items(4).map(first => {
+    (first, if rng.chance(0.1) { 0.0 } else { spread(edit rng, 2000.0, 100_000.0) })
+  })
+
+  add_licence(edit project, grants, if rng.chance(0.5) { 0.0 } else { 30_000.0 * rng.float() })
+}

@@ -78,7 +78,7 @@ pub data Outcome {
 }
 
 // A step has rates only for the runs that cover its tick. This gives one for every run.
-fn rates_of_runs(runs: [Run], tick: Int, step: Step) -> List<F64> {
+pub fn rates_of_runs(runs: [Run], tick: Int, step: Step) -> List<F64> {
   List.filled_by(runs.size, i => {
     if not runs[i].covers(tick) { return 0.0 }
     step.rates[runs[..i].count(run => run.covers(tick))]

@@ -1,0 +1,67 @@
+import random
+import ./samples {
+  add_licence, add_random_licence, add_site, grid_of, project_on, random_mine, sand, uniform,
+}
+import ./schedule { Schedule }
+
+// At its capacity, the tank's pump takes 1,000 cubic metres in each of the six steps.
+fn tank_accounts(grants: [(Int, F64)], carry_over: F64 = 0.0) -> List<(F64, F64, Int)> {
+  var project = project_on(uniform(grid_of(1, 1, 100.0), sand), 6, 1)
+  add_site(edit project, 0, 100.0)
+  add_licence(edit project, grants, carry_over)
+  terms = project.licence else panic("it has one")
+  settled = settle(project, terms, [Run { site: 0, stage: 0, start: 0, stop: 6 }], 6)
+  settled.accounts.map(year => (year.allowed / 1000.0, year.pumped / 1000.0, Int(year.setting)))
+}
+
+test "the pumps may take exactly the allowance, and not a litre more" {
+  expect tank_accounts([(0, 6000.0)]) == [(6000.0, 6000.0, 1000)]
+  expect tank_accounts([(0, 5999.999)]) == [(5999.999, 5994.0, 999)]
+  expect tank_accounts([(0, 1806.0)]) == [(1806.0, 1806.0, 301)]
+  expect tank_accounts([(0, 5.999)]) == [(5.999, 0.0, 0)]
+}
+
+test "water that's carried into a year can be carried on, but isn't borrowed from the next" {
+  expect tank_accounts([(0, 9000.0), (1, 0.0), (2, 0.0), (5, 9000.0)], 2500.0) == [
+    (9000.0, 1000.0, 1000),
+    (2500.0, 1000.0, 1000),
+    (1500.0, 1500.0, 500),
+    (9000.0, 1000.0, 1000),
+  ]
+}
+
+fn litres_taken(project: Project, schedule: Schedule, settings: [Throttle], year: Int) -> F64 {
+  ticks = (project.licence else panic("it has one")).years[year]
+  rates = simulation.outcome(project, schedule, settings).rates
+  (10_000.0 * rates.sum(run => run[ticks.first..ticks.stop].sum())).round()
+}
+
+test "each year keeps to its allowance, and wouldn't at a higher setting" (seed: u32) {
+  var rng = random.new(u64(seed))
+  var project = random_mine(edit rng)
+  add_random_licence(edit project, edit rng)
+  var schedule = Schedule(5)
+  for site in 0..project.sites.size {
+    schedule.add(Run { site, stage: 0, start: rng.below(5), stop: rng.between(5, 10) })
+  }
+
+  terms = project.licence else panic("it has one")
+  settled = settle(project, terms, schedule.runs, 10)
+  settings = settled.accounts.map(account => account.setting)
+  expect settled.watches == simulation.outcome(project, schedule, settings).watches
+
+  var carried = 0.0
+  for i, year in terms.years {
+    (allowed, taken) = (year.grant + carried, litres_taken(project, schedule, settings, i))
+    expect settled.accounts[i] == Account { allowed, pumped: taken, setting: settings[i] }
+    expect taken <= allowed
+    for rise in [1, 2, 50, 1000 - settings[i]] {
+      if rise == 0 or settings[i] + rise > 1000 { continue }
+      var higher = copy settings
+      higher[i] += rise
+      expect litres_taken(project, schedule, higher, i) > allowed
+    }
+
+    carried = min(allowed - taken, terms.carry_over)
+  }
+}
