@@ -1,16 +1,24 @@
 // A plan and its results, beside what would have happened with no pumps.
+import ./licence { Account, Throttle, litres }
 import ./planner
 import ./project { Project }
+import ./rationing { settle }
 import ./schedule { Run, Schedule }
 import ./simulation { Outcome, outcome }
 import ./stage { Stage }
 
-pub data Forecast { schedule: Schedule, pumped: Outcome, unpumped: Outcome }
+pub data Forecast {
+  schedule: Schedule,
+  settings: List<Throttle>,  // for each water year
+  accounts: List<Account>,   // the same
+  pumped: Outcome,
+  unpumped: Outcome,
+}
 
-// Whether, with the schedule's pumps and no others, every one of a stage's cells clears the margin
-// on every one of its dates.
+// Whether, with the schedule's pumps at their settings and no others, every one of a stage's cells
+// clears the margin on every one of its dates.
 pub spec fn Forecast.dries(self, project: Project, stage: Stage) -> Bool {
-  simulation.stays_dry(project, @schedule.runs, [], stage, project.dates.size)
+  simulation.stays_dry(project, @schedule.runs, @settings, stage, project.dates.size)
 }
 
 pub spec fn Forecast.has_true_verdicts(self, project: Project) -> Bool {
@@ -20,7 +28,7 @@ pub spec fn Forecast.has_true_verdicts(self, project: Project) -> Bool {
 
 spec fn Forecast.can_draw(self, project: Project, run: Run, tick: Int, rate: F64) -> Bool {
   site = project.sites.get(run.site) else return false
-  after = simulation.levels_on(project, @schedule.runs, [], tick + 1)
+  after = simulation.levels_on(project, @schedule.runs, @settings, tick + 1)
   level = after.get(site.bore.cell) else return false
   level > site.bore.intake and if site.bore.capacity >= 0.0 { 0.0 < rate <= site.bore.capacity }
 }
@@ -35,7 +43,7 @@ pub fn Forecast.new(project: Project) -> Forecast {
 
   // The figures come from running just the schedule's pumps, and are compared with running none.
   claim if succeeds {
-    result.pumped.follows(project, result.schedule.runs, [])
+    result.pumped.follows(project, result.schedule.runs, result.settings)
       and result.unpumped.follows(project, [], [])
   }
 
@@ -51,7 +59,36 @@ pub fn Forecast.new(project: Project) -> Forecast {
   claim if succeeds { result.has_true_verdicts(project) }
 
   schedule = planner.plan(project)
-  Forecast { pumped: outcome(project, schedule), unpumped: outcome(project, Schedule(0)), schedule }
+  settings = settings_for(project, schedule)
+  pumped = outcome(project, schedule, settings)
+  accounts = accounts_of(project, settings, pumped.rates)
+  Forecast { schedule, settings, accounts, pumped, unpumped: outcome(project, Schedule(0)) }
+}
+
+fn settings_for(project: Project, schedule: Schedule) -> List<Throttle> {
+  terms = project.licence else return []
+  settle(project, terms, schedule.runs, project.last_tick()).accounts.map(year => year.setting)
+}
+
+// These are added up afresh from the rates that are reported, so a wrong setting can't go unseen.
+fn accounts_of(project: Project, settings: [Throttle], rates: [List<F64>]) -> List<Account> {
+  terms = project.licence else return []
+  var accounts = List<Account>()
+  for i, year in terms.years {
+    var volume = 0.0
+    for tick in year.first..year.stop {
+      volume += rates.map(run => run[tick]).sum() * project.step_days(tick)
+    }
+
+    (allowed, pumped) = (terms.allowance(accounts), litres(volume))
+    if not (pumped <= allowed) {
+      panic("a year's setting keeps the pumps within its allowance")
+    }
+
+    accounts.push(Account { allowed, pumped, setting: settings[i] })
+  }
+
+  accounts
 }
 
 pub fn Forecast.wet_stages(self) -> Int { @pumped.watches.count(watch => not watch.is_dry) }

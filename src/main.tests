@@ -3,7 +3,7 @@ import server/scenarios {
   CommandResult, check_all_or_nothing, check_concurrent, read_file, run_command, start_command,
   write_file,
 }
-import ./samples { base_asc, basin_json, project_json }
+import ./samples { base_asc, basin_json, licence_json, project_json }
 
 fn with_tool(scene: fn()) {
   files: List<(Str, [u8])> = [("tank/project.json", project_json), ("tank/base.asc", base_asc)]
@@ -694,5 +694,113 @@ test "ground between two close faults counts in the cells that hold it" with sce
       none,
       "[550, 250]",
     ) == CommandResult { exit_code: 1, stdout: expected }
+  })
+}
+
+fn run_mine(text: Str) -> CommandResult {
+  write_file("tank/project.json", text)
+  run_command("tank --history out.csv")
+}
+
+test "what a water year leaves is carried into the next" with scenarios {
+  expected = """
+    Licence test, 2027-01-01 to 2029-03-01
+    Every stage is dry.
+
+    Stages (levels in m)
+    stage     start       end         floor  target  highest water  on
+    95 bench  2027-04-11  2027-05-11  95.00   93.00          92.92  2027-04-11  dry
+
+    Pumps (2 owned, at most 1 running)
+    site  added for  start       stop        pumped ML  first L/s  last L/s
+    DW1   95 bench   2027-03-01  2027-04-11     70.848       20.0      20.0
+
+    Licence (ML)
+    from        to          allowed  pumped    left  setting %
+    2026-03-01  2027-03-01   50.000   0.000  50.000          -
+    2027-03-01  2028-03-01   75.000  70.848   4.152      100.0
+    2028-03-01  2029-03-01   49.152   0.000  49.152          -
+
+    Neighbors' wells (m)
+    well     at start  greatest fall  on          due to pumps  on
+    Glenroy    100.00           7.08  2027-04-11          7.08  2027-04-11
+
+    Water balance (ML)
+    recharge            0.000000
+    in across edges     0.000000
+    out across edges    0.000000
+    pumped            -70.848000
+    storage change    -70.848000
+    mismatch            0.000000
+    tolerance           0.001071
+
+    """
+  text = licence_json(`"ml_per_year": [50, 45], "first_month": 3, "carry_over_ml": 30`)
+    .replace(`"step_days"`, `"end": "2029-03-01", "step_days"`)
+    .replace(`"intake_m"`, `"closes": "2027-04-11", "intake_m"`)
+  with_tool(() => { expect run_mine(text) == CommandResult { stdout: expected } })
+}
+
+test "a bore that's turned down still gives only what flows in" with scenarios {
+  expected = """
+    Licence test, 2027-01-01 to 2027-01-21
+    Every stage is dry.
+
+    Stages (levels in m)
+    stage     start       end         floor  target  highest water  on
+    95 bench  2027-01-21  2027-01-21  95.00   93.00          92.70  2027-01-21  dry
+
+    Pumps (2 owned, at most 2 running)
+    site  added for  start       stop        pumped ML  first L/s  last L/s
+    DW1   95 bench   2027-01-01  2027-01-21     46.034       26.6      26.6
+    DW2   95 bench   2027-01-01  2027-01-21     26.922       17.8      13.4
+
+    Licence (ML)
+    from        to          allowed  pumped   left  setting %
+    2026-07-01  2027-07-01   73.000  72.956  0.044       88.8
+
+    Neighbors' wells (m)
+    well     at start  greatest fall  on          due to pumps  on
+    Glenroy    100.00           7.30  2027-01-21          7.30  2027-01-21  still growing
+
+    Water balance (ML)
+    recharge            0.000000
+    in across edges     0.000000
+    out across edges    0.000000
+    pumped            -72.955913
+    storage change    -72.955913
+    mismatch            0.000000
+    tolerance           0.001073
+
+    """
+  text = licence_json(`"ml_per_year": 73`)
+    .replace("2027-04-11", "2027-01-21")
+    .replace("2027-05-11", "2027-01-21")
+    .replace(
+      `"intake_m": 20,`,
+      `"intake_m": 20, "capacity_l_per_s": 30}, {"name": "DW2", "at": [400, 250], "intake_m": 86,`,
+    )
+  with_tool(() => {
+    expect run_mine(text) == CommandResult { stdout: expected }
+    expect (read_file("out.csv") else "").lines()[..2] == [
+      "date,Glenroy level m,Glenroy due to pumps m,DW1 L/s,DW2 L/s",
+      "2027-01-01,100.000,0.000,26.640,17.760",
+    ]
+  })
+}
+
+test "a licence with a thirteenth month is refused" with scenarios {
+  with_tool(() => {
+    expect run_mine(licence_json(`"ml_per_year": 80, "first_month": 13`))
+      == refusal(`project.json: "licence.first_month": must be 1 to 12`)
+  })
+}
+
+test "a licence of nothing leaves the stage wet, even in the last year that has dates"
+    with scenarios {
+  with_tool(() => {
+    result = run_mine(licence_json(`"ml_per_year": 0, "first_month": 1`).replace("2027", "9999"))
+    expect result.exit_code == 1 and result.stdout.contains("running)\nnone\n")
+    expect result.stdout.contains("\n9999-01-01  10000-01-01    0.000   0.000  0.000          -\n")
   })
 }

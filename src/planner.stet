@@ -1,6 +1,7 @@
 // Chooses the pumps, one stage at a time. Every choice is tried in a full simulation.
 import parallel
 import ./project { Project }
+import ./rationing { settle }
 import ./schedule { Run, Schedule }
 import ./simulation { watch_stages }
 import ./stage { Stage, Watch }
@@ -17,8 +18,13 @@ type Trial { schedule: Schedule, watches: List<Watch> }
 fn Job.attempt(self, take schedule: Schedule) -> Trial {
   claim if succeeds { result.schedule.owned == old schedule.owned }
 
-  until = last_worked(@project.stages[..=@stage])
-  Trial { watches: watch_stages(@project, schedule.runs, until), schedule }
+  watches = if @project.licence is some(terms) {
+    settle(@project, terms, schedule.runs, last_worked(@project.stages)).watches
+  } else {
+    watch_stages(@project, schedule.runs, last_worked(@project.stages[..=@stage]))
+  }
+
+  Trial { watches, schedule }
 }
 
 fn last_worked(stages: [Stage]) -> Int {

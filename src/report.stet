@@ -2,6 +2,7 @@
 import printf
 import unicode
 import ./forecast { Forecast }
+import ./licence { Licence }
 import ./loading { litre_per_second }
 import ./project { Project }
 import ./stage { Stage, Watch }
@@ -14,14 +15,13 @@ fn megalitres(volume: F64, places: Int = 3) -> Text { fixed(volume / 1000.0, pla
 pub fn report(project: Project, forecast: Forecast) -> Text {
   proved require forecast.has_true_verdicts(project)
 
-  sections = [
+  var sections: List<Text> = [
     summary(project, forecast),
     stages(project, forecast),
     pumps(project, forecast),
-    wells(project, forecast),
-    water_balance(forecast),
   ]
-
+  if project.licence is some(terms) { sections.push(water_years(terms, forecast)) }
+  sections.extend([wells(project, forecast), water_balance(forecast)])
   sections.join("\n")
 }
 
@@ -108,6 +108,27 @@ fn pumps(project: Project, forecast: Forecast) -> Text {
 
   title + unicode.format_table(rows, [:left, :left, :left, :left, :right, :right, :right])
 }
+
+fn water_years(terms: Licence, forecast: Forecast) -> Text {
+  var rows: List<List<Text>> = [["from", "to", "allowed", "pumped", "left", "setting %"]]
+  for i, year in terms.years {
+    account = forecast.accounts[i]
+    is_pumped = forecast.schedule.runs.any(run => run.start < year.stop and year.first < run.stop)
+    rows.push([
+      first_of(year.begins_in, terms.first_month),
+      first_of(year.begins_in + 1, terms.first_month),
+      fixed(account.allowed / 1e6, 3),
+      fixed(account.pumped / 1e6, 3),
+      fixed(account.left() / 1e6, 3),
+      if is_pumped { fixed(F64(account.setting) / 10.0, 1) } else { "-" },
+    ])
+  }
+
+  "Licence (ML)\n" + unicode.format_table(rows, [:left, :left, :right, :right, :right, :right])
+}
+
+// A water year may end after 9999, which is as far as a Date goes.
+fn first_of(year: Int, month: Int) -> Text { "{year.zero_pad(4)}-{month.zero_pad(2)}-01" }
 
 // The greatest of a well's drops, and the first date that comes within a millimetre of it.
 fn worst_drop(project: Project, drops: [F64]) -> List<Text> {

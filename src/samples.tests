@@ -172,3 +172,24 @@ pub fn add_random_licence(edit project: Project, edit rng: random.Rng) {
 
   add_licence(edit project, grants, if rng.chance(0.5) { 0.0 } else { 30_000.0 * rng.float() })
 }
+
+// One sealed cell, which falls by a metre for each 10 ML, and a pump that takes 1.728 ML a day.
+pub fn licence_json(terms: Str) -> Text {
+  """
+    \{
+      "name": "Licence test", "start": "2027-01-01", "step_days": 10, "margin_m": 2,
+      "pumps_owned": 2, "licence": \{{terms}},
+      "grid": \{"west": 0, "south": 0, "cell_size": 500, "columns": 1, "rows": 1},
+      "aquifer": \{
+        "permeability_m_per_day": 2, "storage": 0.04, "base_m": 0, "initial_level_m": 100,
+        "recharge_mm_per_year": 0, "held_edges": []
+      },
+      "sites": [\{"name": "DW1", "at": [100, 250], "intake_m": 20, "capacity_l_per_s": 20}],
+      "stages": [\{
+        "name": "95 bench", "start": "2027-04-11", "end": "2027-05-11", "floor_m": 95,
+        "outline": [[150, 150], [350, 150], [350, 350], [150, 350]]
+      }],
+      "wells": [\{"name": "Glenroy", "at": [450, 450]}]
+    }
+    """
+}
