@@ -804,3 +804,40 @@ test "a licence of nothing leaves the stage wet, even in the last year that has 
     expect result.stdout.contains("\n9999-01-01  10000-01-01    0.000   0.000  0.000          -\n")
   })
 }
+
+test "with a licence, a pump stops as soon as its stage can do without it" with scenarios {
+  expected = """
+    Licence test, 2027-01-01 to 2027-06-20
+    Every stage is dry.
+
+    Stages (levels in m)
+    stage     start       end         floor  target  highest water  on
+    95 bench  2027-04-11  2027-06-20  95.00   93.00          92.95  2027-06-20  dry
+
+    Pumps (2 owned, at most 1 running)
+    site  added for  start       stop        pumped ML  first L/s  last L/s
+    DW1   95 bench   2027-01-31  2027-05-01    155.520       20.0      20.0
+
+    Licence (ML)
+    from        to          allowed   pumped     left  setting %
+    2026-07-01  2027-07-01  500.000  155.520  344.480      100.0
+
+    Neighbors' wells (m)
+    well     at start  greatest fall  on          due to pumps  on
+    Glenroy    100.00           9.55  2027-05-01         15.55  2027-05-01
+
+    Water balance (ML)
+    recharge            85.000000
+    in across edges      0.000000
+    out across edges     0.000000
+    pumped            -155.520000
+    storage change     -70.520000
+    mismatch             0.000000
+    tolerance            0.001241
+
+    """
+  text = licence_json(`"ml_per_year": 500`)
+    .replace("2027-05-11", "2027-06-20")
+    .replace(`"recharge_mm_per_year": 0`, `"recharge_mm_per_year": 730.5`)
+  with_tool(() => { expect run_mine(text) == CommandResult { stdout: expected } })
+}

@@ -1,4 +1,6 @@
 // Chooses the pumps, one stage at a time. Every choice is tried in a full simulation.
+part planner_licence
+
 import parallel
 import ./project { Project }
 import ./rationing { settle }
@@ -19,13 +21,18 @@ fn Job.attempt(self, take schedule: Schedule) -> Trial {
   claim if succeeds { result.schedule.owned == old schedule.owned }
 
   watches = if @project.licence is some(terms) {
-    settle(@project, terms, schedule.runs, last_worked(@project.stages)).watches
+    settle(@project, terms, schedule.runs, @until()).watches
   } else {
-    watch_stages(@project, schedule.runs, last_worked(@project.stages[..=@stage]))
+    watch_stages(@project, schedule.runs, @until())
   }
 
   Trial { watches, schedule }
 }
+
+fn Job.is_licensed(self) -> Bool { @project.licence is not none }
+
+// The last tick that matters to the job.
+fn Job.until(self) -> Int { last_worked(@project.stages[..=@stage]) }
 
 fn last_worked(stages: [Stage]) -> Int {
   stages.map(stage => stage.last).max() else panic("a job has a stage")
@@ -67,9 +74,11 @@ fn Job.most_helpful(self, options: [Schedule], current: Trial) -> Trial? {
   Trial { schedule: options[best], watches: trials[best].watches }
 }
 
-// The longest run that a site allows. Pumps stop when the last stage is finished.
+// The longest run that a site allows. Pumps stop when the last stage is finished. With a licence
+// they don't take water for a stage that isn't planned yet.
 fn Job.longest_run(self, site: Int) -> Run {
-  stop = min(@project.sites[site].closes, last_worked(@project.stages))
+  needed = if @is_licensed() { @until() } else { last_worked(@project.stages) }
+  stop = min(@project.sites[site].closes, needed)
   Run { site, stage: @stage, start: @project.sites[site].opens, stop }
 }
 
@@ -232,6 +241,11 @@ fn Job.trimmed(self, goal: Trial, old_starts: [Int]) -> Schedule {
   for i, start in reverse old_starts { @put_back(edit schedule, i, start, goal) }
   added = List.filled_by(schedule.runs.size - old_starts.size, i => old_starts.size + i)
   @start_late(edit schedule, added, @project.stages[@stage].last, goal)
+  if @is_licensed() {
+    schedule.join_runs()
+    @stop_early(edit schedule, goal)
+  }
+
   schedule
 }
 
@@ -258,6 +272,7 @@ fn Job.dry_stage(self, edit schedule: Schedule) {
   var best = @attempt(schedule)
   if best.watches[@stage].is_dry { return }
   old_starts = schedule.runs.map(run => run.start)
+  if @is_licensed() and @run_on(best) is some(longer) { best = longer }
   loop {
     while not best.watches[@stage].is_dry {
       best =

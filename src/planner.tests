@@ -2,7 +2,10 @@ import random
 import ./aquifer { Cell, Fault }
 import ./flow
 import ./grid { Face }
-import ./samples { add_site, add_stage, grid_of, project_on, random_mine, sand, uniform }
+import ./samples {
+  add_licence, add_random_licence, add_site, add_stage, grid_of, project_on, random_mine, sand,
+  uniform,
+}
 
 // A row of sealed cells, over 20 steps. A pump of 100 lowers its own cell by a metre in each step.
 fn tanks(count: Int, pumps_owned: Size) -> Project {
@@ -368,4 +371,41 @@ test "a tank gets the fewest pumps that could dry it, and none could start later
   }
 
   expect verdicts(project, schedule).has(false)
+}
+
+test "a run that has stopped goes on for a later stage, before another is added" {
+  var project = tanks(1, 3)
+  for _ in 0..2 { add_site(edit project, 0, 100.0) }
+  add_stage(edit project, [0], 96.5, 6, 8)
+  add_stage(edit project, [0], 92.5, 15, 16)
+  add_stage(edit project, [0], 99.0, 18, 20)
+  add_licence(edit project, [(0, 1e6)])
+  expect plan(project).runs == [Run { site: 0, stage: 0, start: 2, stop: 10 }]
+}
+
+fn licensed_mine(seed: u32) -> Project {
+  var rng = random.new(u64(seed))
+  var project = random_mine(edit rng)
+  add_random_licence(edit project, edit rng)
+  project
+}
+
+// Each stage's excess, with the pumps turned down as these runs need.
+fn excesses(project: Project, runs: [Run]) -> List<F64> {
+  terms = project.licence else panic("it has one")
+  settle(project, terms, runs, project.last_tick()).watches.map(watch => watch.excess)
+}
+
+test "with a licence, no run could be dropped or stop a step sooner" (seed: u32) {
+  project = licensed_mine(seed)
+  runs = plan(project).runs
+  planned = excesses(project, runs)
+  for i, run in runs {
+    expect project.sites[run.site].opens <= run.start < run.stop <= project.sites[run.site].closes
+    for stop in [run.start, run.stop - 1] {
+      var shorter = copy runs
+      shorter[i].stop = stop
+      expect any stage, excess in excesses(project, shorter) { excess > planned[stage] }
+    }
+  }
 }

@@ -9,6 +9,11 @@ pub fn Run.covers(self, tick: Int) -> Bool {
   @start <= tick < @stop
 }
 
+fn Run.adjoins(self, other: Run) -> Bool {
+  both_run = @start < @stop and other.start < other.stop
+  both_run and @site == other.site and (@stop == other.start or @start == other.stop)
+}
+
 // The runs are in the order in which they were added.
 pub type Schedule { pub readonly owned: Size, pub readonly runs: List<Run> }
   // Running pumps never outnumber those owned.
@@ -66,6 +71,17 @@ pub fn Schedule.bring_forward(edit self, index: Int, earliest: Int) {
   @runs[index].start = start
 }
 
+// Stops a run as much later as there's room for, but not after `latest`.
+pub fn Schedule.prolong(edit self, index: Int, latest: Int) {
+  claim @owned == old @owned
+
+  run = @runs[index]
+  var stop = run.stop
+  while stop < latest and has_room(@runs, @owned, run.site, stop) { stop += 1 }
+
+  @runs[index].stop = stop
+}
+
 // Adds as much of the end of a run as there's room for, which may be none of it.
 pub fn Schedule.add(edit self, wanted: Run) {
   claim @owned == old @owned
@@ -95,6 +111,21 @@ pub fn Schedule.cancel(edit self, index: Int) {
   claim @owned == old @owned
 
   @runs[index] = Run { ..@runs[index], start: 0, stop: 0 }
+}
+
+// Where a run begins at a site just as another stops there, the one that was added first takes the
+// place of both.
+pub fn Schedule.join_runs(edit self) {
+  claim @owned == old @owned
+
+  for index in 0..@runs.size {
+    while @runs.find_where(other => @runs[index].adjoins(other)) is some(newer) {
+      run = @runs[newer]
+      @cancel(newer)
+      @bring_forward(index, run.start)
+      @prolong(index, run.stop)
+    }
+  }
 }
 
 pub fn Schedule.drop_empty_runs(edit self) {

@@ -17,6 +17,20 @@ test "a run waits for a pump to come free" {
   expect spans(schedule) == [(3, 3), (7, 9)]
 }
 
+test "a run goes on until its pump is due elsewhere, and takes in the runs that adjoin it" {
+  var schedule = Schedule(1)
+  for (site, start, stop) in [(0, 4, 5), (0, 0, 2), (0, 2, 4), (1, 8, 9), (0, 5, 6)] {
+    schedule.add(Run { site, stage: 0, start, stop })
+  }
+
+  schedule.join_runs()
+  schedule.drop_empty_runs()
+  expect spans(schedule) == [(0, 6), (8, 9)]
+  schedule.prolong(0, 12)
+  schedule.prolong(1, 12)
+  expect spans(schedule) == [(0, 8), (8, 12)]
+}
+
 type Small = Int where 0 <= it <= 5
 
 type Change =
@@ -25,6 +39,8 @@ type Change =
   | later(Small, Small)
   | stop(Small, Small)
   | cancel(Small)
+  | longer(Small, Small)
+  | join
 
 test "a site never has two pumps at once" (owned: Small, changes: List<Change>) {
   var schedule = Schedule(owned)
@@ -36,6 +52,8 @@ test "a site never has two pumps at once" (owned: Small, changes: List<Change>) 
       :later(index, tick) => if index < size { schedule.delay(index, tick) }
       :stop(index, tick) => if index < size { schedule.stop_by(index, tick) }
       :cancel(index) => if index < size { schedule.cancel(index) }
+      :longer(index, tick) => if index < size { schedule.prolong(index, tick) }
+      :join => schedule.join_runs()
     }
 
     for tick in 0..6 {
