@@ -841,3 +841,116 @@ test "with a licence, a pump stops as soon as its stage can do without it" with 
     .replace(`"recharge_mm_per_year": 0`, `"recharge_mm_per_year": 730.5`)
   with_tool(() => { expect run_mine(text) == CommandResult { stdout: expected } })
 }
+
+test "a run stops sooner, to spend the allowance before its stage" with scenarios {
+  expected = """
+    Licence test, 2027-01-01 to 2027-05-11
+    Every stage is dry.
+
+    Stages (levels in m)
+    stage     start       end         floor  target  highest water  on
+    95 bench  2027-04-11  2027-05-11  95.00   93.00          92.01  2027-04-11  dry
+
+    Pumps (2 owned, at most 1 running)
+    site  added for  start       stop        pumped ML  first L/s  last L/s
+    DW1   95 bench   2027-02-20  2027-04-11     79.920       18.5      18.5
+
+    Licence (ML)
+    from        to          allowed  pumped   left  setting %
+    2026-07-01  2027-07-01   80.000  79.920  0.080       92.5
+
+    Neighbors' wells (m)
+    well     at start  greatest fall  on          due to pumps  on
+    Glenroy    100.00           7.99  2027-04-11          7.99  2027-04-11
+
+    Water balance (ML)
+    recharge            0.000000
+    in across edges     0.000000
+    out across edges    0.000000
+    pumped            -79.920000
+    storage change    -79.920000
+    mismatch            0.000000
+    tolerance           0.001080
+
+    """
+  text = licence_json(`"ml_per_year": 80`)
+  with_tool(() => { expect run_mine(text) == CommandResult { stdout: expected } })
+}
+
+test "the licence isn't exceeded to dry a stage, but all of it may be taken" with scenarios {
+  expected = """
+    Licence test, 2027-01-01 to 2027-05-11
+    WET stages: 1 of 1.
+
+    Stages (levels in m)
+    stage     start       end         floor  target  highest water  on
+    95 bench  2027-04-11  2027-05-11  95.00   93.00          95.85  2027-04-11  WET by 2.86 m, in 1 of 1 cell
+
+    Pumps (2 owned, at most 1 running)
+    site  added for  start       stop        pumped ML  first L/s  last L/s
+    DW1   95 bench   2027-03-12  2027-04-11     41.472       16.0      16.0
+
+    Licence (ML)
+    from        to          allowed  pumped   left  setting %
+    2026-07-01  2027-07-01   41.472  41.472  0.000       80.0
+
+    Neighbors' wells (m)
+    well     at start  greatest fall  on          due to pumps  on
+    Glenroy    100.00           4.15  2027-04-11          4.15  2027-04-11
+
+    Water balance (ML)
+    recharge            0.000000
+    in across edges     0.000000
+    out across edges    0.000000
+    pumped            -41.472000
+    storage change    -41.472000
+    mismatch            0.000000
+    tolerance           0.001041
+
+    """
+  text = licence_json(`"ml_per_year": 41.472`)
+  with_tool(() => {
+    expect run_mine(text) == CommandResult { exit_code: 1, stdout: expected }
+  })
+}
+
+test "a run that spans two water years has a setting in each" with scenarios {
+  expected = """
+    Licence test, 2027-01-01 to 2028-09-01
+    Every stage is dry.
+
+    Stages (levels in m)
+    stage     start       end         floor  target  highest water  on
+    95 bench  2027-10-01  2028-03-01  95.00   93.00          89.93  2028-03-01  dry
+
+    Pumps (2 owned, at most 1 running)
+    site  added for  start       stop        pumped ML  first L/s  last L/s
+    DW1   95 bench   2027-05-01  2027-08-29    206.938       19.9      20.0
+
+    Licence (ML)
+    from        to          allowed   pumped     left  setting %
+    2026-07-01  2027-07-01  105.000  104.986    0.014       99.6
+    2027-07-01  2028-07-01  105.000  101.952    3.048      100.0
+    2028-07-01  2029-07-01  105.000    0.000  105.000          -
+
+    Neighbors' wells (m)
+    well     at start  greatest fall  on          due to pumps  on
+    Glenroy    100.00          14.69  2027-08-29         20.69  2027-08-29
+
+    Water balance (ML)
+    recharge           152.250000
+    in across edges      0.000000
+    out across edges     0.000000
+    pumped            -206.938368
+    storage change     -54.688368
+    mismatch             0.000000
+    tolerance            0.001359
+
+    """
+  text = licence_json(`"ml_per_year": 105`)
+    .replace(`"step_days": 10`, `"end": "2028-09-01", "step_days": 30`)
+    .replace("2027-04-11", "2027-10-01")
+    .replace("2027-05-11", "2028-03-01")
+    .replace(`"recharge_mm_per_year": 0`, `"recharge_mm_per_year": 365.25`)
+  with_tool(() => { expect run_mine(text) == CommandResult { stdout: expected } })
+}

@@ -11,8 +11,9 @@ import ./stage { Stage, Watch }
 // A change to a wet stage's excess that's smaller than this share of it counts for nothing.
 const least_help = 0.001
 
-// The job of drying one stage.
-type Job { project: read Project, stage: Int }
+// The job of drying one stage. With a licence, `at_outset` is how the earlier stages fared before
+// it began, so that many costs that each count for nothing can't add up.
+type Job { project: read Project, stage: Int, at_outset: [Watch] = [] }
 
 // A schedule, and how the job's stage and those before it fare under it.
 type Trial { schedule: Schedule, watches: List<Watch> }
@@ -47,7 +48,8 @@ fn is_no_worse(new: Watch, before: Watch) -> Bool {
 }
 
 fn Job.spares_earlier_stages(self, new: Trial, before: Trial) -> Bool {
-  every i in 0..@stage { is_no_worse(new.watches[i], before.watches[i]) }
+  (every i in 0..@stage { is_no_worse(new.watches[i], before.watches[i]) })
+    and every i, watch in @at_outset { is_no_worse(new.watches[i], watch) }
 }
 
 fn Job.does_as_well(self, new: Trial, goal: Trial) -> Bool {
@@ -92,6 +94,13 @@ fn Job.add_pump(self, schedule: Schedule, current: Trial) -> Trial? {
     option.add(@longest_run(site))
     run = option.runs[option.runs.size - 1]
     if run.start < min(run.stop, @project.stages[@stage].last) { options.push(option) }
+  }
+
+  // Water that's pumped during the stage may be better spent before it.
+  if @is_licensed() {
+    first = @project.stages[@stage].first
+    shorter = options.map(option => stopped(option, [schedule.runs.size], first))
+    options.extend(shorter)
   }
 
   @most_helpful(options, current)
@@ -269,8 +278,17 @@ fn Job.use_idle_pump(self, schedule: Schedule, current: Trial) -> Trial? {
 fn Job.dry_stage(self, edit schedule: Schedule) {
   claim schedule.owned == old schedule.owned
 
-  var best = @attempt(schedule)
-  if best.watches[@stage].is_dry { return }
+  outset = @attempt(schedule)
+  if outset.watches[@stage].is_dry { return }
+  earlier = if @is_licensed() { @stage } else { 0 }
+  Job { ..self, at_outset: outset.watches[..earlier] }.improve(edit schedule, outset)
+}
+
+fn Job.improve(self, edit schedule: Schedule, outset: Trial) {
+  proved require outset.schedule.owned == schedule.owned
+  claim schedule.owned == old schedule.owned
+
+  var best = copy outset
   old_starts = schedule.runs.map(run => run.start)
   if @is_licensed() and @run_on(best) is some(longer) { best = longer }
   loop {
@@ -283,7 +301,7 @@ fn Job.dry_stage(self, edit schedule: Schedule) {
     if best.watches[@stage].is_dry { break }
 
     // This comes after the trimming, which can leave pumps idle too.
-    best = @use_idle_pump(schedule, best) else break
+    best = @use_idle_pump(schedule, best) else @share_water(schedule, best) else break
   }
 
   schedule.drop_empty_runs()

@@ -383,6 +383,17 @@ test "a run that has stopped goes on for a later stage, before another is added"
   expect plan(project).runs == [Run { site: 0, stage: 0, start: 2, stop: 10 }]
 }
 
+test "a pump that has stopped is free for another site, and sooner if it starts sooner" {
+  var project = tanks(2, 1)
+  for cell in 0..2 { add_site(edit project, cell, 100.0) }
+  add_stage(edit project, [0], 96.5, 8, 12)
+  add_stage(edit project, [1], 90.5, 15, 18)
+  add_licence(edit project, [(0, each(14_000.0, 1e6))])
+  runs = plan(project).runs
+  expect excesses(project, runs) == [0.0, 0.0]
+  expect runs[1..] == [Run { site: 1, stage: 1, start: 5, stop: 15 }]
+}
+
 fn licensed_mine(seed: u32) -> Project {
   var rng = random.new(u64(seed))
   var project = random_mine(edit rng)
@@ -406,6 +417,36 @@ test "with a licence, no run could be dropped or stop a step sooner" (seed: u32)
       var shorter = copy runs
       shorter[i].stop = stop
       expect any stage, excess in excesses(project, shorter) { excess > planned[stage] }
+    }
+  }
+}
+
+test "with a licence, planning a stage never costs an earlier one, and leaves a dry one alone" (
+  seed: u32,
+) {
+  project = licensed_mine(seed)
+  var schedule = Schedule(project.pumps_owned)
+  for stage in 0..project.stages.size {
+    (old_runs, before) = (schedule.runs, excesses(project, schedule.runs))
+    Job { project, stage }.dry_stage(edit schedule)
+    after = excesses(project, schedule.runs)
+    expect every i in 0..=stage { after[i] <= 1.001 * before[i] }
+    if before[stage] == 0.0 { expect schedule.runs == old_runs }
+  }
+}
+
+test "a stage isn't left wet if stopping one run sooner would dry it at no cost" (seed: u32) {
+  project = licensed_mine(seed)
+  var schedule = Schedule(project.pumps_owned)
+  for stage in 0..project.stages.size {
+    Job { project, stage }.dry_stage(edit schedule)
+    planned = excesses(project, schedule.runs)
+    for i, run in schedule.runs {
+      for stop in run.start..run.stop {
+        shorter = excesses(project, stopped(schedule, [i], stop).runs)
+        is_free = every earlier in 0..stage { shorter[earlier] <= planned[earlier] }
+        expect not (is_free and shorter[stage] == 0.0 and planned[stage] > 0.0)
+      }
     }
   }
 }

@@ -87,3 +87,129 @@ fn Job.stop_early(self, edit schedule: Schedule, goal: Trial) {
     })
   }
 }
+
+// Gives a run as much of these dates as its site and the fleet allow.
+fn Job.set_dates(self, edit schedule: Schedule, index: Int, start: Int, stop: Int) {
+  claim schedule.owned == old schedule.owned
+
+  longest = @longest_run(schedule.runs[index].site)
+  schedule.bring_forward(index, max(start, longest.start))
+  schedule.prolong(index, min(stop, longest.stop))
+  schedule.delay(index, start)
+  schedule.stop_by(index, stop)
+}
+
+// A way to change the dates of some runs, given a tick.
+type Change =
+  | stop      // They stop then.
+  | start     // They start then.
+  | shift     // They start then, and keep their lengths.
+  | handover  // They start as early as they could and stop then, and so do those waiting for them.
+
+fn Job.changed(
+  self,
+  take schedule: Schedule,
+  indexes: [Int],
+  change: Change,
+  tick: Int,
+) -> Schedule {
+  claim result.owned == old schedule.owned
+
+  for index in indexes {
+    run = schedule.runs[index]
+    (start, stop) = match change {
+      :stop => (run.start, tick)
+      :start => (tick, run.stop)
+      :shift => (tick, tick + run.stop - run.start)
+      :handover => (0, tick)
+    }
+
+    @set_dates(edit schedule, index, start, stop)
+    if change is :handover {
+      for next in waiting_for(schedule, run) {
+        @set_dates(edit schedule, next, tick, schedule.runs[next].stop)
+      }
+    }
+  }
+
+  schedule
+}
+
+fn waiting_for(schedule: Schedule, run: Run) -> List<Int> {
+  live_runs(schedule).filter(i => schedule.runs[i].start == run.stop)
+}
+
+// Lower is better. Until the earlier stages are spared, all that counts is how wet they are.
+fn Job.score(self, trial: Trial, current: Trial) -> (Bool, F64) {
+  if @spares_earlier_stages(trial, current) { return (false, trial.watches[@stage].excess) }
+  (true, trial.watches[..@stage].sum(watch => watch.excess))
+}
+
+// Makes a change with the tick that serves the stage best, of a sample and then of those near it.
+fn Job.tuned(self, schedule: Schedule, indexes: [Int], change: Change, current: Trial) -> Schedule {
+  claim if succeeds { result.owned == schedule.owned }
+
+  runs = indexes.map(index => schedule.runs[index])
+  first = runs.map(run => run.start).min() else panic("there's a run to change")
+  last = runs.map(run => run.stop).max() else panic("there's a run to change")
+  (earliest, latest) = match change {
+    :stop => (first, @until())
+    :start | :handover => (0, last)
+    :shift => (0, @project.stages[@stage].last)
+  }
+
+  var low = earliest, high = latest
+  loop {
+    stride = (high + 1 - low).ceil_div(max_probes)
+    ticks = List.filled_by((high - low) / stride + 1, i => high - i * stride)
+    scores = parallel.map(ticks, tick => {
+      @score(@attempt(@changed(schedule, indexes, change, tick)), current)
+    })
+
+    best = ticks[scores.find_min_by(score => score) else panic("there's a tick to try")]
+    if stride == 1 { return @changed(schedule, indexes, change, best) }
+    (low, high) = (max(low, best - stride + 1), min(high, best + stride - 1))
+  }
+}
+
+// The runs that were added for the stage, or that go on into it.
+fn Job.runs_in_hand(self, schedule: Schedule) -> List<Int> {
+  live_runs(schedule).filter(i => {
+    schedule.runs[i].stage == @stage or schedule.runs[i].stop > @project.stages[@stage].first
+  })
+}
+
+// Tries each change on the runs in hand together, and then on every run alone, and keeps all those
+// that help.
+fn Job.retime(self, current: Trial) -> Trial? {
+  claim if succeeds and result is some(trial) { trial.schedule.owned == current.schedule.owned }
+
+  var best = copy current, groups = live_runs(current.schedule).map(i => List.filled(1, i))
+  in_hand = @runs_in_hand(current.schedule)
+  if in_hand.size > 1 { groups.push(in_hand) }
+  for group in reverse groups {
+    for change in Change.all {
+      if best.watches[@stage].is_dry { return best }
+      runs = group.map(i => best.schedule.runs[i])
+      if runs.any(run => run.start == run.stop) { break }
+      if change is :handover and runs.all(run => waiting_for(best.schedule, run).is_empty()) {
+        continue
+      }
+
+      best = @most_helpful([@tuned(best.schedule, group, change, best)], best) else continue
+    }
+  }
+
+  if best.schedule.runs == current.schedule.runs { none } else { best }
+}
+
+// Shares the water out in other ways, before a stage is left as wet as it is in `goal`.
+fn Job.share_water(self, schedule: Schedule, goal: Trial) -> Trial? {
+  claim if succeeds and result is some(trial) { trial.schedule.owned == schedule.owned }
+
+  if not @is_licensed() { return none }
+  var best = @attempt(schedule)
+  while not best.watches[@stage].is_dry { best = @retime(best) else break }
+
+  if is_better(best.watches[@stage], goal.watches[@stage]) { best } else { none }
+}
