@@ -954,3 +954,57 @@ test "a run that spans two water years has a setting in each" with scenarios {
     .replace(`"recharge_mm_per_year": 0`, `"recharge_mm_per_year": 365.25`)
   with_tool(() => { expect run_mine(text) == CommandResult { stdout: expected } })
 }
+
+test "a new pump starts later than it could, to spare an earlier stage" with scenarios {
+  expected = """
+    Licence test, 2027-01-01 to 2027-06-20
+    Every stage is dry.
+
+    Stages (levels in m)
+    stage  start       end         floor  target  highest water  on
+    West   2027-04-11  2027-04-21  95.00   93.00          92.01  2027-04-11  dry
+    East   2027-06-10  2027-06-20  95.00   93.00          92.01  2027-06-10  dry
+
+    Pumps (2 owned, at most 1 running)
+    site  added for  start       stop        pumped ML  first L/s  last L/s
+    DW1   West       2027-02-20  2027-04-11     79.920       18.5      18.5
+    DW2   East       2027-04-21  2027-06-10     79.920       18.5      18.5
+
+    Licence (ML)
+    from        to          allowed   pumped   left  setting %
+    2026-07-01  2027-07-01  160.000  159.840  0.160       92.5
+
+    Neighbors' wells (m)
+    well     at start  greatest fall  on          due to pumps  on
+    Glenroy    100.00           7.99  2027-04-11          7.99  2027-04-11
+
+    Water balance (ML)
+    recharge             0.000000
+    in across edges      0.000000
+    out across edges     0.000000
+    pumped            -159.840000
+    storage change    -159.840000
+    mismatch             0.000000
+    tolerance            0.001160
+
+    """
+  text = licence_json(`"ml_per_year": 160`)
+    .replace(`"columns": 1`, `"columns": 2`)
+    .replace(
+      `"sites": [`,
+      `"faults": [{"name": "F1", "line": [[500, -10], [500, 510]]}], "sites": [`,
+    )
+    .replace(
+      `20}],`,
+      `20, "opens": "2027-02-20"}, {"name": "DW2", "at": [900, 250], "intake_m": 20, `
+        + `"capacity_l_per_s": 20}],`,
+    )
+    .replace("95 bench", "West")
+    .replace("2027-05-11", "2027-04-21")
+    .replace(
+      "[150, 350]]",
+      `[150, 350]]}, {"name": "East", "start": "2027-06-10", "end": "2027-06-20", "floor_m": 95, `
+        + `"outline": [[650, 150], [850, 150], [850, 350], [650, 350]]`,
+    )
+  with_tool(() => { expect run_mine(text) == CommandResult { stdout: expected } })
+}

@@ -394,6 +394,19 @@ test "a pump that has stopped is free for another site, and sooner if it starts 
   expect runs[1..] == [Run { site: 1, stage: 1, start: 5, stop: 15 }]
 }
 
+test "a site that has been left is free for a new run, when running on would waste the water" {
+  // The rain raises the water by a metre in each step, and the pump takes away three.
+  var project = project_on(uniform(grid_of(1, 1, 100.0), Cell { ..sand, recharge: 0.01 }), 20, 1)
+  add_site(edit project, 0, 300.0)
+  add_stage(edit project, [0], 96.5, 2, 2)
+  add_stage(edit project, [0], 105.5, 20, 20)
+  add_licence(edit project, [(0, 6000.0), (5, 0.0), (10, 9000.0)])
+  expect plan(project).runs == [
+    Run { site: 0, stage: 0, start: 0, stop: 2 },
+    Run { site: 0, stage: 1, start: 17, stop: 20 },
+  ]
+}
+
 fn licensed_mine(seed: u32) -> Project {
   var rng = random.new(u64(seed))
   var project = random_mine(edit rng)

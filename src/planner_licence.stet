@@ -203,13 +203,40 @@ fn Job.retime(self, current: Trial) -> Trial? {
   if best.schedule.runs == current.schedule.runs { none } else { best }
 }
 
+// Tries each spell in which a pump and a site are free, from its best start, which may be late
+// enough to spare an earlier stage. It runs up to the stage's end, or just up to its start.
+fn Job.add_late_pump(self, current: Trial) -> Trial? {
+  claim if succeeds and result is some(trial) { trial.schedule.owned == current.schedule.owned }
+
+  stage = @project.stages[@stage]
+  var spells = List<Run>()
+  for site in 0..@project.sites.size {
+    for stop in [stage.last, stage.first] {
+      longest = @longest_run(site)
+      for run in current.schedule.free_parts(Run { ..longest, stop: min(longest.stop, stop) }) {
+        spells.push_unique(run)
+      }
+    }
+  }
+
+  options = parallel.map(spells, run => {
+    var option = copy current.schedule
+    option.add(run)
+    @tuned(option, [current.schedule.runs.size], :start, current)
+  })
+
+  @most_helpful(options, current)
+}
+
 // Shares the water out in other ways, before a stage is left as wet as it is in `goal`.
 fn Job.share_water(self, schedule: Schedule, goal: Trial) -> Trial? {
   claim if succeeds and result is some(trial) { trial.schedule.owned == schedule.owned }
 
   if not @is_licensed() { return none }
   var best = @attempt(schedule)
-  while not best.watches[@stage].is_dry { best = @retime(best) else break }
+  while not best.watches[@stage].is_dry {
+    best = @retime(best) else @add_late_pump(best) else break
+  }
 
   if is_better(best.watches[@stage], goal.watches[@stage]) { best } else { none }
 }
