@@ -67,7 +67,7 @@ pub fn Forecast.new(project: Project) -> Forecast {
 
 fn settings_for(project: Project, schedule: Schedule) -> List<Throttle> {
   terms = project.licence else return []
-  settle(project, terms, schedule.runs, project.last_tick()).accounts.map(year => year.setting)
+  settle(project, terms, schedule.runs, project.last_tick()).accounts().map(year => year.setting)
 }
 
 // These are added up afresh from the rates that are reported, so a wrong setting can't go unseen.

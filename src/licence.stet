@@ -34,9 +34,13 @@ pub fn Licence.allowance(self, earlier: [Account]) -> F64 {
 const max_guesses = 8
 
 // The pumps take nothing at 0, and never less at a higher setting. Each try costs a year's
-// simulation, so the next is guessed from the line through the last two.
-pub fn highest_setting<E>(allowed: F64, pumped_at: fn(Throttle) -> F64 fails E) -> Throttle {
-  var fits: Throttle = 0, too_high: Int = full + 1, next: Throttle = full
+// simulation, so `likely` comes first, and the next is guessed from the line through the last two.
+pub fn highest_setting<E>(
+  allowed: F64,
+  likely: Throttle,
+  pumped_at: fn(Throttle) -> F64 fails E,
+) -> Throttle {
+  var fits: Throttle = 0, too_high: Int = full + 1, next = likely
   var last_setting = 0.0, last_pumped = 0.0, tries = 0
   loop {
     (setting, pumped) = (F64(next), pumped_at(next))
@@ -45,7 +49,7 @@ pub fn highest_setting<E>(allowed: F64, pumped_at: fn(Throttle) -> F64 fails E) 
 
     guess = setting + (allowed - pumped) * (setting - last_setting) / (pumped - last_pumped)
     (last_setting, last_pumped, tries) = (setting, pumped, tries + 1)
-    next = if tries <= max_guesses and F64(fits) <= guess <= F64(too_high) {
+    next = if tries <= max_guesses and (F64(fits) <= guess <= F64(too_high) or too_high > full) {
       guess.to_int_clamped(fits + 1, too_high - 1)
     } else {
       (fits + too_high) / 2

@@ -20,7 +20,7 @@ test "the search finds the highest setting that fits, however the volume grows" 
   exact = volumes[rng.below(1001)]
   for allowed in [0.0, exact, max(exact - 1.0, 0.0), volumes[1000], F64.infinity()] {
     var tries = 0
-    found = highest_setting(allowed, setting => {
+    found = highest_setting(allowed, rng.below(1001), setting => {
       tries += 1
       volumes[setting]
     })

@@ -2,8 +2,9 @@
 part planner_licence
 
 import parallel
+import ./licence { full }
 import ./project { Project }
-import ./rationing { settle }
+import ./rationing { Settled, settle }
 import ./schedule { Run, Schedule }
 import ./simulation { watch_stages }
 import ./stage { Stage, Watch }
@@ -13,22 +14,32 @@ const least_help = 0.001
 
 // The job of drying one stage. With a licence, `at_outset` is how the earlier stages fared before
 // it began, so that many costs that each count for nothing can't add up.
-type Job { project: read Project, stage: Int, at_outset: [Watch] = [] }
+type Job {
+  project: read Project,
+  stage: Int,
+  at_outset: [Watch] = [],
+  similar: Settled = Settled.none_yet(),
+}
 
 // A schedule, and how the job's stage and those before it fare under it.
-type Trial { schedule: Schedule, watches: List<Watch> }
+type Trial { schedule: Schedule, watches: List<Watch>, settled: Settled = Settled.none_yet() }
 
 fn Job.attempt(self, take schedule: Schedule) -> Trial {
   claim if succeeds { result.schedule.owned == old schedule.owned }
 
-  watches = if @project.licence is some(terms) {
-    settle(@project, terms, schedule.runs, @until()).watches
-  } else {
-    watch_stages(@project, schedule.runs, @until())
-  }
-
-  Trial { watches, schedule }
+  terms = @project.licence else return @attempt_unlimited(schedule)
+  settled = settle(@project, terms, schedule.runs, @until(), @similar)
+  Trial { schedule, watches: settled.watches(), settled }
 }
+
+fn Job.attempt_unlimited(self, take schedule: Schedule) -> Trial {
+  claim if succeeds { result.schedule.owned == old schedule.owned }
+
+  Trial { watches: watch_stages(@project, schedule.runs, @until()), schedule }
+}
+
+// The same job, made quicker for schedules that are like this trial's.
+fn Job.near(self, trial: Trial) -> Job { Job { ..self, similar: trial.settled } }
 
 fn Job.is_licensed(self) -> Bool { @project.licence is not none }
 
@@ -63,7 +74,7 @@ fn Job.most_helpful(self, options: [Schedule], current: Trial) -> Trial? {
     any option in options { trial.schedule.owned == option.owned }
   }
 
-  trials = parallel.map(options, option => @attempt(option))
+  trials = parallel.map(options, option => @near(current).attempt(option))
   helpful = List.filled_by(trials.size, i => i).filter(i => {
     is_better(trials[i].watches[@stage], current.watches[@stage])
       and @spares_earlier_stages(trials[i], current)
@@ -73,7 +84,7 @@ fn Job.most_helpful(self, options: [Schedule], current: Trial) -> Trial? {
     (trials[i].watches[@stage].excess, trials[i].watches[@stage].highest_level)
   })
 
-  Trial { schedule: options[best], watches: trials[best].watches }
+  Trial { ..trials[best], schedule: options[best] }
 }
 
 // The longest run that a site allows. Pumps stop when the last stage is finished. With a licence
@@ -203,8 +214,8 @@ fn Job.economize(self, edit schedule: Schedule, goal: Trial) {
     }
 
     if schedule.most_running() > 1 { options.push(@with_a_pump_fewer(schedule)) }
-    passes = parallel.map(options, option => @does_as_well(@attempt(option), goal))
-    schedule = copy options[passes.find(true) else return]
+    passing = parallel.map(options, option => @made_to_work(option, @runs_in_hand(option), goal))
+    schedule = passing.filter_map(option => option).first() else return
   }
 }
 
@@ -224,6 +235,10 @@ fn Job.start_late(self, edit schedule: Schedule, indexes: [Int], limit: Int, goa
   claim schedule.owned == old schedule.owned
 
   if indexes.all(index => schedule.runs[index].start >= limit) { return }
+  if @is_licensed() {
+    return @start_late_together(edit schedule, indexes, limit, goal)
+  }
+
   latest = bisect(0, limit + 1, tick => @can_wait(schedule, indexes, tick, goal))
   schedule = delayed(schedule, indexes, latest)
 }
@@ -236,23 +251,36 @@ fn Job.put_back(self, edit schedule: Schedule, index: Int, start: Int, goal: Tri
   if @can_wait(schedule, [index], start, goal) {
     schedule.delay(index, start)
   } else {
-    @start_late(edit schedule, [index], start - 1, goal)
+    // With a licence, it may still go all the way back with another stop.
+    @start_late(edit schedule, [index], if @is_licensed() { start } else { start - 1 }, goal)
   }
 }
 
 // The search starts everything early. To spare the aquifer, the old runs go back toward their old
 // dates, and the new ones start together on the latest date that does as well.
+fn Job.start_all_late(self, edit schedule: Schedule, old_starts: [Int], goal: Trial) {
+  claim schedule.owned == old schedule.owned
+
+  for i, start in reverse old_starts { @put_back(edit schedule, i, start, goal) }
+  added = List.filled_by(schedule.runs.size - old_starts.size, i => old_starts.size + i)
+  @start_late(edit schedule, added, @project.stages[@stage].last, goal)
+}
+
 fn Job.trimmed(self, goal: Trial, old_starts: [Int]) -> Schedule {
   claim if succeeds { result.owned == goal.schedule.owned }
 
   var schedule = copy goal.schedule
   @economize(edit schedule, goal)
-  for i, start in reverse old_starts { @put_back(edit schedule, i, start, goal) }
-  added = List.filled_by(schedule.runs.size - old_starts.size, i => old_starts.size + i)
-  @start_late(edit schedule, added, @project.stages[@stage].last, goal)
-  if @is_licensed() {
+  @start_all_late(edit schedule, old_starts, goal)
+  while @is_licensed() {
     schedule.join_runs()
     @stop_early(edit schedule, goal)
+
+    // The water and the pumps that this frees may allow later starts.
+    var later = copy schedule
+    @start_all_late(edit later, old_starts, goal)
+    if later.runs.sum(run => run.start) <= schedule.runs.sum(run => run.start) { break }
+    schedule = later
   }
 
   schedule
@@ -297,7 +325,7 @@ fn Job.improve(self, edit schedule: Schedule, outset: Trial) {
         @add_pump(best.schedule, best) else @start_sooner(best) else @move_pump(best) else break
     }
 
-    schedule = @trimmed(best, old_starts)
+    schedule = @near(best).trimmed(best, old_starts)
     if best.watches[@stage].is_dry { break }
 
     // This comes after the trimming, which can leave pumps idle too.

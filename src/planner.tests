@@ -4,7 +4,7 @@ import ./flow
 import ./grid { Face }
 import ./samples {
   add_licence, add_random_licence, add_site, add_stage, grid_of, project_on, random_mine, sand,
-  uniform,
+  spread, uniform,
 }
 
 // A row of sealed cells, over 20 steps. A pump of 100 lowers its own cell by a metre in each step.
@@ -389,9 +389,8 @@ test "a pump that has stopped is free for another site, and sooner if it starts 
   add_stage(edit project, [0], 96.5, 8, 12)
   add_stage(edit project, [1], 90.5, 15, 18)
   add_licence(edit project, [(0, each(14_000.0, 1e6))])
-  runs = plan(project).runs
-  expect excesses(project, runs) == [0.0, 0.0]
-  expect runs[1..] == [Run { site: 1, stage: 1, start: 5, stop: 15 }]
+  expect plan(project).runs
+    == [Run { site: 0, stage: 0, start: 1, stop: 5 }, Run { site: 1, stage: 1, start: 5, stop: 15 }]
 }
 
 test "a site that has been left is free for a new run, when running on would waste the water" {
@@ -417,7 +416,7 @@ fn licensed_mine(seed: u32) -> Project {
 // Each stage's excess, with the pumps turned down as these runs need.
 fn excesses(project: Project, runs: [Run]) -> List<F64> {
   terms = project.licence else panic("it has one")
-  settle(project, terms, runs, project.last_tick()).watches.map(watch => watch.excess)
+  settle(project, terms, runs, project.last_tick()).watches().map(watch => watch.excess)
 }
 
 test "with a licence, no run could be dropped or stop a step sooner" (seed: u32) {
@@ -462,4 +461,54 @@ test "a stage isn't left wet if stopping one run sooner would dry it at no cost"
       }
     }
   }
+}
+
+// A tank with one site and one stage, and up to three water years. Rain fills it, and water leaks
+// in or out through its wall.
+fn licensed_tank(seed: u32, is_leaky: Bool) -> Project {
+  var rng = random.new(u64(seed))
+  rock = Cell { ..sand, permeability: spread(edit rng, 0.001, 0.2), recharge: 0.004 * rng.float() }
+  wall = Fault { faces: [Face.east_of(0)], barrier: :leakage(if is_leaky { 1.0 } else { 0.0 }) }
+  var project = project_on(uniform(grid_of(2, 1, 100.0), rock, [:west], [wall]), 12, 1)
+  add_site(edit project, 1, spread(edit rng, 50.0, 400.0))
+  first = rng.between(1, 12)
+  add_stage(edit project, [1], 100.0 - 6.0 * rng.float(), first, rng.between(first, 12))
+  firsts = ticks_from(0, 12).filter(tick => tick == 0 or rng.chance(0.15))
+  grants = firsts.first_items(3).map(tick => (tick, spread(edit rng, 1500.0, 15_000.0)))
+  add_licence(edit project, grants, if rng.chance(0.5) { 0.0 } else { 5000.0 * rng.float() })
+  project
+}
+
+// Of all the runs that dry the tank, the one with the latest start, and then the earliest stop.
+fn best_run(project: Project) -> Run? {
+  for start in reverse 0..12 {
+    for stop in start + 1..=12 {
+      run = Run { site: 0, stage: 0, start, stop }
+      if excesses(project, [run]) == [0.0] { return run }
+    }
+  }
+
+  none
+}
+
+// The seeds are fixed because the search is greedy. About one tank in 10,000 has a better run that
+// it misses, as where a setting's rounding is all that decides between two stops.
+test "if one run can dry a tank, it has the latest start of all, and then the earliest stop" {
+  project = licensed_tank(u32(each(0..200)), each(false, true))
+  if excesses(project, []) != [0.0] and best_run(project) is some(run) {
+    runs = plan(project).runs
+    expect excesses(project, runs) == [0.0]
+
+    // The pump may do it in two runs, with a rest between them.
+    if runs.size == 1 { expect runs == [run] }
+  }
+}
+
+test "a licence that's never reached wets no stage" (seed: u32) {
+  var rng = random.new(u64(seed))
+  var project = random_mine(edit rng)
+  project.pumps_owned = project.sites.size
+  unlicensed = plan(project)
+  add_licence(edit project, [(0, 1e9)])
+  expect verdicts(project, plan(project)) == verdicts(project, unlicensed)
 }

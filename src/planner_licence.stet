@@ -72,18 +72,19 @@ fn Job.can_stop(self, schedule: Schedule, index: Int, tick: Int, goal: Trial) ->
 fn Job.stop_early(self, edit schedule: Schedule, goal: Trial) {
   claim schedule.owned == old schedule.owned
 
+  job = @near(@attempt(schedule))
   var unsettled = live_runs(schedule)
   while not unsettled.is_empty() {
     for index in reverse unsettled {
       run = schedule.runs[index]
       stops = ticks_from(run.start, run.stop)
-      stop = first_passing(stops, tick => @can_stop(schedule, index, tick, goal)) else continue
+      stop = first_passing(stops, tick => job.can_stop(schedule, index, tick, goal)) else continue
       if stop == run.start { schedule.cancel(index) } else { schedule.stop_by(index, stop) }
     }
 
     unsettled = parallel.filter(live_runs(schedule), index => {
       run = schedule.runs[index]
-      [run.stop - 1, run.start].any(tick => @can_stop(schedule, index, tick, goal))
+      [run.stop - 1, run.start].any(tick => job.can_stop(schedule, index, tick, goal))
     })
   }
 }
@@ -119,7 +120,7 @@ fn Job.changed(
     run = schedule.runs[index]
     (start, stop) = match change {
       :stop => (run.start, tick)
-      :start => (tick, run.stop)
+      :start => (tick, max(run.stop, tick))
       :shift => (tick, tick + run.stop - run.start)
       :handover => (0, tick)
     }
@@ -163,7 +164,7 @@ fn Job.tuned(self, schedule: Schedule, indexes: [Int], change: Change, current: 
     stride = (high + 1 - low).ceil_div(max_probes)
     ticks = List.filled_by((high - low) / stride + 1, i => high - i * stride)
     scores = parallel.map(ticks, tick => {
-      @score(@attempt(@changed(schedule, indexes, change, tick)), current)
+      @score(@near(current).attempt(@changed(schedule, indexes, change, tick)), current)
     })
 
     best = ticks[scores.find_min_by(score => score) else panic("there's a tick to try")]
@@ -239,4 +240,65 @@ fn Job.share_water(self, schedule: Schedule, goal: Trial) -> Trial? {
   }
 
   if is_better(best.watches[@stage], goal.watches[@stage]) { best } else { none }
+}
+
+// Returns the schedule if the stages do as well as in `goal`. Otherwise, with a licence, it looks
+// for a stop that these runs could share so that they do, without using more pumps at once.
+fn Job.made_to_work(self, schedule: Schedule, indexes: [Int], goal: Trial) -> Schedule? {
+  claim if succeeds and result is some(working) { working.owned == schedule.owned }
+
+  var trial = @attempt(schedule)
+  if @does_as_well(trial, goal) { return schedule }
+  terms = try @project.licence
+  longest = @prolonged(schedule.with_fleet(schedule.most_running()), indexes)
+  var stop = try indexes.map(index => schedule.runs[index].stop).max()
+  var low = 0, high = try indexes.map(index => longest.runs[index].stop).max()
+  while not @does_as_well(trial, goal) {
+    failed =
+      ticks_from(0, @stage + 1).find_where(i => not is_no_worse(trial.watches[i], goal.watches[i]))
+    wettest = trial.watches[failed else @stage].highest_tick
+    if wettest > stop {
+      low = stop + 1
+    } else {
+      // Stopping sooner can only help by raising the setting of the year that leads up to that.
+      year = try terms.years.find_where(year => year.first < wettest <= year.stop)
+      if trial.settled.accounts()[year].setting == full { return none }
+      (low, high) = (max(low, wettest), min(high, min(stop, terms.years[year].stop) - 1))
+    }
+
+    if low > high { return none }
+    stop = (low + high) / 2
+    trial = @near(trial).attempt(stopped(longest, indexes, stop))
+  }
+
+  trial.schedule.with_fleet(schedule.owned)
+}
+
+// Gives these runs the latest start, up to `limit`, that does as well as `goal` with some stop. If
+// they can't share a start, each gets its own.
+fn Job.start_late_together(self, edit schedule: Schedule, indexes: [Int], limit: Int, goal: Trial) {
+  claim schedule.owned == old schedule.owned
+
+  group = live_runs(schedule).filter(index => indexes.has(index))
+  first = group.map(index => schedule.runs[index].start).min() else return
+  if first >= limit { return }
+  in_use = schedule.with_fleet(schedule.most_running())
+
+  // A start that's too late with all the water and the longest runs is too late with less.
+  longest = @prolonged(in_use, group)
+  bound = bisect(first, limit + 1, tick => {
+    @does_as_well(@attempt_unlimited(@changed(longest, group, :start, tick)), goal)
+  })
+
+  latest = first_passing(ticks_from(first, bound + 1).reversed(), tick => {
+    @made_to_work(@changed(in_use, group, :start, tick), group, goal) is not none
+  })
+
+  if latest is some(tick) {
+    working = @made_to_work(@changed(in_use, group, :start, tick), group, goal)
+      else panic("that start has just passed")
+    schedule = working.with_fleet(schedule.owned)
+  } else if group.size > 1 {
+    for index in reverse group { @start_late_together(edit schedule, [index], limit, goal) }
+  }
 }

@@ -1,12 +1,12 @@
 // Turns the pumps down, year by year, to keep a schedule within the licence.
-import ./licence { Account, Licence, Throttle, highest_setting, litres }
+import ./licence { Account, Licence, Throttle, full, highest_setting, litres }
 import ./project { Project }
 import ./schedule { Run }
 import ./simulation { rates_of_runs, step_at }
 import ./stage { Watch }
 
 // How things stand when some water years have been settled. `accounts` has one for each of them.
-pub data Progress { levels: List<F64>, watches: List<Watch>, accounts: List<Account> }
+data Progress { levels: List<F64>, watches: List<Watch>, accounts: List<Account> }
 
 fn Progress.observe(edit self, project: Project, tick: Int) {
   for i, edit watch in @watches { watch.observe(project.stages[i], tick, @levels) }
@@ -45,9 +45,10 @@ fn Progress.after_settled_year(
   terms: Licence,
   runs: [Run],
   until: Int,
+  likely: Throttle,
 ) -> Progress {
   var tried = Map<Throttle, Progress>()
-  highest = highest_setting(terms.allowance(@accounts), setting => {
+  highest = highest_setting(terms.allowance(@accounts), likely, setting => {
     tried[setting] = @after_year(project, terms, runs, until, setting)
     tried[setting].accounts[@accounts.size].pumped
   })
@@ -55,18 +56,54 @@ fn Progress.after_settled_year(
   tried.swap_remove(highest) else @after_year(project, terms, runs, until, highest)
 }
 
+// Some runs, and how things stand under them after each water year, up to the tick `until`.
+pub type Settled { runs: List<Run> = [], until: Int = 0, years: List<Frozen<Progress>> = [] }
+
+pub fn Settled.none_yet() -> Settled { Settled {} }
+
+fn Settled.end(self) -> read Progress { (@years.last() else panic("a licence has a year")).value }
+
+pub fn Settled.watches(self) -> [Watch] { @end().watches }
+
+pub fn Settled.accounts(self) -> [Account] { @end().accounts }
+
+// What there is of the runs before this tick.
+fn parts_before(runs: [Run], tick: Int) -> List<Run> {
+  runs.map(run => Run { ..run, stop: min(run.stop, tick) }).filter(run => run.start < run.stop)
+}
+
 // Settles each water year up to the tick `until`. No run may go on past that, since all of a year's
 // pumping bears on its setting.
-pub fn settle(project: Project, terms: Licence, runs: [Run], until: Int) -> Progress {
+//
+// `similar` only saves time, and has to be for the same project. Its years are used until the runs
+// differ, and after that its settings are the first to be tried.
+pub fn settle(
+  project: Project,
+  terms: Licence,
+  runs: [Run],
+  until: Int,
+  similar: Settled = Settled {},
+) -> Settled {
   require runs.all(run => run.stop <= until)
 
   watches = project.stages.map(stage => Watch(stage))
-  var progress = Progress { levels: project.initial_levels, watches, accounts: [] }
-  progress.observe(project, 0)
-  for year in terms.years {
+  var outset = Progress { levels: project.initial_levels, watches, accounts: [] }
+  outset.observe(project, 0)
+  var progress = Frozen.of(outset), years = List<Frozen<Progress>>()
+  for i, year in terms.years {
     if year.first > until { break }
-    progress = progress.after_settled_year(project, terms, runs, until)
+    known = similar.years.get(i)
+    is_same = similar.until == until
+      and parts_before(runs, year.stop) == parts_before(similar.runs, year.stop)
+    progress = if is_same and known is some(same) {
+      same
+    } else {
+      likely = known.map(other => other.accounts[i].setting) else full
+      Frozen.of(progress.value.after_settled_year(project, terms, runs, until, likely))
+    }
+
+    years.push(progress)
   }
 
-  progress
+  Settled { runs, until, years }
 }

@@ -11,7 +11,7 @@ fn tank_accounts(grants: [(Int, F64)], carry_over: F64 = 0.0) -> List<(F64, F64,
   add_licence(edit project, grants, carry_over)
   terms = project.licence else panic("it has one")
   settled = settle(project, terms, [Run { site: 0, stage: 0, start: 0, stop: 6 }], 6)
-  settled.accounts.map(year => (year.allowed / 1000.0, year.pumped / 1000.0, Int(year.setting)))
+  settled.accounts().map(year => (year.allowed / 1000.0, year.pumped / 1000.0, Int(year.setting)))
 }
 
 test "the pumps may take exactly the allowance, and not a litre more" {
@@ -47,13 +47,13 @@ test "each year keeps to its allowance, and wouldn't at a higher setting" (seed:
 
   terms = project.licence else panic("it has one")
   settled = settle(project, terms, schedule.runs, 10)
-  settings = settled.accounts.map(account => account.setting)
-  expect settled.watches == simulation.outcome(project, schedule, settings).watches
+  settings = settled.accounts().map(account => account.setting)
+  expect settled.watches() == simulation.outcome(project, schedule, settings).watches
 
   var carried = 0.0
   for i, year in terms.years {
     (allowed, taken) = (year.grant + carried, litres_taken(project, schedule, settings, i))
-    expect settled.accounts[i] == Account { allowed, pumped: taken, setting: settings[i] }
+    expect settled.accounts()[i] == Account { allowed, pumped: taken, setting: settings[i] }
     expect taken <= allowed
     for rise in [1, 2, 50, 1000 - settings[i]] {
       if rise == 0 or settings[i] + rise > 1000 { continue }
@@ -63,5 +63,24 @@ test "each year keeps to its allowance, and wouldn't at a higher setting" (seed:
     }
 
     carried = min(allowed - taken, terms.carry_over)
+  }
+}
+
+test "what's known of a similar schedule changes no result" (seed: u32) {
+  var rng = random.new(u64(seed))
+  var project = random_mine(edit rng)
+  add_random_licence(edit project, edit rng)
+  terms = project.licence else panic("it has one")
+  var runs = List.filled_by(project.sites.size, site => Run { site, stage: 0, start: 2, stop: 6 })
+  var similar = Settled {}
+  for _ in 0..6 {
+    if edit runs.get(rng.below(5)) is some(run) {
+      if rng.chance(0.5) { run.start = rng.below(8) } else { run.stop = rng.below(10) }
+    }
+
+    until = rng.between(9, 10)
+    afresh = settle(project, terms, runs, until)
+    similar = settle(project, terms, runs, until, similar)
+    expect similar.accounts() == afresh.accounts() and similar.watches() == afresh.watches()
   }
 }
