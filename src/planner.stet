@@ -303,33 +303,35 @@ fn Job.use_idle_pump(self, schedule: Schedule, current: Trial) -> Trial? {
   @most_helpful(options, current)
 }
 
+fn Job.search(self, take best: Trial) -> Trial {
+  claim if succeeds { result.schedule.owned == old best.schedule.owned }
+
+  while not best.watches[@stage].is_dry {
+    best = @add_pump(best.schedule, best) else @start_sooner(best) else @move_pump(best) else break
+  }
+
+  best
+}
+
 fn Job.dry_stage(self, edit schedule: Schedule) {
   claim schedule.owned == old schedule.owned
 
-  outset = @attempt(schedule)
-  if outset.watches[@stage].is_dry { return }
-  earlier = if @is_licensed() { @stage } else { 0 }
-  Job { ..self, at_outset: outset.watches[..earlier] }.improve(edit schedule, outset)
-}
-
-fn Job.improve(self, edit schedule: Schedule, outset: Trial) {
-  proved require outset.schedule.owned == schedule.owned
-  claim schedule.owned == old schedule.owned
-
-  var best = copy outset
+  var best = @attempt(schedule)
+  if best.watches[@stage].is_dry { return }
   old_starts = schedule.runs.map(run => run.start)
-  if @is_licensed() and @run_on(best) is some(longer) { best = longer }
-  loop {
-    while not best.watches[@stage].is_dry {
-      best =
-        @add_pump(best.schedule, best) else @start_sooner(best) else @move_pump(best) else break
+  if @is_licensed() {
+    job = Job { ..self, at_outset: best.watches[..@stage] }
+    found = job.search_within_licence(best)
+    schedule = job.near(found).trimmed(found, old_starts)
+  } else {
+    loop {
+      best = @search(best)
+      schedule = @trimmed(best, old_starts)
+      if best.watches[@stage].is_dry { break }
+
+      // This comes after the trimming, which can leave pumps idle too.
+      best = @use_idle_pump(schedule, best) else break
     }
-
-    schedule = @near(best).trimmed(best, old_starts)
-    if best.watches[@stage].is_dry { break }
-
-    // This comes after the trimming, which can leave pumps idle too.
-    best = @use_idle_pump(schedule, best) else @share_water(schedule, best) else break
   }
 
   schedule.drop_empty_runs()

@@ -512,3 +512,13 @@ test "a licence that's never reached wets no stage" (seed: u32) {
   add_licence(edit project, [(0, 1e9)])
   expect verdicts(project, plan(project)) == verdicts(project, unlicensed)
 }
+
+test "an earlier stage's pump starts sooner, so that it can spare some water for a later one" {
+  // From its latest start, the first pump has to run at nearly its full rate.
+  var project = tanks(2, 2)
+  for cell in 0..2 { add_site(edit project, cell, 100.0) }
+  add_stage(edit project, [0], 98.05, 8, 8)
+  add_stage(edit project, [1], 99.7, 10, 10)
+  add_licence(edit project, [(0, 2400.0)])
+  expect excesses(project, plan(project).runs) == [0.0, 0.0]
+}

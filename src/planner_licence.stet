@@ -8,6 +8,13 @@ const max_probes = 12
 // How many of those are tried at once.
 const batch_size = 4
 
+// How many spells of each kind are tried for a late pump.
+const max_spells = 3
+
+// Water that's short can be shared in many ways, each a little better than the last. The search
+// ends with the first round that cuts a wet stage's excess by less than this share.
+const least_progress = 0.05
+
 // Looks for the first tick that passes. A long list is only sampled, but the tick before the one
 // that's returned is known to fail, and so is the last one if none is returned.
 fn first_passing<E>(ticks: [Int], passes: pure fn(Int) -> Bool fails E) -> Int? {
@@ -182,8 +189,8 @@ fn Job.runs_in_hand(self, schedule: Schedule) -> List<Int> {
 
 // Tries each change on the runs in hand together, and then on every run alone, and keeps all those
 // that help.
-fn Job.retime(self, current: Trial) -> Trial? {
-  claim if succeeds and result is some(trial) { trial.schedule.owned == current.schedule.owned }
+fn Job.retime(self, current: Trial) -> Trial {
+  claim if succeeds { result.schedule.owned == current.schedule.owned }
 
   var best = copy current, groups = live_runs(current.schedule).map(i => List.filled(1, i))
   in_hand = @runs_in_hand(current.schedule)
@@ -201,45 +208,72 @@ fn Job.retime(self, current: Trial) -> Trial? {
     }
   }
 
-  if best.schedule.runs == current.schedule.runs { none } else { best }
+  best
 }
 
-// Tries each spell in which a pump and a site are free, from its best start, which may be late
-// enough to spare an earlier stage. It runs up to the stage's end, or just up to its start.
-fn Job.add_late_pump(self, current: Trial) -> Trial? {
-  claim if succeeds and result is some(trial) { trial.schedule.owned == current.schedule.owned }
+// Tries the most promising spells in which a pump and a site are free, each from its best start,
+// which may be late enough to spare an earlier stage. They run up to the stage's end, or its start.
+fn Job.add_late_pump(self, schedule: Schedule, current: Trial) -> Trial? {
+  claim if succeeds and result is some(trial) { trial.schedule.owned == schedule.owned }
 
-  stage = @project.stages[@stage]
   var spells = List<Run>()
-  for site in 0..@project.sites.size {
-    for stop in [stage.last, stage.first] {
+  for stop in [@project.stages[@stage].last, @project.stages[@stage].first] {
+    free = ticks_from(0, @project.sites.size).flat_map(site => {
       longest = @longest_run(site)
-      for run in current.schedule.free_parts(Run { ..longest, stop: min(longest.stop, stop) }) {
-        spells.push_unique(run)
-      }
-    }
+      schedule.free_parts(Run { ..longest, stop: min(longest.stop, stop) })
+    })
+
+    unlimited =
+      parallel.map(free, run => @attempt_unlimited(with_run(schedule, run)).watches[@stage])
+    ranked =
+      ticks_from(0, free.size).sorted_by(i => (unlimited[i].excess, unlimited[i].highest_level))
+    for i in ranked.first_items(max_spells) { spells.push_unique(free[i]) }
   }
 
   options = parallel.map(spells, run => {
-    var option = copy current.schedule
-    option.add(run)
-    @tuned(option, [current.schedule.runs.size], :start, current)
+    @tuned(with_run(schedule, run), [schedule.runs.size], :start, current)
   })
 
   @most_helpful(options, current)
 }
 
-// Shares the water out in other ways, before a stage is left as wet as it is in `goal`.
-fn Job.share_water(self, schedule: Schedule, goal: Trial) -> Trial? {
-  claim if succeeds and result is some(trial) { trial.schedule.owned == schedule.owned }
+fn with_run(take schedule: Schedule, run: Run) -> Schedule {
+  claim result.owned == old schedule.owned
 
-  if not @is_licensed() { return none }
-  var best = @attempt(schedule)
+  schedule.add(run)
+  schedule
+}
+
+// Takes back the water and the pumps that do no good, and then tries other dates and a late pump.
+fn Job.share_again(self, current: Trial) -> Trial {
+  claim if succeeds { result.schedule.owned == current.schedule.owned }
+
+  var lean = copy current.schedule
+  @economize(edit lean, current)
+  @stop_early(edit lean, current)
+  retimed = @retime(@attempt(lean))
+  if retimed.watches[@stage].is_dry { return retimed }
+
+  // The earlier stages may only be able to spare some water if their own pumps start sooner.
+  added = @add_late_pump(retimed.schedule, retimed)
+    else @add_late_pump(@brought_forward(retimed.schedule), retimed)
+  @search(added else retimed)
+}
+
+fn Job.search_within_licence(self, outset: Trial) -> Trial {
+  claim if succeeds { result.schedule.owned == outset.schedule.owned }
+
+  var best = @search(@near(outset).run_on(outset) else outset)
   while not best.watches[@stage].is_dry {
-    best = @retime(best) else @add_late_pump(best) else break
+    next = @near(best).share_again(best)
+    (before, after) = (best.watches[@stage], next.watches[@stage])
+    if not is_better(after, before) { break }
+    best = next
+    is_rationed = best.settled.accounts().any(year => year.setting < full)
+    if is_rationed and after.excess > (1.0 - least_progress) * before.excess { break }
   }
 
-  if is_better(best.watches[@stage], goal.watches[@stage]) { best } else { none }
+  best
 }
 
 // Returns the schedule if the stages do as well as in `goal`. Otherwise, with a licence, it looks
