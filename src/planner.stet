@@ -27,8 +27,16 @@ type Trial { schedule: Schedule, watches: List<Watch>, settled: Settled = Settle
 fn Job.attempt(self, take schedule: Schedule) -> Trial {
   claim if succeeds { result.schedule.owned == old schedule.owned }
 
+  @attempt_against(schedule, @at_outset)
+}
+
+// With a licence, a trial is cut short once one of the first few stages is worse than in `watches`.
+fn Job.attempt_against(self, take schedule: Schedule, watches: [Watch]) -> Trial {
+  claim if succeeds { result.schedule.owned == old schedule.owned }
+
   terms = @project.licence else return @attempt_unlimited(schedule)
-  settled = settle(@project, terms, schedule.runs, @until(), @similar)
+  most_excess = watches.first_items(@stage + 1).map(watch => (1.0 + least_help) * watch.excess)
+  settled = settle(@project, terms, schedule.runs, @until(), @similar, most_excess)
   Trial { schedule, watches: settled.watches(), settled }
 }
 
@@ -74,7 +82,7 @@ fn Job.most_helpful(self, options: [Schedule], current: Trial) -> Trial? {
     any option in options { trial.schedule.owned == option.owned }
   }
 
-  trials = parallel.map(options, option => @near(current).attempt(option))
+  trials = parallel.map(options, option => @near(current).attempt_against(option, current.watches))
   helpful = List.filled_by(trials.size, i => i).filter(i => {
     is_better(trials[i].watches[@stage], current.watches[@stage])
       and @spares_earlier_stages(trials[i], current)
@@ -227,7 +235,7 @@ fn delayed(take schedule: Schedule, indexes: [Int], tick: Int) -> Schedule {
 }
 
 fn Job.can_wait(self, schedule: Schedule, indexes: [Int], tick: Int, goal: Trial) -> Bool {
-  @does_as_well(@attempt(delayed(schedule, indexes, tick)), goal)
+  @does_as_well(@attempt_against(delayed(schedule, indexes, tick), goal.watches), goal)
 }
 
 // Delays these runs together, up to `limit`, for as long as the stages do as well as in `goal`.

@@ -15,25 +15,25 @@ const max_spells = 3
 // ends with the first round that cuts a wet stage's excess by less than this share.
 const least_progress = 0.05
 
-// Looks for the first tick that passes. A long list is only sampled, but the tick before the one
-// that's returned is known to fail, and so is the last one if none is returned.
-fn first_passing<E>(ticks: [Int], passes: pure fn(Int) -> Bool fails E) -> Int? {
-  var low = 0, high = ticks.size
+// Looks for the first tick that gives a schedule. A long list is only sampled, but the tick before
+// that one is known to give none, and so is the last one if nothing is found.
+fn first_found<E>(ticks: [Int], find: pure fn(Int) -> Schedule? fails E) -> Schedule? {
+  var low = 0, high = ticks.size, first: Schedule? = none
   while low < high {
     stride = (high - low).ceil_div(max_probes)
     probes = List.filled_by((high - low).ceil_div(stride), i => low + i * stride)
     for batch in probes.chunks(batch_size) {
-      found = parallel.map(batch, at => passes(ticks[at])).find(true)
-      failed = found else batch.size
-      if failed > 0 { low = batch[failed - 1] + 1 }
-      if found is some(i) {
-        high = batch[i]
+      found = parallel.map(batch, at => find(ticks[at]))
+      misses = found.find_where(schedule => schedule is not none) else batch.size
+      if misses > 0 { low = batch[misses - 1] + 1 }
+      if misses < batch.size {
+        (high, first) = (batch[misses], found[misses])
         break
       }
     }
   }
 
-  ticks.get(high)
+  first
 }
 
 fn ticks_from(first: Int, stop: Int) -> List<Int> { List.filled_by(stop - first, i => first + i) }
@@ -70,8 +70,11 @@ fn stopped(take schedule: Schedule, indexes: [Int], tick: Int) -> Schedule {
   schedule
 }
 
-fn Job.can_stop(self, schedule: Schedule, index: Int, tick: Int, goal: Trial) -> Bool {
-  @does_as_well(@attempt(stopped(schedule, [index], tick)), goal)
+// Stops a run by this tick, if the stages then do as well as in `goal`.
+fn Job.stopped_by(self, schedule: Schedule, index: Int, tick: Int, goal: Trial) -> Schedule? {
+  var shorter = stopped(schedule, [index], tick)
+  if tick == schedule.runs[index].start { shorter.cancel(index) }
+  if @does_as_well(@attempt_against(shorter, goal.watches), goal) { shorter } else { none }
 }
 
 // Stops each run as soon as the stages do as well as in `goal`, newest first. That frees water for
@@ -85,14 +88,18 @@ fn Job.stop_early(self, edit schedule: Schedule, goal: Trial) {
     for index in reverse unsettled {
       run = schedule.runs[index]
       stops = ticks_from(run.start, run.stop)
-      stop = first_passing(stops, tick => job.can_stop(schedule, index, tick, goal)) else continue
-      if stop == run.start { schedule.cancel(index) } else { schedule.stop_by(index, stop) }
+      shorter =
+        first_found(stops, tick => job.stopped_by(schedule, index, tick, goal)) else continue
+      schedule = shorter.with_fleet(schedule.owned)
     }
 
-    unsettled = parallel.filter(live_runs(schedule), index => {
+    live = live_runs(schedule)
+    can_stop = parallel.map(live, index => {
       run = schedule.runs[index]
-      [run.stop - 1, run.start].any(tick => job.can_stop(schedule, index, tick, goal))
+      [run.stop - 1, run.start].any(tick => job.stopped_by(schedule, index, tick, goal) is not none)
     })
+
+    unsettled = ticks_from(0, live.size).filter(i => can_stop[i]).map(i => live[i])
   }
 }
 
@@ -281,7 +288,7 @@ fn Job.search_within_licence(self, outset: Trial) -> Trial {
 fn Job.made_to_work(self, schedule: Schedule, indexes: [Int], goal: Trial) -> Schedule? {
   claim if succeeds and result is some(working) { working.owned == schedule.owned }
 
-  var trial = @attempt(schedule)
+  var trial = @attempt_against(schedule, goal.watches)
   if @does_as_well(trial, goal) { return schedule }
   terms = try @project.licence
   longest = @prolonged(schedule.with_fleet(schedule.most_running()), indexes)
@@ -302,7 +309,7 @@ fn Job.made_to_work(self, schedule: Schedule, indexes: [Int], goal: Trial) -> Sc
 
     if low > high { return none }
     stop = (low + high) / 2
-    trial = @near(trial).attempt(stopped(longest, indexes, stop))
+    trial = @near(trial).attempt_against(stopped(longest, indexes, stop), goal.watches)
   }
 
   trial.schedule.with_fleet(schedule.owned)
@@ -324,14 +331,12 @@ fn Job.start_late_together(self, edit schedule: Schedule, indexes: [Int], limit:
     @does_as_well(@attempt_unlimited(@changed(longest, group, :start, tick)), goal)
   })
 
-  latest = first_passing(ticks_from(first, bound + 1).reversed(), tick => {
-    @made_to_work(@changed(in_use, group, :start, tick), group, goal) is not none
+  latest = first_found(ticks_from(first, bound + 1).reversed(), tick => {
+    @made_to_work(@changed(in_use, group, :start, tick), group, goal)
   })
 
-  if latest is some(tick) {
-    working = @made_to_work(@changed(in_use, group, :start, tick), group, goal)
-      else panic("that start has just passed")
-    schedule = working.with_fleet(schedule.owned)
+  if latest is some(later) {
+    schedule = later.with_fleet(schedule.owned)
   } else if group.size > 1 {
     for index in reverse group { @start_late_together(edit schedule, [index], limit, goal) }
   }

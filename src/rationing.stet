@@ -76,13 +76,15 @@ fn parts_before(runs: [Run], tick: Int) -> List<Run> {
 // pumping bears on its setting.
 //
 // `similar` only saves time, and has to be for the same project. Its years are used until the runs
-// differ, and after that its settings are the first to be tried.
+// differ, and after that its settings are the first to be tried. It gives up after a year in which
+// one of the first few stages goes over its entry in `most_excess`.
 pub fn settle(
   project: Project,
   terms: Licence,
   runs: [Run],
   until: Int,
   similar: Settled = Settled {},
+  most_excess: [F64] = [],
 ) -> Settled {
   require runs.all(run => run.stop <= until)
 
@@ -103,6 +105,7 @@ pub fn settle(
     }
 
     years.push(progress)
+    if any stage, most in most_excess { progress.watches[stage].excess > most } { break }
   }
 
   Settled { runs, until, years }
