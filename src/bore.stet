@@ -28,6 +28,11 @@ pub fn Bore.new(aquifer: Aquifer, cell: Int, intake: F64, capacity: F64, diamete
 }
 
 pub fn Bore.turned_down(self, setting: Throttle) -> Bore {
+  claim identical(result, Bore { ..self, capacity: result.capacity })
+  claim if @capacity >= 0.0 and @capacity.is_finite() { 0.0 <= result.capacity <= @capacity }
+  claim if @capacity == F64.infinity() { result.capacity == @capacity or result.capacity.is_nan() }
+  claim if setting == 1000 and @capacity >= 0.0 { result.capacity == @capacity }
+
   Bore { ..self, capacity: @capacity * (F64(setting) / 1000.0) }
 }
 
@@ -36,6 +41,7 @@ pub fn Bore.turned_down(self, setting: Throttle) -> Bore {
 // the water held there (Thiem's formula).
 pub fn Bore.rate(self, level: F64) -> F64 {
   claim if not (level > @intake) { result == 0.0 }
+  claim result >= 0.0 or @capacity < 0.0
   claim if @capacity >= 0.0 { 0.0 <= result <= @capacity }
 
   if not (level > @intake) { return 0.0 }

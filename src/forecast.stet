@@ -1,5 +1,5 @@
 // A plan and its results, beside what would have happened with no pumps.
-import ./licence { Account, Throttle, litres }
+import ./licence { Account, Licence, Throttle, litres }
 import ./planner
 import ./project { Project }
 import ./rationing { settle }
@@ -33,6 +33,37 @@ spec fn Forecast.can_draw(self, project: Project, run: Run, tick: Int, rate: F64
   level > site.bore.intake and if site.bore.capacity >= 0.0 { 0.0 < rate <= site.bore.capacity }
 }
 
+// The cubic metres that all the runs take, in the steps from the tick `first` up to the tick
+// `stop`.
+spec fn taken(project: Project, rates: [List<F64>], first: Int, stop: Int) -> F64 {
+  if stop <= first or not (0 < stop <= project.last_tick()) { return 0.0 }
+  taken(project, rates, first, stop - 1) + total_rate(rates, stop - 1) * project.step_days(stop - 1)
+}
+
+// Whether a year's account is true, and the pumps took no more than that year's allowance.
+spec fn keeps_year(
+  project: Project,
+  terms: Licence,
+  rates: [List<F64>],
+  accounts: [Account],
+  i: Int,
+) -> Bool {
+  (some(year), some(account)) = (terms.years.get(i), accounts.get(i)) else return false
+  allowance = if accounts.get(i - 1) is some(before) {
+    year.grant + min(before.allowed - before.pumped, terms.carry_over)
+  } else {
+    year.grant
+  }
+
+  pumped = (taken(project, rates, year.first, year.stop) * 1000.0).round()
+  account.allowed == allowance and account.pumped == pumped and pumped <= allowance
+}
+
+spec fn keeps_licence(project: Project, rates: [List<F64>], accounts: [Account]) -> Bool {
+  terms = project.licence else return accounts.is_empty()
+  every i in 0..terms.years.size { keeps_year(project, terms, rates, accounts, i) }
+}
+
 pub fn Forecast.new(project: Project) -> Forecast {
   // Running pumps never outnumber those that the project owns.
   claim if succeeds {
@@ -58,6 +89,14 @@ pub fn Forecast.new(project: Project) -> Forecast {
 
   claim if succeeds { result.has_true_verdicts(project) }
 
+  // In no water year do the pumps take more than its allowance.
+  claim if succeeds { keeps_licence(project, result.pumped.rates, result.accounts) }
+
+  // Without a licence, no pump is turned down.
+  claim if succeeds and project.licence is none {
+    every tick: Int { project.setting_at(result.settings, tick) == 1000 }
+  }
+
   schedule = planner.plan(project)
   settings = settings_for(project, schedule)
   pumped = outcome(project, schedule, settings)
@@ -70,14 +109,23 @@ fn settings_for(project: Project, schedule: Schedule) -> List<Throttle> {
   settle(project, terms, schedule.runs, project.last_tick()).accounts().map(year => year.setting)
 }
 
+fn total_rate(rates: [List<F64>], tick: Int) -> F64 { rates.map(run => run[tick]).sum() }
+
 // These are added up afresh from the rates that are reported, so a wrong setting can't go unseen.
 fn accounts_of(project: Project, settings: [Throttle], rates: [List<F64>]) -> List<Account> {
+  claim keeps_licence(project, rates, result)
+
   terms = project.licence else return []
   var accounts = List<Account>()
   for i, year in terms.years {
+    invariant accounts.size == i
+      and every j in 0..i { keeps_year(project, terms, rates, accounts, j) }
+
     var volume = 0.0
     for tick in year.first..year.stop {
-      volume += rates.map(run => run[tick]).sum() * project.step_days(tick)
+      invariant identical(volume, taken(project, rates, year.first, tick))
+
+      volume += total_rate(rates, tick) * project.step_days(tick)
     }
 
     (allowed, pumped) = (terms.allowance(accounts), litres(volume))

@@ -83,6 +83,8 @@ pub fn load<E>(file: ProjectFile, read_file: fn(Str) -> Text fails E) -> Project
     }
   }
 
+  claim if succeeds { (result.licence is none) == (file.licence is none) }
+
   check_names("sites", file.sites.map(site => site.name))
   check_names("stages", file.stages.map(stage => stage.name))
   check_names("wells", file.wells.map(well => well.name))

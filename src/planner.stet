@@ -223,7 +223,11 @@ fn Job.economize(self, edit schedule: Schedule, goal: Trial) {
 
     if schedule.most_running() > 1 { options.push(@with_a_pump_fewer(schedule)) }
     passing = parallel.map(options, option => @made_to_work(option, @runs_in_hand(option), goal))
-    schedule = passing.filter_map(option => option).first() else return
+    first = passing.find_where(option => option is not none) else return
+    working = passing[first] else panic("that one passed")
+    prove options[first].owned == schedule.owned
+    prove working.owned == options[first].owned
+    schedule = working
   }
 }
 

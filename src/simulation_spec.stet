@@ -64,6 +64,15 @@ pub spec fn rate_on(
   tick: Int,
 ) -> F64 {
   opaque
+
+  claim if result != 0.0 {
+    run.start <= tick < run.stop
+      and project.sites.get(run.site) is some(site)
+      and levels_on(project, runs, settings, tick + 1).get(site.bore.cell) is some(level)
+      and level > site.bore.intake
+      and if site.bore.capacity >= 0.0 { 0.0 < result <= site.bore.capacity }
+  }
+
   if not (run.start <= tick < run.stop) { return 0.0 }
   site = project.sites.get(run.site) else return 0.0
   level = levels_on(project, runs, settings, tick + 1).get(site.bore.cell) else return 0.0
