@@ -3,7 +3,7 @@ import random
 import ./aquifer { Cell }
 import ./history { history }
 import ./project { Well }
-import ./samples { add_stage, grid_of, project_on, random_mine, sand, uniform }
+import ./samples { add_random_licence, add_stage, grid_of, project_on, random_mine, sand, uniform }
 
 // The rows below a section's title, each split at its gaps of two spaces or more.
 fn rows_of(printed: Str, title: Str) -> List<List<Text>> {
@@ -101,4 +101,27 @@ test "levels in millimetres get the verdict that exact arithmetic gives" (seed: 
     shown = "{miss.ceil_div(10) / 100}.{(miss.ceil_div(10) % 100).zero_pad(2)}"
     expect verdict == if miss <= 0 { "dry" } else { "WET by {shown} m, in 1 of 1 cell" }
   }
+}
+
+test "each water year's row agrees with the history, and keeps to the licence" (seed: u32) {
+  var project = named_mine(seed), rng = random.new(u64(seed) + 1)
+  add_random_licence(edit project, edit rng)
+  (terms, forecast) = (project.licence else panic("it has one"), Forecast(project))
+  printed = report(project, forecast)
+  rows = rows_of(printed, "Licence (ML)")[1..]
+  sheet = history(project, forecast).lines()[1..].map(line => line.split(',').map(cell => "{cell}"))
+  expect rows.size == terms.years.size
+
+  var carried = 0.0, total = 0.0
+  for i, year in terms.years {
+    rates = sheet[year.first..year.stop].flat_map(row => row[3..].filter(cell => cell != ""))
+    (allowed, pumped, left) = (number(rows[i][2]), number(rows[i][3]), number(rows[i][4]))
+    expect (allowed - year.grant / 1e6 - carried).abs() <= 0.0011
+    expect (0.864 * rates.sum(rate => number(rate)) - pumped).abs() <= 0.0005 * F64(rates.size + 1)
+    expect pumped <= allowed and (allowed - pumped - left).abs() <= 0.0011
+    expect (rows[i][5] == "-") == rates.is_empty()
+    (carried, total) = (min(left, terms.carry_over / 1e6), total + pumped)
+  }
+
+  expect (number(rows_of(printed, "Water balance")[3][1]) + total).abs() <= 0.0021
 }
