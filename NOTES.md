@@ -46,6 +46,7 @@
 - A water year's allowance is its `ml_per_year`, plus what the year before left of its own allowance, up to `carry_over_ml`. Each of those, and each year's pumping, is taken to the nearest litre.
 - A water year's setting is the highest, in tenths of a percent, at which the pumps take no more than its allowance. A pump counts as running even at a setting of 0.
 - The forecast's last day is the one before `end`, so a water year that begins on `end` has no row. A forecast that ends on its start has a row for that date's year.
+- A pump that would stop and start again at once, at the same site, has one run, which is shown as added for the earlier stage.
 - A `licence` of null is no licence. Entries of `ml_per_year` beyond the forecast are checked, and not used.
 - A move takes no time, and any pump gives its site's capacity. A site holds one pump at a time.
 - A well is marked "still growing" if the drop that's due to the pumps grew in the last step.

@@ -14,7 +14,7 @@ A project is a folder that holds project.json and the grid files that it names. 
 | Key | Meaning |
 |-|-|
 | `name`, `start`, `end` | The forecast's title and dates. Without `end`, it stops with the last stage. A later one shows the fall at wells after pumping stops. |
-| `step_days` | The time step, 7 by default. Steps are also split at each stage's and site's dates. |
+| `step_days` | The time step, 7 by default. Steps are also split at each stage's and site's dates, and where a water year begins. |
 | `margin_m` | How far below a stage's floor the water must stay. |
 | `pumps_owned` | The most pumps that may run at once. |
 | `grid` | `west`, `south`, `cell_size`, `columns` and `rows`. A grid of more than 1,000,000 cells is refused. |
@@ -23,6 +23,7 @@ A project is a folder that holds project.json and the grid files that it names. 
 | `sites` | Each has a `name`, `at`, `intake_m` and `capacity_l_per_s`, and may have the bore's `diameter_m` (0.3 by default), and dates on which it `opens` and `closes`. |
 | `stages` | Each has a `name`, `start`, `end`, `floor_m` and an `outline` of points, and may have its own `margin_m`. |
 | `wells` | Optional. Each has a `name` and `at`. |
+| `licence` | Optional. `ml_per_year` is the most that may be pumped in a water year: a number that's 0 or more, or a list with one for each year from the one that holds `start`, whose last repeats. A year begins on the first of `first_month` (1 to 12, and 7 by default). `carry_over_ml` (0 by default) is the most that a year may pass on to the next. |
 
 ## How it works
 The rock is one unconfined layer, stepped by the implicit Euler method. A pump runs at its capacity until the water in its bore reaches the intake, and then takes only what flows in. The pit itself drains nothing.
@@ -42,14 +43,30 @@ Each face that a fault with a width and a permeability follows passes 1 / (1 + K
 
 Stages are planned in order of their starts. For a wet one, a pump is simulated at every free site, and the one that helps most is added, until the stage is dry. If none can be added, pumps are started sooner or moved, as far as earlier stages allow. A run is then canceled if the stages do as well without it, even if the others have to start sooner, and a pump is saved if one can go on from a site that closes. The new pumps then get the latest start that still does the job. If the stage is still wet, each spell in which a pump stands idle is tried at every free site, and the search goes on from the best. This search is greedy, so a better plan may exist, even for a stage that it calls wet. It doesn't move a pump while another is free, so to see whether moves would let you do with fewer, lower `pumps_owned`.
 
+### With a licence
+A water year's allowance is its `ml_per_year`, plus what the year before left of its own allowance, up to `carry_over_ml`. A year that the forecast only partly covers gets all of it. Each year has one setting, which multiplies every pump's capacity for that whole year. It's the highest, in tenths of a percent, at which the pumps take no more than the allowance, to the nearest litre. The report's "Licence (ML)" section has a row for each year, with "-" for the setting if no pump runs. All the other figures, and the history, show the pumps as they're turned down.
+
+Every plan is judged with its settings, and a stage is left wet rather than exceed the licence. Stages are planned as above, with these additions:
+- The earlier stages' runs go on for the next stage before a pump is added, unless that costs a stage. A new pump is tried up to the stage's start, as well as to its end.
+- If the stage is still wet, the runs are tried with other stops and other starts, together and one at a time, and a new pump is tried from a later start. That's repeated while it helps.
+- The new pumps get the latest start that does the job with some stop. Then each run, newest first, stops as soon as every stage does as well. A pump that has stopped is free, and so is its site, so a site may have several runs.
+
+This search is greedy too, and has these limits:
+- One setting for a whole year may miss a plan that varies the rates, between pumps or within the year.
+- It changes one run, or one group, at a time. So it can miss a plan that needs two stages' runs changed at once. In random pairs of sealed pits that shared a tight licence, that left a stage wet in about one in a hundred.
+- A range of more than 12 dates is sampled, and then searched more closely around the best. A later start or a much earlier stop may be missed, though no run in the plan could be dropped or stop a step sooner.
+- A late pump is tried only in the three free spells that would help most with no licence, up to the stage's start and up to its end.
+- Once the pumps are turned down, a wet stage's search ends with the first round that cuts its water above the target by less than 5%.
+
+### Grids, steps and speed
 Keep the grid's edges far from the pit and the farms, since a held edge understates the fall near it and a closed one overstates it. Keep `step_days` short if a site closes, since long steps understate how fast the water comes back.
 
-On four cores, the example's 1,920 cells take under two seconds, 12,000 take about 15 seconds, and 40,000 take two to four minutes. A million cells, with one site and four steps, take about a minute and 210 MB.
+On four cores, the example's 1,920 cells take under two seconds, 12,000 take about 15 seconds, and 40,000 take two to four minutes. A million cells, with one site and four steps, take about a minute and 210 MB. A licence makes planning slower, and more so for each stage that it leaves wet. The example takes about 13 seconds with 2,300 ML a year, a minute with 2,000 ML, and three and a half minutes with 1,500 ML.
 
 ## What's checked
 **Proved,** for any run that finishes:
-- The forecast steps through every date of its calendar with a pump at just the sites that the schedule has running. The stages' verdicts, the pumps' rates and the wells' levels all come from those steps, and the wells are compared with steps that have no pumps. That a step finds the right levels is only tested.
-- A stage's row reads "dry" exactly when every one of its cells clears the margin on every date of the calendar from the stage's start to its end. The summary says "Every stage is dry", and a forecast exits with 0, only if they all do. Every stage in the file is judged, by its own floor, margin, start and end. Finding a stage's cells, the step dates between its start and end, and putting the rows on the page are only tested.
+- The forecast steps through every date of its calendar with a pump at just the sites that the schedule has running, each turned down to its water year's setting. Without a licence, none is turned down. The stages' verdicts, the pumps' rates and the wells' levels all come from those steps, and the wells are compared with steps that have no pumps. That a step finds the right levels is only tested.
+- A stage's row reads "dry" exactly when every one of its cells clears the margin on every date of the calendar from the stage's start to its end, with the pumps as they're turned down and stopped. The summary says "Every stage is dry", and a forecast exits with 0, only if they all do. Every stage in the file is judged, by its own floor, margin, start and end. Finding a stage's cells, the step dates between its start and end, and putting the rows on the page are only tested.
 - A pump draws only during its run. If it draws in a step, its cell's water is still above the file's intake when that step ends, and its rate is never negative or over its capacity. Converting the capacity from L/s, and the further drop inside the bore, are only tested.
 - The schedule never has more pumps running than the file says are owned.
 - Every face that a sealing fault follows is shut, however the fault is described and whatever other faults share it, and a shut face passes no water at any levels. That those faces leave no gap, along a fault or where two meet, and that the solver moves water only by the faces' own flows, are only tested.
@@ -58,10 +75,14 @@ On four cores, the example's 1,920 cells take under two seconds, 12,000 take abo
 
 **Checked on every run:** storage change matches inflow minus pumping within the reported tolerance, which is one cubic metre plus a millionth of the water that came and went. It's proved that the tolerance is just that, and that a balance is accepted exactly when it's within it. Adding up the volumes and the storage change is only tested.
 
+With a licence, each water year's pumping is also added up afresh from the rates that are reported, and checked against its allowance. It's proved that the allowance follows the rule above, and that a forecast is only given if every year passes. Reading the licence's figures and finding which steps are in each year are only tested.
+
 **Only tested:**
 - The levels, against Theis's and Dupuit's solutions and cell by cell in random rough ground, and that cells ringed by a sealing fault keep their own water.
 - What a leaky fault passes, against the resistances of the rock and the fault in series.
 - The cell that a site or a well stands in, and the calendar, against exact models.
 - A stage's cells: that among random faults no part that's a fiftieth of a cell across is missed, against an exact model, and that none is taken from beyond a straight fault that the stage doesn't cross.
 - The choice of pumps and dates. In random mines, planning a stage never wets an earlier one, no idle pump could help the stage that was just planned, every run helps, and in a plan with no moves no pump could be saved by starting the others sooner. In a single sealed cell, the plan has the fewest pumps that could dry it.
+- That a year's setting is the highest that keeps to its allowance.
+- The choice of dates within a licence. In random mines, planning a stage never costs an earlier one, no run could be dropped or stop a step sooner, and no stage is left wet that stopping one run sooner would dry. In 400 single cells, a stage that one run could dry is dried, and a lone run has the latest start of all and then the earliest stop.
 - Reading the files, and the figures in the report and the history.

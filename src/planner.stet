@@ -278,6 +278,7 @@ fn Job.start_all_late(self, edit schedule: Schedule, old_starts: [Int], goal: Tr
   @start_late(edit schedule, added, @project.stages[@stage].last, goal)
 }
 
+// Uses as few pumps as it can, starts them late, and with a licence then stops them early.
 fn Job.trimmed(self, goal: Trial, old_starts: [Int]) -> Schedule {
   claim if succeeds { result.owned == goal.schedule.owned }
 
@@ -315,6 +316,7 @@ fn Job.use_idle_pump(self, schedule: Schedule, current: Trial) -> Trial? {
   @most_helpful(options, current)
 }
 
+// Adds, brings forward and moves pumps, until the stage is dry or none of those helps.
 fn Job.search(self, take best: Trial) -> Trial {
   claim if succeeds { result.schedule.owned == old best.schedule.owned }
 

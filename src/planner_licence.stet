@@ -119,7 +119,7 @@ type Change =
   | stop      // They stop then.
   | start     // They start then.
   | shift     // They start then, and keep their lengths.
-  | handover  // They start as early as they could and stop then, and so do those waiting for them.
+  | handover  // They start as early as they could, and make way then for the runs that follow.
 
 fn Job.changed(
   self,
