@@ -65,7 +65,7 @@ On four cores, the example's 1,920 cells take under two seconds, 12,000 take abo
 
 ## What's checked
 **Proved,** for any run that finishes:
-- The forecast steps through every date of its calendar with a pump at just the sites that the schedule has running, each turned down to its water year's setting. Without a licence, none is turned down. The stages' verdicts, the pumps' rates and the wells' levels all come from those steps, and the wells are compared with steps that have no pumps. That a step finds the right levels is only tested.
+- The forecast steps through every date of its calendar with a pump at just the sites that the schedule has running, each turned down to its water year's setting. Without a licence, none is turned down. The stages' verdicts, the pumps' rates and the wells' levels all come from those steps, and the wells are compared with steps that have no pumps. That a step finds the right levels, which year it's in and the capacity that a setting leaves are only tested.
 - A stage's row reads "dry" exactly when every one of its cells clears the margin on every date of the calendar from the stage's start to its end, with the pumps as they're turned down and stopped. The summary says "Every stage is dry", and a forecast exits with 0, only if they all do. Every stage in the file is judged, by its own floor, margin, start and end. Finding a stage's cells, the step dates between its start and end, and putting the rows on the page are only tested.
 - A pump draws only during its run. If it draws in a step, its cell's water is still above the file's intake when that step ends, and its rate is never negative or over its capacity. Converting the capacity from L/s, and the further drop inside the bore, are only tested.
 - The schedule never has more pumps running than the file says are owned.

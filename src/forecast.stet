@@ -92,11 +92,6 @@ pub fn Forecast.new(project: Project) -> Forecast {
   // In no water year do the pumps take more than its allowance.
   claim if succeeds { keeps_licence(project, result.pumped.rates, result.accounts) }
 
-  // Without a licence, no pump is turned down.
-  claim if succeeds and project.licence is none {
-    every tick: Int { project.setting_at(result.settings, tick) == 1000 }
-  }
-
   schedule = planner.plan(project)
   settings = settings_for(project, schedule)
   pumped = outcome(project, schedule, settings)

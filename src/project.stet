@@ -33,6 +33,9 @@ pub fn Project.step_days(self, tick: Int) -> F64 {
 // The setting for the step that begins at `tick`, given one for each water year. Where there's no
 // such year or no setting for it, the pumps aren't turned down.
 pub fn Project.setting_at(self, settings: [Throttle], tick: Int) -> Throttle {
+  // Without a licence, no pump is turned down.
+  claim if @licence is none { result == 1000 }
+
   terms = @licence else return full
   year =
     terms.years.find_where(each_year => each_year.first <= tick < each_year.stop) else return full
