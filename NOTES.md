@@ -1,7 +1,7 @@
 # Notes
 
 ## Open questions about the spec
-- With a licence, should a pump rest between two stages that both need it? For now it runs on, if the licence lets it, since the old rules prefer fewer runs. Stopping it and starting it again would often take less water.
+- Should a pump be stopped when its bore gives less than its least rate? For now it runs on and takes what flows in, as any pump does, since the least rate only limits the setting and no pump may draw from below its intake. So the report can show a rate under `min_l_per_s`, with or without a licence.
 
 ## Rules that must always hold
 1. A stage is called dry only when every one of its cells clears the margin.
@@ -16,6 +16,7 @@
 10. In no water year do the pumps take more than its allowance.
 11. A stage is called dry only if it's dry with the pumps as they're turned down and stopped.
 12. A project with no licence has no water years, settings or early stops, in its plan, its report or its history.
+13. No setting turns a running pump down below its site's least rate.
 
 ## Other rules
 - In a cell that a fault passes through, ground counts only if the ground a thousandth of a cell around it counts in the same cell. So a wall that's rounded to just beyond a fault takes nothing from there. If that leaves a stage no cell, it goes by the ground just inside its walls.
@@ -44,7 +45,10 @@
 - With a licence, no run in the finished plan could stop a step sooner with every stage doing as well. The newest run is cut short first. A pump that has stopped is free, and so is its site.
 - With a licence, a late start counts for more than an early stop. Before a stage is left wet, stopping runs sooner is tried, and so is starting a new pump later than it could.
 - A water year's allowance is its `ml_per_year`, plus what the year before left of its own allowance, up to `carry_over_ml`. Each of those, and each year's pumping, is taken to the nearest litre.
-- A water year's setting is the highest, in tenths of a percent, at which the pumps take no more than its allowance. A pump counts as running even at a setting of 0.
+- A water year's setting is the highest, in tenths of a percent, at which the pumps take no more than its allowance. A pump counts as running even at a setting of 0, where its capacity is its least rate.
+- If the least rates would take more than a year's allowance even at a setting of 0, those runs are never planned. Shorter or fewer runs are used, or the stage is left wet. An earlier year isn't turned down to carry water over for them.
+- A year in which only one-speed pumps run has a setting of 100%.
+- With a licence, a pump runs on between two stages that both need it, if the licence lets it, even where a rest would take less water.
 - The forecast's last day is the one before `end`, so a water year that begins on `end` has no row. A forecast that ends on its start has a row for that date's year.
 - A pump that would stop and start again at once, at the same site, has one run, which is shown as added for the earlier stage.
 - A `licence` of null is no licence. Entries of `ml_per_year` beyond the forecast are checked, and not used.
