@@ -7,9 +7,10 @@ pub data Bore {
   cell: Int,
   intake: F64,       // an elevation
   capacity: F64,     // the pump's full rate, in cubic metres a day
+  least_rate: F64,   // the lowest that it can be turned down to
   base: F64,         // the aquifer's base at the bore
   conductance: F64,  // between the cell and the bore
-}
+} where not (@least_rate > @capacity)
 
 // A cell's level is that of the water this share of its width away from a bore (Peaceman, 1978).
 const effective_radius = 0.2
@@ -17,14 +18,21 @@ const effective_radius = 0.2
 // A bore has to be well inside the effective radius.
 pub fn widest_diameter(cell_size: F64) -> F64 { effective_radius * cell_size }
 
-pub fn Bore.new(aquifer: Aquifer, cell: Int, intake: F64, capacity: F64, diameter: F64) -> Bore {
+pub fn Bore.new(
+  aquifer: Aquifer,
+  cell: Int,
+  intake: F64,
+  capacity: F64,
+  diameter: F64,
+  least_rate: F64 = 0.0,
+) -> Bore {
   require 0.0 < diameter <= widest_diameter(aquifer.grid.cell_size)
   claim result.cell == cell and identical(result.intake, intake)
 
   rock = aquifer.cells[cell]
   ratio = effective_radius * aquifer.grid.cell_size / (diameter / 2.0)
   conductance = pi * rock.permeability / ratio.ln()
-  Bore { cell, intake, capacity, base: rock.base, conductance }
+  Bore { cell, intake, capacity, least_rate, base: rock.base, conductance }
 }
 
 pub fn Bore.turned_down(self, setting: Throttle) -> Bore {

@@ -318,10 +318,15 @@ fn site_of(entry: SiteEntry, aquifer: Aquifer, faults: [FaultEntry], dates: [Dat
     fail Mistake { message: "{owner} has to open before it closes" }
   }
 
+  if not (0.0 <= entry.min_l_per_s <= entry.capacity_l_per_s) {
+    fail Mistake { message: "{owner} needs a min_l_per_s from 0 up to its capacity_l_per_s" }
+  }
+
   capacity = entry.capacity_l_per_s * litre_per_second
+  least_rate = entry.min_l_per_s * litre_per_second
   Site {
     name: entry.name,
-    bore: Bore(aquifer, cell, entry.intake_m, capacity, entry.diameter_m),
+    bore: Bore(aquifer, cell, entry.intake_m, capacity, entry.diameter_m, least_rate),
     opens: entry.opens.map(date => tick_of(dates, date)) else 0,
     closes: entry.closes.map(date => tick_of(dates, date)) else dates.size - 1,
   }

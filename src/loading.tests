@@ -594,3 +594,23 @@ test "each day is in its own water year, with that year's grant, and steps are s
     expect bounds[i] < Date { year: year.begins_in + 1, month: first_month, day: 1 }
   }
 }
+
+fn with_least_rate(value: Str, text: Str = project_json) -> Text {
+  text.replace(`"diameter_m"`, "\"min_l_per_s\": {value}, \"diameter_m\"")
+}
+
+test "a site's least rate is 0 by default, and may be anything up to its capacity" {
+  expect load_text(project_json).sites[0].bore.least_rate == 0.0
+  (value, rate) = each(("0", 0.0), ("-0.0", 0.0), ("2.5", 216.0), ("10", 864.0))
+  expect load_text(with_least_rate(value)).sites[0].bore.least_rate == rate
+}
+
+test "any other least rate is refused, naming the key, with or without a licence" {
+  value =
+    each("-1", "-1e-300", "10.000000000000002", "1e999", "null", `"5"`, `"NaN"`, "[5]", "true")
+  text = with_least_rate(
+    value,
+    if each(false, true) { licensed(`"ml_per_year": 80`) } else { project_json },
+  )
+  expect refusal("Tank", "Tank", text).contains("min_l_per_s")
+}

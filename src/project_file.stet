@@ -62,6 +62,7 @@ pub data SiteEntry {
   at: Point,
   intake_m: Elevation,
   capacity_l_per_s: Capacity,
+  min_l_per_s: F64 = 0.0,  // checked in loading, against the capacity
   diameter_m: Diameter = 0.3,
   opens: Date?,
   closes: Date?,
