@@ -35,13 +35,15 @@ pub fn Bore.new(
   Bore { cell, intake, capacity, least_rate, base: rock.base, conductance }
 }
 
+// A pump is turned down by the setting, but no further than its least rate.
 pub fn Bore.turned_down(self, setting: Throttle) -> Bore {
   claim identical(result, Bore { ..self, capacity: result.capacity })
   claim if @capacity >= 0.0 and @capacity.is_finite() { 0.0 <= result.capacity <= @capacity }
   claim if @capacity == F64.infinity() { result.capacity == @capacity or result.capacity.is_nan() }
   claim if setting == 1000 and @capacity >= 0.0 { result.capacity == @capacity }
 
-  Bore { ..self, capacity: @capacity * (F64(setting) / 1000.0) }
+  share = @capacity * (F64(setting) / 1000.0)
+  Bore { ..self, capacity: if share < @least_rate { @least_rate } else { share } }
 }
 
 // The water in a pumped bore stands lower than in the cell around it. The pump runs at its capacity

@@ -20,6 +20,14 @@ test "turning a pump down cuts its capacity, and not what flows in" {
   expect bore.turned_down(500).rate(21.0) == bore.rate(21.0)
 }
 
+test "a pump is turned down no further than its least rate, but still takes only what flows in" {
+  bore = Bore { ..bore_with(20.0, 1000.0), least_rate: 600.0 }
+  expect [0, 599, 600, 750, 1000].map(setting => bore.turned_down(setting).rate(60.0))
+    == [600.0, 600.0, 600.0, 750.0, 1000.0]
+  expect bore.turned_down(0).rate(21.0) == bore.rate(21.0) < 600.0
+  expect bore.turned_down(0).rate(20.0) == 0.0
+}
+
 test "an intake below the aquifer draws no more than one at its base" {
   expect bore_with(-30.0, 1000.0).rate(2.0) == bore_with(0.0, 1000.0).rate(2.0)
   expect bore_with(-30.0, 1000.0).rate(0.0) == 0.0

@@ -33,8 +33,9 @@ pub fn Licence.allowance(self, earlier: [Account]) -> F64 {
 // After this many guesses, the search for a setting just halves its range.
 const max_guesses = 8
 
-// The pumps take nothing at 0, and never less at a higher setting. Each try costs a year's
-// simulation, so `likely` comes first, and the next is guessed from the line through the last two.
+// Returns 0 if no higher setting fits, though the pumps' least rates may take too much even then.
+// They never take less at a higher setting. Each try costs a year's simulation, so `likely` comes
+// first, and the next is guessed from the line through the last two.
 pub fn highest_setting<E>(
   allowed: F64,
   likely: Throttle,

@@ -24,6 +24,9 @@ type Job {
 // A schedule, and how the job's stage and those before it fare under it.
 type Trial { schedule: Schedule, watches: List<Watch>, settled: Settled = Settled.none_yet() }
 
+// Whether the pumps would exceed the licence, even at their least rates.
+fn Trial.is_overdrawn(self) -> Bool { @settled.overdraft() > 0.0 }
+
 fn Job.attempt(self, take schedule: Schedule) -> Trial {
   claim if succeeds { result.schedule.owned == old schedule.owned }
 
@@ -66,13 +69,15 @@ fn is_no_worse(new: Watch, before: Watch) -> Bool {
   new.is_dry or (not before.is_dry and new.excess <= (1.0 + least_help) * before.excess)
 }
 
-fn Job.spares_earlier_stages(self, new: Trial, before: Trial) -> Bool {
-  (every i in 0..@stage { is_no_worse(new.watches[i], before.watches[i]) })
+// Whether a trial keeps to the licence and spares the earlier stages, as any that's kept must.
+fn Job.is_allowed(self, new: Trial, before: Trial) -> Bool {
+  not new.is_overdrawn()
+    and (every i in 0..@stage { is_no_worse(new.watches[i], before.watches[i]) })
     and every i, watch in @at_outset { is_no_worse(new.watches[i], watch) }
 }
 
 fn Job.does_as_well(self, new: Trial, goal: Trial) -> Bool {
-  is_no_worse(new.watches[@stage], goal.watches[@stage]) and @spares_earlier_stages(new, goal)
+  is_no_worse(new.watches[@stage], goal.watches[@stage]) and @is_allowed(new, goal)
 }
 
 // Tries each option, and returns the one that helps the stage most, if any does. Of those that dry
@@ -85,7 +90,7 @@ fn Job.most_helpful(self, options: [Schedule], current: Trial) -> Trial? {
   trials = parallel.map(options, option => @near(current).attempt_against(option, current.watches))
   helpful = List.filled_by(trials.size, i => i).filter(i => {
     is_better(trials[i].watches[@stage], current.watches[@stage])
-      and @spares_earlier_stages(trials[i], current)
+      and @is_allowed(trials[i], current)
   })
 
   best = try helpful.min_by(i => {
@@ -157,7 +162,7 @@ fn Job.move_pump(self, current: Trial) -> Trial? {
   ticks = parallel.filled_by(runs.size, donor => {
     first = max(runs[donor].start, wanted.start)
     bisect(max(first, @project.stages[@stage].last), first - 1, tick => {
-      @spares_earlier_stages(@attempt(moved(schedule, donor, wanted, tick)), current)
+      @is_allowed(@attempt(moved(schedule, donor, wanted, tick)), current)
     })
   })
 

@@ -1,10 +1,12 @@
 import random
 import ./aquifer { Cell, Fault }
 import ./flow
+import ./forecast { Forecast }
 import ./grid { Face }
+import ./project { Well }
 import ./samples {
-  add_licence, add_random_licence, add_site, add_stage, grid_of, project_on, random_mine, sand,
-  spread, uniform,
+  add_licence, add_random_least_rates, add_random_licence, add_site, add_stage, grid_of, project_on,
+  random_mine, sand, spread, uniform,
 }
 
 // A row of sealed cells, over 20 steps. A pump of 100 lowers its own cell by a metre in each step.
@@ -406,21 +408,40 @@ test "a site that has been left is free for a new run, when running on would was
   ]
 }
 
-fn licensed_mine(seed: u32) -> Project {
+fn licensed_mine(seed: u32, has_least_rates: Bool) -> Project {
   var rng = random.new(u64(seed))
   var project = random_mine(edit rng)
   add_random_licence(edit project, edit rng)
+  if has_least_rates { add_random_least_rates(edit project, edit rng) }
   project
 }
 
-// Each stage's excess, with the pumps turned down as these runs need.
+// Each stage's excess, with the pumps turned down as these runs need. Runs that no setting keeps
+// within the licence are worse than any others.
 fn excesses(project: Project, runs: [Run]) -> List<F64> {
   terms = project.licence else panic("it has one")
-  settle(project, terms, runs, project.last_tick()).watches().map(watch => watch.excess)
+  settled = settle(project, terms, runs, project.last_tick())
+  settled.watches()
+    .map(watch => if settled.overdraft() > 0.0 { F64.infinity() } else { watch.excess })
+}
+
+test "with least rates, a plan keeps to the licence and turns no pump down too far" (seed: u32) {
+  project = licensed_mine(seed, true)
+  Forecast { schedule, pumped, accounts, .. } = Forecast(project)
+  expect accounts.all(year => year.pumped <= year.allowed)
+  for i, run in schedule.runs {
+    bore = project.sites[run.site].bore
+    watched = Project { ..project, wells: [Well { name: "bore", cell: bore.cell }] }
+    levels =
+      simulation.outcome(watched, schedule, accounts.map(year => year.setting)).well_levels[0]
+    for tick in run.start..run.stop {
+      expect pumped.rates[i][tick] >= min(bore.least_rate, bore.rate(levels[tick + 1]))
+    }
+  }
 }
 
 test "with a licence, no run could be dropped or stop a step sooner" (seed: u32) {
-  project = licensed_mine(seed)
+  project = licensed_mine(seed, each(false, true))
   runs = plan(project).runs
   planned = excesses(project, runs)
   for i, run in runs {
@@ -436,7 +457,7 @@ test "with a licence, no run could be dropped or stop a step sooner" (seed: u32)
 test "with a licence, planning a stage never costs an earlier one, and leaves a dry one alone" (
   seed: u32,
 ) {
-  project = licensed_mine(seed)
+  project = licensed_mine(seed, each(false, true))
   var schedule = Schedule(project.pumps_owned)
   for stage in 0..project.stages.size {
     (old_runs, before) = (schedule.runs, excesses(project, schedule.runs))
@@ -448,7 +469,7 @@ test "with a licence, planning a stage never costs an earlier one, and leaves a 
 }
 
 test "a stage isn't left wet if stopping one run sooner would dry it at no cost" (seed: u32) {
-  project = licensed_mine(seed)
+  project = licensed_mine(seed, each(false, true))
   var schedule = Schedule(project.pumps_owned)
   for stage in 0..project.stages.size {
     Job { project, stage }.dry_stage(edit schedule)

@@ -154,10 +154,12 @@ fn waiting_for(schedule: Schedule, run: Run) -> List<Int> {
   live_runs(schedule).filter(i => schedule.runs[i].start == run.stop)
 }
 
-// Lower is better. Until the earlier stages are spared, all that counts is how wet they are.
-fn Job.score(self, trial: Trial, current: Trial) -> (Bool, F64) {
-  if @spares_earlier_stages(trial, current) { return (false, trial.watches[@stage].excess) }
-  (true, trial.watches[..@stage].sum(watch => watch.excess))
+// Lower is better. Until the licence is kept, all that counts is the overdraft, and then until the
+// earlier stages are spared, how wet they are.
+fn Job.score(self, trial: Trial, current: Trial) -> (Int, F64) {
+  if @is_allowed(trial, current) { return (0, trial.watches[@stage].excess) }
+  if trial.is_overdrawn() { return (2, trial.settled.overdraft()) }
+  (1, trial.watches[..@stage].sum(watch => watch.excess))
 }
 
 // Makes a change with the tick that serves the stage best, of a sample and then of those near it.
@@ -298,7 +300,9 @@ fn Job.made_to_work(self, schedule: Schedule, indexes: [Int], goal: Trial) -> Sc
     failed =
       ticks_from(0, @stage + 1).find_where(i => not is_no_worse(trial.watches[i], goal.watches[i]))
     wettest = trial.watches[failed else @stage].highest_tick
-    if wettest > stop {
+    if trial.is_overdrawn() {
+      high = min(high, min(stop, terms.years[trial.settled.accounts().size - 1].stop) - 1)
+    } else if wettest > stop {
       low = stop + 1
     } else {
       // Stopping sooner can only help by raising the setting of the year that leads up to that.

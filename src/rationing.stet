@@ -8,6 +8,11 @@ import ./stage { Watch }
 // How things stand when some water years have been settled. `accounts` has one for each of them.
 data Progress { levels: List<F64>, watches: List<Watch>, accounts: List<Account> }
 
+// The litres by which the latest year went over its allowance.
+fn Progress.overdraft(self) -> F64 {
+  @accounts.last().map(year => max(-year.left(), 0.0)) else 0.0
+}
+
 fn Progress.observe(edit self, project: Project, tick: Int) {
   for i, edit watch in @watches { watch.observe(project.stages[i], tick, @levels) }
 }
@@ -67,13 +72,17 @@ pub fn Settled.watches(self) -> [Watch] { @end().watches }
 
 pub fn Settled.accounts(self) -> [Account] { @end().accounts }
 
+// This is above 0 if the pumps' least rates take more than a year's allowance, at any setting. Such
+// runs can't be used, and their watches end with that year.
+pub fn Settled.overdraft(self) -> F64 { @years.last().map(year => year.overdraft()) else 0.0 }
+
 // What there is of the runs before this tick.
 fn parts_before(runs: [Run], tick: Int) -> List<Run> {
   runs.map(run => Run { ..run, stop: min(run.stop, tick) }).filter(run => run.start < run.stop)
 }
 
 // Settles each water year up to the tick `until`. No run may go on past that, since all of a year's
-// pumping bears on its setting.
+// pumping bears on its setting. It stops after a year that's overdrawn.
 //
 // `similar` only saves time, and has to be for the same project. Its years are used until the runs
 // differ, and after that its settings are the first to be tried. It gives up after a year in which
@@ -105,6 +114,7 @@ pub fn settle(
     }
 
     years.push(progress)
+    if progress.overdraft() > 0.0 { break }
     if any stage, most in most_excess { progress.watches[stage].excess > most } { break }
   }
 

@@ -1,13 +1,19 @@
 import random
 import ./samples {
-  add_licence, add_random_licence, add_site, grid_of, project_on, random_mine, sand, uniform,
+  add_licence, add_random_least_rates, add_random_licence, add_site, grid_of, project_on,
+  random_mine, sand, uniform,
 }
 import ./schedule { Schedule }
 
 // At its capacity, the tank's pump takes 1,000 cubic metres in each of the six steps.
-fn tank_accounts(grants: [(Int, F64)], carry_over: F64 = 0.0) -> List<(F64, F64, Int)> {
+fn tank_accounts(
+  grants: [(Int, F64)],
+  carry_over: F64 = 0.0,
+  least_rate: F64 = 0.0,
+) -> List<(F64, F64, Int)> {
   var project = project_on(uniform(grid_of(1, 1, 100.0), sand), 6, 1)
   add_site(edit project, 0, 100.0)
+  project.sites[0].bore.least_rate = least_rate
   add_licence(edit project, grants, carry_over)
   terms = project.licence else panic("it has one")
   settled = settle(project, terms, [Run { site: 0, stage: 0, start: 0, stop: 6 }], 6)
@@ -28,6 +34,12 @@ test "water that's carried into a year can be carried on, but isn't borrowed fro
     (1500.0, 1500.0, 500),
     (9000.0, 1000.0, 1000),
   ]
+}
+
+test "a year that's overdrawn at the least rate is the last to be settled" {
+  expect tank_accounts([(0, 1800.0), (3, 9000.0)], least_rate: 60.0)
+    == [(1800.0, 1800.0, 600), (9000.0, 3000.0, 1000)]
+  expect tank_accounts([(0, 1799.999), (3, 9000.0)], least_rate: 60.0) == [(1799.999, 1800.0, 0)]
 }
 
 fn litres_taken(project: Project, schedule: Schedule, settings: [Throttle], year: Int) -> F64 {
@@ -66,10 +78,42 @@ test "each year keeps to its allowance, and wouldn't at a higher setting" (seed:
   }
 }
 
+test "with least rates, a year has the highest setting that fits, or is overdrawn even at 0" (
+  seed: u32,
+) {
+  var rng = random.new(u64(seed))
+  var project = random_mine(edit rng)
+  add_random_licence(edit project, edit rng)
+  add_random_least_rates(edit project, edit rng)
+  var schedule = Schedule(5)
+  for site in 0..project.sites.size {
+    schedule.add(Run { site, stage: 0, start: rng.below(7), stop: rng.between(6, 10) })
+  }
+
+  terms = project.licence else panic("it has one")
+  settled = settle(project, terms, schedule.runs, 10)
+  settings = settled.accounts().map(account => account.setting)
+  for i, account in settled.accounts() {
+    expect account.pumped == litres_taken(project, schedule, settings, i)
+    if account.pumped > account.allowed {
+      expect account.setting == 0 and settled.overdraft() == account.pumped - account.allowed
+      return
+    }
+
+    if account.setting == full { continue }
+    var higher = copy settings
+    higher[i] += 1
+    expect litres_taken(project, schedule, higher, i) > account.allowed
+  }
+
+  expect settings.size == terms.years.size and settled.overdraft() == 0.0
+}
+
 test "what's known of a similar schedule changes no result" (seed: u32) {
   var rng = random.new(u64(seed))
   var project = random_mine(edit rng)
   add_random_licence(edit project, edit rng)
+  if each(false, true) { add_random_least_rates(edit project, edit rng) }
   terms = project.licence else panic("it has one")
   var runs = List.filled_by(project.sites.size, site => Run { site, stage: 0, start: 2, stop: 6 })
   var similar = Settled {}

@@ -173,6 +173,14 @@ pub fn add_random_licence(edit project: Project, edit rng: random.Rng) {
   add_licence(edit project, grants, if rng.chance(0.5) { 0.0 } else { 30_000.0 * rng.float() })
 }
 
+// Gives some of the pumps one speed, and some of the others a least rate.
+pub fn add_random_least_rates(edit project: Project, edit rng: random.Rng) {
+  for edit site in project.sites {
+    shares = [0.0, rng.float(), 1.0]
+    site.bore.least_rate = site.bore.capacity * shares[rng.below(3)]
+  }
+}
+
 // One sealed cell, which falls by a metre for each 10 ML, and a pump that takes 1.728 ML a day.
 pub fn licence_json(terms: Str) -> Text {
   """
