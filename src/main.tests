@@ -1227,7 +1227,10 @@ test "the licence isn't exceeded for pumps that can't be turned down to it" with
   // Both pumps for 30 days would dry the stage, with 75.168 ML.
   text = two_pumps(rates(15.0, 15.0), rates(14.0, 14.0))
   with_tool(() => {
-    expect run_mine(text).exit_code == 1
+    result = run_mine(text)
+    expect result.exit_code == 1
+    expect result.stdout.contains("\n2026-07-01  2027-07-01   72.000  63.072  8.928      100.0\n")
+    expect run_mine(text.replace(": 72", ": 75.168")).exit_code == 0
     expect run_mine(text.replace(": 72", ": 75.167999")).exit_code == 1
     expect run_mine(text.replace(": 72", ": 0")).stdout.contains("running)\nnone\n")
   })

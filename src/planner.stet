@@ -1,5 +1,5 @@
 // Chooses the pumps, one stage at a time. Every choice is tried in a full simulation.
-part planner_licence
+part planner_licence, planner_least_rates
 
 import parallel
 import ./licence { full }
@@ -125,6 +125,7 @@ fn Job.add_pump(self, schedule: Schedule, current: Trial) -> Trial? {
     first = @project.stages[@stage].first
     shorter = options.map(option => stopped(option, [schedule.runs.size], first))
     options.extend(shorter)
+    options.extend(@near(current).shortened_pumps(schedule, current.watches[@stage].highest_tick))
   }
 
   @most_helpful(options, current)

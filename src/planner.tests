@@ -515,7 +515,9 @@ fn best_run(project: Project) -> Run? {
 // The seeds are fixed because the search is greedy. About one tank in 10,000 has a better run that
 // it misses, as where a setting's rounding is all that decides between two stops.
 test "if one run can dry a tank, it has the latest start of all, and then the earliest stop" {
-  project = licensed_tank(u32(each(0..200)), each(false, true))
+  seed = each(0..200)
+  var project = licensed_tank(u32(seed), each(false, true)), rng = random.new(u64(seed + 200))
+  if each(false, true) { add_random_least_rates(edit project, edit rng) }
   if excesses(project, []) != [0.0] and best_run(project) is some(run) {
     runs = plan(project).runs
     expect excesses(project, runs) == [0.0]
@@ -542,4 +544,48 @@ test "an earlier stage's pump starts sooner, so that it can spare some water for
   add_stage(edit project, [1], 99.7, 10, 10)
   add_licence(edit project, [(0, 2400.0)])
   expect excesses(project, plan(project).runs) == [0.0, 0.0]
+}
+
+fn with_one_speed(take project: Project) -> Project {
+  for edit site in project.sites { site.bore.least_rate = site.bore.capacity }
+  project
+}
+
+fn dates_of(schedule: Schedule) -> List<(Int, Int, Int)> {
+  schedule.runs.map(run => (run.site, run.start, run.stop)).sorted()
+}
+
+test "a strong one-speed pump that runs briefly comes before two weak ones" {
+  var project = tanks(1, 3)
+  for capacity in [50.0, 50.0, 300.0] { add_site(edit project, 0, capacity) }
+  add_stage(edit project, [0], 91.5, 10, 15)
+  add_licence(edit project, [(0, 10_000.0)])
+  expect dates_of(plan(with_one_speed(project))) == [(2, 7, 10)]
+}
+
+test "a one-speed pump rests through a year that has no water for it" {
+  var project = tanks(1, 1)
+  add_site(edit project, 0, 100.0)
+  add_stage(edit project, [0], 95.5, 15, 18)
+  add_licence(edit project, [(0, 3000.0), (5, 999.0), (10, 2000.0)])
+  expect dates_of(plan(with_one_speed(project))) == [(0, 2, 5), (0, 13, 15)]
+}
+
+test "a one-speed pump gives up some of its water so that another can run" {
+  // The strong pump can take 4,500 cubic metres by the stage's start, or 3,000 beside the other.
+  // Pumps that are added for one stage start together, so it's the stop that differs.
+  var project = tanks(1, 2)
+  for capacity in [150.0, 70.0] { add_site(edit project, 0, capacity) }
+  add_stage(edit project, [0], 94.95, 3, 6)
+  add_licence(edit project, [(0, 5100.0)])
+  expect dates_of(plan(with_one_speed(project))) == [(0, 0, 2), (1, 0, 3)]
+}
+
+test "a stage isn't dried by a one-speed pump whose every step would exceed the licence" {
+  var project = tanks(1, 1)
+  add_site(edit project, 0, 100.0)
+  add_stage(edit project, [0], 99.5, 10, 15)
+  (grant, runs) = each((999.999, 0), (1000.0, 1))
+  add_licence(edit project, [(0, grant)])
+  expect plan(with_one_speed(project)).runs.size == runs
 }

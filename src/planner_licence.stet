@@ -335,8 +335,12 @@ fn Job.start_late_together(self, edit schedule: Schedule, indexes: [Int], limit:
     @does_as_well(@attempt_unlimited(@changed(longest, group, :start, tick)), goal)
   })
 
+  // Runs that were cut to fit the licence may do as well wholly after the dates that they have.
+  are_cut = @overdraws(longest)
   latest = first_found(ticks_from(first, bound + 1).reversed(), tick => {
-    @made_to_work(@changed(in_use, group, :start, tick), group, goal)
+    later = @made_to_work(@changed(in_use, group, :start, tick), group, goal)
+    if later is not none or not are_cut { return later }
+    @made_to_work(@changed(in_use, group, :shift, tick), group, goal)
   })
 
   if latest is some(later) {

@@ -53,8 +53,20 @@ fn Progress.after_settled_year(
   likely: Throttle,
 ) -> Progress {
   var tried = Map<Throttle, Progress>()
+  if runs.any(run => project.sites[run.site].bore.least_rate > 0.0) {
+    // The search would take a dozen tries to find that no setting fits.
+    tried[likely] = @after_year(project, terms, runs, until, likely)
+    if tried[likely].overdraft() > 0.0 {
+      lowest = tried.swap_remove(0) else @after_year(project, terms, runs, until, 0)
+      if lowest.overdraft() > 0.0 { return lowest }
+    }
+  }
+
   highest = highest_setting(terms.allowance(@accounts), likely, setting => {
-    tried[setting] = @after_year(project, terms, runs, until, setting)
+    if not tried.has(setting) {
+      tried[setting] = @after_year(project, terms, runs, until, setting)
+    }
+
     tried[setting].accounts[@accounts.size].pumped
   })
 

@@ -1,0 +1,53 @@
+// What least rates add to the search. Pumps that can't be turned down to the licence have to run
+// for less time.
+part of planner
+
+// Only least rates can overdraw a year, so other projects are spared the simulation.
+fn Job.overdraws(self, schedule: Schedule) -> Bool {
+  @project.sites.any(site => site.bore.least_rate > 0.0) and @attempt(schedule).is_overdrawn()
+}
+
+// Leaves these runs just what they have from `start` up to `stop`.
+fn clipped(take schedule: Schedule, indexes: [Int], start: Int, stop: Int) -> Schedule {
+  claim result.owned == old schedule.owned
+
+  stopped(delayed(schedule, indexes, start), indexes, stop)
+}
+
+// Ways to cut these runs to a stretch that the licence allows. The first reaches as far back from
+// `wettest` as it can, and then as far on. The others do the same from the starts of earlier years.
+fn Job.cuts(self, schedule: Schedule, indexes: [Int], wettest: Int) -> List<Schedule> {
+  terms = @project.licence else return []
+  first = indexes.map(index => schedule.runs[index].start).min() else return []
+  last = indexes.map(index => schedule.runs[index].stop).max() else return []
+  var cuts = List<Schedule>(), tick = wettest.clamp(first, last)
+  loop {
+    start = bisect(tick, first - 1, from => not @overdraws(clipped(schedule, indexes, from, tick)))
+    stop = bisect(tick, last + 1, to => not @overdraws(clipped(schedule, indexes, start, to)))
+    cuts.push(clipped(schedule, indexes, start, stop))
+    earlier = terms.years.last_where(year => first < year.first <= min(start, tick - 1))
+    tick = (earlier else return cuts).first
+  }
+}
+
+// For each free spell that would overdraw the licence, ways to add a pump that keep within it. The
+// new run is cut, or the runs in hand are, or both. Whichever isn't cut may stop at the stage's
+// wettest tick, to leave more water for the rest.
+fn Job.shortened_pumps(self, schedule: Schedule, wettest: Int) -> List<Schedule> {
+  spells =
+    ticks_from(0, @project.sites.size).flat_map(site => schedule.free_parts(@longest_run(site)))
+  (in_hand, new) = (@runs_in_hand(schedule), List.filled(1, schedule.runs.size))
+  options = parallel.map(spells, run => {
+    option = with_run(schedule, run)
+    if not @overdraws(option) { return List<Schedule>() }
+    var cuts = @cuts(option, new, wettest)
+    if in_hand.is_empty() { return cuts }
+    cuts += @cuts(stopped(option, in_hand, wettest), new, wettest)
+    cuts += @cuts(option, in_hand + new, wettest)
+
+    cuts += @cuts(stopped(option, new, wettest), in_hand, wettest)
+    cuts
+  })
+
+  options.flat_map(cuts => cuts)
+}
