@@ -589,3 +589,12 @@ test "a stage isn't dried by a one-speed pump whose every step would exceed the 
   add_licence(edit project, [(0, grant)])
   expect plan(with_one_speed(project)).runs.size == runs
 }
+
+test "a one-speed pump runs on for a later stage, as far as the licence lets it" {
+  var project = tanks(1, 3)
+  for _ in 0..2 { add_site(edit project, 0, 100.0) }
+  add_stage(edit project, [0], 96.5, 6, 8)
+  add_stage(edit project, [0], 92.5, 15, 16)
+  add_licence(edit project, [(0, each(8000.0, 9500.0, 13_000.0))])
+  expect plan(with_one_speed(project)).runs == [Run { site: 0, stage: 0, start: 2, stop: 10 }]
+}

@@ -51,3 +51,22 @@ fn Job.shortened_pumps(self, schedule: Schedule, wettest: Int) -> List<Schedule>
 
   options.flat_map(cuts => cuts)
 }
+
+// Lets each run go on as it does in `longest`, but not past `tick`.
+fn prolonged_like(take schedule: Schedule, longest: Schedule, tick: Int) -> Schedule {
+  claim result.owned == old schedule.owned
+
+  for i, run in longest.runs { schedule.prolong(i, min(run.stop, tick)) }
+  schedule
+}
+
+// Lets the runs go on toward `longest` for as long as the licence allows. That leaves no water for
+// another pump, so it's done only if it dries the stage.
+fn Job.run_on_in_part(self, current: Trial, longest: Schedule) -> Trial? {
+  claim if succeeds and result is some(trial) { trial.schedule.owned == current.schedule.owned }
+
+  schedule = current.schedule
+  last = bisect(0, @until(), tick => not @overdraws(prolonged_like(schedule, longest, tick)))
+  longer = @attempt(prolonged_like(schedule, longest, last))
+  if longer.watches[@stage].is_dry and @is_allowed(longer, current) { longer } else { none }
+}

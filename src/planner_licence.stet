@@ -60,6 +60,7 @@ fn Job.run_on(self, current: Trial) -> Trial? {
   claim if succeeds and result is some(trial) { trial.schedule.owned == current.schedule.owned }
 
   longer = @attempt(@prolonged(current.schedule, live_runs(current.schedule)))
+  if longer.is_overdrawn() { return @run_on_in_part(current, longer.schedule) }
   if @does_as_well(longer, current) { longer } else { none }
 }
 
