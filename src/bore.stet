@@ -28,6 +28,7 @@ pub fn Bore.new(
 ) -> Bore {
   require 0.0 < diameter <= widest_diameter(aquifer.grid.cell_size)
   claim result.cell == cell and identical(result.intake, intake)
+  claim identical(result.capacity, capacity) and identical(result.least_rate, least_rate)
 
   rock = aquifer.cells[cell]
   ratio = effective_radius * aquifer.grid.cell_size / (diameter / 2.0)
@@ -41,6 +42,16 @@ pub fn Bore.turned_down(self, setting: Throttle) -> Bore {
   claim if @capacity >= 0.0 and @capacity.is_finite() { 0.0 <= result.capacity <= @capacity }
   claim if @capacity == F64.infinity() { result.capacity == @capacity or result.capacity.is_nan() }
   claim if setting == 1000 and @capacity >= 0.0 { result.capacity == @capacity }
+  claim if @capacity.is_finite() and @least_rate >= 0.0 {
+    result.capacity == max(@capacity * (F64(setting) / 1000.0), @least_rate)
+  }
+
+  // No setting costs a pump any of its least rate, if the bore can give it.
+  claim if @capacity.is_finite() and @least_rate >= 0.0 {
+    every level: F64 {
+      result.rate(level) >= @least_rate or result.rate(level) == @rate(level)
+    }
+  }
 
   share = @capacity * (F64(setting) / 1000.0)
   Bore { ..self, capacity: if share < @least_rate { @least_rate } else { share } }

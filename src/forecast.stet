@@ -87,6 +87,15 @@ pub fn Forecast.new(project: Project) -> Forecast {
     }
   }
 
+  // No setting turns a running pump down below its site's least rate.
+  claim if succeeds {
+    every i, run in result.schedule.runs {
+      every tick, rate in result.pumped.rates[i] {
+        simulation.keeps_least_rate(project, result.schedule.runs, result.settings, run, tick, rate)
+      }
+    }
+  }
+
   claim if succeeds { result.has_true_verdicts(project) }
 
   // In no water year do the pumps take more than its allowance.

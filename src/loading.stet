@@ -37,6 +37,13 @@ spec fn is_stage_for(stage: Stage, entry: StageEntry, file: ProjectFile, dates: 
     and stage.first <= stage.last
 }
 
+// A litre a second is 86.4 cubic metres a day.
+spec fn has_rates_of(bore: Bore, entry: SiteEntry) -> Bool {
+  0.0 <= entry.min_l_per_s <= entry.capacity_l_per_s
+    and bore.least_rate == entry.min_l_per_s * 86.4
+    and bore.capacity == entry.capacity_l_per_s * 86.4
+}
+
 // A fault seals unless it gives a leakage or a permeability above 0.
 spec fn is_sealing(fault: FaultEntry) -> Bool {
   (fault.leakage else 0.0) == 0.0 and (fault.permeability_m_per_day else 0.0) == 0.0
@@ -75,6 +82,10 @@ pub fn load<E>(file: ProjectFile, read_file: fn(Str) -> Text fails E) -> Project
   claim if succeeds {
     result.pumps_owned == file.pumps_owned
       and every i, site in file.sites { result.sites[i].bore.intake == site.intake_m }
+  }
+
+  claim if succeeds {
+    every i, site in file.sites { has_rates_of(result.sites[i].bore, site) }
   }
 
   claim if succeeds {
@@ -306,6 +317,7 @@ fn site_of(entry: SiteEntry, aquifer: Aquifer, faults: [FaultEntry], dates: [Dat
     placement.can_reach(aquifer.grid, faults, entry.at, result.bore.cell)
       and aquifer.is_held.get(result.bore.cell) == false
       and result.bore.intake == entry.intake_m
+      and has_rates_of(result.bore, entry)
   }
 
   owner = "site {entry.name}"

@@ -17,6 +17,8 @@ fn clipped(take schedule: Schedule, indexes: [Int], start: Int, stop: Int) -> Sc
 // Ways to cut these runs to a stretch that the licence allows. The first reaches as far back from
 // `wettest` as it can, and then as far on. The others do the same from the starts of earlier years.
 fn Job.cuts(self, schedule: Schedule, indexes: [Int], wettest: Int) -> List<Schedule> {
+  claim if succeeds { result.all(option => option.owned == schedule.owned) }
+
   terms = @project.licence else return []
   first = indexes.map(index => schedule.runs[index].start).min() else return []
   last = indexes.map(index => schedule.runs[index].stop).max() else return []
@@ -30,26 +32,35 @@ fn Job.cuts(self, schedule: Schedule, indexes: [Int], wettest: Int) -> List<Sche
   }
 }
 
-// For each free spell that would overdraw the licence, ways to add a pump that keep within it. The
-// new run is cut, or the runs in hand are, or both. Whichever isn't cut may stop at the stage's
-// wettest tick, to leave more water for the rest.
+// If the whole of a new run would overdraw the licence, ways to add it that don't. It's cut, or the
+// runs in hand are, or both. Whichever isn't cut may stop at the stage's wettest tick, to leave
+// more water for the rest.
+fn Job.ways_to_fit(self, schedule: Schedule, run: Run, wettest: Int) -> List<Schedule> {
+  claim if succeeds { result.all(option => option.owned == schedule.owned) }
+
+  whole = with_run(schedule, run)
+  if not @overdraws(whole) { return [] }
+  (in_hand, new) = (@runs_in_hand(schedule), List.filled(1, schedule.runs.size))
+  alone = @cuts(whole, new, wettest)
+  if in_hand.is_empty() { return alone }
+  alone
+    + @cuts(stopped(whole, in_hand, wettest), new, wettest)
+    + @cuts(whole, in_hand + new, wettest)
+    + @cuts(stopped(whole, new, wettest), in_hand, wettest)
+}
+
+// Those ways, for each spell in which a pump and a site are free.
 fn Job.shortened_pumps(self, schedule: Schedule, wettest: Int) -> List<Schedule> {
+  claim if succeeds { result.all(option => option.owned == schedule.owned) }
+
   spells =
     ticks_from(0, @project.sites.size).flat_map(site => schedule.free_parts(@longest_run(site)))
-  (in_hand, new) = (@runs_in_hand(schedule), List.filled(1, schedule.runs.size))
-  options = parallel.map(spells, run => {
-    option = with_run(schedule, run)
-    if not @overdraws(option) { return List<Schedule>() }
-    var cuts = @cuts(option, new, wettest)
-    if in_hand.is_empty() { return cuts }
-    cuts += @cuts(stopped(option, in_hand, wettest), new, wettest)
-    cuts += @cuts(option, in_hand + new, wettest)
+  var options = List<Schedule>()
+  for ways in parallel.map(spells, run => @ways_to_fit(schedule, run, wettest)) {
+    options.extend(ways)
+  }
 
-    cuts += @cuts(stopped(option, new, wettest), in_hand, wettest)
-    cuts
-  })
-
-  options.flat_map(cuts => cuts)
+  options
 }
 
 // Lets each run go on as it does in `longest`, but not past `tick`.

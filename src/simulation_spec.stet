@@ -54,6 +54,24 @@ pub spec fn stays_dry(
   }
 }
 
+// Whether a run that's going draws at least its least rate, or else all that its bore would give to
+// a pump that isn't turned down.
+pub spec fn keeps_least_rate(
+  project: Project,
+  runs: [Run],
+  settings: [Throttle],
+  run: Run,
+  tick: Int,
+  rate: F64,
+) -> Bool {
+  if not (run.start <= tick < run.stop) { return true }
+  site = project.sites.get(run.site) else return true
+  level = levels_on(project, runs, settings, tick + 1).get(site.bore.cell) else return true
+  if 0.0 <= site.bore.least_rate and site.bore.capacity.is_finite() {
+    rate >= site.bore.least_rate or rate == site.bore.rate(level)
+  }
+}
+
 // What a run draws in the step that begins at `tick`: all that its bore gives at that year's
 // setting while the run is going, and nothing at any other time.
 pub spec fn rate_on(
@@ -72,6 +90,8 @@ pub spec fn rate_on(
       and level > site.bore.intake
       and if site.bore.capacity >= 0.0 { 0.0 < result <= site.bore.capacity }
   }
+
+  claim keeps_least_rate(project, runs, settings, run, tick, result)
 
   if not (run.start <= tick < run.stop) { return 0.0 }
   site = project.sites.get(run.site) else return 0.0
