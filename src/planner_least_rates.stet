@@ -32,31 +32,42 @@ fn Job.cuts(self, schedule: Schedule, indexes: [Int], wettest: Int) -> List<Sche
   }
 }
 
-// If the whole of a new run would overdraw the licence, ways to add it that don't. It's cut, or the
-// runs in hand are, or both. Whichever isn't cut may stop at the stage's wettest tick, to leave
-// more water for the rest.
-fn Job.ways_to_fit(self, schedule: Schedule, run: Run, wettest: Int) -> List<Schedule> {
+// Ways to add a run that's too long for the licence. It's cut, or if it may share, the runs in hand
+// are, or both. Whichever isn't cut may stop at the stage's wettest tick, to leave more water.
+fn Job.ways_to_fit(
+  self,
+  schedule: Schedule,
+  run: Run,
+  wettest: Int,
+  may_share: Bool,
+) -> List<Schedule> {
   claim if succeeds { result.all(option => option.owned == schedule.owned) }
 
   whole = with_run(schedule, run)
-  if not @overdraws(whole) { return [] }
   (in_hand, new) = (@runs_in_hand(schedule), List.filled(1, schedule.runs.size))
   alone = @cuts(whole, new, wettest)
-  if in_hand.is_empty() { return alone }
+  if in_hand.is_empty() or not may_share { return alone }
   alone
     + @cuts(stopped(whole, in_hand, wettest), new, wettest)
     + @cuts(whole, in_hand + new, wettest)
     + @cuts(stopped(whole, new, wettest), in_hand, wettest)
 }
 
-// Those ways, for each spell in which a pump and a site are free.
+// Those ways, for each free spell that would overdraw the licence. Only the most promising may
+// share.
 fn Job.shortened_pumps(self, schedule: Schedule, wettest: Int) -> List<Schedule> {
   claim if succeeds { result.all(option => option.owned == schedule.owned) }
 
-  spells =
+  free =
     ticks_from(0, @project.sites.size).flat_map(site => schedule.free_parts(@longest_run(site)))
+  is_too_long = parallel.map(free, run => @overdraws(with_run(schedule, run)))
+  spells = ticks_from(0, free.size).filter(i => is_too_long[i]).map(i => free[i])
+  promising = @most_promising(schedule, spells)
   var options = List<Schedule>()
-  for ways in parallel.map(spells, run => @ways_to_fit(schedule, run, wettest)) {
+  for ways in parallel.map(
+    spells,
+    run => @ways_to_fit(schedule, run, wettest, promising.has(run)),
+  ) {
     options.extend(ways)
   }
 

@@ -221,6 +221,14 @@ fn Job.retime(self, current: Trial) -> Trial {
   best
 }
 
+// The few of these spells in which a pump would help most with no licence.
+fn Job.most_promising(self, schedule: Schedule, free: [Run]) -> List<Run> {
+  unlimited = parallel.map(free, run => @attempt_unlimited(with_run(schedule, run)).watches[@stage])
+  ranked =
+    ticks_from(0, free.size).sorted_by(i => (unlimited[i].excess, unlimited[i].highest_level))
+  ranked.first_items(max_spells).map(i => free[i])
+}
+
 // Tries the most promising spells in which a pump and a site are free, each from its best start,
 // which may be late enough to spare an earlier stage. They run up to the stage's end, or its start.
 fn Job.add_late_pump(self, schedule: Schedule, current: Trial) -> Trial? {
@@ -233,11 +241,7 @@ fn Job.add_late_pump(self, schedule: Schedule, current: Trial) -> Trial? {
       schedule.free_parts(Run { ..longest, stop: min(longest.stop, stop) })
     })
 
-    unlimited =
-      parallel.map(free, run => @attempt_unlimited(with_run(schedule, run)).watches[@stage])
-    ranked =
-      ticks_from(0, free.size).sorted_by(i => (unlimited[i].excess, unlimited[i].highest_level))
-    for i in ranked.first_items(max_spells) { spells.push_unique(free[i]) }
+    for run in @most_promising(schedule, free) { spells.push_unique(run) }
   }
 
   options = parallel.map(spells, run => {
@@ -280,6 +284,7 @@ fn Job.search_within_licence(self, outset: Trial) -> Trial {
     if not is_better(after, before) { break }
     best = next
     is_rationed = best.settled.accounts().any(year => year.setting < full)
+      or @overdraws(@prolonged(@brought_forward(copy best.schedule), live_runs(best.schedule)))
     if is_rationed and after.excess > (1.0 - least_progress) * before.excess { break }
   }
 
