@@ -20,7 +20,7 @@ A project is a folder that holds project.json and the grid files that it names. 
 | `grid` | `west`, `south`, `cell_size`, `columns` and `rows`. A grid of more than 1,000,000 cells is refused. |
 | `aquifer` | `permeability_m_per_day`, `storage` (specific yield), `base_m`, `initial_level_m` and `recharge_mm_per_year`. Each is a number, or the name of an Esri ASCII grid that matches `grid` and has no gaps. `held_edges` lists which of `west`, `east`, `south` and `north` keep their initial level. No water crosses the other edges. |
 | `faults` | Optional. Each has a `name` and a `line` of points. It seals, unless it gives both its `width_m` (above 0) and its `permeability_m_per_day` (0 or more, where 0 seals). That's the recommended way to describe a leaky fault. In place of those two, `leakage` can give the share of the usual flow that passes. |
-| `sites` | Each has a `name`, `at`, `intake_m` and `capacity_l_per_s`, and may have the bore's `diameter_m` (0.3 by default), and dates on which it `opens` and `closes`. |
+| `sites` | Each has a `name`, `at`, `intake_m` and `capacity_l_per_s`, and may have the bore's `diameter_m` (0.3 by default), and dates on which it `opens` and `closes`. `min_l_per_s` is the least that a pump there can be turned down to: from 0, the default, up to `capacity_l_per_s`, which means a pump with one speed. It only matters with a licence. |
 | `stages` | Each has a `name`, `start`, `end`, `floor_m` and an `outline` of points, and may have its own `margin_m`. |
 | `wells` | Optional. Each has a `name` and `at`. |
 | `licence` | Optional. `ml_per_year` is the most that may be pumped in a water year: a number that's 0 or more, or a list with one for each year from the one that holds `start`, whose last repeats. A year begins on the first of `first_month` (1 to 12, and 7 by default). `carry_over_ml` (0 by default) is the most that a year may pass on to the next. |
@@ -44,30 +44,33 @@ Each face that a fault with a width and a permeability follows passes 1 / (1 + K
 Stages are planned in order of their starts. For a wet one, a pump is simulated at every free site, and the one that helps most is added, until the stage is dry. If none can be added, pumps are started sooner or moved, as far as earlier stages allow. A run is then canceled if the stages do as well without it, even if the others have to start sooner, and a pump is saved if one can go on from a site that closes. The new pumps then get the latest start that still does the job. If the stage is still wet, each spell in which a pump stands idle is tried at every free site, and the search goes on from the best. This search is greedy, so a better plan may exist, even for a stage that it calls wet. It doesn't move a pump while another is free, so to see whether moves would let you do with fewer, lower `pumps_owned`.
 
 ### With a licence
-A water year's allowance is its `ml_per_year`, plus what the year before left of its own allowance, up to `carry_over_ml`. A year that the forecast only partly covers gets all of it. Each year has one setting, which multiplies every pump's capacity for that whole year. It's the highest, in tenths of a percent, at which the pumps take no more than the allowance, to the nearest litre. The report's "Licence (ML)" section has a row for each year, with "-" for the setting if no pump runs. All the other figures, and the history, show the pumps as they're turned down.
+A water year's allowance is its `ml_per_year`, plus what the year before left of its own allowance, up to `carry_over_ml`. A year that the forecast only partly covers gets all of it. Each year has one setting, which multiplies every pump's capacity for that whole year, though never to below its site's `min_l_per_s`. So where one pump is held at its least rate, the others are turned down further. A bore that gives less than that rate still yields only what flows in. The setting is the highest, in tenths of a percent, at which the pumps take no more than the allowance, to the nearest litre. The report's "Licence (ML)" section has a row for each year, with "-" for the setting if no pump runs. All the other figures, and the history, show the pumps as they're turned down.
 
 Every plan is judged with its settings, and a stage is left wet rather than exceed the licence. Stages are planned as above, with these additions:
 - The earlier stages' runs go on for the next stage before a pump is added, unless that costs a stage. A new pump is tried up to the stage's start, as well as to its end.
 - If the stage is still wet, the runs are tried with other stops and other starts, together and one at a time, and a new pump is tried from a later start. That's repeated while it helps.
 - The new pumps get the latest start that does the job with some stop. Then each run, newest first, stops as soon as every stage does as well. A pump that has stopped is free, and so is its site, so a site may have several runs.
+- Runs whose least rates would exceed an allowance, even at a setting of 0, are never planned. A new pump is then tried for as long as the licence allows, around the stage's wettest date or the start of an earlier water year, and the pumps that are already running may be cut short to share the water with it.
 
 This search is greedy too, and has these limits:
 - One setting for a whole year may miss a plan that varies the rates, between pumps or within the year.
 - It changes one run, or one group, at a time. So it can miss a plan that needs two stages' runs changed at once. In random pairs of sealed pits that shared a tight licence, that left a stage wet in about one in a hundred.
 - A range of more than 12 dates is sampled, and then searched more closely around the best. A later start or a much earlier stop may be missed, though no run in the plan could be dropped or stop a step sooner.
 - A late pump is tried only in the three free spells that would help most with no licence, up to the stage's start and up to its end.
-- Once the pumps are turned down, a wet stage's search ends with the first round that cuts its water above the target by less than 5%.
+- A pump that's held at its least rate can only save water a whole step at a time, so a shorter `step_days` fits the allowance more closely. Other runs are cut short for a new pump only in the three spells that would help most with no licence. In random pairs of pits with one-speed pumps, about one in fourteen that could have been dried was left wet.
+- Once the pumps are turned down, or least rates cut their runs short, a wet stage's search ends with the first round that cuts its water above the target by less than 5%.
 
 ### Grids, steps and speed
 Keep the grid's edges far from the pit and the farms, since a held edge understates the fall near it and a closed one overstates it. Keep `step_days` short if a site closes, since long steps understate how fast the water comes back.
 
-On four cores, the example's 1,920 cells take under two seconds, 12,000 take about 15 seconds, and 40,000 take two to four minutes. A million cells, with one site and four steps, take about a minute and 210 MB. A licence makes planning slower, and more so for each stage that it leaves wet. The example takes about 13 seconds with 2,300 ML a year, a minute with 2,000 ML, and three and a half minutes with 1,500 ML.
+On four cores, the example's 1,920 cells take under two seconds, 12,000 take about 15 seconds, and 40,000 take two to four minutes. A million cells, with one site and four steps, take about a minute and 210 MB. A licence makes planning slower, and more so for each stage that it leaves wet. The example takes about 13 seconds with 2,300 ML a year, a minute with 2,000 ML, and three and a half minutes with 1,500 ML. Least rates slow it further: if every pump has one speed, it takes about 35 seconds with 2,200 ML and four minutes with 2,000 ML, where the plan has many short runs.
 
 ## What's checked
 **Proved,** for any run that finishes:
-- The forecast steps through every date of its calendar with a pump at just the sites that the schedule has running, each turned down to its water year's setting. Without a licence, none is turned down. The stages' verdicts, the pumps' rates and the wells' levels all come from those steps, and the wells are compared with steps that have no pumps. That a step finds the right levels, which year it's in and the capacity that a setting leaves are only tested.
+- The forecast steps through every date of its calendar with a pump at just the sites that the schedule has running, each turned down to its water year's setting. Without a licence, none is turned down. The stages' verdicts, the pumps' rates and the wells' levels all come from those steps, and the wells are compared with steps that have no pumps. That a step finds the right levels, and which year it's in, are only tested.
+- A setting leaves a pump the larger of that share of the file's capacity and the file's least rate. In every step of its run, a pump draws at least its least rate, or else all that it would draw at that level if it weren't turned down.
 - A stage's row reads "dry" exactly when every one of its cells clears the margin on every date of the calendar from the stage's start to its end, with the pumps as they're turned down and stopped. The summary says "Every stage is dry", and a forecast exits with 0, only if they all do. Every stage in the file is judged, by its own floor, margin, start and end. Finding a stage's cells, the step dates between its start and end, and putting the rows on the page are only tested.
-- A pump draws only during its run. If it draws in a step, its cell's water is still above the file's intake when that step ends, and its rate is never negative or over its capacity. Converting the capacity from L/s, and the further drop inside the bore, are only tested.
+- A pump draws only during its run. If it draws in a step, its cell's water is still above the file's intake when that step ends, and its rate is never negative or over its capacity. The further drop inside the bore, and so how much a bore gives, is only tested.
 - The schedule never has more pumps running than the file says are owned.
 - Every face that a sealing fault follows is shut, however the fault is described and whatever other faults share it, and a shut face passes no water at any levels. That those faces leave no gap, along a fault or where two meet, and that the solver moves water only by the faces' own flows, are only tested.
 - In a project that's accepted, every site and well has a cell that isn't held, and whose center it reaches with no fault in its way. Finding whether a fault is in the way, choosing among the cells, and which cells are held, are only tested.
@@ -83,6 +86,6 @@ With a licence, each water year's pumping is also added up afresh from the rates
 - The cell that a site or a well stands in, and the calendar, against exact models.
 - A stage's cells: that among random faults no part that's a fiftieth of a cell across is missed, against an exact model, and that none is taken from beyond a straight fault that the stage doesn't cross.
 - The choice of pumps and dates. In random mines, planning a stage never wets an earlier one, no idle pump could help the stage that was just planned, every run helps, and in a plan with no moves no pump could be saved by starting the others sooner. In a single sealed cell, the plan has the fewest pumps that could dry it.
-- That a year's setting is the highest that keeps to its allowance.
-- The choice of dates within a licence. In random mines, planning a stage never costs an earlier one, no run could be dropped or stop a step sooner, and no stage is left wet that stopping one run sooner would dry. In 400 single cells, a stage that one run could dry is dried, and a lone run has the latest start of all and then the earliest stop.
+- That a year's setting is the highest that keeps to its allowance, and that the planner only keeps runs that have such a setting.
+- The choice of dates within a licence, with least rates and without. In random mines, planning a stage never costs an earlier one, no run could be dropped or stop a step sooner, and no stage is left wet that stopping one run sooner would dry. In 400 single cells, a stage that one run could dry is dried, and a lone run has the latest start of all and then the earliest stop.
 - Reading the files, and the figures in the report and the history.
