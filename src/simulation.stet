@@ -120,5 +120,7 @@ pub fn outcome(project: Project, schedule: Schedule, settings: [Throttle] = []) 
     spec done += 1
   })
 
+  // Without this step, only the longer search finds the proof.
+  prove done == max(project.last_tick(), 0)
   Outcome { watches, rates, well_levels, balance: Balance(flows, stored) }
 }
