@@ -66,26 +66,28 @@ Keep the grid's edges far from the pit and the farms, since a held edge understa
 On four cores, the example's 1,920 cells take under two seconds, 12,000 take about 15 seconds, and 40,000 take two to four minutes. A million cells, with one site and four steps, take about a minute and 210 MB. A licence makes planning slower, and more so for each stage that it leaves wet. The example takes about 13 seconds with 2,300 ML a year, a minute with 2,000 ML, and three and a half minutes with 1,500 ML. Least rates slow it further: if every pump has one speed, it takes about 35 seconds with 2,200 ML and four minutes with 2,000 ML, where the plan has many short runs.
 
 ## What's checked
-**Proved,** for any run that finishes:
-- The forecast steps through every date of its calendar with a pump at just the sites that the schedule has running, each turned down to its water year's setting. Without a licence, none is turned down. The stages' verdicts, the pumps' rates and the wells' levels all come from those steps, and the wells are compared with steps that have no pumps. That a step finds the right levels, and which year it's in, are only tested.
-- A setting leaves a pump the larger of that share of the file's capacity and the file's least rate. In every step of its run, a pump draws at least its least rate, or else all that it would draw at that level if it weren't turned down.
-- A stage's row reads "dry" exactly when every one of its cells clears the margin on every date of the calendar from the stage's start to its end, with the pumps as they're turned down and stopped. The summary says "Every stage is dry", and a forecast exits with 0, only if they all do. Every stage in the file is judged, by its own floor, margin, start and end. Finding a stage's cells, the step dates between its start and end, and putting the rows on the page are only tested.
-- A pump draws only during its run. If it draws in a step, its cell's water is still above the file's intake when that step ends, and its rate is never negative or over its capacity. The further drop inside the bore, and so how much a bore gives, is only tested.
-- The schedule never has more pumps running than the file says are owned.
-- Every face that a sealing fault follows is shut, however the fault is described and whatever other faults share it, and a shut face passes no water at any levels. That those faces leave no gap, along a fault or where two meet, and that the solver moves water only by the faces' own flows, are only tested.
-- In a project that's accepted, every site and well has a cell that isn't held, and whose center it reaches with no fault in its way. Finding whether a fault is in the way, choosing among the cells, and which cells are held, are only tested.
-- A project file that's accepted has a grid of at most 1,000,000 cells.
+**Proved,** for any run that finishes. These rules are about the levels and rates that the model works out. That it works them out rightly, and that they're printed rightly, are only tested, so a stage that's called dry is dry in the model.
+- A stage's row reads "dry" exactly when every one of its cells clears the margin, on each step date from its start to its end. Every stage in the file is judged, by its own floor, margin and dates. "Every stage is dry", and a forecast's exit code of 0, are given only if they all pass. Finding a stage's cells and the step dates is only tested.
+- The verdicts, the pumps' rates and the wells' levels all come from one simulation, which runs just the plan's pumps, as they're turned down and stopped. The wells are compared with a simulation that has no pumps.
+- The plan never has more pumps running than are owned.
+- A pump draws only during its run, and its rate is never negative or over its capacity. It draws in a step only if its cell's water is still above its intake when that step ends. The water inside the bore stands lower than that, and how much a bore can give is only tested.
+- A pump is turned down to its water year's setting, but never to below its site's least rate. Without a licence, none is turned down. A pump still draws less than its least rate if that's all that its bore gives.
+- No water passes a cell face that a sealing fault follows, however the fault is described and whatever other faults share the face. Finding those faces, that they leave no gap, and that the solver moves water by no other way, are only tested.
+- In a project that's accepted, no site or well stands on a held edge, or has a fault between it and its cell's center. Finding the faults in the way and the held cells, and choosing among the cells, are only tested.
+- A project that's accepted has a grid of at most 1,000,000 cells.
 
-**Checked on every run:** storage change matches inflow minus pumping within the reported tolerance, which is one cubic metre plus a millionth of the water that came and went. It's proved that the tolerance is just that, and that a balance is accepted exactly when it's within it. Adding up the volumes and the storage change is only tested.
+**Checked on every run,** with no report if a check fails:
+- Storage change matches inflow minus pumping within the reported tolerance, which is one cubic metre plus a millionth of the water that came and went. It's proved that the tolerance is just that, and that a balance passes exactly when it's within it.
+- No water year's pumping is over its allowance. It's proved that the allowance follows the rule under "With a licence", and that every year is checked.
 
-With a licence, each water year's pumping is also added up afresh from the rates that are reported, and checked against its allowance. It's proved that the allowance follows the rule above, and that a forecast is only given if every year passes. Reading the licence's figures and finding which steps are in each year are only tested.
+What goes into those two checks is only tested: adding up the pumps' rates, the volumes and the storage change, reading the licence's figures, and finding which water year each step is in. The settings rely on that last one too.
 
 **Only tested:**
 - The levels, against Theis's and Dupuit's solutions and cell by cell in random rough ground, and that cells ringed by a sealing fault keep their own water.
 - What a leaky fault passes, against the resistances of the rock and the fault in series.
 - The cell that a site or a well stands in, and the calendar, against exact models.
 - A stage's cells: that among random faults no part that's a fiftieth of a cell across is missed, against an exact model, and that none is taken from beyond a straight fault that the stage doesn't cross.
-- The choice of pumps and dates. In random mines, planning a stage never wets an earlier one, no idle pump could help the stage that was just planned, every run helps, and in a plan with no moves no pump could be saved by starting the others sooner. In a single sealed cell, the plan has the fewest pumps that could dry it.
+- The choice of pumps and dates. In random mines, planning a stage never wets an earlier one, no idle pump could help the stage that was just planned, every run helps, and in a plan with no moves no pump could be saved by starting the others sooner. In a single sealed cell with no licence, the plan has the fewest pumps that could dry it.
 - That a year's setting is the highest that keeps to its allowance, and that the planner only keeps runs that have such a setting.
-- The choice of dates within a licence, with least rates and without. In random mines, planning a stage never costs an earlier one, no run could be dropped or stop a step sooner, and no stage is left wet that stopping one run sooner would dry. In 400 single cells, a stage that one run could dry is dried, and a lone run has the latest start of all and then the earliest stop.
+- The choice of dates within a licence, with least rates and without. In random mines, planning a stage never costs an earlier one, no run could be dropped or stop a step sooner, and no stage is left wet that stopping one run sooner would dry. In 400 single cells with one site and one stage, a stage that one run could dry is dried, and a lone run has the latest start of all and then the earliest stop. [REVIEWS.md](REVIEWS.md) has other small projects in which those two fail.
 - Reading the files, and the figures in the report and the history.
