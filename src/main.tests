@@ -1235,3 +1235,74 @@ test "the licence isn't exceeded for pumps that can't be turned down to it" with
     expect run_mine(text.replace(": 72", ": 0")).stdout.contains("running)\nnone\n")
   })
 }
+
+// A small mine in even rock. Each text is a piece of its project.json.
+data Mine {
+  sites: List<Text>,
+  stages: List<Text>,
+  faults: List<Text> = [],
+  wells: Text = "",
+  licence: Text = "null",
+  step_days: Int = 30,
+  pumps_owned: Int = 1,
+  cell_size: Int = 500,
+  columns: Int = 1,
+  rows: Int = 1,
+  permeability: Int = 2,
+  recharge: Int = 0,
+  base: Text = "0",
+  level: Text = "100",
+  held_edges: Text = "",
+}
+
+fn Mine.run(self) -> CommandResult {
+  (faults, sites, stages) = (@faults.join(", "), @sites.join(", "), @stages.join(", "))
+  run_mine("""
+    \{
+      "name": "t", "start": "2027-01-01", "step_days": {@step_days}, "margin_m": 2,
+      "pumps_owned": {@pumps_owned}, "licence": {@licence},
+      "grid": \{
+        "west": 0, "south": 0, "cell_size": {@cell_size}, "columns": {@columns}, "rows": {@rows}
+      },
+      "aquifer": \{
+        "permeability_m_per_day": {@permeability}, "storage": 0.04, "base_m": {@base},
+        "initial_level_m": {@level}, "recharge_mm_per_year": {@recharge},
+        "held_edges": [{@held_edges}]
+      },
+      "faults": [{faults}], "sites": [{sites}], "stages": [{stages}], "wells": [{@wells}]
+    }
+    """)
+}
+
+// More keys may follow the position.
+fn site_json(name: Str, at: Str, capacity: Int = 20, intake: Int = 20) -> Text {
+  "\{\"name\": \"{name}\", \"at\": {at}, \"intake_m\": {intake}, \"capacity_l_per_s\": {capacity}}"
+}
+
+const west_pit = "[[150, 150], [350, 150], [350, 350], [150, 350]]"
+
+fn stage_json(name: Str, start: Str, end: Str, floor: Int, outline: Str = west_pit) -> Text {
+  "\{\"name\": \"{name}\", \"start\": \"{start}\", \"end\": \"{end}\", \"floor_m\": {floor}, "
+    + "\"outline\": {outline}}"
+}
+
+test "a standby bore beside the duty bore is refused" with scenarios {
+  outline = "[[100, 100], [200, 100], [200, 200], [100, 200]]"
+  mine = Mine {
+    sites: [site_json("Duty", "[250, 250]", 30, 90), site_json("Standby", "[252, 250]", 30, 90)],
+    stages: [stage_json("G1", "2027-03-02", "2027-03-12", 97, outline)],
+    step_days: 10,
+    pumps_owned: 2,
+    cell_size: 100,
+    columns: 5,
+    rows: 5,
+    permeability: 1,
+  }
+
+  with_tool(() => {
+    expect mine.run() == refusal(
+      "project.json: sites Duty and Standby are less than a fifth of a cell apart; close one by "
+        + "the date that the other opens, move one, or use smaller cells"
+    )
+  })
+}
