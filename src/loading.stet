@@ -49,6 +49,14 @@ spec fn is_sealing(fault: FaultEntry) -> Bool {
   (fault.leakage else 0.0) == 0.0 and (fault.permeability_m_per_day else 0.0) == 0.0
 }
 
+// Whether two sites are never open together, or else aren't under a fifth of a cell apart by more
+// than a ten-thousandth of a millimetre.
+spec fn keep_apart(a: SiteEntry, b: SiteEntry, cell_size: F64) -> Bool {
+  (a.closes is some(a_closes) and b.opens is some(b_opens) and a_closes <= b_opens)
+    or (b.closes is some(b_closes) and a.opens is some(a_opens) and b_closes <= a_opens)
+    or not ((b.at.0 - a.at.0).hypot(b.at.1 - a.at.1) < 0.2 * cell_size - 1e-7)
+}
+
 // `read_file` returns the text of a grid file that the project names.
 pub fn load<E>(file: ProjectFile, read_file: fn(Str) -> Text fails E) -> Project {
   // No site or well is given a cell that's across a fault from where it stands.
@@ -68,6 +76,13 @@ pub fn load<E>(file: ProjectFile, read_file: fn(Str) -> Text fails E) -> Project
   claim if succeeds {
     (every site in result.sites { result.aquifer.is_held.get(site.bore.cell) == false })
       and every well in result.wells { result.aquifer.is_held.get(well.cell) == false }
+  }
+
+  // No two sites that are open together are less than a fifth of a cell apart.
+  claim if succeeds {
+    every j, site in file.sites {
+      every other in file.sites[..j] { keep_apart(other, site, file.grid.cell_size) }
+    }
   }
 
   // No water crosses a face that a sealing fault follows.

@@ -614,3 +614,48 @@ test "any other least rate is refused, naming the key, with or without a licence
   )
   expect refusal("Tank", "Tank", text).contains("min_l_per_s")
 }
+
+type SiteDay = Int where -3 <= it <= 3
+
+// A site near the corner of four cells, and the days on which it opens and closes.
+data Sketch {
+  east: Int where 18 <= it <= 22,
+  north: Int where 18 <= it <= 22,
+  opens: SiteDay?,
+  closes: SiteDay?,
+}
+
+fn Sketch.is_open(self, day: Int) -> Bool { (@opens else day) <= day < (@closes else day + 1) }
+
+test "sites are refused just if two are under a fifth of a cell apart and open on one day" (
+  drawn: [Sketch; 4],
+) {
+  frame = each(Frame.all)
+  days = List.filled_by(9, i => i - 4)
+  sketches = drawn[..each(2..5)].filter(sketch => days.any(day => sketch.is_open(day)))
+  var file = frame.basin([]), clashes = List<Text>()
+  file.wells = []
+  file.sites = List.filled_by(sketches.size, i => SiteEntry {
+    ..file.sites[0],
+    name: "S{i}",
+    at: frame.point((sketches[i].east, sketches[i].north)),
+    opens: if sketches[i].opens is some(day) { file.start.plus_days(day) } else { none },
+    closes: if sketches[i].closes is some(day) { file.start.plus_days(day) } else { none },
+  })
+
+  for j, b in sketches {
+    for i, a in sketches[..j] {
+      is_close = (a.east - b.east).pow(2) + (a.north - b.north).pow(2) < 4
+      if is_close and days.any(day => a.is_open(day) and b.is_open(day)) {
+        clashes.push("sites S{i} and S{j} are less than a fifth of a cell apart")
+      }
+    }
+  }
+
+  _ = load(file, _ => copy base_asc) catch e {
+    expect clashes.any(clash => e.message.starts_with(clash))
+    return
+  }
+
+  expect clashes.is_empty()
+}
