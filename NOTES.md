@@ -17,6 +17,7 @@
 11. A stage is called dry only if it's dry with the pumps as they're turned down and stopped.
 12. A project with no licence has no water years, settings or early stops, in its plan, its report or its history.
 13. No setting turns a running pump down below its site's least rate.
+14. No accepted project has two sites open together less than a fifth of a cell apart.
 
 ## Other rules
 - In a cell that a fault passes through, ground counts only if the ground a thousandth of a cell around it counts in the same cell. So a wall that's rounded to just beyond a fault takes nothing from there. If that leaves a stage no cell, it goes by the ground just inside its walls.
@@ -27,6 +28,7 @@
 - Any `step_days` is accepted, though a long step understates how fast water comes back after a site closes.
 - A fault follows the nearest cell faces. One that runs through a cell's center passes to its east, or to its north if it runs due east and west. Where faults share a face, the one that passes the smaller share counts.
 - In placing a site or a well, lengths within a ten-thousandth of a millimetre count as equal, so that rounding can't decide a touch or a tie.
+- Two sites are too close by where they stand, even across a fault or in different cells. Only a `closes` on one and an `opens` on the other excuse them, and those count as they're written, even outside the forecast.
 - A point on a face is in the cell to its east or north, and one on the grid's border is on the grid.
 - A refusal for reaching no cell names the first listed fault that's between the point and its own cell's center.
 - A well's level is that of the cell that it counts as standing in. A neighbor's own pumping isn't modeled.

@@ -28,6 +28,8 @@ A project is a folder that holds project.json and the grid files that it names. 
 ## How it works
 The rock is one unconfined layer, stepped by the implicit Euler method. A pump runs at its capacity until the water in its bore reaches the intake, and then takes only what flows in. The pit itself drains nothing.
 
+Nearby bores' shared inflow is only approximate, since they feel each other only through their cells' levels. Two sites that are less than a fifth of a cell apart are refused with exit code 2, unless one `closes` on or before the date that the other `opens`.
+
 A fault, sealing or leaky, follows the nearest cell faces, and sites and wells are kept on their own side of it:
 - If the straight line from a site or a well to its cell's center neither crosses nor touches a fault's line, it stays in that cell.
 - Otherwise it counts as standing in one of the up to eight cells around that one: the cell with the nearest center that it can reach by such a line. Ties go to the southernmost, then the westernmost. It takes that cell's rock and levels.
@@ -74,6 +76,7 @@ On four cores, the example's 1,920 cells take under two seconds, 12,000 take abo
 - A pump is turned down to its water year's setting, but never to below its site's least rate. Without a licence, none is turned down. A pump still draws less than its least rate if that's all that its bore gives.
 - No water passes a cell face that a sealing fault follows, however the fault is described and whatever other faults share the face. Finding those faces, that they leave no gap, and that the solver moves water by no other way, are only tested.
 - In a project that's accepted, no site or well stands on a held edge, or has a fault between it and its cell's center. Finding the faults in the way and the held cells, and choosing among the cells, are only tested.
+- In a project that's accepted, no two sites whose dates overlap are less than a fifth of a cell apart, to within a ten-thousandth of a millimetre. That a pump keeps to its site's dates is only tested.
 - A project that's accepted has a grid of at most 1,000,000 cells.
 
 **Checked on every run,** with no report if a check fails:

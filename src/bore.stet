@@ -18,6 +18,10 @@ const effective_radius = 0.2
 // A bore has to be well inside the effective radius.
 pub fn widest_diameter(cell_size: F64) -> F64 { effective_radius * cell_size }
 
+// Bores feel each other only through their cells' levels. One that's inside another's effective
+// radius would be given water that the other takes.
+pub fn least_spacing(cell_size: F64) -> F64 { effective_radius * cell_size }
+
 pub fn Bore.new(
   aquifer: Aquifer,
   cell: Int,

@@ -5,7 +5,7 @@ import time { Date }
 import ./aquifer { Aquifer, Barrier, Cell, Fault }
 import ./bore { Bore }
 import ./footprint
-import ./geometry { Point }
+import ./geometry { Point, Segment, rounding }
 import ./grid { Grid }
 import ./licence { Licence, WaterYear }
 import ./placement
@@ -136,7 +136,7 @@ pub fn load<E>(file: ProjectFile, read_file: fn(Str) -> Text fails E) -> Project
 
   aquifer = Aquifer(grid, cells, entry.held_edges, file.faults.map(fault => fault_on(grid, fault)))
   dates = calendar(file)
-  Project {
+  project = Project {
     name: file.name,
     stages: file.stages.map(stage => stage_of(stage, file, dates)).sorted_by(stage => stage.first),
     sites: file.sites.map(site => site_of(site, aquifer, file.faults, dates)),
@@ -150,6 +150,9 @@ pub fn load<E>(file: ProjectFile, read_file: fn(Str) -> Text fails E) -> Project
     initial_levels,
     dates,
   }
+
+  check_spacing(file.sites, grid.cell_size)
+  project
 }
 
 fn check_names(list: Str, names: [Text]) {
@@ -357,6 +360,29 @@ fn site_of(entry: SiteEntry, aquifer: Aquifer, faults: [FaultEntry], dates: [Dat
     opens: entry.opens.map(date => tick_of(dates, date)) else 0,
     closes: entry.closes.map(date => tick_of(dates, date)) else dates.size - 1,
   }
+}
+
+fn check_spacing(sites: [SiteEntry], cell_size: F64) {
+  claim succeeds == every j, site in sites {
+    every other in sites[..j] { keep_apart(other, site, cell_size) }
+  }
+
+  least = bore.least_spacing(cell_size) - rounding
+  for j, site in sites {
+    for other in sites[..j] {
+      is_close = Segment { from: other.at, to: site.at }.length() < least
+      if is_close and not makes_way(other, site) and not makes_way(site, other) {
+        fail Mistake {
+          message: "sites {other.name} and {site.name} are less than a fifth of a cell apart; "
+            + "close one by the date that the other opens, move one, or use smaller cells",
+        }
+      }
+    }
+  }
+}
+
+fn makes_way(site: SiteEntry, next: SiteEntry) -> Bool {
+  site.closes is some(closes) and next.opens is some(opens) and closes <= opens
 }
 
 fn licence_of(entry: LicenceEntry, dates: [Date]) -> Licence {

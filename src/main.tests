@@ -434,7 +434,7 @@ const shallow_site_json = """
     },
     "sites": [
       \{"name": "A", "at": [50, 50], "intake_m": 20, "capacity_l_per_s": 1},
-      \{"name": "B", "at": [50, 50], "intake_m": 85, "capacity_l_per_s": 1},
+      \{"name": "B", "at": [80, 50], "intake_m": 85, "capacity_l_per_s": 1},
       \{"name": "C", "at": [150, 50], "intake_m": 90, "capacity_l_per_s": 5}
     ],
     "stages": [\{
