@@ -1306,3 +1306,84 @@ test "a standby bore beside the duty bore is refused" with scenarios {
     )
   })
 }
+
+fn fault_json(name: Str, line: Str) -> Text { "\{\"name\": \"{name}\", \"line\": {line}}" }
+
+// 2 km by 1 km, with the pit in its western half and a farm in its eastern one.
+fn valley(lines: [Str]) -> Mine {
+  Mine {
+    sites: [site_json("A", "[450, 450]")],
+    stages: [stage_json("G1", "2028-01-01", "2029-01-01", 87)],
+    faults: List.filled_by(lines.size, i => fault_json("F{i + 1}", lines[i])),
+    wells: `{"name": "Farm", "at": [1250, 550]}`,
+    cell_size: 100,
+    columns: 20,
+    rows: 10,
+  }
+}
+
+fn lost_opening(end: Str, beside: Str) -> CommandResult {
+  refusal(
+    "project.json: fault F1 ends at {end}, too near {beside} for the cells to keep the opening; "
+      + "extend the line, or use smaller cells"
+  )
+}
+
+test "a gap between two faults is refused until the cells are small enough for it" with scenarios {
+  mine = valley(["[[1000, 0], [1000, 460]]", "[[1000, 540], [1000, 1000]]"])
+  with_tool(() => {
+    expect mine.run() == lost_opening("(1000, 460)", "fault F2")
+    report = Mine { ..mine, cell_size: 20, columns: 100, rows: 50 }.run().stdout
+    expect report.contains("WET by 2.58 m") and report.contains("Farm    100.00          11.44")
+  })
+}
+
+test "a fault that ends just short of the border is refused" with scenarios {
+  with_tool(() => {
+    expect valley(["[[1000, 0], [1000, 960]]"]).run()
+      == lost_opening("(1000, 960)", "the grid's border")
+  })
+}
+
+test "joined faults, a replaced bore and one a fifth of a cell away are accepted" with scenarios {
+  expected = """
+    t, 2027-01-01 to 2027-05-01
+    Every stage is dry.
+
+    Stages (levels in m)
+    stage  start       end          floor  target  highest water  on
+    G1     2027-03-02  2027-05-01  105.00  103.00         100.00  2027-03-02  dry
+
+    Pumps (1 owned, at most 0 running)
+    none
+
+    Neighbors' wells (m)
+    well  at start  greatest fall  on  due to pumps  on
+    Farm    100.00           0.00  -           0.00  -
+
+    Water balance (ML)
+    recharge          0.000000
+    in across edges   0.000000
+    out across edges  0.000000
+    pumped            0.000000
+    storage change    0.000000
+    mismatch          0.000000
+    tolerance         0.001000
+
+    """
+  mine = Mine {
+    ..valley([
+      "[[1000, 0], [1000, 520]]",
+      "[[1030, 490], [1030, 1000]]",
+      "[[840, 500], [1160, 500]]",
+    ]),
+    sites: [
+      site_json("A", `[450, 450], "closes": "2027-06-30"`),
+      site_json("B", `[450, 450], "opens": "2027-06-30"`),
+      site_json("C", "[470, 450]"),
+    ],
+    stages: [stage_json("G1", "2027-03-02", "2027-05-01", 105)],
+  }
+
+  with_tool(() => { expect mine.run() == CommandResult { stdout: expected } })
+}
