@@ -1,5 +1,5 @@
 import random
-import ./grid { Edge }
+import ./grid { Edge, Face }
 import ./project_file { WellEntry }
 import ./samples { base_asc, basin_json, project_json, spread }
 
@@ -658,4 +658,114 @@ test "sites are refused just if two are under a fifth of a cell apart and open o
   }
 
   expect clashes.is_empty()
+}
+
+// The faces that meet at the cell corner nearest to a place, or none if that's on the border.
+fn faces_near(at: Tenths) -> List<Face>? {
+  (x, y) = ((at.0 + 5) / 10, (at.1 + 5) / 10)
+  if x is 0 | 6 or y is 0 | 5 { return none }
+  cell = (y - 1) * 6 + x - 1
+  [:east_of(cell), :east_of(cell + 6), :north_of(cell), :north_of(cell + 1)]
+}
+
+// The lines that can be reached from this one without leaving the lines.
+fn joined_to(first: Int, lines: [List<Tenths>]) -> Set<Int> {
+  var joined = Set.of([first])
+  for _ in lines {
+    for i, line in lines {
+      touches = any j in joined {
+        any k in 1..line.size { meets(line[k - 1], line[k], lines[j]) }
+      }
+
+      if touches { joined.add(i) }
+    }
+  }
+
+  joined
+}
+
+// README.md's rule for loose ends, for lines of up to four points. Returns how a refusal could
+// begin, for each end that breaks it.
+fn Frame.lost_openings(self, lines: [List<Tenths>]) -> List<Text> {
+  grid = @basin([]).grid
+  var lost = List<Text>()
+  for i, drawn in lines {
+    others = List.filled_by(lines.size, j => j).filter(j => j != i)
+    for line in [drawn, drawn.reversed()] {
+      end = line[0]
+      is_ring = line is [_, a, b, c] and is_on(end, b, c) and turn(end, a, b) != 0
+      is_inside = 0 < end.0 < 60 and 0 < end.1 < 50
+      if is_ring or not is_inside or others.any(j => meets(end, end, lines[j])) { continue }
+      beside = faces_near(end).map(near => {
+        others
+          .filter(j => not joined_to(i, lines).has(j))
+          .filter(j => grid.faces_along(lines[j].map(at => @point(at))).any(face => near.has(face)))
+          .map(j => "fault {j}")
+          .join(" and ")
+      }) else "the grid's border"
+
+      if beside != "" {
+        lost.push("fault {i} ends at {@point(end)}, too near {beside} for ")
+      }
+    }
+  }
+
+  lost
+}
+
+// Up to this many lines of two to four points, each of which separates some cells.
+fn Frame.random_lines(self, edit rng: random.Rng, most: Size) -> List<List<Tenths>> {
+  grid = @basin([]).grid
+  List
+    .filled_by(
+      most,
+      _ => List.filled_by(rng.between(2, 4), _ => random_place(edit rng, beyond: 10)),
+    )
+    .filter(line => not grid.faces_along(line.map(at => @point(at))).is_empty())
+}
+
+test "faults are refused just if an exact model finds a loose end that would be closed" (
+  seed: u64,
+) {
+  var rng = random.new(seed)
+  for frame in Frame.all {
+    for _ in 0..20 {
+      var lines = frame.random_lines(edit rng, rng.between(1, 5))
+      for edit line in lines {
+        if line.size < 4 and rng.chance(0.3) { line.push(line[rng.below(line.size)]) }
+      }
+
+      var file = frame.basin(lines)
+      (file.sites, file.wells) = ([], [])
+      for edit fault in file.faults { fault.leakage = F64(rng.below(3)) / 2.0 }
+      lost = frame.lost_openings(lines)
+      _ = load(file, _ => copy base_asc) catch e {
+        expect lost.any(start => e.message.starts_with(start))
+        continue
+      }
+
+      expect lost.is_empty()
+    }
+  }
+}
+
+test "water gets around any accepted faults that run north and leave a way between them" (
+  seed: u64,
+) {
+  var rng = random.new(seed)
+  for frame in Frame.all {
+    for _ in 0..20 {
+      (south, north) = (rng.between(20, 40), rng.between(20, 40))
+      var lines: List<List<Tenths>> = [[(south, 0), (south, rng.between(6, 49))]]
+      tip = (north, rng.between(1, 44))
+      top = (north, 50)
+      if rng.chance(0.8) and not meets(tip, top, lines[0]) { lines.push([tip, top]) }
+      (ground, _) = load_at(frame.basin(lines), frame.point((5, 5)), true) catch e {
+        expect e.message.ends_with("extend the line, or use smaller cells")
+        continue
+      }
+
+      expect Set.of(compartments(ground)).size == 1
+    }
+  }
 }
