@@ -27,7 +27,8 @@
 - A date means the start of that day. A stage must be dry from its start to its end, and is checked on those dates and each step date between them.
 - Any `step_days` is accepted, though a long step understates how fast water comes back after a site closes.
 - A fault follows the nearest cell faces. One that runs through a cell's center passes to its east, or to its north if it runs due east and west. Where faults share a face, the one that passes the smaller share counts.
-- In placing a site or a well, lengths within a ten-thousandth of a millimetre count as equal, so that rounding can't decide a touch or a tie.
+- A fault's end that's on the grid's border isn't loose. One closes a ring if it touches its own line anywhere, with some ground inside the loop there, so a line that only turns back along itself doesn't. Faults that meet off the grid are joined. Being joined doesn't excuse a loose end whose corner is on the border.
+- In placing a site, a well or a fault's end, lengths within a ten-thousandth of a millimetre count as equal, so that rounding can't decide a touch or a tie.
 - Two sites are too close by where they stand, even across a fault or in different cells. Only a `closes` on one and an `opens` on the other excuse them, and those count as they're written, even outside the forecast.
 - A point on a face is in the cell to its east or north, and one on the grid's border is on the grid.
 - A refusal for reaching no cell names the first listed fault that's between the point and its own cell's center.

@@ -36,6 +36,10 @@ A fault, sealing or leaky, follows the nearest cell faces, and sites and wells a
 - If it can reach none, as when it's on a fault's line or squeezed between two faults, the project is refused with exit code 2. Move it, or use smaller cells.
 - A site or a well that counts as standing on a held edge is refused too, since the level there can't fall.
 
+An opening at a fault's end may be too narrow for the cells. An end is loose if it's inside the grid, touches no other fault and closes no ring. The model takes it to the nearest cell corner, with ties going east and north. The project is refused with exit code 2 if that corner is on the grid's border, or on a face that another fault follows, unless the two faults are joined: they touch or cross, directly or through other faults. Leaky faults count too. Extend the line, or use smaller cells. These limits remain:
+- An opening that's kept passes at least a cell's width of flow.
+- One beside a bend, or between faults that are joined elsewhere, may still vanish. So may a narrow strip between two faults that run side by side.
+
 A stage is judged on each side of a fault that it reaches. Each point inside its outline counts in the cell that a well at that point would count in, and the stage's cells are all of those. Only ground with some area counts, so a wall that's drawn along a fault takes nothing from beyond it. These limits remain, and smaller cells shrink them all:
 - In a cell that a fault passes through, a part of the stage that's narrower than a fiftieth of a cell may be overlooked, though a stage never loses all its cells that way. So with 100 m cells, a pit that cuts less than 2 m through a fault may be called dry while that strip is wet. Any other cell counts however slightly it's overlapped.
 - Ground that can reach no center counts in the cell that holds it, whose water may be across a fault. That can happen between two close faults, inside a sharp bend of one, or between a fault and the grid's border.

@@ -72,6 +72,34 @@ pub fn segments_of(line: [Point]) -> List<Segment> {
   List.filled_by(line.size - 1, i => Segment { from: line[i], to: line[i + 1] })
 }
 
+// Whether two lines touch or cross. Halving them spares most pairs of a finely traced line's parts.
+pub fn lines_meet(a: [Point], b: [Point]) -> Bool {
+  require a.size >= 2, b.size >= 2
+
+  if a.size < b.size { return lines_meet(b, a) }
+  if a.size == 2 {
+    return Segment { from: a[0], to: a[1] }.meets(Segment { from: b[0], to: b[1] }, rounding)
+  }
+
+  (ours, theirs) = (span_of(a), span_of(b))
+  if ours.is_west_or_south_of(theirs, rounding) or theirs.is_west_or_south_of(ours, rounding) {
+    return false
+  }
+
+  lines_meet(a[..=a.size / 2], b) or lines_meet(a[a.size / 2..], b)
+}
+
+// The diagonal of the smallest box around a line.
+fn span_of(line: [Point]) -> Segment {
+  var from: Spot = line[0], to: Spot = line[0]
+  for (x, y) in line {
+    from = (min(from.0, x), min(from.1, y))
+    to = (max(to.0, x), max(to.1, y))
+  }
+
+  Segment { from, to }
+}
+
 pub fn sides_of(outline: [Point]) -> List<Segment> {
   List.filled_by(outline.size, i => Segment {
     from: outline[i],

@@ -21,6 +21,9 @@ pub type Edge = west | east | south | north
 // The boundary between a cell and its eastern or northern neighbor.
 pub type Face = east_of(Int) | north_of(Int)
 
+// Where cells meet, counted in cells from the grid's south-west corner.
+pub data Corner { x: Int, y: Int }
+
 // A position in cell widths from the grid's south-west corner.
 data Position { x: F64, y: F64 }
 
@@ -106,6 +109,36 @@ fn Grid.cells_where(self, segments: [Segment], test: fn(Square, [Segment]) -> Bo
   cells
 }
 
+// Whether a point is on the grid, and not on its border.
+pub fn Grid.has_inside(self, point: Point) -> Bool {
+  (at, slack) = (@position(point), rounding / @cell_size)
+  slack < at.x < F64(@columns) - slack and slack < at.y < F64(@rows) - slack
+}
+
+pub fn Grid.is_on_border(self, corner: Corner) -> Bool {
+  corner.x == 0 or corner.x == @columns or corner.y == 0 or corner.y == @rows
+}
+
+pub fn Grid.ends_of(self, face: Face) -> [Corner; 2] {
+  (cell, across, up) = match face {
+    :east_of(west) => (west, 0, 1)
+    :north_of(south) => (south, 1, 0)
+  }
+
+  (x, y) = (cell % @columns + 1, cell / @columns + 1)
+  [Corner { x: x - across, y: y - up }, Corner { x, y }]
+}
+
+// Where the faces that follow a line end, if the line ends at this point. Ties go east and north.
+pub fn Grid.nearest_corner(self, point: Point) -> Corner {
+  at = @position(point)
+  Corner { x: floor_to_int(at.x + 0.5 + @hair()), y: floor_to_int(at.y + 0.5 + @hair()) }
+}
+
+// In cell widths. This has to stay under `rounding`. A center whose side it decides then touches
+// the line, and so no site or well is placed there.
+fn Grid.hair(self) -> F64 { rounding / 2.0 / @cell_size }
+
 // Returns the faces that follow a line, which may run off the grid. They are found by walking from
 // one cell corner to the next, so they have no gap even where the line hits a cell's center.
 //
@@ -113,21 +146,17 @@ fn Grid.cells_where(self, segments: [Segment], test: fn(Square, [Segment]) -> Bo
 // the lines that meet at a center agree on which side of them it is, and leave no gap between them.
 pub fn Grid.faces_along(self, trace: [Point]) -> List<Face> {
   var faces = List<Face>()
-  for i in 1..trace.size {
-    @walk(@position(trace[i - 1]), @position(trace[i]), edit faces)
-  }
-
+  for i in 1..trace.size { @walk(trace[i - 1], trace[i], edit faces) }
   faces
 }
 
-fn Grid.walk(self, from: Position, to: Position, edit faces: List<Face>) {
-  // This has to stay under `rounding`. A center whose side it decides then touches the line, and so
-  // no site or well is placed there.
-  hair = rounding / 2.0 / @cell_size
-  var x = floor_to_int(from.x + 0.5 + hair), y = floor_to_int(from.y + 0.5 + hair)
-  (last_x, last_y) = (floor_to_int(to.x + 0.5 + hair), floor_to_int(to.y + 0.5 + hair))
+fn Grid.walk(self, start: Point, end: Point, edit faces: List<Face>) {
+  (from, to) = (@position(start), @position(end))
+  first = @nearest_corner(start)
+  Corner { x: last_x, y: last_y } = @nearest_corner(end)
+  var x = first.x, y = first.y
   (step_x, step_y) = ((last_x - x).sign(), (last_y - y).sign())
-  head_start = F64(step_x) * hair * (to.x - from.x).hypot(to.y - from.y)
+  head_start = F64(step_x) * @hair() * (to.x - from.x).hypot(to.y - from.y)
   while x != last_x or y != last_y {
     // Go the way in which the line first comes nearer to another corner.
     x_turn = (F64(x) + F64(step_x) / 2.0 - from.x).abs() * (to.y - from.y).abs()

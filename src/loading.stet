@@ -8,6 +8,7 @@ import ./footprint
 import ./geometry { Point, Segment, rounding }
 import ./grid { Grid }
 import ./licence { Licence, WaterYear }
+import ./openings
 import ./placement
 import ./project { Project, Site, Well }
 import ./project_file { FaultEntry, LicenceEntry, Mistake, ProjectFile, SiteEntry, StageEntry }
@@ -152,6 +153,7 @@ pub fn load<E>(file: ProjectFile, read_file: fn(Str) -> Text fails E) -> Project
   }
 
   check_spacing(file.sites, grid.cell_size)
+  openings.check(grid, file.faults)
   project
 }
 

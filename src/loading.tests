@@ -312,12 +312,7 @@ fn model_cell(at: Tenths, own: Int, lines: [List<Tenths>], zoom: Int = 1) -> Int
 test "among any faults, a site or a well gets the cell that an exact model gives" (seed: u64) {
   var rng = random.new(seed)
   for frame in Frame.all {
-    grid = frame.basin([]).grid
-    lines = List
-      .filled_by(rng.below(5), _ => {
-        List.filled_by(rng.between(2, 4), _ => random_place(edit rng, beyond: 10))
-      })
-      .filter(line => not grid.faces_along(line.map(at => frame.point(at))).is_empty())
+    lines = frame.accepted_lines(edit rng, rng.below(5))
     var file = frame.basin(lines)
     for edit fault in file.faults { fault.leakage = F64(rng.below(3)) / 2.0 }
     for _ in 0..60 {
@@ -483,13 +478,7 @@ const rim: List<Tenths> = [
 test "among any faults, all of a stage's ground counts where an exact model says" (seed: u64) {
   var rng = random.new(seed)
   frame = rng.choice(Frame.all) else panic("there are three")
-  lines = List
-    .filled_by(rng.between(1, 4), _ => {
-      List.filled_by(rng.between(2, 4), _ => random_place(edit rng, beyond: 10))
-    })
-    .filter(
-      line => not frame.basin([]).grid.faces_along(line.map(at => frame.point(at))).is_empty()
-    )
+  lines = frame.accepted_lines(edit rng, rng.between(1, 4))
   corners = List.filled_by(3, _ => random_place(edit rng))
   if turn(corners[0], corners[1], corners[2]) == 0 { return }  // It has no inside.
   var file = frame.basin(lines)
@@ -724,6 +713,13 @@ fn Frame.random_lines(self, edit rng: random.Rng, most: Size) -> List<List<Tenth
     .filter(line => not grid.faces_along(line.map(at => @point(at))).is_empty())
 }
 
+fn Frame.accepted_lines(self, edit rng: random.Rng, most: Size) -> List<List<Tenths>> {
+  loop {
+    lines = @random_lines(edit rng, most)
+    if @lost_openings(lines).is_empty() { return lines }
+  }
+}
+
 test "faults are refused just if an exact model finds a loose end that would be closed" (
   seed: u64,
 ) {
@@ -768,4 +764,19 @@ test "water gets around any accepted faults that run north and leave a way betwe
       expect Set.of(compartments(ground)).size == 1
     }
   }
+}
+
+test "an end beside the border is accepted if it closes a ring, and not if it only turns back" {
+  (line, is_ring) = each(
+    ("[[400, 480], [300, 300], [500, 300], [400, 480]]", true),
+    ("[[400, 480], [300, 400], [500, 200], [300, 200], [500, 400], [400, 480]]", true),
+    ("[[600, 480], [300, 480], [300, 300], [400, 300], [400, 480]]", true),
+    ("[[600, 480], [300, 480], [300, 300], [400, 300], [400, 479]]", false),
+    ("[[400, 0], [400, 480], [400, 480], [400, 480]]", false),
+    ("[[400, 0], [400, 490], [400, 485], [400, 480]]", false),
+    ("[[400, 480], [400, 300], [500, 200], [400, 300], [400, 480]]", false),
+  )
+
+  message = refusal("Tank", "Tank", basin_json([("F1", line)], "[150, 250]", []))
+  expect message.starts_with(if is_ring { "accepted" } else { "fault F1 ends at (400, 4" })
 }
