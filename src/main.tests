@@ -1387,3 +1387,66 @@ test "joined faults, a replaced bore and one a fifth of a cell away are accepted
 
   with_tool(() => { expect mine.run() == CommandResult { stdout: expected } })
 }
+
+// Water 5 m deep, on a base that rises 5 m in each cell toward the east.
+fn run_hillside(held_edges: Str, floor: Int, outline: Str) -> CommandResult {
+  for (name, first) in [("b", 2.5), ("h", 7.5)] {
+    row = List.filled_by(15, i => "{first + 5.0 * F64(i)} ").join("")
+    write_file(
+      "tank/{name}.asc",
+      "ncols 15 nrows 5 xllcorner 0 yllcorner 0 cellsize 100\n{row.repeat(5)}",
+    )
+  }
+
+  Mine {
+    sites: [],
+    stages: [stage_json("G1", "2027-03-02", "2027-05-01", floor, outline)],
+    cell_size: 100,
+    columns: 15,
+    rows: 5,
+    permeability: 10,
+    base: `"b.asc"`,
+    level: `"h.asc"`,
+    held_edges,
+  }.run()
+}
+
+test "thin water on a slope passes what Darcy's law gives" with scenarios {
+  expected = """
+    t, 2027-01-01 to 2027-05-01
+    Every stage is dry.
+
+    Stages (levels in m)
+    stage  start       end         floor  target  highest water  on
+    G1     2027-03-02  2027-05-01  45.00   43.00          42.50  2027-03-02  dry
+
+    Pumps (1 owned, at most 0 running)
+    none
+
+    Neighbors' wells (m)
+    none
+
+    Water balance (ML)
+    recharge             0.000000
+    in across edges    150.000000
+    out across edges  -150.000000
+    pumped               0.000000
+    storage change       0.000000
+    mismatch             0.000000
+    tolerance            0.001300
+
+    """
+  with_tool(() => {
+    expect run_hillside(`"west", "east"`, 45, "[[740, 240], [760, 240], [760, 260], [740, 260]]")
+      == CommandResult { stdout: expected }
+  })
+}
+
+test "thin water that runs down a slope wets a stage at its foot" with scenarios {
+  with_tool(() => {
+    result = run_hillside(`"east"`, 26, "[[40, 240], [60, 240], [60, 260], [40, 260]]")
+    expect result.exit_code == 1
+    verdict = result.stdout.cut_text("WET by ").1 else panic("the stage is wet")
+    expect verdict.cut(' ').0.to_float() is some(miss) and 5.5 <= miss <= 6.5
+  })
+}
