@@ -98,6 +98,54 @@ test "a ledge drains to its base and no further" {
   expect 30.0 <= levels[0] < 30.01 and levels[1] == 5.0
 }
 
+test "water of even depth on an even slope flows by Darcy's law, with any size of cell" (
+  seed: u32,
+) {
+  var rng = random.new(u64(seed))
+  grid = grid_of(4, 3, spread(edit rng, 0.1, 2000.0))
+  (permeability, depth) = (spread(edit rng, 1e-3, 1e3), spread(edit rng, 0.01, 500.0))
+  slopes = List.filled_by(2, _ => F64(rng.between(-1, 1)) * spread(edit rng, 1e-4, 0.5))
+  cells = List.filled_by(12, cell => {
+    (x, y) = grid.center(cell)
+    Cell { ..sand, permeability, base: slopes[0] * x + slopes[1] * y }
+  })
+
+  (ground, levels) = (Aquifer(grid, cells, Edge.all, []), cells.map(cell => cell.base + depth))
+  flows = [
+    ground.east_links[5].flow(levels[5], levels[6]),
+    ground.north_links[5].flow(levels[5], levels[9]),
+  ]
+
+  for i, flow in flows {
+    darcy = -permeability * depth * grid.cell_size * slopes[i]
+    expect (flow - darcy).abs() <= 1e-6 * darcy.abs()
+  }
+
+  for i, level in unpumped(ground, levels, 30.0) { expect (level - levels[i]).abs() < 1e-6 }
+}
+
+test "on any base, level water stays still, and the drained cells above it give none" (seed: u32) {
+  var rng = random.new(u64(seed))
+  rough = rough_ground(edit rng).0
+  ground = Aquifer(rough.grid, rough.cells.map(cell => Cell { ..cell, recharge: 0.0 }), [], [])
+  lake = ground.cells[0].base + 60.0 * rng.float()
+  levels = ground.cells.map(cell => max(cell.base, lake))
+  ground.each_link((from, to, link) => { expect link.flow(levels[from], levels[to]) == 0.0 })
+  expect unpumped(ground, levels, 365.0) == levels
+}
+
+// Otherwise a pump could raise the water somewhere, and the planner counts on its never doing so.
+test "on any base, lowering a cell's water never lessens what flows into it" (seed: u32) {
+  var rng = random.new(u64(seed))
+  (ground, levels) = rough_ground(edit rng)
+  lower =
+    List.filled_by(levels.size, i => levels[i] - rng.float() * (levels[i] - ground.cells[i].base))
+  ground.each_link((from, to, link) => {
+    flow = link.flow(levels[from], levels[to])
+    expect link.flow(lower[from], levels[to]) <= flow <= link.flow(levels[from], lower[to])
+  })
+}
+
 // What flows into a cell from its neighbors, written out from the textbook formula.
 fn plain_inflow(ground: Aquifer, levels: [F64], cell: Int) -> F64 {
   columns = ground.grid.columns
