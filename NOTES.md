@@ -18,6 +18,7 @@
 12. A project with no licence has no water years, settings or early stops, in its plan, its report or its history.
 13. No setting turns a running pump down below its site's least rate.
 14. No accepted project has two sites open together less than a fifth of a cell apart.
+15. No water flows uphill, or out of a cell that has none.
 
 ## Other rules
 - In a cell that a fault passes through, ground counts only if the ground a thousandth of a cell around it counts in the same cell. So a wall that's rounded to just beyond a fault takes nothing from there. If that leaves a stage no cell, it goes by the ground just inside its walls.

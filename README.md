@@ -28,6 +28,13 @@ A project is a folder that holds project.json and the grid files that it names. 
 ## How it works
 The rock is one unconfined layer, stepped by the implicit Euler method. A pump runs at its capacity until the water in its bore reaches the intake, and then takes only what flows in. The pit itself drains nothing.
 
+Water flows from a cell to each neighbor whose level is lower, at K × (d × f − t² / 2) cubic metres a day:
+- K is the harmonic mean of their permeabilities, and f is the fall from the upper level to the lower.
+- d is the upper level's height over the higher of their two bases.
+- t is the part of the fall that the water makes by thinning. It's f less any drop in the base toward the neighbor, and at least 0.
+
+On a level base that's Dupuit's formula, and for water of even depth on an even slope it's Darcy's law, with any size of cell. Level water stays still, and a drained cell gives no more.
+
 Nearby bores' shared inflow is only approximate, since they feel each other only through their cells' levels. Two sites that are less than a fifth of a cell apart are refused with exit code 2, unless one `closes` on or before the date that the other `opens`.
 
 A fault, sealing or leaky, follows the nearest cell faces, and sites and wells are kept on their own side of it:
@@ -78,6 +85,7 @@ On four cores, the example's 1,920 cells take under two seconds, 12,000 take abo
 - The plan never has more pumps running than are owned.
 - A pump draws only during its run, and its rate is never negative or over its capacity. It draws in a step only if its cell's water is still above its intake when that step ends. The water inside the bore stands lower than that, and how much a bore can give is only tested.
 - A pump is turned down to its water year's setting, but never to below its site's least rate. Without a licence, none is turned down. A pump still draws less than its least rate if that's all that its bore gives.
+- The formula for flow between two cells never sends water uphill, or out of a cell that has drained to its base. That it's given each cell's own base and level, and no negative permeability, is only tested.
 - No water passes a cell face that a sealing fault follows, however the fault is described and whatever other faults share the face. Finding those faces, that they leave no gap, and that the solver moves water by no other way, are only tested.
 - In a project that's accepted, no site or well stands on a held edge, or has a fault between it and its cell's center. Finding the faults in the way and the held cells, and choosing among the cells, are only tested.
 - In a project that's accepted, no two sites whose dates overlap are less than a fifth of a cell apart, to within a ten-thousandth of a millimetre. That a pump keeps to its site's dates is only tested.
@@ -90,7 +98,7 @@ On four cores, the example's 1,920 cells take under two seconds, 12,000 take abo
 What goes into those two checks is only tested: adding up the pumps' rates, the volumes and the storage change, reading the licence's figures, and finding which water year each step is in. The settings rely on that last one too.
 
 **Only tested:**
-- The levels, against Theis's and Dupuit's solutions and cell by cell in random rough ground, and that cells ringed by a sealing fault keep their own water.
+- The levels, against Theis's and Dupuit's solutions, Darcy's law on random slopes, and cell by cell in random rough ground, and that cells ringed by a sealing fault keep their own water.
 - What a leaky fault passes, against the resistances of the rock and the fault in series.
 - The cell that a site or a well stands in, and the calendar, against exact models.
 - A stage's cells: that among random faults no part that's a fiftieth of a cell across is missed, against an exact model, and that none is taken from beyond a straight fault that the stage doesn't cross.

@@ -38,9 +38,8 @@ fn Barrier.share(self, rock: F64, cell_size: F64) -> Share {
   }
 }
 
-// The way between two neighboring cells. Only water above the sill, which is the higher of their
-// bases, can pass. So a cell that has drained to its base gives no more.
-pub data Link { conductance: F64, sill: F64 }
+// The way between two neighboring cells, with the elevation of each one's base.
+pub data Link { conductance: F64, from_base: F64, to_base: F64 }
 
 pub type Aquifer {
   pub readonly grid: Grid,
@@ -50,27 +49,72 @@ pub type Aquifer {
   pub readonly north_links: List<Link>,
 }
 
-const no_link = Link { conductance: 0.0, sill: 0.0 }
+const no_link = Link { conductance: 0.0, from_base: 0.0, to_base: 0.0 }
 
 // Water passes through half of each cell in turn, so the tighter one counts for more.
 fn Link.between(a: Cell, b: Cell) -> Link {
   both = a.permeability + b.permeability
   conductance = if both > 0.0 { 2.0 * a.permeability * b.permeability / both } else { 0.0 }
-  Link { conductance, sill: max(a.base, b.base) }
+  Link { conductance, from_base: a.base, to_base: b.base }
 }
 
-pub fn Link.depth(self, level: F64) -> F64 {
-  if level > @sill { level - @sill } else { 0.0 }
+// The water in a link. As far as the base drops with it, it slides down at an even depth. It makes
+// the rest of its fall by thinning. Both are negative if it runs backward.
+data Descent {
+  depth: F64,  // of the higher level, over the higher base
+  slide: F64,
+  thinning: F64,
+  from_depth: F64,
+  to_depth: F64,
 }
 
-// Dupuit's formula, in cubic metres a day.
+// These are quicker than min and max, which take care over NaN.
+fn lower(a: F64, b: F64) -> F64 {
+  if a < b { a } else { b }
+}
+
+fn higher(a: F64, b: F64) -> F64 {
+  if a > b { a } else { b }
+}
+
+inline fn Link.descent(self, from_level: F64, to_level: F64) -> Descent {
+  depth = higher(higher(from_level, to_level) - higher(@from_base, @to_base), 0.0)
+
+  // Subtracting the depths instead would round away a small fall over a deep base.
+  (fall, drop) = (from_level - to_level, @from_base - @to_base)
+  slide = higher(lower(fall, higher(drop, 0.0)), lower(drop, 0.0))
+  Descent {
+    depth,
+    slide,
+    thinning: fall - slide,
+    from_depth: lower(depth, higher(from_level - @from_base, 0.0)),
+    to_depth: lower(depth, higher(to_level - @to_base, 0.0)),
+  }
+}
+
+// In cubic metres a day, by Darcy's law for the slide and Dupuit's formula for the thinning.
 pub fn Link.flow(self, from_level: F64, to_level: F64) -> F64 {
   // A link with no conductance passes no water either way, whatever the levels.
   claim if @conductance == 0.0 { not (result > 0.0 or result < 0.0) }
 
-  // Subtracting the depths instead would round away a small fall over a deep base.
-  fall = max(from_level, @sill) - max(to_level, @sill)
-  @conductance * fall * (@depth(from_level) + @depth(to_level)) / 2.0
+  // No water flows uphill, or out of a cell that has none.
+  claim if @conductance >= 0.0 and @from_base.is_finite() and @to_base.is_finite() {
+    (if result > 0.0 { from_level > to_level and from_level > @from_base })
+      and if result < 0.0 { to_level > from_level and to_level > @to_base }
+  }
+
+  water = @descent(from_level, to_level)
+  @conductance * water.slide * water.depth
+    + @conductance * water.thinning * (water.from_depth + water.to_depth) / 2.0
+}
+
+// How fast the flow grows as `from_level` rises, and as `to_level` falls.
+pub fn Link.slopes(self, from_level: F64, to_level: F64) -> (F64, F64) {
+  water = @descent(from_level, to_level)
+  (
+    @conductance * (water.from_depth + higher(water.slide, 0.0)),
+    @conductance * (water.to_depth - lower(water.slide, 0.0)),
+  )
 }
 
 // Leaves a share of the usual flow.

@@ -61,8 +61,7 @@ fn Equations.slopes(self, levels: [F64]) -> Matrix {
   for cell, edit entry in matrix.diagonal { entry = @aquifer.storage_area(cell) / @days }
   for bore in @bores { matrix.diagonal[bore.cell] += bore.slope(levels[bore.cell]) }
   @aquifer.each_link((from, to, link) => {
-    by_from = link.conductance * link.depth(levels[from])
-    by_to = link.conductance * link.depth(levels[to])
+    (by_from, by_to) = link.slopes(levels[from], levels[to])
     matrix.diagonal[from] += by_from
     matrix.diagonal[to] += by_to
     if @aquifer.is_held[from] or @aquifer.is_held[to] { return }

@@ -146,7 +146,7 @@ test "on any base, lowering a cell's water never lessens what flows into it" (se
   })
 }
 
-// What flows into a cell from its neighbors, written out from the textbook formula.
+// What flows into a cell from its neighbors, written out from README.md's formula.
 fn plain_inflow(ground: Aquifer, levels: [F64], cell: Int) -> F64 {
   columns = ground.grid.columns
   var total = 0.0
@@ -154,9 +154,17 @@ fn plain_inflow(ground: Aquifer, levels: [F64], cell: Int) -> F64 {
     apart = (other % columns - cell % columns).abs() + (other / columns - cell / columns).abs()
     here = ground.cells[cell]
     if apart != 1 or rock.permeability == 0.0 or here.permeability == 0.0 { continue }
-    sill = max(rock.base, here.base)
-    squares = max(levels[other] - sill, 0.0).powi(2) - max(levels[cell] - sill, 0.0).powi(2)
-    total += squares / (1.0 / rock.permeability + 1.0 / here.permeability)
+    (upper, lower, sign) = if levels[other] > levels[cell] {
+      (other, cell, 1.0)
+    } else {
+      (cell, other, -1.0)
+    }
+
+    depth = max(levels[upper] - max(rock.base, here.base), 0.0)
+    fall = levels[upper] - levels[lower]
+    drop = max(ground.cells[upper].base - ground.cells[lower].base, 0.0)
+    permeability = 2.0 / (1.0 / rock.permeability + 1.0 / here.permeability)
+    total += sign * permeability * (depth * fall - max(fall - drop, 0.0).powi(2) / 2.0)
   }
 
   total
