@@ -19,6 +19,8 @@ const relaxation = 0.98
 
 const max_iterations = 2000
 
+const rows_in_band = 4
+
 pub fn Matrix.zero(columns: Size, size: Size) -> Matrix {
   zeros = List.filled(size, 0.0)
   Matrix { columns, diagonal: zeros, west: zeros, east: zeros, south: zeros, north: zeros }
@@ -45,11 +47,25 @@ simd fn add_multiple(edit out: [F64], factor: F64, x: [F64]) {
   for i in 0..out.size { out[i] += factor * x[i] }
 }
 
+// Visits each cell after its western and southern neighbors. Going diagonally through a band of
+// rows lets the processor work on several cells at once, where along a row each waits for the last.
+inline fn Matrix.sweep(self, visit: fn(Int)) {
+  rows = @diagonal.size / @columns
+  for first in 0..rows by rows_in_band {
+    height = min(rows_in_band, rows - first)
+    for front in 0..@columns + height - 1 {
+      for row in max(front + 1 - @columns, 0)..min(front + 1, height) {
+        visit((first + row) * @columns + front - row)
+      }
+    }
+  }
+}
+
 // The reciprocals of the pivots of a modified incomplete LU factoring.
 fn Matrix.inverse_pivots(self) -> List<F64> {
-  var inverses = List<F64>()
-  for i, entry in @diagonal {
-    var pivot = entry
+  var inverses = List.filled(@diagonal.size, 0.0)
+  @sweep(i => {
+    var pivot = @diagonal[i]
     if i >= 1 {
       dropped = @south.get(i - 1 + @columns) else 0.0
       pivot -= @east[i - 1] * (@west[i] + relaxation * dropped) * inverses[i - 1]
@@ -60,8 +76,8 @@ fn Matrix.inverse_pivots(self) -> List<F64> {
       pivot -= @north[below] * (@south[i] + relaxation * @west[below + 1]) * inverses[below]
     }
 
-    inverses.push(1.0 / pivot)
-  }
+    inverses[i] = 1.0 / pivot
+  })
 
   inverses
 }
