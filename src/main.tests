@@ -1280,6 +1280,7 @@ fn site_json(name: Str, at: Str, capacity: Int = 20, intake: Int = 20) -> Text {
 }
 
 const west_pit = "[[150, 150], [350, 150], [350, 350], [150, 350]]"
+const east_pit = "[[650, 150], [850, 150], [850, 350], [650, 350]]"
 
 fn stage_json(name: Str, start: Str, end: Str, floor: Int, outline: Str = west_pit) -> Text {
   "\{\"name\": \"{name}\", \"start\": \"{start}\", \"end\": \"{end}\", \"floor_m\": {floor}, "
@@ -1449,4 +1450,49 @@ test "thin water that runs down a slope wets a stage at its foot" with scenarios
     verdict = result.stdout.cut_text("WET by ").1 else panic("the stage is wet")
     expect verdict.cut(' ').0.to_float() is some(miss) and 5.5 <= miss <= 6.5
   })
+}
+
+// Two cells, with a sealing fault between them.
+fn two_pits(sites: [Text], stages: [Text]) -> Mine {
+  Mine { sites, stages, faults: [fault_json("F", "[[500, 0], [500, 500]]")], columns: 2 }
+}
+
+test "the only pump doesn't wait for its site to close before it moves" with scenarios {
+  expected = """
+    t, 2027-01-01 to 2027-07-30
+    Every stage is dry.
+
+    Stages (levels in m)
+    stage  start       end         floor  target  highest water  on
+    G1     2027-03-02  2027-05-01  92.00   90.00          89.63  2027-03-02  dry
+    G2     2027-06-30  2027-07-30  92.00   90.00          89.63  2027-06-30  dry
+
+    Pumps (1 owned, at most 1 running)
+    site  added for  start       stop        pumped ML  first L/s  last L/s
+    A     G1         2027-01-01  2027-03-02    103.680       20.0      20.0
+    B     G2         2027-05-01  2027-07-30    155.520       20.0      20.0
+
+    Neighbors' wells (m)
+    none
+
+    Water balance (ML)
+    recharge             0.000000
+    in across edges      0.000000
+    out across edges     0.000000
+    pumped            -259.200000
+    storage change    -259.200000
+    mismatch             0.000000
+    tolerance            0.001259
+
+    """
+  closes = each("2027-03-02", "2027-05-04", "2027-06-30", "2027-07-29", "2028-01-01")
+  mine = two_pits(
+    [site_json("A", "[100, 250], \"closes\": \"{closes}\""), site_json("B", "[600, 250]")],
+    [
+      stage_json("G1", "2027-03-02", "2027-05-01", 92),
+      stage_json("G2", "2027-06-30", "2027-07-30", 92, east_pit),
+    ],
+  )
+
+  with_tool(() => { expect mine.run() == CommandResult { stdout: expected } })
 }
