@@ -598,3 +598,52 @@ test "a one-speed pump runs on for a later stage, as far as the licence lets it"
   add_licence(edit project, [(0, each(8000.0, 9500.0, 13_000.0))])
   expect plan(with_one_speed(project)).runs == [Run { site: 0, stage: 0, start: 2, stop: 10 }]
 }
+
+// One pump and some tanks, whose stages are just dried if the pump starts at site 0 and moves once,
+// to site 1. Those two tanks have a stage each, or share one. Returns the tick of the move too.
+fn tanks_for_a_move(edit rng: random.Rng) -> (Project, Int) {
+  var project = tanks(2, 1)
+  for cell in 0..2 { add_site(edit project, cell, spread(edit rng, 30.0, 300.0)) }
+  move = rng.between(1, 12)
+  (first, second) = (rng.between(move, 15), rng.between(16, 19))
+  targets = [
+    100.01 - F64(move) * project.sites[0].bore.capacity / 100.0,
+    100.01 - F64(rng.between(1, second - move)) * project.sites[1].bore.capacity / 100.0,
+  ]
+
+  if rng.chance(0.3) {
+    project.initial_levels[1] += targets[0] - targets[1]
+    add_stage(edit project, [0, 1], targets[0], second, 20)
+  } else {
+    add_stage(edit project, [0], targets[0], first, rng.between(first, 20))
+    add_stage(edit project, [1], targets[1], second, 20)
+  }
+
+  // These may look better than site 1, and yet be open for too short a time.
+  for extra in 2..rng.between(2, 4) {
+    add_site(edit project, 1, spread(edit rng, 30.0, 1000.0))
+    project.sites[extra].opens = rng.below(20)
+    project.sites[extra].closes = rng.between(project.sites[extra].opens + 1, 20)
+  }
+
+  (project, move)
+}
+
+test "if one move dries the stages, no later closing date prevents it" (seed: u32) {
+  var rng = random.new(u64(seed))
+  (drawn, move) = tanks_for_a_move(edit rng)
+  var project = copy drawn
+  for closes in move..=20 {
+    project.sites[0].closes = closes
+    expect not verdicts(project, plan(project)).has(false)
+  }
+}
+
+test "nor does it prevent a move that only helps a stage" {
+  var project = tanks(2, 1)
+  for cell in 0..2 { add_site(edit project, cell, 100.0) }
+  project.sites[0].closes = each(4..21)
+  add_stage(edit project, [0], 96.5, 8, 12)
+  add_stage(edit project, [1], 80.0, 15, 18)
+  expect (watch_stages(project, plan(project).runs, 20)[1].highest_level - 89.0).abs() < 1e-6
+}
