@@ -54,7 +54,11 @@ A stage is judged on each side of a fault that it reaches. Each point inside its
 
 Each face that a fault with a width and a permeability follows passes 1 / (1 + K × width / (permeability × cell size)) of its usual flow, where K is the harmonic mean of the two cells' permeabilities. So the fault holds back water equally on any grid. A `leakage` doesn't: smaller cells make that fault leakier. Either way, a fault that runs diagonally follows a staircase of faces that's up to 41% longer than its line, and can leak that much more.
 
-Stages are planned in order of their starts. For a wet one, a pump is simulated at every free site, and the one that helps most is added, until the stage is dry. If none can be added, pumps are started sooner or moved, as far as earlier stages allow. A run is then canceled if the stages do as well without it, even if the others have to start sooner, and a pump is saved if one can go on from a site that closes. The new pumps then get the latest start that still does the job. If the stage is still wet, each spell in which a pump stands idle is tried at every free site, and the search goes on from the best. This search is greedy, so a better plan may exist, even for a stage that it calls wet. It doesn't move a pump while another is free, so to see whether moves would let you do with fewer, lower `pumps_owned`.
+Stages are planned in order of their starts. For a wet one, a pump is simulated at every free site, and the one that helps most is added, until the stage is dry. If none can be added, pumps are started sooner or moved, as far as earlier stages allow. A run is then canceled if the stages do as well without it, even if the others have to start sooner, and a pump is saved if one can go on from a site that closes. The new pumps then get the latest start that still does the job. If the stage is still wet, each spell in which a pump stands idle is tried at every free site, and the search goes on from the best.
+
+Last, a pump is tried at another site for the first or the last part of its run, so that a move doesn't depend on the day that a site closes. That's done if it dries the stage, and a pump that was waiting for its site to close also leaves sooner if that only helps. Each such move is tried for one step, and the three that gain most are tried in full.
+
+This search is greedy, so a better plan may exist, even for a stage that it calls wet. A later closing date can still make another site or order look best at first, in a way that one more move can't undo. In small random mines, each planned with 12 closing dates, that left a stage wet in about one mine in 800. It doesn't move a pump while another is free, so to see whether moves would let you do with fewer, lower `pumps_owned`.
 
 ### With a licence
 A water year's allowance is its `ml_per_year`, plus what the year before left of its own allowance, up to `carry_over_ml`. A year that the forecast only partly covers gets all of it. Each year has one setting, which multiplies every pump's capacity for that whole year, though never to below its site's `min_l_per_s`. So where one pump is held at its least rate, the others are turned down further. A bore that gives less than that rate still yields only what flows in. The setting is the highest, in tenths of a percent, at which the pumps take no more than the allowance, to the nearest litre. The report's "Licence (ML)" section has a row for each year, with "-" for the setting if no pump runs. All the other figures, and the history, show the pumps as they're turned down.

@@ -1,5 +1,5 @@
 // Chooses the pumps, one stage at a time. Every choice is tried in a full simulation.
-part planner_licence, planner_least_rates
+part planner_moves, planner_licence, planner_least_rates
 
 import parallel
 import ./licence { full }
@@ -106,6 +106,11 @@ fn Job.longest_run(self, site: Int) -> Run {
   needed = if @is_licensed() { @until() } else { last_worked(@project.stages) }
   stop = min(@project.sites[site].closes, needed)
   Run { site, stage: @stage, start: @project.sites[site].opens, stop }
+}
+
+// The spells in which both a pump and a site are free.
+fn Job.free_spells(self, schedule: Schedule) -> List<Run> {
+  ticks_from(0, @project.sites.size).flat_map(site => schedule.free_parts(@longest_run(site)))
 }
 
 // Tries a free pump at each site, as early as it could start.
@@ -322,6 +327,13 @@ fn Job.use_idle_pump(self, schedule: Schedule, current: Trial) -> Trial? {
   @most_helpful(options, current)
 }
 
+fn Job.add_pumps(self, take best: Trial) -> Trial {
+  claim if succeeds { result.schedule.owned == old best.schedule.owned }
+
+  while not best.watches[@stage].is_dry { best = @add_pump(best.schedule, best) else break }
+  best
+}
+
 // Adds, brings forward and moves pumps, until the stage is dry or none of those helps.
 fn Job.search(self, take best: Trial) -> Trial {
   claim if succeeds { result.schedule.owned == old best.schedule.owned }
@@ -336,21 +348,23 @@ fn Job.search(self, take best: Trial) -> Trial {
 fn Job.dry_stage(self, edit schedule: Schedule) {
   claim schedule.owned == old schedule.owned
 
-  var best = @attempt(schedule)
-  if best.watches[@stage].is_dry { return }
+  outset = @attempt(schedule)
+  if outset.watches[@stage].is_dry { return }
   old_starts = schedule.runs.map(run => run.start)
   if @is_licensed() {
-    job = Job { ..self, at_outset: best.watches[..@stage] }
-    found = job.search_within_licence(best)
+    job = Job { ..self, at_outset: outset.watches[..@stage] }
+    found = job.search_within_licence(outset)
     schedule = job.near(found).trimmed(found, old_starts)
   } else {
+    unmoved = @add_pumps(outset)
+    var best = copy unmoved
     loop {
       best = @search(best)
       schedule = @trimmed(best, old_starts)
       if best.watches[@stage].is_dry { break }
 
       // This comes after the trimming, which can leave pumps idle too.
-      best = @use_idle_pump(schedule, best) else break
+      best = @use_idle_pump(schedule, best) else @last_move(best, unmoved) else break
     }
   }
 

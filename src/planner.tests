@@ -629,7 +629,7 @@ fn tanks_for_a_move(edit rng: random.Rng) -> (Project, Int) {
   (project, move)
 }
 
-test "if one move dries the stages, no later closing date prevents it" (seed: u32) {
+fn expect_a_move_for_any_closing_date(seed: u32) {
   var rng = random.new(u64(seed))
   (drawn, move) = tanks_for_a_move(edit rng)
   var project = copy drawn
@@ -639,11 +639,28 @@ test "if one move dries the stages, no later closing date prevents it" (seed: u3
   }
 }
 
-test "nor does it prevent a move that only helps a stage" {
+test "if one move dries the stages, no later closing date prevents it" (seed: u32) {
+  expect_a_move_for_any_closing_date(seed)
+}
+
+test "a move that only helps doesn't take the place of one that dries the stage" {
+  expect_a_move_for_any_closing_date(each(663, 3374))
+}
+
+test "a closing date doesn't prevent a move that only helps a stage" {
   var project = tanks(2, 1)
   for cell in 0..2 { add_site(edit project, cell, 100.0) }
   project.sites[0].closes = each(4..21)
   add_stage(edit project, [0], 96.5, 8, 12)
   add_stage(edit project, [1], 80.0, 15, 18)
   expect (watch_stages(project, plan(project).runs, 20)[1].highest_level - 89.0).abs() < 1e-6
+}
+
+test "a pump goes first to a later stage's site, if that closes too soon to be second" {
+  var project = tanks(2, 1)
+  for cell in 0..2 { add_site(edit project, cell, 100.0) }
+  project.sites[1].closes = each(6..21)
+  add_stage(edit project, [0], 96.5, 12, 14)
+  add_stage(edit project, [1], 94.5, 15, 18)
+  expect verdicts(project, plan(project)) == [true, true]
 }

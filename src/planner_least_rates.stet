@@ -58,8 +58,7 @@ fn Job.ways_to_fit(
 fn Job.shortened_pumps(self, schedule: Schedule, wettest: Int) -> List<Schedule> {
   claim if succeeds { result.all(option => option.owned == schedule.owned) }
 
-  free =
-    ticks_from(0, @project.sites.size).flat_map(site => schedule.free_parts(@longest_run(site)))
+  free = @free_spells(schedule)
   is_too_long = parallel.map(free, run => @overdraws(with_run(schedule, run)))
   spells = ticks_from(0, free.size).filter(i => is_too_long[i]).map(i => free[i])
   promising = @most_promising(schedule, spells)
