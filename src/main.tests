@@ -1496,3 +1496,137 @@ test "the only pump doesn't wait for its site to close before it moves" with sce
 
   with_tool(() => { expect mine.run() == CommandResult { stdout: expected } })
 }
+
+test "a pump runs on for a later stage, where a move to a weak site leaves it wet" with scenarios {
+  expected = """
+    t, 2027-01-01 to 2027-07-30
+    Every stage is dry.
+
+    Stages (levels in m)
+    stage  start       end         floor  target  highest water  on
+    G1     2027-03-02  2027-05-01  92.00   90.00          89.63  2027-03-02  dry
+    G2     2027-06-30  2027-07-30  81.00   79.00          74.08  2027-06-30  dry
+
+    Pumps (1 owned, at most 1 running)
+    site  added for  start       stop        pumped ML  first L/s  last L/s
+    A     G1         2027-01-01  2027-05-31    259.200       20.0      20.0
+
+    Licence (ML)
+    from        to          allowed   pumped    left  setting %
+    2026-10-01  2027-10-01  300.000  259.200  40.800      100.0
+
+    Neighbors' wells (m)
+    none
+
+    Water balance (ML)
+    recharge             0.000000
+    in across edges      0.000000
+    out across edges     0.000000
+    pumped            -259.200000
+    storage change    -259.200000
+    mismatch             0.000000
+    tolerance            0.001259
+
+    """
+  mine = Mine {
+    sites: [site_json("A", "[100, 250]"), site_json("B", "[400, 250]", 3)],
+    stages: [
+      stage_json("G1", "2027-03-02", "2027-05-01", 92),
+      stage_json("G2", "2027-06-30", "2027-07-30", 81),
+    ],
+    licence: `{"ml_per_year": 300, "first_month": 10}`,
+  }
+
+  with_tool(() => { expect mine.run() == CommandResult { stdout: expected } })
+}
+
+test "a licence wets no stage if the plan with no licence fits it" with scenarios {
+  expected = """
+    t, 2027-01-01 to 2027-05-31
+    Every stage is dry.
+
+    Stages (levels in m)
+    stage  start       end          floor  target  highest water  on
+    G1     2027-03-02  2027-05-01  100.00   98.00          97.41  2027-03-02  dry
+    G2     2027-05-01  2027-05-31   94.00   92.00          89.63  2027-05-01  dry
+
+    Pumps (1 owned, at most 1 running)
+    site  added for  start       stop        pumped ML  first L/s  last L/s
+    C     G1         2027-01-01  2027-03-02     25.920        5.0       5.0
+    A     G2         2027-03-02  2027-05-01    103.680       20.0      20.0
+
+    Licence (ML)
+    from        to          allowed   pumped    left  setting %
+    2027-01-01  2028-01-01  190.000  129.600  60.400      100.0
+
+    Neighbors' wells (m)
+    none
+
+    Water balance (ML)
+    recharge             0.000000
+    in across edges      0.000000
+    out across edges     0.000000
+    pumped            -129.600000
+    storage change    -129.600000
+    mismatch             0.000000
+    tolerance            0.001130
+
+    """
+  pits = two_pits(
+    [
+      site_json("A", "[600, 250]"),
+      site_json("B", "[750, 250]", 5),
+      site_json("C", "[400, 250]", 5, 90),
+    ],
+    [
+      stage_json("G1", "2027-03-02", "2027-05-01", 100),
+      stage_json("G2", "2027-05-01", "2027-05-31", 94, east_pit),
+    ],
+  )
+
+  mine = Mine { ..pits, licence: `{"ml_per_year": 190, "first_month": 1}` }
+  with_tool(() => { expect mine.run() == CommandResult { stdout: expected } })
+}
+
+test "least rates wet no stage if the plan without them turns nothing down" with scenarios {
+  expected = """
+    t, 2027-01-01 to 2027-05-01
+    Every stage is dry.
+
+    Stages (levels in m)
+    stage  start       end         floor  target  highest water  on
+    G1     2027-04-01  2027-05-01  99.00   97.00          96.46  2027-05-01  dry
+
+    Pumps (1 owned, at most 1 running)
+    site  added for  start       stop        pumped ML  first L/s  last L/s
+    A     G1         2027-01-31  2027-04-01     51.840       10.0      10.0
+
+    Licence (ML)
+    from        to          allowed  pumped   left  setting %
+    2027-01-01  2028-01-01   60.000  51.840  8.160      100.0
+
+    Neighbors' wells (m)
+    none
+
+    Water balance (ML)
+    recharge           16.427105
+    in across edges     0.000000
+    out across edges    0.000000
+    pumped            -51.840000
+    storage change    -35.412895
+    mismatch            0.000000
+    tolerance           0.001068
+
+    """
+  mine = Mine {
+    sites: [
+      site_json("A", `[100, 250], "min_l_per_s": 10`, 10),
+      site_json("B", `[250, 250], "min_l_per_s": 5`, 5),
+    ],
+    stages: [stage_json("G1", "2027-04-01", "2027-05-01", 99)],
+    licence: `{"ml_per_year": 60, "first_month": 1}`,
+    recharge: 200,
+  }
+
+  with_tool(() => { expect mine.run() == CommandResult { stdout: expected } })
+}
