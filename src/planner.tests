@@ -1,12 +1,15 @@
+import json
 import random
 import ./aquifer { Cell, Fault }
 import ./flow
 import ./forecast { Forecast }
 import ./grid { Face }
+import ./loading
 import ./project { Well }
+import ./project_file { ProjectFile, SiteEntry, StageEntry }
 import ./samples {
-  add_licence, add_random_least_rates, add_random_licence, add_site, add_stage, grid_of, project_on,
-  random_mine, sand, spread, uniform,
+  add_licence, add_random_least_rates, add_random_licence, add_site, add_stage, grid_of,
+  licence_json, project_on, random_mine, sand, spread, uniform,
 }
 
 // A row of sealed cells, over 20 steps. A pump of 100 lowers its own cell by a metre in each step.
@@ -663,4 +666,83 @@ test "a pump goes first to a later stage's site, if that closes too soon to be s
   add_stage(edit project, [0], 96.5, 12, 14)
   add_stage(edit project, [1], 94.5, 15, 18)
   expect verdicts(project, plan(project)) == [true, true]
+}
+
+fn loaded(file: ProjectFile) -> Project { loading.load(file, _ => "") }
+
+// One or two sealed pits, with more sites than pumps, and a licence that may be tight. It's a file,
+// because a water year can add a date to the calendar.
+fn licensed_pits(seed: Int) -> ProjectFile {
+  var rng = random.new(u64(seed))
+  pits = rng.between(1, 2)
+  falls = [rng.between(2, 10), rng.between(4, 20)]
+
+  // A pit falls by a metre for each 10 ML.
+  needed = 10 * if pits == 1 { max(falls[0], falls[1]) } else { falls.sum() }
+  terms =
+    "\"ml_per_year\": {rng.between(needed, 3 * needed / 2)}, \"first_month\": {rng.between(4, 12)}"
+  wall = `"faults": [{"name": "F", "line": [[500, 0], [500, 500]]}], "sites"`
+  var file = project_file.parse(licence_json(terms).replace(`"sites"`, wall))
+  (file.grid.columns, file.step_days, file.pumps_owned) =
+    (2, 30, if rng.chance(0.7) { 1 } else { 2 })
+  file.aquifer.recharge_mm_per_year = json.decode<json.Tree>("{200 * rng.below(2)}")
+  file.sites = List.filled_by(3, i => {
+    capacity = F64(rng.between(3, 25))
+    SiteEntry {
+      ..file.sites[0],
+      name: "S{i}",
+      at: (F64(500 * (i % pits) + 100 + 120 * i), 250.0),
+      capacity_l_per_s: capacity,
+      min_l_per_s: capacity * F64(rng.below(3)) / 2.0,
+    }
+  })
+
+  dates = List.filled_by(10, i => file.start.plus_days(30 * i) else panic("it's in range"))
+  file.stages = List.filled_by(2, i => {
+    (first, east) = (rng.between(2, 4) + 3 * i, F64(500 * (i % pits)))
+    StageEntry {
+      ..file.stages[0],
+      name: "G{i}",
+      start: dates[first],
+      end: dates[first + rng.below(3)],
+      floor_m: F64(102 - falls[i]),
+      outline: [(east + 150.0, 150.0), (east + 350.0, 150.0), (east + 350.0, 350.0)],
+    }
+  })
+
+  file
+}
+
+// The search by stages misses only about one such mine in 300, so these two tests take a stretch of
+// seeds that has each kind of miss.
+test "no stage is wet if the plan with no licence, or with no least rates, would dry them all" {
+  file = licensed_pits(each(1200..1900))
+  project = loaded(file)
+  if excesses(project, plan(project).runs) == [0.0, 0.0] { return }
+  sites = file.sites.map(site => SiteEntry { ..site, min_l_per_s: 0.0 })
+  for easier in [
+    loaded(ProjectFile { ..file, licence: none }),
+    loaded(ProjectFile { ..file, sites }),
+  ] {
+    ticks =
+      easier.dates.map(date => project.dates.find(date) else panic("a licence only adds dates"))
+    runs =
+      plan(easier).runs.map(run => Run { ..run, start: ticks[run.start], stop: ticks[run.stop] })
+    expect excesses(project, runs) != [0.0, 0.0]
+  }
+}
+
+test "a stage isn't left wet if an earlier run could dry it by going on" {
+  project = loaded(licensed_pits(each(1200..1900)))
+  var earlier = Schedule(project.pumps_owned)
+  Job { project, stage: 0 }.dry_stage(edit earlier)
+  for i, run in earlier.runs {
+    can_dry = ticks_from(run.stop, project.dates.size).any(stop => {
+      var longer = copy earlier
+      longer.prolong(i, stop)
+      excesses(project, longer.runs) == [0.0, 0.0]
+    })
+
+    if can_dry { expect excesses(project, plan(project).runs) == [0.0, 0.0] }
+  }
 }
