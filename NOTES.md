@@ -52,7 +52,7 @@
 - A water year's allowance is its `ml_per_year`, plus what the year before left of its own allowance, up to `carry_over_ml`. Each of those, and each year's pumping, is taken to the nearest litre.
 - A water year's setting is the highest, in tenths of a percent, at which the pumps take no more than its allowance. A pump counts as running even at a setting of 0, where its capacity is its least rate.
 - If the least rates would take more than a year's allowance even at a setting of 0, those runs are never planned. Shorter or fewer runs are used, or the stage is left wet. An earlier year isn't turned down to carry water over for them.
-- Earlier runs that can't go on to a later stage's end within the licence go on as far as it lets them, if that dries the stage.
+- Earlier runs that can't go on to a later stage's end within the licence go on part of the way, if that dries the stage. Where their least rates are what stops them, that comes before adding a pump. Otherwise it's tried before the stage is left wet.
 - A year in which only one-speed pumps run has a setting of 100%.
 - With a licence, a pump runs on between two stages that both need it, if the licence lets it, even where a rest would take less water.
 - The forecast's last day is the one before `end`, so a water year that begins on `end` has no row. A forecast that ends on its start has a row for that date's year.

@@ -65,7 +65,7 @@ A water year's allowance is its `ml_per_year`, plus what the year before left of
 
 Every plan is judged with its settings, and a stage is left wet rather than exceed the licence. Stages are planned as above, with these additions:
 - The earlier stages' runs go on for the next stage before a pump is added, unless that costs a stage. A new pump is tried up to the stage's start, as well as to its end.
-- If the stage is still wet, the runs are tried with other stops and other starts, together and one at a time, and a new pump is tried from a later start. That's repeated while it helps.
+- If the stage is still wet, the runs are tried with other stops and other starts, together and one at a time, and a new pump is tried from a later start. That's repeated while it helps. If it doesn't dry the stage, the earlier stages' runs are tried by themselves, going on part of the way.
 - The new pumps get the latest start that does the job with some stop. Then each run, newest first, stops as soon as every stage does as well. A pump that has stopped is free, and so is its site, so a site may have several runs.
 - Runs whose least rates would exceed an allowance, even at a setting of 0, are never planned. A new pump is then tried for as long as the licence allows, around the stage's wettest date or the start of an earlier water year, and the pumps that are already running may be cut short to share the water with it.
 

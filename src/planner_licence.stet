@@ -274,6 +274,24 @@ fn Job.share_again(self, current: Trial) -> Trial {
   @search(added else retimed)
 }
 
+// Runs that would cost a stage by going on to the end may still dry this one by going part of the
+// way. The search can miss that, once it has given their pumps or their water to other sites.
+fn Job.run_on_until_dry(self, outset: Trial) -> Trial? {
+  claim if succeeds and result is some(trial) { trial.schedule.owned == outset.schedule.owned }
+
+  live = live_runs(outset.schedule)
+  var groups = live.map(i => List.filled(1, i))
+  if live.size > 1 { groups.push(live) }
+  for group in reverse groups {
+    at_best = @attempt_unlimited(@prolonged(copy outset.schedule, group))
+    if not at_best.watches[@stage].is_dry { continue }
+    longer = @attempt(@tuned(outset.schedule, group, :stop, outset))
+    if longer.watches[@stage].is_dry and @is_allowed(longer, outset) { return longer }
+  }
+
+  none
+}
+
 fn Job.search_within_licence(self, outset: Trial) -> Trial {
   claim if succeeds { result.schedule.owned == outset.schedule.owned }
 
@@ -288,7 +306,8 @@ fn Job.search_within_licence(self, outset: Trial) -> Trial {
     if is_rationed and after.excess > (1.0 - least_progress) * before.excess { break }
   }
 
-  best
+  if best.watches[@stage].is_dry { return best }
+  @near(outset).run_on_until_dry(outset) else best
 }
 
 // Returns the schedule if the stages do as well as in `goal`. Otherwise, with a licence, it looks
