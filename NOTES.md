@@ -19,6 +19,7 @@
 13. No setting turns a running pump down below its site's least rate.
 14. No accepted project has two sites open together less than a fifth of a cell apart.
 15. No water flows uphill, or out of a cell that has none.
+16. If the plan for the same project with no licence, or with no least rates, dries every stage when it's run under both, then no stage is left wet.
 
 ## Other rules
 - In a cell that a fault passes through, ground counts only if the ground a thousandth of a cell around it counts in the same cell. So a wall that's rounded to just beyond a fault takes nothing from there. If that leaves a stage no cell, it goes by the ground just inside its walls.

@@ -69,6 +69,8 @@ Every plan is judged with its settings, and a stage is left wet rather than exce
 - The new pumps get the latest start that does the job with some stop. Then each run, newest first, stops as soon as every stage does as well. A pump that has stopped is free, and so is its site, so a site may have several runs.
 - Runs whose least rates would exceed an allowance, even at a setting of 0, are never planned. A new pump is then tried for as long as the licence allows, around the stage's wettest date or the start of an earlier water year, and the pumps that are already running may be cut short to share the water with it.
 
+If a stage is wet after all that, the same project is planned with no licence, and then with no least rates. The first of those plans that dries every stage, when it's run under both, is used. Its runs are then stopped as early as any others.
+
 This search is greedy too, and has these limits:
 - One setting for a whole year may miss a plan that varies the rates, between pumps or within the year.
 - It changes one run, or one group, at a time. So it can miss a plan that needs two stages' runs changed at once. In random pairs of sealed pits that shared a tight licence, that left a stage wet in about one in a hundred.

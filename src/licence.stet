@@ -10,7 +10,12 @@ pub data WaterYear {
 }
 
 // The years are in order, and each step of the forecast is in just one of them.
-pub data Licence { first_month: time.Month, years: List<WaterYear>, carry_over: F64 }
+pub data Licence {
+  first_month: time.Month,
+  years: List<WaterYear>,
+  carry_over: F64,
+  added_dates: List<time.Date> = [],  // These are in the calendar only because a year begins.
+}
 
 // A setting of the pumps, in tenths of a percent of their capacity.
 pub type Throttle = Int where 0 <= it <= 1000

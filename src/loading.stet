@@ -146,7 +146,7 @@ pub fn load<E>(file: ProjectFile, read_file: fn(Str) -> Text fails E) -> Project
       cell: standing_cell(aquifer, file.faults, well.at, "well {well.name}"),
     }),
     pumps_owned: file.pumps_owned,
-    licence: file.licence.map(terms => licence_of(terms, dates)),
+    licence: file.licence.map(terms => licence_of(terms, file, dates)),
     aquifer,
     initial_levels,
     dates,
@@ -387,7 +387,7 @@ fn makes_way(site: SiteEntry, next: SiteEntry) -> Bool {
   site.closes is some(closes) and next.opens is some(opens) and closes <= opens
 }
 
-fn licence_of(entry: LicenceEntry, dates: [Date]) -> Licence {
+fn licence_of(entry: LicenceEntry, file: ProjectFile, dates: [Date]) -> Licence {
   grants = grants_of(entry.ml_per_year)
   var years = List<WaterYear>()
 
@@ -404,7 +404,13 @@ fn licence_of(entry: LicenceEntry, dates: [Date]) -> Licence {
     }
   }
 
-  Licence { first_month: entry.first_month, years, carry_over: litres_in(entry.carry_over_ml) }
+  other_dates = Set.of(calendar(ProjectFile { ..file, licence: none }))
+  Licence {
+    first_month: entry.first_month,
+    years,
+    carry_over: litres_in(entry.carry_over_ml),
+    added_dates: dates.filter(date => not other_dates.has(date)),
+  }
 }
 
 fn grants_of(ml_per_year: json.Tree) -> List<F64> {

@@ -780,3 +780,10 @@ test "an end beside the border is accepted if it closes a ring, and not if it on
   message = refusal("Tank", "Tank", basin_json([("F1", line)], "[150, 250]", []))
   expect message.starts_with(if is_ring { "accepted" } else { "fault F1 ends at (400, 4" })
 }
+
+test "a project without its licence is the one that's loaded with none" {
+  text = licensed("\"ml_per_year\": 80, \"first_month\": {each(1..5)}")
+  (stripped, plain) = (load_text(text).without_licence(), load_text(project_json))
+  expect stripped.licence is none and stripped.dates == plain.dates
+  expect stripped.stages == plain.stages and stripped.sites == plain.sites
+}

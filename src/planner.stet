@@ -1,5 +1,5 @@
 // Chooses the pumps, one stage at a time. Every choice is tried in a full simulation.
-part planner_moves, planner_licence, planner_least_rates
+part planner_moves, planner_licence, planner_least_rates, planner_borrowing
 
 import parallel
 import ./licence { full }
@@ -371,10 +371,16 @@ fn Job.dry_stage(self, edit schedule: Schedule) {
   schedule.drop_empty_runs()
 }
 
-pub fn plan(project: Project) -> Schedule {
+fn plan_by_stages(project: Project) -> Schedule {
   claim if succeeds { result.owned == project.pumps_owned }
 
   var schedule = Schedule(project.pumps_owned)
   for stage in 0..project.stages.size { Job { project, stage }.dry_stage(edit schedule) }
   schedule
+}
+
+pub fn plan(project: Project) -> Schedule {
+  claim if succeeds { result.owned == project.pumps_owned }
+
+  if project.licence is none { plan_by_stages(project) } else { licensed_plan(project) }
 }

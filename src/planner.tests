@@ -443,8 +443,7 @@ test "with least rates, a plan keeps to the licence and turns no pump down too f
   }
 }
 
-test "with a licence, no run could be dropped or stop a step sooner" (seed: u32) {
-  project = licensed_mine(seed, each(false, true))
+fn expect_no_run_to_be_too_long(project: Project) {
   runs = plan(project).runs
   planned = excesses(project, runs)
   for i, run in runs {
@@ -455,6 +454,10 @@ test "with a licence, no run could be dropped or stop a step sooner" (seed: u32)
       expect any stage, excess in excesses(project, shorter) { excess > planned[stage] }
     }
   }
+}
+
+test "with a licence, no run could be dropped or stop a step sooner" (seed: u32) {
+  expect_no_run_to_be_too_long(licensed_mine(seed, each(false, true)))
 }
 
 test "with a licence, planning a stage never costs an earlier one, and leaves a dry one alone" (
@@ -745,4 +748,10 @@ test "a stage isn't left wet if an earlier run could dry it by going on" {
 
     if can_dry { expect excesses(project, plan(project).runs) == [0.0, 0.0] }
   }
+}
+
+test "a borrowed plan's runs stop as soon as they can too" {
+  expect_no_run_to_be_too_long(
+    loaded(licensed_pits(each(1332, 2662, 2670, 2847, 7836, 9587, 10034)))
+  )
 }

@@ -4,7 +4,7 @@ part of planner
 
 // Only least rates can overdraw a year, so other projects are spared the simulation.
 fn Job.overdraws(self, schedule: Schedule) -> Bool {
-  @project.sites.any(site => site.bore.least_rate > 0.0) and @attempt(schedule).is_overdrawn()
+  @project.has_least_rates() and @attempt(schedule).is_overdrawn()
 }
 
 // Leaves these runs just what they have from `start` up to `stop`.

@@ -41,3 +41,41 @@ pub fn Project.setting_at(self, settings: [Throttle], tick: Int) -> Throttle {
     terms.years.find_where(each_year => each_year.first <= tick < each_year.stop) else return full
   settings.get(year) else full
 }
+
+// The date has to be in the calendar.
+pub fn Project.tick_on(self, date: Date) -> Int {
+  @dates.find(date) else panic("the date is in the calendar")
+}
+
+// The project as it would be loaded with no licence, and so with no steps split for one.
+pub fn Project.without_licence(self) -> Project {
+  terms = @licence else return self
+  var plain = Project { ..self, licence: none }
+  plain.dates.retain(date => not terms.added_dates.has(date))
+  plain.stages = @stages.map(stage => {
+    Stage {
+      ..stage,
+      first: plain.tick_on(@dates[stage.first]),
+      last: plain.tick_on(@dates[stage.last]),
+    }
+  })
+
+  plain.sites = @sites.map(site => {
+    Site {
+      ..site,
+      opens: plain.tick_on(@dates[site.opens]),
+      closes: plain.tick_on(@dates[site.closes]),
+    }
+  })
+
+  plain
+}
+
+pub fn Project.has_least_rates(self) -> Bool { @sites.any(site => site.bore.least_rate > 0.0) }
+
+pub fn Project.without_least_rates(self) -> Project {
+  Project {
+    ..self,
+    sites: @sites.map(site => Site { ..site, bore: Bore { ..site.bore, least_rate: 0.0 } }),
+  }
+}
