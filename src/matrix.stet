@@ -47,15 +47,28 @@ simd fn add_multiple(edit out: [F64], factor: F64, x: [F64]) {
   for i in 0..out.size { out[i] += factor * x[i] }
 }
 
-// Visits each cell after its western and southern neighbors. Going diagonally through a band of
-// rows lets the processor work on several cells at once, where along a row each waits for the last.
-inline fn Matrix.sweep(self, visit: fn(Int)) {
-  rows = @diagonal.size / @columns
-  for first in 0..rows by rows_in_band {
-    height = min(rows_in_band, rows - first)
-    for front in 0..@columns + height - 1 {
-      for row in max(front + 1 - @columns, 0)..min(front + 1, height) {
-        visit((first + row) * @columns + front - row)
+// Works out each cell's value from its old one and those of its western and southern neighbors, or
+// going backward, its eastern and northern ones. Beyond the grid they're 0. Along a row each cell
+// has to wait for the last, so this takes a band of rows together, for the processor to work on
+// several at once.
+inline fn Matrix.sweep(
+  self,
+  edit out: [F64],
+  is_backward: Bool,
+  value: fn(Int, F64, F64, F64) -> F64,
+) {
+  (size, columns) = (out.size, @columns)
+  (origin, way) = if is_backward { (size - 1, -1) } else { (0, 1) }
+  for first in 0..size by rows_in_band * columns {
+    var beside = [0.0; rows_in_band]
+    for at in first..first + columns {
+      var last = if first > 0 { out[origin + way * (at - columns)] } else { 0.0 }
+      for row in 0..rows_in_band {
+        if at + row * columns < size {
+          cell = origin + way * (at + row * columns)
+          last = value(cell, out[cell], beside[row], last)
+          (beside[row], out[cell]) = (last, last)
+        }
       }
     }
   }
@@ -64,19 +77,19 @@ inline fn Matrix.sweep(self, visit: fn(Int)) {
 // The reciprocals of the pivots of a modified incomplete LU factoring.
 fn Matrix.inverse_pivots(self) -> List<F64> {
   var inverses = List.filled(@diagonal.size, 0.0)
-  @sweep(i => {
+  @sweep(edit inverses, is_backward: false, (i, _, west, south) => {
     var pivot = @diagonal[i]
     if i >= 1 {
       dropped = @south.get(i - 1 + @columns) else 0.0
-      pivot -= @east[i - 1] * (@west[i] + relaxation * dropped) * inverses[i - 1]
+      pivot -= @east[i - 1] * (@west[i] + relaxation * dropped) * west
     }
 
     if i >= @columns {
       below = i - @columns
-      pivot -= @north[below] * (@south[i] + relaxation * @west[below + 1]) * inverses[below]
+      pivot -= @north[below] * (@south[i] + relaxation * @west[below + 1]) * south
     }
 
-    inverses[i] = 1.0 / pivot
+    1.0 / pivot
   })
 
   inverses
@@ -84,19 +97,19 @@ fn Matrix.inverse_pivots(self) -> List<F64> {
 
 // Solves the factored equations, which is a cheap approximation to solving the real ones.
 fn Matrix.precondition(self, inverses: [F64], right: [F64], edit out: [F64]) {
-  (size, columns) = (right.size, @columns)
-  var last = 0.0
-  for i in 0..size {
-    from_south = if i >= columns { @south[i] * out[i - columns] } else { 0.0 }
-    last = (right[i] + from_south) * inverses[i] + @west[i] * inverses[i] * last
-    out[i] = last
-  }
+  require inverses.size == out.size, right.size == out.size
+  require @west.size == out.size,
+    @east.size == out.size,
+    @south.size == out.size,
+    @north.size == out.size
 
-  for i in reverse 0..size {
-    from_north = if i < size - columns { @north[i] * out[i + columns] } else { 0.0 }
-    last = out[i] + from_north * inverses[i] + @east[i] * inverses[i] * last
-    out[i] = last
-  }
+  @sweep(edit out, is_backward: false, (i, _, west, south) => {
+    (right[i] + @south[i] * south) * inverses[i] + @west[i] * inverses[i] * west
+  })
+
+  @sweep(edit out, is_backward: true, (i, own, east, north) => {
+    own + @north[i] * north * inverses[i] + @east[i] * inverses[i] * east
+  })
 }
 
 pub fn total_size(values: [F64]) -> F64 { math.sum_of(values, value => value.abs()) }
