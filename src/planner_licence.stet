@@ -179,7 +179,13 @@ fn Job.tuned(self, schedule: Schedule, indexes: [Int], change: Change, current: 
   var low = earliest, high = latest
   loop {
     stride = (high + 1 - low).ceil_div(max_probes)
-    ticks = List.filled_by((high - low) / stride + 1, i => high - i * stride)
+    var ticks = List.filled_by((high - low) / stride + 1, i => high - i * stride)
+
+    // Many ticks give the same runs, where there's no room to go that far.
+    ticks.dedup_by(
+      tick => @changed(copy schedule, indexes, change, tick).runs
+        .filter(run => run.start < run.stop)
+    )
     scores = parallel.map(ticks, tick => {
       @score(@near(current).attempt(@changed(schedule, indexes, change, tick)), current)
     })
