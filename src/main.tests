@@ -1630,3 +1630,24 @@ test "least rates wet no stage if the plan without them turns nothing down" with
 
   with_tool(() => { expect mine.run() == CommandResult { stdout: expected } })
 }
+
+test "a later closing date doesn't prevent a move when the pump is turned down" with scenarios {
+  closes = each("2027-04-01", "2027-05-31", "2028-01-01")
+  mine = Mine {
+    sites: [
+      site_json("A", `[50, 250], "opens": "2027-01-31"`, 30),
+      site_json("B", "[660, 250], \"closes\": \"{closes}\""),
+    ],
+    stages: [
+      stage_json("G1", "2027-04-01", "2027-04-01", 90, east_pit),
+      stage_json("G2", "2027-05-31", "2027-05-31", 92),
+      stage_json("G3", "2027-09-28", "2027-11-27", 93, "[[150, 150], [850, 150], [850, 350]]"),
+    ],
+    faults: [fault_json("F", `[[500, 0], [500, 500]], "leakage": 0.05`)],
+    licence: `{"ml_per_year": 300}`,
+    columns: 2,
+    recharge: 200,
+  }
+
+  with_tool(() => { expect mine.run().exit_code == 0 })
+}

@@ -313,7 +313,7 @@ fn Job.search_within_licence(self, outset: Trial) -> Trial {
   }
 
   if best.watches[@stage].is_dry { return best }
-  @near(outset).run_on_until_dry(outset) else best
+  @near(outset).run_on_until_dry(outset) else @near(best).last_move(best, outset) else best
 }
 
 // Returns the schedule if the stages do as well as in `goal`. Otherwise, with a licence, it looks
