@@ -755,3 +755,22 @@ test "a borrowed plan's runs stop as soon as they can too" {
     loaded(licensed_pits(each(1332, 2662, 2670, 2847, 7836, 9587, 10034)))
   )
 }
+
+test "a pump that goes first to a closing site doesn't wait for its own to open" {
+  var project = tanks(2, 1)
+  for cell in 0..2 { add_site(edit project, cell, 100.0) }
+  (project.sites[0].opens, project.sites[1].closes) = (2, each(8..21))
+  add_stage(edit project, [0], 96.5, 12, 14)
+  add_stage(edit project, [1], 92.5, 15, 18)
+  expect verdicts(project, plan(project)) == [true, true]
+}
+
+test "a move isn't lost because a site that closes later would take too much of the licence" {
+  var project = tanks(2, 1)
+  for cell in 0..2 { add_site(edit project, cell, 518.4) }
+  project.sites[0].closes = each(5..9)
+  add_stage(edit project, [1], 91.0, 3, 3)
+  add_stage(edit project, [0], 86.0, 5, 7)
+  add_licence(edit project, [(0, 25_000.0)])
+  expect excesses(project, plan(project).runs) == [0.0, 0.0]
+}

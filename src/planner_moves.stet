@@ -20,7 +20,7 @@ fn Move.made(self, take schedule: Schedule, wettest: Int, steps: Int) -> Schedul
 
   (first, last) = @window(schedule, wettest)
   away = if @goes_first {
-    Run { ..@spell, start: first, stop: first + steps }
+    Run { ..@spell, stop: first + steps }
   } else {
     Run { ..@spell, start: last - steps }
   }
@@ -59,7 +59,15 @@ fn Job.is_worth_making(self, move: Move, current: Trial, new: Watch) -> Bool {
 fn Job.possible_moves(self, schedule: Schedule, current: Trial) -> List<Move> {
   wettest = current.watches[@stage].highest_tick
   with_spare = schedule.with_fleet(schedule.owned + 1)
-  spells = @free_spells(with_spare).filter(spell => spell.start < wettest)
+  var spells = @free_spells(with_spare).filter(spell => spell.start < wettest)
+
+  // Water that's pumped after the wettest tick may be better spent before it.
+  if @is_licensed() {
+    spells.append(spells
+      .filter(spell => spell.stop > wettest)
+      .map(spell => Run { ..spell, stop: wettest }))
+  }
+
   at_best =
     parallel.map(spells, spell => @attempt_unlimited(with_run(with_spare, spell)).watches[@stage])
   var moves = List<Move>()
