@@ -41,7 +41,7 @@
 - A level never falls below the aquifer's base.
 - "Most helpful" means that it leaves the least water above the target, added up over the stage's cells and dates. Among pumps that dry the stage, it's the one that leaves the water lowest.
 - Each choice adds one run, and a pump is moved only when none is free. So a smaller fleet, or one pump at two sites in turn, sometimes does better than the plan.
-- For a stage that would be left wet, a pump may move on any step date, and come back. That goes for a site with no closing date too, as the latest of all. Such a move has to dry the stage, unless the pump was waiting for its site to close.
+- For a stage that would be left wet, a pump may move on any step date, and come back. That goes for a site with no closing date too, as the latest of all. Such a move has to dry the stage, unless the pump was going to that site anyway when its own closed.
 - A stage that can't be dried keeps the pumps that help it, even if they could have dried a later one. The calendar is never moved.
 - A pump or a move that cuts that total by less than 0.1% isn't made. A change of that size doesn't count as a cost to a stage that's wet anyway.
 - Every run in a plan helps: without it, some stage would be wet, or wetter.

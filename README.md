@@ -56,7 +56,7 @@ Each face that a fault with a width and a permeability follows passes 1 / (1 + K
 
 Stages are planned in order of their starts. For a wet one, a pump is simulated at every free site, and the one that helps most is added, until the stage is dry. If none can be added, pumps are started sooner or moved, as far as earlier stages allow. A run is then canceled if the stages do as well without it, even if the others have to start sooner, and a pump is saved if one can go on from a site that closes. The new pumps then get the latest start that still does the job. If the stage is still wet, each spell in which a pump stands idle is tried at every free site, and the search goes on from the best.
 
-Last, a pump is tried at another site for the first or the last part of its run, so that a move doesn't depend on the day that a site closes. That's done if it dries the stage, and a pump that was waiting for its site to close also leaves sooner if that only helps. Each such move is tried for one step, and the three that gain most are tried in full.
+Last, a pump is tried at another site for the first or the last part of its run, so that a move doesn't depend on the day that a site closes. That's done if it dries the stage. A pump that was going on to a site when its own closed also goes there sooner if that only helps. Each such move is tried for one step, and the three that gain most are tried in full.
 
 This search is greedy, so a better plan may exist, even for a stage that it calls wet. A later closing date can still make another site or order look best at first, in a way that one more move can't undo. In small random mines, each planned with 12 closing dates, that left a stage wet in about one mine in 800. It doesn't move a pump while another is free, so to see whether moves would let you do with fewer, lower `pumps_owned`.
 

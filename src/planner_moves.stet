@@ -48,11 +48,14 @@ fn Job.is_closed_down(self, run: Run) -> Bool {
   run.stop == @project.sites[run.site].closes and run.stop < last_worked(@project.stages)
 }
 
-// A move has to dry the stage, since those that only help a little are endless. But a pump needn't
-// wait for its site to close, if leaving sooner helps.
+// A move has to dry the stage, since those that only help are too many to try. But a pump that goes
+// on to a site when its own closes also goes there sooner if that helps.
 fn Job.is_worth_making(self, move: Move, current: Trial, new: Watch) -> Bool {
-  leaves_sooner = @is_closed_down(current.schedule.runs[move.donor]) and not move.goes_first
-  new.is_dry or (leaves_sooner and is_better(new, current.watches[@stage]))
+  (runs, run) = (current.schedule.runs, current.schedule.runs[move.donor])
+  goes_sooner = @is_closed_down(run)
+    and not move.goes_first
+    and waiting_for(current.schedule, run).any(next => runs[next].site == move.spell.site)
+  new.is_dry or (goes_sooner and is_better(new, current.watches[@stage]))
 }
 
 // Leaves out the moves that wouldn't be worth making even with a spare pump for the whole spell.
