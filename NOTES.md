@@ -1,7 +1,8 @@
 # Notes
 
 ## Open questions about the spec
-- Should a pump be stopped when its bore gives less than its least rate? For now it runs on and takes what flows in, as any pump does, since the least rate only limits the setting and no pump may draw from below its intake. So the report can show a rate under `min_l_per_s`, with or without a licence.
+- A later closing date must never prevent a move. Must it also never leave a stage wet that an earlier one dries? For now that can still happen where a plan needs more than one change, as README.md says. Ruling it out would mean planning again for every earlier date, far beyond twice the time.
+- Rule 16 can need a whole second plan, with no least rates, and nothing bounds that by the first plan's time. If the rule and the limit of twice as long ever clash, which gives way? For now the rule holds.
 
 ## Rules that must always hold
 1. A stage is called dry only when every one of its cells clears the margin.
@@ -27,7 +28,7 @@
 - An outline may cross itself, and covers all that it goes around, once or more. An inner ring that's drawn the other way around is a hole.
 - Ground that's narrower than a thousandth of a millimetre has no area. So a stretch where an outline runs out and back takes no cell, and a stage that's only a line is refused.
 - A date means the start of that day. A stage must be dry from its start to its end, and is checked on those dates and each step date between them.
-- Any `step_days` is accepted, though a long step understates how fast water comes back after a site closes.
+- Any `step_days` is accepted, though a long step understates how fast water comes back whenever a pump stops.
 - A fault follows the nearest cell faces. One that runs through a cell's center passes to its east, or to its north if it runs due east and west. Where faults share a face, the one that passes the smaller share counts.
 - A fault's end that's on the grid's border isn't loose. One closes a ring if it touches its own line anywhere, with some ground inside the loop there, so a line that only turns back along itself doesn't. Faults that meet off the grid are joined. Being joined doesn't excuse a loose end whose corner is on the border.
 - In placing a site, a well or a fault's end, lengths within a ten-thousandth of a millimetre count as equal, so that rounding can't decide a touch or a tie.
@@ -54,8 +55,10 @@
 - A water year's setting is the highest, in tenths of a percent, at which the pumps take no more than its allowance. A pump counts as running even at a setting of 0, where its capacity is its least rate.
 - If the least rates would take more than a year's allowance even at a setting of 0, those runs are never planned. Shorter or fewer runs are used, or the stage is left wet. An earlier year isn't turned down to carry water over for them.
 - Earlier runs that can't go on to a later stage's end within the licence go on part of the way, if that dries the stage. Where their least rates are what stops them, that comes before adding a pump. Otherwise it's tried before the stage is left wet.
+- A pump runs on when its bore gives less than its least rate, and takes what flows in. So the report can show a rate under `min_l_per_s`, with no warning.
 - A year in which only one-speed pumps run has a setting of 100%.
 - With a licence, a pump runs on between two stages that both need it, if the licence lets it, even where a rest would take less water.
+- A plan that's taken from the project with no licence, or no least rates, keeps its starts and the stages that its runs were added for, unless a run or a pump can be saved. It's only taken if it dries every stage.
 - The forecast's last day is the one before `end`, so a water year that begins on `end` has no row. A forecast that ends on its start has a row for that date's year.
 - A pump that would stop and start again at once, at the same site, has one run, which is shown as added for the earlier stage.
 - A `licence` of null is no licence. Entries of `ml_per_year` beyond the forecast are checked, and not used.

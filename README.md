@@ -58,14 +58,14 @@ Stages are planned in order of their starts. For a wet one, a pump is simulated 
 
 Last, a pump is tried at another site for the first or the last part of its run, so that a move doesn't depend on the day that a site closes. That's done if it dries the stage. A pump that was going on to a site when its own closed also goes there sooner if that only helps. Each such move is tried for one step, and the three that gain most are tried in full.
 
-This search is greedy, so a better plan may exist, even for a stage that it calls wet. A later closing date can still make another site or order look best at first, in a way that one more move can't undo. In small random mines, each planned with 12 closing dates, that left a stage wet in about one mine in 800. It doesn't move a pump while another is free, so to see whether moves would let you do with fewer, lower `pumps_owned`.
+This search is greedy, so a better plan may exist, even for a stage that it calls wet. A later closing date can still make another site or order look best at first, in a way that these moves don't undo. In small random mines, each planned with 12 closing dates, that left a stage wet in about one mine in 800, or one in 300 with a tight licence. It doesn't move a pump while another is free, so to see whether moves would let you do with fewer, lower `pumps_owned`.
 
 ### With a licence
 A water year's allowance is its `ml_per_year`, plus what the year before left of its own allowance, up to `carry_over_ml`. A year that the forecast only partly covers gets all of it. Each year has one setting, which multiplies every pump's capacity for that whole year, though never to below its site's `min_l_per_s`. So where one pump is held at its least rate, the others are turned down further. A bore that gives less than that rate still yields only what flows in. The setting is the highest, in tenths of a percent, at which the pumps take no more than the allowance, to the nearest litre. The report's "Licence (ML)" section has a row for each year, with "-" for the setting if no pump runs. All the other figures, and the history, show the pumps as they're turned down.
 
 Every plan is judged with its settings, and a stage is left wet rather than exceed the licence. Stages are planned as above, with these additions:
 - The earlier stages' runs go on for the next stage before a pump is added, unless that costs a stage. A new pump is tried up to the stage's start, as well as to its end.
-- If the stage is still wet, the runs are tried with other stops and other starts, together and one at a time, and a new pump is tried from a later start. That's repeated while it helps. If it doesn't dry the stage, the earlier stages' runs are tried by themselves, going on part of the way.
+- If the stage is still wet, the runs are tried with other stops and other starts, together and one at a time, and a new pump is tried from a later start. That's repeated while it helps. If it doesn't dry the stage, the earlier stages' runs are tried by themselves, going on part of the way, and then a last move is tried.
 - The new pumps get the latest start that does the job with some stop. Then each run, newest first, stops as soon as every stage does as well. A pump that has stopped is free, and so is its site, so a site may have several runs.
 - Runs whose least rates would exceed an allowance, even at a setting of 0, are never planned. A new pump is then tried for as long as the licence allows, around the stage's wettest date or the start of an earlier water year, and the pumps that are already running may be cut short to share the water with it.
 
@@ -74,15 +74,15 @@ If a stage is wet after all that, the same project is planned with no licence, a
 This search is greedy too, and has these limits:
 - One setting for a whole year may miss a plan that varies the rates, between pumps or within the year.
 - It changes one run, or one group, at a time. So it can miss a plan that needs two stages' runs changed at once. In random pairs of sealed pits that shared a tight licence, that left a stage wet in about one in a hundred.
-- A range of more than 12 dates is sampled, and then searched more closely around the best. A later start or a much earlier stop may be missed, though no run in the plan could be dropped or stop a step sooner.
+- A range of more than 12 dates is sampled, and then searched more closely around the best. A much earlier stop may be missed that way, and a later start may be missed even among few dates, though no run in the plan could be dropped or stop a step sooner.
 - A late pump is tried only in the three free spells that would help most with no licence, up to the stage's start and up to its end.
 - A pump that's held at its least rate can only save water a whole step at a time, so a shorter `step_days` fits the allowance more closely. Other runs are cut short for a new pump only in the three spells that would help most with no licence. In random pairs of pits with one-speed pumps, about one in fourteen that could have been dried was left wet.
 - Once the pumps are turned down, or least rates cut their runs short, a wet stage's search ends with the first round that cuts its water above the target by less than 5%.
 
 ### Grids, steps and speed
-Keep the grid's edges far from the pit and the farms, since a held edge understates the fall near it and a closed one overstates it. Keep `step_days` short if a site closes, since long steps understate how fast the water comes back.
+Keep the grid's edges far from the pit and the farms, since a held edge understates the fall near it and a closed one overstates it. Long steps understate recovery whenever a pump stops, whether its site closes, it's moved or a licence stops it early. So keep `step_days` short.
 
-On four cores, the example's 1,920 cells take under two seconds, 12,000 take about 15 seconds, and 40,000 take two to four minutes. A million cells, with one site and four steps, take about a minute and 210 MB. A licence makes planning slower, and more so for each stage that it leaves wet. The example takes about 13 seconds with 2,300 ML a year, a minute with 2,000 ML, and three and a half minutes with 1,500 ML. Least rates slow it further: if every pump has one speed, it takes about 35 seconds with 2,200 ML and four minutes with 2,000 ML, where the plan has many short runs.
+On four cores, the example's 1,920 cells take under two seconds, 12,000 take about 15 seconds, and 40,000 take two to four minutes. A million cells, with one site and four steps, take about a minute and 220 MB. A licence makes planning slower, and more so for each stage that it leaves wet. The example takes about 13 seconds with 2,300 ML a year, a minute with 2,000 ML, and three and a half minutes with 1,500 ML. Least rates slow it further: if every pump has one speed, it takes about 35 seconds with 2,200 ML and four minutes with 2,000 ML, where the plan has many short runs. A wet project with least rates is also planned without them, which can take as long again.
 
 ## What's checked
 **Proved,** for any run that finishes. These rules are about the levels and rates that the model works out. That it works them out rightly, and that they're printed rightly, are only tested, so a stage that's called dry is dry in the model.
@@ -107,8 +107,10 @@ What goes into those two checks is only tested: adding up the pumps' rates, the 
 - The levels, against Theis's and Dupuit's solutions, Darcy's law on random slopes, and cell by cell in random rough ground, and that cells ringed by a sealing fault keep their own water.
 - What a leaky fault passes, against the resistances of the rock and the fault in series.
 - The cell that a site or a well stands in, and the calendar, against exact models.
+- Which loose ends are refused, against an exact model, and that water gets around accepted faults that run due north and leave an opening.
 - A stage's cells: that among random faults no part that's a fiftieth of a cell across is missed, against an exact model, and that none is taken from beyond a straight fault that the stage doesn't cross.
-- The choice of pumps and dates. In random mines, planning a stage never wets an earlier one, no idle pump could help the stage that was just planned, every run helps, and in a plan with no moves no pump could be saved by starting the others sooner. In a single sealed cell with no licence, the plan has the fewest pumps that could dry it.
+- The choice of pumps and dates. In random mines, planning a stage never wets an earlier one, no idle pump could help the stage that was just planned, every run helps, and in a plan with no moves no pump could be saved by starting the others sooner. In a single sealed cell with no licence, the plan has the fewest pumps that could dry it. In random pairs of sealed cells that one move could dry, no later closing date leaves a stage wet.
 - That a year's setting is the highest that keeps to its allowance, and that the planner only keeps runs that have such a setting.
 - The choice of dates within a licence, with least rates and without. In random mines, planning a stage never costs an earlier one, no run could be dropped or stop a step sooner, and no stage is left wet that stopping one run sooner would dry. In 400 single cells with one site and one stage, a stage that one run could dry is dried, and a lone run has the latest start of all and then the earliest stop. [REVIEWS.md](REVIEWS.md) has other small projects in which those two fail.
+- That no stage is left wet if the plan with no licence, or with no least rates, would dry them all, or if an earlier run could dry it by going on. Both are tried in 700 small mines.
 - Reading the files, and the figures in the report and the history.
