@@ -1,9 +1,5 @@
 # Notes
 
-## Open questions about the spec
-- A later closing date must never prevent a move. Must it also never leave a stage wet that an earlier one dries? For now that can still happen where a plan needs more than one change, as README.md says. Ruling it out would mean planning again for every earlier date, far beyond twice the time.
-- Rule 16 can need a whole second plan, with no least rates, and nothing bounds that by the first plan's time. If the rule and the limit of twice as long ever clash, which gives way? For now the rule holds.
-
 ## Rules that must always hold
 1. A stage is called dry only when every one of its cells clears the margin.
 2. No pump draws from below its intake.
@@ -20,7 +16,7 @@
 13. No setting turns a running pump down below its site's least rate.
 14. No accepted project has two sites open together less than a fifth of a cell apart.
 15. No water flows uphill, or out of a cell that has none.
-16. If the plan for the same project with no licence, or with no least rates, dries every stage when it's run under both, then no stage is left wet.
+16. If the plan for the same project with no licence, or with no least rates, dries every stage when it's run under both, then no stage is left wet. This comes before any limit on planning time.
 
 ## Other rules
 - In a cell that a fault passes through, ground counts only if the ground a thousandth of a cell around it counts in the same cell. So a wall that's rounded to just beyond a fault takes nothing from there. If that leaves a stage no cell, it goes by the ground just inside its walls.
