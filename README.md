@@ -111,6 +111,6 @@ What goes into those two checks is only tested: adding up the pumps' rates, the 
 - A stage's cells: that among random faults no part that's a fiftieth of a cell across is missed, against an exact model, and that none is taken from beyond a straight fault that the stage doesn't cross.
 - The choice of pumps and dates. In random mines, planning a stage never wets an earlier one, no idle pump could help the stage that was just planned, every run helps, and in a plan with no moves no pump could be saved by starting the others sooner. In a single sealed cell with no licence, the plan has the fewest pumps that could dry it. In random pairs of sealed cells that one move could dry, no later closing date leaves a stage wet.
 - That a year's setting is the highest that keeps to its allowance, and that the planner only keeps runs that have such a setting.
-- The choice of dates within a licence, with least rates and without. In random mines, planning a stage never costs an earlier one, no run could be dropped or stop a step sooner, and no stage is left wet that stopping one run sooner would dry. In 400 single cells with one site and one stage, a stage that one run could dry is dried, and a lone run has the latest start of all and then the earliest stop. Neither holds for every small project, and bug 3 in [REVIEWS.md](REVIEWS.md) is one that misses a later start.
+- The choice of dates within a licence, with least rates and without. In random mines, planning a stage never costs an earlier one, no run could be dropped or stop a step sooner, and no stage is left wet that stopping one run sooner would dry. In 400 single cells with one site and one stage, a stage that one run could dry is dried, and a lone run has the latest start of all and then the earliest stop. Neither holds for every small project: with a licence, a pump can start months sooner than it has to, even where there are only a few dates to choose from.
 - That no stage is left wet if the plan with no licence, or with no least rates, would dry them all, or if an earlier run could dry it by going on. Both are tried in 700 small mines.
 - Reading the files, and the figures in the report and the history.
