@@ -2,30 +2,39 @@
 part planner_moves, planner_licence, planner_least_rates, planner_borrowing
 
 import parallel
-import ./licence { full }
+import ./licence { Account, full }
 import ./project { Project }
 import ./rationing { Settled, settle }
-import ./schedule { Run, Schedule }
+import ./schedule { Run, Schedule, parts_before }
+import ./searching { bisect, first_found, indexes_of, max_probes, ticks_from }
 import ./simulation { watch_stages }
 import ./stage { Stage, Watch }
 
 // A change to a wet stage's excess that's smaller than this share of it counts for nothing.
 const least_help = 0.001
 
+// Where options are costly to try in full, they're ranked by a quick trial, and only this many go
+// on. That limits the last moves, the late pumps, and the new pumps that other runs are cut short
+// for.
+const shortlist_size = 3
+
 // The job of drying one stage. With a licence, `at_outset` is how the earlier stages fared before
 // it began, so that many costs that each count for nothing can't add up.
-type Job {
-  project: read Project,
-  stage: Int,
-  at_outset: [Watch] = [],
-  similar: Settled = Settled.none_yet(),
+type Job { project: read Project, stage: Int, at_outset: [Watch] = [], similar: Settled? = none }
+
+// A schedule, and how the job's stage and those before it fare under it. `settled` has its water
+// years, unless it was tried with no licence.
+type Trial { schedule: Schedule, watches: List<Watch>, settled: Settled? = none }
+
+// A trial with no licence has no accounts.
+fn Trial.accounts(self) -> [Account] {
+  if @settled is some(years) { years.accounts() } else { [] }
 }
 
-// A schedule, and how the job's stage and those before it fare under it.
-type Trial { schedule: Schedule, watches: List<Watch>, settled: Settled = Settled.none_yet() }
+// The litres by which the pumps would exceed the licence, even at their least rates.
+fn Trial.overdraft(self) -> F64 { @settled?.overdraft() else 0.0 }
 
-// Whether the pumps would exceed the licence, even at their least rates.
-fn Trial.is_overdrawn(self) -> Bool { @settled.overdraft() > 0.0 }
+fn Trial.is_overdrawn(self) -> Bool { @overdraft() > 0.0 }
 
 fn Job.attempt(self, take schedule: Schedule) -> Trial {
   claim if succeeds { result.schedule.owned == old schedule.owned }
@@ -88,7 +97,7 @@ fn Job.most_helpful(self, options: [Schedule], current: Trial) -> Trial? {
   }
 
   trials = parallel.map(options, option => @near(current).attempt_against(option, current.watches))
-  helpful = List.filled_by(trials.size, i => i).filter(i => {
+  helpful = indexes_of(trials).filter(i => {
     is_better(trials[i].watches[@stage], current.watches[@stage])
       and @is_allowed(trials[i], current)
   })
@@ -110,7 +119,7 @@ fn Job.longest_run(self, site: Int) -> Run {
 
 // The spells in which both a pump and a site are free.
 fn Job.free_spells(self, schedule: Schedule) -> List<Run> {
-  ticks_from(0, @project.sites.size).flat_map(site => schedule.free_parts(@longest_run(site)))
+  indexes_of(@project.sites).flat_map(site => schedule.free_parts(@longest_run(site)))
 }
 
 // Tries a free pump at each site, as early as it could start.
@@ -119,16 +128,15 @@ fn Job.add_pump(self, schedule: Schedule, current: Trial) -> Trial? {
 
   var options = List<Schedule>()
   for site in 0..@project.sites.size {
-    var option = copy schedule
-    option.add(@longest_run(site))
-    run = option.runs[option.runs.size - 1]
-    if run.start < min(run.stop, @project.stages[@stage].last) { options.push(option) }
+    option = (copy schedule).with_run(@longest_run(site))
+    run = option.runs[schedule.runs.size]
+    if not run.is_empty() and run.start < @project.stages[@stage].last { options.push(option) }
   }
 
   // Water that's pumped during the stage may be better spent before it.
   if @is_licensed() {
     first = @project.stages[@stage].first
-    shorter = options.map(option => stopped(option, [schedule.runs.size], first))
+    shorter = options.map(option => option.stopped([schedule.runs.size], first))
     options.extend(shorter)
     options.extend(@near(current).shortened_pumps(schedule, current.watches[@stage].highest_tick))
   }
@@ -184,18 +192,6 @@ fn moved(take schedule: Schedule, donor: Int, wanted: Run, tick: Int) -> Schedul
   schedule
 }
 
-// Narrows down where a test begins to fail, between a tick that passes and one that fails, in
-// either order. Returns the passing tick that's next to that point.
-fn bisect<E>(passing: Int, failing: Int, passes: fn(Int) -> Bool fails E) -> Int {
-  var good = passing, bad = failing
-  while (good - bad).abs() > 1 {
-    middle = (good + bad) / 2
-    if passes(middle) { good = middle } else { bad = middle }
-  }
-
-  good
-}
-
 // Cancels a run, and starts the others as early as they could without needing another pump.
 fn Job.without(self, schedule: Schedule, index: Int) -> Schedule {
   claim result.owned == schedule.owned
@@ -213,7 +209,7 @@ fn Job.with_a_pump_fewer(self, schedule: Schedule) -> Schedule {
 
   var fewer = Schedule(schedule.most_running() - 1)
   for run in schedule.runs { fewer.add(Run { ..run, start: run.stop }) }
-  for i in List.filled_by(fewer.runs.size, i => i).sorted_by(i => schedule.runs[i].stop) {
+  for i in indexes_of(fewer.runs).sorted_by(i => schedule.runs[i].stop) {
     fewer.bring_forward(i, @project.sites[fewer.runs[i].site].opens)
   }
 
@@ -227,11 +223,7 @@ fn Job.economize(self, edit schedule: Schedule, goal: Trial) {
   claim schedule.owned == old schedule.owned
 
   loop {
-    var options = List<Schedule>()
-    for i, run in reverse schedule.runs {
-      if run.start < run.stop { options.push(@without(schedule, i)) }
-    }
-
+    var options = schedule.live_runs().reversed().map(i => @without(schedule, i))
     if schedule.most_running() > 1 { options.push(@with_a_pump_fewer(schedule)) }
     passing = parallel.map(options, option => @made_to_work(option, @runs_in_hand(option), goal))
     first = passing.find_where(option => option is not none) else return
@@ -242,15 +234,8 @@ fn Job.economize(self, edit schedule: Schedule, goal: Trial) {
   }
 }
 
-fn delayed(take schedule: Schedule, indexes: [Int], tick: Int) -> Schedule {
-  claim result.owned == old schedule.owned
-
-  for index in indexes { schedule.delay(index, tick) }
-  schedule
-}
-
 fn Job.can_wait(self, schedule: Schedule, indexes: [Int], tick: Int, goal: Trial) -> Bool {
-  @does_as_well(@attempt_against(delayed(schedule, indexes, tick), goal.watches), goal)
+  @does_as_well(@attempt_against(schedule.delayed(indexes, tick), goal.watches), goal)
 }
 
 // Delays these runs together, up to `limit`, for as long as the stages do as well as in `goal`.
@@ -263,7 +248,7 @@ fn Job.start_late(self, edit schedule: Schedule, indexes: [Int], limit: Int, goa
   }
 
   latest = bisect(0, limit + 1, tick => @can_wait(schedule, indexes, tick, goal))
-  schedule = delayed(schedule, indexes, latest)
+  schedule = schedule.delayed(indexes, latest)
 }
 
 // Delays a run that was brought forward. Most can go all the way back, so that's tried first.
@@ -285,7 +270,7 @@ fn Job.start_all_late(self, edit schedule: Schedule, old_starts: [Int], goal: Tr
   claim schedule.owned == old schedule.owned
 
   for i, start in reverse old_starts { @put_back(edit schedule, i, start, goal) }
-  added = List.filled_by(schedule.runs.size - old_starts.size, i => old_starts.size + i)
+  added = indexes_of(schedule.runs).filter(i => i >= old_starts.size)
   @start_late(edit schedule, added, @project.stages[@stage].last, goal)
 }
 
@@ -315,16 +300,8 @@ fn Job.trimmed(self, goal: Trial, old_starts: [Int]) -> Schedule {
 fn Job.use_idle_pump(self, schedule: Schedule, current: Trial) -> Trial? {
   claim if succeeds and result is some(trial) { trial.schedule.owned == schedule.owned }
 
-  var options = List<Schedule>()
-  for site in 0..@project.sites.size {
-    for run in schedule.free_parts(@longest_run(site)) {
-      var option = copy schedule
-      option.add(run)
-      if run.start < @project.stages[@stage].last { options.push(option) }
-    }
-  }
-
-  @most_helpful(options, current)
+  spells = @free_spells(schedule).filter(spell => spell.start < @project.stages[@stage].last)
+  @most_helpful(spells.map(spell => schedule.with_run(spell)), current)
 }
 
 fn Job.add_pumps(self, take best: Trial) -> Trial {

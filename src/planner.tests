@@ -482,7 +482,7 @@ test "a stage isn't left wet if stopping one run sooner would dry it at no cost"
     planned = excesses(project, schedule.runs)
     for i, run in schedule.runs {
       for stop in run.start..run.stop {
-        shorter = excesses(project, stopped(schedule, [i], stop).runs)
+        shorter = excesses(project, schedule.stopped([i], stop).runs)
         is_free = every earlier in 0..stage { shorter[earlier] <= planned[earlier] }
         expect not (is_free and shorter[stage] == 0.0 and planned[stage] > 0.0)
       }

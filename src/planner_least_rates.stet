@@ -11,7 +11,7 @@ fn Job.overdraws(self, schedule: Schedule) -> Bool {
 fn clipped(take schedule: Schedule, indexes: [Int], start: Int, stop: Int) -> Schedule {
   claim result.owned == old schedule.owned
 
-  stopped(delayed(schedule, indexes, start), indexes, stop)
+  schedule.delayed(indexes, start).stopped(indexes, stop)
 }
 
 // Ways to cut these runs to a stretch that the licence allows. The first reaches as far back from
@@ -43,14 +43,14 @@ fn Job.ways_to_fit(
 ) -> List<Schedule> {
   claim if succeeds { result.all(option => option.owned == schedule.owned) }
 
-  whole = with_run(schedule, run)
+  whole = schedule.with_run(run)
   (in_hand, new) = (@runs_in_hand(schedule), List.filled(1, schedule.runs.size))
   alone = @cuts(whole, new, wettest)
   if in_hand.is_empty() or not may_share { return alone }
   alone
-    + @cuts(stopped(whole, in_hand, wettest), new, wettest)
+    + @cuts(whole.stopped(in_hand, wettest), new, wettest)
     + @cuts(whole, in_hand + new, wettest)
-    + @cuts(stopped(whole, new, wettest), in_hand, wettest)
+    + @cuts(whole.stopped(new, wettest), in_hand, wettest)
 }
 
 // Those ways, for each free spell that would overdraw the licence. Only the most promising may
@@ -59,8 +59,8 @@ fn Job.shortened_pumps(self, schedule: Schedule, wettest: Int) -> List<Schedule>
   claim if succeeds { result.all(option => option.owned == schedule.owned) }
 
   free = @free_spells(schedule)
-  is_too_long = parallel.map(free, run => @overdraws(with_run(schedule, run)))
-  spells = ticks_from(0, free.size).filter(i => is_too_long[i]).map(i => free[i])
+  is_too_long = parallel.map(free, run => @overdraws(schedule.with_run(run)))
+  spells = indexes_of(free).filter(i => is_too_long[i]).map(i => free[i])
   promising = @most_promising(schedule, spells)
   var options = List<Schedule>()
   for ways in parallel.map(

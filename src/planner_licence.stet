@@ -2,46 +2,9 @@
 // for a stage, and a run's dates can't be found just by halving.
 part of planner
 
-// A search of a range of ticks tries this many at first, and then looks closer.
-const max_probes = 12
-
-// How many of those are tried at once.
-const batch_size = 4
-
-// How many spells of each kind are tried for a late pump.
-const max_spells = 3
-
 // Water that's short can be shared in many ways, each a little better than the last. The search
 // ends with the first round that cuts a wet stage's excess by less than this share.
 const least_progress = 0.05
-
-// Looks for the first tick that gives a schedule. A long list is only sampled, but the tick before
-// that one is known to give none, and so is the last one if nothing is found.
-fn first_found<E>(ticks: [Int], find: pure fn(Int) -> Schedule? fails E) -> Schedule? {
-  var low = 0, high = ticks.size, first: Schedule? = none
-  while low < high {
-    stride = (high - low).ceil_div(max_probes)
-    probes = List.filled_by((high - low).ceil_div(stride), i => low + i * stride)
-    for batch in probes.chunks(batch_size) {
-      found = parallel.map(batch, at => find(ticks[at]))
-      misses = found.find_where(schedule => schedule is not none) else batch.size
-      if misses > 0 { low = batch[misses - 1] + 1 }
-      if misses < batch.size {
-        (high, first) = (batch[misses], found[misses])
-        break
-      }
-    }
-  }
-
-  first
-}
-
-fn ticks_from(first: Int, stop: Int) -> List<Int> { List.filled_by(stop - first, i => first + i) }
-
-// The runs that have anything left of them.
-fn live_runs(schedule: Schedule) -> List<Int> {
-  ticks_from(0, schedule.runs.size).filter(i => schedule.runs[i].start < schedule.runs[i].stop)
-}
 
 // Lets these runs go on for as long as they could, newest first.
 fn Job.prolonged(self, take schedule: Schedule, indexes: [Int]) -> Schedule {
@@ -59,22 +22,15 @@ fn Job.prolonged(self, take schedule: Schedule, indexes: [Int]) -> Schedule {
 fn Job.run_on(self, current: Trial) -> Trial? {
   claim if succeeds and result is some(trial) { trial.schedule.owned == current.schedule.owned }
 
-  longer = @attempt(@prolonged(current.schedule, live_runs(current.schedule)))
+  longer = @attempt(@prolonged(current.schedule, current.schedule.live_runs()))
   if longer.is_overdrawn() { return @run_on_in_part(current, longer.schedule) }
   if @does_as_well(longer, current) { longer } else { none }
 }
 
-fn stopped(take schedule: Schedule, indexes: [Int], tick: Int) -> Schedule {
-  claim result.owned == old schedule.owned
-
-  for index in indexes { schedule.stop_by(index, tick) }
-  schedule
-}
-
 // Stops a run by this tick, if the stages then do as well as in `goal`.
 fn Job.stopped_by(self, schedule: Schedule, index: Int, tick: Int, goal: Trial) -> Schedule? {
-  var shorter = stopped(schedule, [index], tick)
-  if tick == schedule.runs[index].start { shorter.cancel(index) }
+  var shorter = schedule.stopped([index], tick)
+  if shorter.runs[index].is_empty() { shorter.cancel(index) }
   if @does_as_well(@attempt_against(shorter, goal.watches), goal) { shorter } else { none }
 }
 
@@ -84,7 +40,7 @@ fn Job.stop_early(self, edit schedule: Schedule, goal: Trial) {
   claim schedule.owned == old schedule.owned
 
   job = @near(@attempt(schedule))
-  var unsettled = live_runs(schedule)
+  var unsettled = schedule.live_runs()
   while not unsettled.is_empty() {
     for index in reverse unsettled {
       run = schedule.runs[index]
@@ -94,13 +50,13 @@ fn Job.stop_early(self, edit schedule: Schedule, goal: Trial) {
       schedule = shorter.with_fleet(schedule.owned)
     }
 
-    live = live_runs(schedule)
+    live = schedule.live_runs()
     can_stop = parallel.map(live, index => {
       run = schedule.runs[index]
       [run.stop - 1, run.start].any(tick => job.stopped_by(schedule, index, tick, goal) is not none)
     })
 
-    unsettled = ticks_from(0, live.size).filter(i => can_stop[i]).map(i => live[i])
+    unsettled = indexes_of(live).filter(i => can_stop[i]).map(i => live[i])
   }
 }
 
@@ -142,7 +98,7 @@ fn Job.changed(
 
     @set_dates(edit schedule, index, start, stop)
     if change is :handover {
-      for next in waiting_for(schedule, run) {
+      for next in schedule.waiting_for(run) {
         @set_dates(edit schedule, next, tick, schedule.runs[next].stop)
       }
     }
@@ -151,15 +107,11 @@ fn Job.changed(
   schedule
 }
 
-fn waiting_for(schedule: Schedule, run: Run) -> List<Int> {
-  live_runs(schedule).filter(i => schedule.runs[i].start == run.stop)
-}
-
 // Lower is better. Until the licence is kept, all that counts is the overdraft, and then until the
 // earlier stages are spared, how wet they are.
 fn Job.score(self, trial: Trial, current: Trial) -> (Int, F64) {
   if @is_allowed(trial, current) { return (0, trial.watches[@stage].excess) }
-  if trial.is_overdrawn() { return (2, trial.settled.overdraft()) }
+  if trial.is_overdrawn() { return (2, trial.overdraft()) }
   (1, trial.watches[..@stage].sum(watch => watch.excess))
 }
 
@@ -183,8 +135,7 @@ fn Job.tuned(self, schedule: Schedule, indexes: [Int], change: Change, current: 
 
     // Many ticks give the same runs, where there's no room to go that far.
     ticks.dedup_by(
-      tick => @changed(copy schedule, indexes, change, tick).runs
-        .filter(run => run.start < run.stop)
+      tick => @changed(copy schedule, indexes, change, tick).runs.filter(run => not run.is_empty())
     )
     scores = parallel.map(ticks, tick => {
       @score(@near(current).attempt(@changed(schedule, indexes, change, tick)), current)
@@ -198,9 +149,17 @@ fn Job.tuned(self, schedule: Schedule, indexes: [Int], change: Change, current: 
 
 // The runs that were added for the stage, or that go on into it.
 fn Job.runs_in_hand(self, schedule: Schedule) -> List<Int> {
-  live_runs(schedule).filter(i => {
+  schedule.live_runs().filter(i => {
     schedule.runs[i].stage == @stage or schedule.runs[i].stop > @project.stages[@stage].first
   })
+}
+
+// The groups of runs that a change is tried on: these together, and then every run alone, newest
+// first.
+fn groups_to_try(schedule: Schedule, together: [Int]) -> List<List<Int>> {
+  var groups = schedule.live_runs().map(i => List.filled(1, i))
+  if together.size > 1 { groups.push(copy together) }
+  groups.reversed()
 }
 
 // Tries each change on the runs in hand together, and then on every run alone, and keeps all those
@@ -208,15 +167,13 @@ fn Job.runs_in_hand(self, schedule: Schedule) -> List<Int> {
 fn Job.retime(self, current: Trial) -> Trial {
   claim if succeeds { result.schedule.owned == current.schedule.owned }
 
-  var best = copy current, groups = live_runs(current.schedule).map(i => List.filled(1, i))
-  in_hand = @runs_in_hand(current.schedule)
-  if in_hand.size > 1 { groups.push(in_hand) }
-  for group in reverse groups {
+  var best = copy current
+  for group in groups_to_try(current.schedule, @runs_in_hand(current.schedule)) {
     for change in Change.all {
       if best.watches[@stage].is_dry { return best }
       runs = group.map(i => best.schedule.runs[i])
-      if runs.any(run => run.start == run.stop) { break }
-      if change is :handover and runs.all(run => waiting_for(best.schedule, run).is_empty()) {
+      if runs.any(run => run.is_empty()) { break }
+      if change is :handover and runs.all(run => best.schedule.waiting_for(run).is_empty()) {
         continue
       }
 
@@ -229,10 +186,9 @@ fn Job.retime(self, current: Trial) -> Trial {
 
 // The few of these spells in which a pump would help most with no licence.
 fn Job.most_promising(self, schedule: Schedule, free: [Run]) -> List<Run> {
-  unlimited = parallel.map(free, run => @attempt_unlimited(with_run(schedule, run)).watches[@stage])
-  ranked =
-    ticks_from(0, free.size).sorted_by(i => (unlimited[i].excess, unlimited[i].highest_level))
-  ranked.first_items(max_spells).map(i => free[i])
+  unlimited = parallel.map(free, run => @attempt_unlimited(schedule.with_run(run)).watches[@stage])
+  ranked = indexes_of(free).sorted_by(i => (unlimited[i].excess, unlimited[i].highest_level))
+  ranked.first_items(shortlist_size).map(i => free[i])
 }
 
 // Tries the most promising spells in which a pump and a site are free, each from its best start,
@@ -240,28 +196,17 @@ fn Job.most_promising(self, schedule: Schedule, free: [Run]) -> List<Run> {
 fn Job.add_late_pump(self, schedule: Schedule, current: Trial) -> Trial? {
   claim if succeeds and result is some(trial) { trial.schedule.owned == schedule.owned }
 
+  free = @free_spells(schedule)
   var spells = List<Run>()
   for stop in [@project.stages[@stage].last, @project.stages[@stage].first] {
-    free = ticks_from(0, @project.sites.size).flat_map(site => {
-      longest = @longest_run(site)
-      schedule.free_parts(Run { ..longest, stop: min(longest.stop, stop) })
-    })
-
-    for run in @most_promising(schedule, free) { spells.push_unique(run) }
+    for run in @most_promising(schedule, parts_before(free, stop)) { spells.push_unique(run) }
   }
 
   options = parallel.map(spells, run => {
-    @tuned(with_run(schedule, run), [schedule.runs.size], :start, current)
+    @tuned(schedule.with_run(run), [schedule.runs.size], :start, current)
   })
 
   @most_helpful(options, current)
-}
-
-fn with_run(take schedule: Schedule, run: Run) -> Schedule {
-  claim result.owned == old schedule.owned
-
-  schedule.add(run)
-  schedule
 }
 
 // Takes back the water and the pumps that do no good, and then tries other dates and a late pump.
@@ -285,10 +230,7 @@ fn Job.share_again(self, current: Trial) -> Trial {
 fn Job.run_on_until_dry(self, outset: Trial) -> Trial? {
   claim if succeeds and result is some(trial) { trial.schedule.owned == outset.schedule.owned }
 
-  live = live_runs(outset.schedule)
-  var groups = live.map(i => List.filled(1, i))
-  if live.size > 1 { groups.push(live) }
-  for group in reverse groups {
+  for group in groups_to_try(outset.schedule, outset.schedule.live_runs()) {
     at_best = @attempt_unlimited(@prolonged(copy outset.schedule, group))
     if not at_best.watches[@stage].is_dry { continue }
     longer = @attempt(@tuned(outset.schedule, group, :stop, outset))
@@ -307,8 +249,8 @@ fn Job.search_within_licence(self, outset: Trial) -> Trial {
     (before, after) = (best.watches[@stage], next.watches[@stage])
     if not is_better(after, before) { break }
     best = next
-    is_rationed = best.settled.accounts().any(year => year.setting < full)
-      or @overdraws(@prolonged(@brought_forward(copy best.schedule), live_runs(best.schedule)))
+    is_rationed = best.accounts().any(year => year.setting < full)
+      or @overdraws(@prolonged(@brought_forward(copy best.schedule), best.schedule.live_runs()))
     if is_rationed and after.excess > (1.0 - least_progress) * before.excess { break }
   }
 
@@ -328,23 +270,23 @@ fn Job.made_to_work(self, schedule: Schedule, indexes: [Int], goal: Trial) -> Sc
   var stop = try indexes.map(index => schedule.runs[index].stop).max()
   var low = 0, high = try indexes.map(index => longest.runs[index].stop).max()
   while not @does_as_well(trial, goal) {
-    failed =
-      ticks_from(0, @stage + 1).find_where(i => not is_no_worse(trial.watches[i], goal.watches[i]))
+    failed = indexes_of(@project.stages[..=@stage])
+      .find_where(i => not is_no_worse(trial.watches[i], goal.watches[i]))
     wettest = trial.watches[failed else @stage].highest_tick
     if trial.is_overdrawn() {
-      high = min(high, min(stop, terms.years[trial.settled.accounts().size - 1].stop) - 1)
+      high = min(high, min(stop, terms.years[trial.accounts().size - 1].stop) - 1)
     } else if wettest > stop {
       low = stop + 1
     } else {
       // Stopping sooner can only help by raising the setting of the year that leads up to that.
       year = try terms.years.find_where(year => year.first < wettest <= year.stop)
-      if trial.settled.accounts()[year].setting == full { return none }
+      if trial.accounts()[year].setting == full { return none }
       (low, high) = (max(low, wettest), min(high, min(stop, terms.years[year].stop) - 1))
     }
 
     if low > high { return none }
     stop = (low + high) / 2
-    trial = @near(trial).attempt_against(stopped(longest, indexes, stop), goal.watches)
+    trial = @near(trial).attempt_against(longest.stopped(indexes, stop), goal.watches)
   }
 
   trial.schedule.with_fleet(schedule.owned)
@@ -355,7 +297,7 @@ fn Job.made_to_work(self, schedule: Schedule, indexes: [Int], goal: Trial) -> Sc
 fn Job.start_late_together(self, edit schedule: Schedule, indexes: [Int], limit: Int, goal: Trial) {
   claim schedule.owned == old schedule.owned
 
-  group = live_runs(schedule).filter(index => indexes.has(index))
+  group = schedule.live_runs().filter(index => indexes.has(index))
   first = group.map(index => schedule.runs[index].start).min() else return
   if first >= limit { return }
   in_use = schedule.with_fleet(schedule.most_running())

@@ -54,7 +54,7 @@ fn Job.is_worth_making(self, move: Move, current: Trial, new: Watch) -> Bool {
   (runs, run) = (current.schedule.runs, current.schedule.runs[move.donor])
   goes_sooner = @is_closed_down(run)
     and not move.goes_first
-    and waiting_for(current.schedule, run).any(next => runs[next].site == move.spell.site)
+    and current.schedule.waiting_for(run).any(next => runs[next].site == move.spell.site)
   new.is_dry or (goes_sooner and is_better(new, current.watches[@stage]))
 }
 
@@ -72,9 +72,9 @@ fn Job.possible_moves(self, schedule: Schedule, current: Trial) -> List<Move> {
   }
 
   at_best =
-    parallel.map(spells, spell => @attempt_unlimited(with_run(with_spare, spell)).watches[@stage])
+    parallel.map(spells, spell => @attempt_unlimited(with_spare.with_run(spell)).watches[@stage])
   var moves = List<Move>()
-  for donor in live_runs(schedule) {
+  for donor in schedule.live_runs() {
     for i, spell in spells {
       for goes_first in [false, true] {
         move = Move { donor, spell, goes_first }
@@ -115,11 +115,11 @@ fn Job.worthwhile_moves(self, current: Trial) -> List<Schedule> {
     @score(@attempt(move.made(schedule, current.watches[@stage].highest_tick, 1)), current)
   })
 
-  gaining = ticks_from(0, moves.size).filter(i => scores[i] < @score(current, current))
-  promising = gaining.sorted_by(i => scores[i]).first_items(max_spells).map(i => moves[i])
+  gaining = indexes_of(moves).filter(i => scores[i] < @score(current, current))
+  promising = gaining.sorted_by(i => scores[i]).first_items(shortlist_size).map(i => moves[i])
   options = parallel.map(promising, move => @made_in_full(move, schedule, current))
   watches = parallel.map(options, option => @attempt(option).watches[@stage])
-  ticks_from(0, options.size)
+  indexes_of(options)
     .filter(i => @is_worth_making(promising[i], current, watches[i]))
     .map(i => options[i])
 }

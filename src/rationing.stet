@@ -1,7 +1,7 @@
 // Turns the pumps down, year by year, to keep a schedule within the licence.
 import ./licence { Account, Licence, Throttle, full, highest_setting, litres }
 import ./project { Project }
-import ./schedule { Run }
+import ./schedule { Run, parts_before }
 import ./simulation { rates_of_runs, step_at }
 import ./stage { Watch }
 
@@ -74,9 +74,7 @@ fn Progress.after_settled_year(
 }
 
 // Some runs, and how things stand under them after each water year, up to the tick `until`.
-pub type Settled { runs: List<Run> = [], until: Int = 0, years: List<Frozen<Progress>> = [] }
-
-pub fn Settled.none_yet() -> Settled { Settled {} }
+pub type Settled { runs: List<Run>, until: Int, years: List<Frozen<Progress>> }
 
 fn Settled.end(self) -> read Progress { (@years.last() else panic("a licence has a year")).value }
 
@@ -86,12 +84,7 @@ pub fn Settled.accounts(self) -> [Account] { @end().accounts }
 
 // This is above 0 if the pumps' least rates take more than a year's allowance, at any setting. Such
 // runs can't be used, and their watches end with that year.
-pub fn Settled.overdraft(self) -> F64 { @years.last().map(year => year.overdraft()) else 0.0 }
-
-// What there is of the runs before this tick.
-fn parts_before(runs: [Run], tick: Int) -> List<Run> {
-  runs.map(run => Run { ..run, stop: min(run.stop, tick) }).filter(run => run.start < run.stop)
-}
+pub fn Settled.overdraft(self) -> F64 { @end().overdraft() }
 
 // Settles each water year up to the tick `until`. No run may go on past that, since all of a year's
 // pumping bears on its setting. It stops after a year that's overdrawn.
@@ -104,7 +97,7 @@ pub fn settle(
   terms: Licence,
   runs: [Run],
   until: Int,
-  similar: Settled = Settled {},
+  similar: Settled? = none,
   most_excess: [F64] = [],
 ) -> Settled {
   require runs.all(run => run.stop <= until)
@@ -115,9 +108,10 @@ pub fn settle(
   var progress = Frozen.of(outset), years = List<Frozen<Progress>>()
   for i, year in terms.years {
     if year.first > until { break }
-    known = similar.years.get(i)
-    is_same = similar.until == until
-      and parts_before(runs, year.stop) == parts_before(similar.runs, year.stop)
+    known = similar?.years.get(i)
+    is_same = similar is some(other)
+      and other.until == until
+      and parts_before(runs, year.stop) == parts_before(other.runs, year.stop)
     progress = if is_same and known is some(same) {
       same
     } else {

@@ -116,7 +116,7 @@ test "what's known of a similar schedule changes no result" (seed: u32) {
   if each(false, true) { add_random_least_rates(edit project, edit rng) }
   terms = project.licence else panic("it has one")
   var runs = List.filled_by(project.sites.size, site => Run { site, stage: 0, start: 2, stop: 6 })
-  var similar = Settled {}
+  var similar: Settled? = none
   for _ in 0..6 {
     if edit runs.get(rng.below(5)) is some(run) {
       if rng.chance(0.5) { run.start = rng.below(8) } else { run.stop = rng.below(10) }
@@ -124,7 +124,8 @@ test "what's known of a similar schedule changes no result" (seed: u32) {
 
     until = rng.between(9, 10)
     afresh = settle(project, terms, runs, until)
-    similar = settle(project, terms, runs, until, similar)
-    expect similar.accounts() == afresh.accounts() and similar.watches() == afresh.watches()
+    helped = settle(project, terms, runs, until, similar)
+    expect helped.accounts() == afresh.accounts() and helped.watches() == afresh.watches()
+    similar = helped
   }
 }

@@ -1,4 +1,5 @@
 // Which pumps run when. Times are ticks, which are positions in the project's list of dates.
+import ./searching { indexes_of }
 
 // A pump at a site, from the tick `start` up to the tick `stop`. `stage` is the one it's added for.
 pub data Run { site: Int, stage: Int, start: Int, stop: Int }
@@ -9,12 +10,20 @@ pub fn Run.covers(self, tick: Int) -> Bool {
   @start <= tick < @stop
 }
 
+pub fn Run.is_empty(self) -> Bool { @stop <= @start }
+
+// What there is of the runs before this tick.
+pub fn parts_before(runs: [Run], tick: Int) -> List<Run> {
+  runs.map(run => Run { ..run, stop: min(run.stop, tick) }).filter(run => not run.is_empty())
+}
+
 fn Run.adjoins(self, other: Run) -> Bool {
-  both_run = @start < @stop and other.start < other.stop
+  both_run = not @is_empty() and not other.is_empty()
   both_run and @site == other.site and (@stop == other.start or @start == other.stop)
 }
 
-// The runs are in the order in which they were added.
+// The runs are in the order in which they were added. One that's left empty keeps its place, so
+// that the others keep their indexes.
 pub type Schedule { pub readonly owned: Size, pub readonly runs: List<Run> }
   // Running pumps never outnumber those owned.
   claim every tick: Int { @runs.count(run => run.covers(tick)) <= @owned }
@@ -28,6 +37,16 @@ pub fn Schedule.new(owned: Size) -> Schedule {
 // The most pumps that run at once.
 pub fn Schedule.most_running(self) -> Size {
   @runs.map(run => @runs.count(other => other.covers(run.start))).max() else 0
+}
+
+// The indexes of the runs that aren't empty.
+pub fn Schedule.live_runs(self) -> List<Int> {
+  indexes_of(@runs).filter(i => not @runs[i].is_empty())
+}
+
+// The indexes of the runs that start just as this one stops.
+pub fn Schedule.waiting_for(self, run: Run) -> List<Int> {
+  @live_runs().filter(i => @runs[i].start == run.stop)
 }
 
 // The same runs, or as much of them as there's room for, with another number of pumps.
@@ -90,6 +109,13 @@ pub fn Schedule.add(edit self, wanted: Run) {
   @bring_forward(@runs.size - 1, wanted.start)
 }
 
+pub fn Schedule.with_run(take self, run: Run) -> Schedule {
+  claim result.owned == old @owned
+
+  @add(run)
+  self
+}
+
 // Starts a run no sooner than `tick`. That may leave nothing of it.
 pub fn Schedule.delay(edit self, index: Int, tick: Int) {
   claim @owned == old @owned
@@ -98,12 +124,26 @@ pub fn Schedule.delay(edit self, index: Int, tick: Int) {
   @runs[index].start = max(run.start, min(tick, run.stop))
 }
 
+pub fn Schedule.delayed(take self, indexes: [Int], tick: Int) -> Schedule {
+  claim result.owned == old @owned
+
+  for index in indexes { @delay(index, tick) }
+  self
+}
+
 // Stops a run no later than `tick`. That may leave nothing of it.
 pub fn Schedule.stop_by(edit self, index: Int, tick: Int) {
   claim @owned == old @owned
 
   run = @runs[index]
   @runs[index].stop = min(run.stop, max(tick, run.start))
+}
+
+pub fn Schedule.stopped(take self, indexes: [Int], tick: Int) -> Schedule {
+  claim result.owned == old @owned
+
+  for index in indexes { @stop_by(index, tick) }
+  self
 }
 
 // Leaves nothing of a run, and no earlier tick for it to be brought forward to.
@@ -131,5 +171,5 @@ pub fn Schedule.join_runs(edit self) {
 pub fn Schedule.drop_empty_runs(edit self) {
   claim @owned == old @owned
 
-  @runs.retain(run => run.start < run.stop)
+  @runs.retain(run => not run.is_empty())
 }
