@@ -1,5 +1,5 @@
 // Chooses the pumps, one stage at a time. Every choice is tried in a full simulation.
-part planner_moves, planner_licence, planner_least_rates, planner_borrowing
+part planner/unlimited, planner/licensed, planner_moves, planner_licence, planner_least_rates
 
 import parallel
 import ./licence { Account, full }
@@ -18,9 +18,17 @@ const least_help = 0.001
 // for.
 const shortlist_size = 3
 
-// The job of drying one stage. With a licence, `at_outset` is how the earlier stages fared before
-// it began, so that many costs that each count for nothing can't add up.
-type Job { project: read Project, stage: Int, at_outset: [Watch] = [], similar: Settled? = none }
+// The job of drying one stage.
+type Job {
+  project: read Project,
+  stage: Int,
+  horizon: Int,  // No pump runs past this tick.
+
+  // How the earlier stages fared before the job began. Where that's given, they're held to it too,
+  // so that many costs that each count for nothing can't add up.
+  at_outset: [Watch] = [],
+  similar: Settled? = none,  // See `near`.
+}
 
 // A schedule, and how the job's stage and those before it fare under it. `settled` has its water
 // years, unless it was tried with no licence.
@@ -61,14 +69,14 @@ fn Job.attempt_unlimited(self, take schedule: Schedule) -> Trial {
 // The same job, made quicker for schedules that are like this trial's.
 fn Job.near(self, trial: Trial) -> Job { Job { ..self, similar: trial.settled } }
 
-fn Job.is_licensed(self) -> Bool { @project.licence is not none }
-
 // The last tick that matters to the job.
 fn Job.until(self) -> Int { last_worked(@project.stages[..=@stage]) }
 
 fn last_worked(stages: [Stage]) -> Int {
   stages.map(stage => stage.last).max() else panic("a job has a stage")
 }
+
+fn Job.is_dry(self, trial: Trial) -> Bool { trial.watches[@stage].is_dry }
 
 fn is_better(new: Watch, before: Watch) -> Bool {
   new.is_dry or new.excess < (1.0 - least_help) * before.excess
@@ -87,6 +95,11 @@ fn Job.is_allowed(self, new: Trial, before: Trial) -> Bool {
 
 fn Job.does_as_well(self, new: Trial, goal: Trial) -> Bool {
   is_no_worse(new.watches[@stage], goal.watches[@stage]) and @is_allowed(new, goal)
+}
+
+// Whether the stages do as well under this schedule as in `goal`.
+fn Job.works(self, schedule: Schedule, goal: Trial) -> Bool {
+  @does_as_well(@attempt_against(schedule, goal.watches), goal)
 }
 
 // Tries each option, and returns the one that helps the stage most, if any does. Of those that dry
@@ -109,11 +122,9 @@ fn Job.most_helpful(self, options: [Schedule], current: Trial) -> Trial? {
   Trial { ..trials[best], schedule: options[best] }
 }
 
-// The longest run that a site allows. Pumps stop when the last stage is finished. With a licence
-// they don't take water for a stage that isn't planned yet.
+// The longest run that a site allows.
 fn Job.longest_run(self, site: Int) -> Run {
-  needed = if @is_licensed() { @until() } else { last_worked(@project.stages) }
-  stop = min(@project.sites[site].closes, needed)
+  stop = min(@project.sites[site].closes, @horizon)
   Run { site, stage: @stage, start: @project.sites[site].opens, stop }
 }
 
@@ -122,9 +133,10 @@ fn Job.free_spells(self, schedule: Schedule) -> List<Run> {
   indexes_of(@project.sites).flat_map(site => schedule.free_parts(@longest_run(site)))
 }
 
-// Tries a free pump at each site, as early as it could start.
-fn Job.add_pump(self, schedule: Schedule, current: Trial) -> Trial? {
-  claim if succeeds and result is some(trial) { trial.schedule.owned == schedule.owned }
+// The schedule with one more pump, for each site where one is free in time to help. It starts as
+// early as it could.
+fn Job.new_pumps(self, schedule: Schedule) -> List<Schedule> {
+  claim result.all(option => option.owned == schedule.owned)
 
   var options = List<Schedule>()
   for site in 0..@project.sites.size {
@@ -133,15 +145,7 @@ fn Job.add_pump(self, schedule: Schedule, current: Trial) -> Trial? {
     if not run.is_empty() and run.start < @project.stages[@stage].last { options.push(option) }
   }
 
-  // Water that's pumped during the stage may be better spent before it.
-  if @is_licensed() {
-    first = @project.stages[@stage].first
-    shorter = options.map(option => option.stopped([schedule.runs.size], first))
-    options.extend(shorter)
-    options.extend(@near(current).shortened_pumps(schedule, current.watches[@stage].highest_tick))
-  }
-
-  @most_helpful(options, current)
+  options
 }
 
 // Starts every run as early as it could.
@@ -163,14 +167,14 @@ fn Job.start_sooner(self, current: Trial) -> Trial? {
   @most_helpful([schedule], current)
 }
 
-// Finds where one more pump would help most, and tries moving each planned pump there.
-fn Job.move_pump(self, current: Trial) -> Trial? {
+// Asks `add_pump` where one more pump would help most, and tries moving each planned pump there.
+fn Job.move_pump<E>(self, current: Trial, add_pump: fn(Schedule) -> Trial? fails E) -> Trial? {
   claim if succeeds and result is some(trial) { trial.schedule.owned == current.schedule.owned }
 
   schedule = @brought_forward(copy current.schedule)  // A pump that starts sooner is free sooner.
   runs = schedule.runs
   with_spare = schedule.with_fleet(schedule.owned + 1)
-  wanted = (try @add_pump(with_spare, current)).schedule.runs[runs.size]
+  wanted = (try add_pump(with_spare)).schedule.runs[runs.size]
 
   // Each move is made as soon as the earlier stages can do without that pump.
   ticks = parallel.filled_by(runs.size, donor => {
@@ -218,14 +222,18 @@ fn Job.with_a_pump_fewer(self, schedule: Schedule) -> Schedule {
 
 // A run that helped when it was added may be of no use beside those that came after it, or once
 // the others start sooner. This does without runs, newest first, and then without pumps, for as
-// long as the stages do as well as in `goal`.
-fn Job.economize(self, edit schedule: Schedule, goal: Trial) {
+// long as `made_to_work` accepts what's left, perhaps with other dates.
+fn Job.economize<E>(
+  self,
+  edit schedule: Schedule,
+  made_to_work: pure fn(Schedule) -> Schedule? fails E,
+) {
   claim schedule.owned == old schedule.owned
 
   loop {
     var options = schedule.live_runs().reversed().map(i => @without(schedule, i))
     if schedule.most_running() > 1 { options.push(@with_a_pump_fewer(schedule)) }
-    passing = parallel.map(options, option => @made_to_work(option, @runs_in_hand(option), goal))
+    passing = parallel.map(options, option => made_to_work(option))
     first = passing.find_where(option => option is not none) else return
     working = passing[first] else panic("that one passed")
     prove options[first].owned == schedule.owned
@@ -234,130 +242,24 @@ fn Job.economize(self, edit schedule: Schedule, goal: Trial) {
   }
 }
 
-fn Job.can_wait(self, schedule: Schedule, indexes: [Int], tick: Int, goal: Trial) -> Bool {
-  @does_as_well(@attempt_against(schedule.delayed(indexes, tick), goal.watches), goal)
-}
-
-// Delays these runs together, up to `limit`, for as long as the stages do as well as in `goal`.
-fn Job.start_late(self, edit schedule: Schedule, indexes: [Int], limit: Int, goal: Trial) {
+// Delays a run that was brought forward to its old start, if the stages do as well as in `goal`.
+// Most can go all the way back, so this is tried before any search. Returns whether it's back.
+fn Job.put_back(self, edit schedule: Schedule, index: Int, start: Int, goal: Trial) -> Bool {
   claim schedule.owned == old schedule.owned
 
-  if indexes.all(index => schedule.runs[index].start >= limit) { return }
-  if @is_licensed() {
-    return @start_late_together(edit schedule, indexes, limit, goal)
-  }
-
-  latest = bisect(0, limit + 1, tick => @can_wait(schedule, indexes, tick, goal))
-  schedule = schedule.delayed(indexes, latest)
+  if schedule.runs[index].start >= start { return true }
+  if not @works((copy schedule).delayed([index], start), goal) { return false }
+  schedule.delay(index, start)
+  true
 }
 
-// Delays a run that was brought forward. Most can go all the way back, so that's tried first.
-fn Job.put_back(self, edit schedule: Schedule, index: Int, start: Int, goal: Trial) {
-  claim schedule.owned == old schedule.owned
-
-  if schedule.runs[index].start >= start { return }
-  if @can_wait(schedule, [index], start, goal) {
-    schedule.delay(index, start)
-  } else {
-    // With a licence, it may still go all the way back with another stop.
-    @start_late(edit schedule, [index], if @is_licensed() { start } else { start - 1 }, goal)
-  }
-}
-
-// The search starts everything early. To spare the aquifer, the old runs go back toward their old
-// dates, and the new ones start together on the latest date that does as well.
-fn Job.start_all_late(self, edit schedule: Schedule, old_starts: [Int], goal: Trial) {
-  claim schedule.owned == old schedule.owned
-
-  for i, start in reverse old_starts { @put_back(edit schedule, i, start, goal) }
-  added = indexes_of(schedule.runs).filter(i => i >= old_starts.size)
-  @start_late(edit schedule, added, @project.stages[@stage].last, goal)
-}
-
-// Uses as few pumps as it can, starts them late, and with a licence then stops them early.
-fn Job.trimmed(self, goal: Trial, old_starts: [Int]) -> Schedule {
-  claim if succeeds { result.owned == goal.schedule.owned }
-
-  var schedule = copy goal.schedule
-  @economize(edit schedule, goal)
-  @start_all_late(edit schedule, old_starts, goal)
-  while @is_licensed() {
-    schedule.join_runs()
-    @stop_early(edit schedule, goal)
-
-    // The water and the pumps that this frees may allow later starts.
-    var later = copy schedule
-    @start_all_late(edit later, old_starts, goal)
-    if later.runs.sum(run => run.start) <= schedule.runs.sum(run => run.start) { break }
-    schedule = later
-  }
-
-  schedule
-}
-
-// Tries each spell in which a pump is idle, at each site that's free then. Unlike add_pump's runs,
-// these may stop early, when the pump is due at another site.
-fn Job.use_idle_pump(self, schedule: Schedule, current: Trial) -> Trial? {
-  claim if succeeds and result is some(trial) { trial.schedule.owned == schedule.owned }
-
-  spells = @free_spells(schedule).filter(spell => spell.start < @project.stages[@stage].last)
-  @most_helpful(spells.map(spell => schedule.with_run(spell)), current)
-}
-
-fn Job.add_pumps(self, take best: Trial) -> Trial {
-  claim if succeeds { result.schedule.owned == old best.schedule.owned }
-
-  while not best.watches[@stage].is_dry { best = @add_pump(best.schedule, best) else break }
-  best
-}
-
-// Adds, brings forward and moves pumps, until the stage is dry or none of those helps.
-fn Job.search(self, take best: Trial) -> Trial {
-  claim if succeeds { result.schedule.owned == old best.schedule.owned }
-
-  while not best.watches[@stage].is_dry {
-    best = @add_pump(best.schedule, best) else @start_sooner(best) else @move_pump(best) else break
-  }
-
-  best
-}
-
-fn Job.dry_stage(self, edit schedule: Schedule) {
-  claim schedule.owned == old schedule.owned
-
-  outset = @attempt(schedule)
-  if outset.watches[@stage].is_dry { return }
-  old_starts = schedule.runs.map(run => run.start)
-  if @is_licensed() {
-    job = Job { ..self, at_outset: outset.watches[..@stage] }
-    found = job.search_within_licence(outset)
-    schedule = job.near(found).trimmed(found, old_starts)
-  } else {
-    unmoved = @add_pumps(outset)
-    var best = copy unmoved
-    loop {
-      best = @search(best)
-      schedule = @trimmed(best, old_starts)
-      if best.watches[@stage].is_dry { break }
-
-      // This comes after the trimming, which can leave pumps idle too.
-      best = @use_idle_pump(schedule, best) else @last_move(best, unmoved) else break
-    }
-  }
-
-  schedule.drop_empty_runs()
-}
-
-fn plan_by_stages(project: Project) -> Schedule {
-  claim if succeeds { result.owned == project.pumps_owned }
-
-  var schedule = Schedule(project.pumps_owned)
-  for stage in 0..project.stages.size { Job { project, stage }.dry_stage(edit schedule) }
-  schedule
+// The runs that were added since the others had these starts.
+fn added_runs(schedule: Schedule, old_starts: [Int]) -> List<Int> {
+  indexes_of(schedule.runs).filter(i => i >= old_starts.size)
 }
 
 pub fn plan(project: Project) -> Schedule {
   claim if succeeds { result.owned == project.pumps_owned }
 
-  if project.licence is none { plan_by_stages(project) } else { licensed_plan(project) }
+  if project.licence is none { plan_unlimited(project) } else { plan_within_licence(project) }
 }

@@ -254,7 +254,7 @@ test "planning a stage never wets an earlier one, and leaves a dry one alone" (s
   for stage in 0..project.stages.size {
     was_dry = replay(project, schedule.runs)
     old_runs = schedule.runs
-    Job { project, stage }.dry_stage(edit schedule)
+    dry_stage_unlimited(project, stage, edit schedule)
     is_dry = replay(project, schedule.runs)
     expect every i in 0..=stage { is_dry[i] or not was_dry[i] }
     if was_dry[stage] { expect schedule.runs == old_runs }
@@ -294,7 +294,7 @@ test "a stage isn't left wet while an idle pump could help it at a free site" (s
   for edit site in project.sites { site.opens = rng.below(5) }
   var schedule = Schedule(project.pumps_owned)
   for stage in 0..project.stages.size {
-    Job { project, stage }.dry_stage(edit schedule)
+    dry_stage_unlimited(project, stage, edit schedule)
     excess = watch_stages(project, schedule.runs, 10)[stage].excess
     for site in 0..project.sites.size {
       // The planner may pass over a few changes of a thousandth each.
@@ -467,7 +467,7 @@ test "with a licence, planning a stage never costs an earlier one, and leaves a 
   var schedule = Schedule(project.pumps_owned)
   for stage in 0..project.stages.size {
     (old_runs, before) = (schedule.runs, excesses(project, schedule.runs))
-    Job { project, stage }.dry_stage(edit schedule)
+    dry_stage_within_licence(project, stage, edit schedule)
     after = excesses(project, schedule.runs)
     expect every i in 0..=stage { after[i] <= 1.001 * before[i] }
     if before[stage] == 0.0 { expect schedule.runs == old_runs }
@@ -478,7 +478,7 @@ test "a stage isn't left wet if stopping one run sooner would dry it at no cost"
   project = licensed_mine(seed, each(false, true))
   var schedule = Schedule(project.pumps_owned)
   for stage in 0..project.stages.size {
-    Job { project, stage }.dry_stage(edit schedule)
+    dry_stage_within_licence(project, stage, edit schedule)
     planned = excesses(project, schedule.runs)
     for i, run in schedule.runs {
       for stop in run.start..run.stop {
@@ -738,7 +738,7 @@ test "no stage is wet if the plan with no licence, or with no least rates, would
 test "a stage isn't left wet if an earlier run could dry it by going on" {
   project = loaded(licensed_pits(each(1200..1900)))
   var earlier = Schedule(project.pumps_owned)
-  Job { project, stage: 0 }.dry_stage(edit earlier)
+  dry_stage_within_licence(project, 0, edit earlier)
   for i, run in earlier.runs {
     can_dry = ticks_from(run.stop, project.dates.size).any(stop => {
       var longer = copy earlier

@@ -19,7 +19,6 @@ fn clipped(take schedule: Schedule, indexes: [Int], start: Int, stop: Int) -> Sc
 fn Job.cuts(self, schedule: Schedule, indexes: [Int], wettest: Int) -> List<Schedule> {
   claim if succeeds { result.all(option => option.owned == schedule.owned) }
 
-  terms = @project.licence else return []
   first = indexes.map(index => schedule.runs[index].start).min() else return []
   last = indexes.map(index => schedule.runs[index].stop).max() else return []
   var cuts = List<Schedule>(), tick = wettest.clamp(first, last)
@@ -27,7 +26,7 @@ fn Job.cuts(self, schedule: Schedule, indexes: [Int], wettest: Int) -> List<Sche
     start = bisect(tick, first - 1, from => not @overdraws(clipped(schedule, indexes, from, tick)))
     stop = bisect(tick, last + 1, to => not @overdraws(clipped(schedule, indexes, start, to)))
     cuts.push(clipped(schedule, indexes, start, stop))
-    earlier = terms.years.last_where(year => first < year.first <= min(start, tick - 1))
+    earlier = @project.water_years().last_where(year => first < year.first <= min(start, tick - 1))
     tick = (earlier else return cuts).first
   }
 }
@@ -89,5 +88,5 @@ fn Job.run_on_in_part(self, current: Trial, longest: Schedule) -> Trial? {
   schedule = current.schedule
   last = bisect(0, @until(), tick => not @overdraws(prolonged_like(schedule, longest, tick)))
   longer = @attempt(prolonged_like(schedule, longest, last))
-  if longer.watches[@stage].is_dry and @is_allowed(longer, current) { longer } else { none }
+  if @is_dry(longer) and @is_allowed(longer, current) { longer } else { none }
 }

@@ -2,10 +2,6 @@
 // for a stage, and a run's dates can't be found just by halving.
 part of planner
 
-// Water that's short can be shared in many ways, each a little better than the last. The search
-// ends with the first round that cuts a wet stage's excess by less than this share.
-const least_progress = 0.05
-
 // Lets these runs go on for as long as they could, newest first.
 fn Job.prolonged(self, take schedule: Schedule, indexes: [Int]) -> Schedule {
   claim result.owned == old schedule.owned
@@ -31,7 +27,7 @@ fn Job.run_on(self, current: Trial) -> Trial? {
 fn Job.stopped_by(self, schedule: Schedule, index: Int, tick: Int, goal: Trial) -> Schedule? {
   var shorter = schedule.stopped([index], tick)
   if shorter.runs[index].is_empty() { shorter.cancel(index) }
-  if @does_as_well(@attempt_against(shorter, goal.watches), goal) { shorter } else { none }
+  if @works(shorter, goal) { shorter } else { none }
 }
 
 // Stops each run as soon as the stages do as well as in `goal`, newest first. That frees water for
@@ -170,7 +166,7 @@ fn Job.retime(self, current: Trial) -> Trial {
   var best = copy current
   for group in groups_to_try(current.schedule, @runs_in_hand(current.schedule)) {
     for change in Change.all {
-      if best.watches[@stage].is_dry { return best }
+      if @is_dry(best) { return best }
       runs = group.map(i => best.schedule.runs[i])
       if runs.any(run => run.is_empty()) { break }
       if change is :handover and runs.all(run => best.schedule.waiting_for(run).is_empty()) {
@@ -209,22 +205,6 @@ fn Job.add_late_pump(self, schedule: Schedule, current: Trial) -> Trial? {
   @most_helpful(options, current)
 }
 
-// Takes back the water and the pumps that do no good, and then tries other dates and a late pump.
-fn Job.share_again(self, current: Trial) -> Trial {
-  claim if succeeds { result.schedule.owned == current.schedule.owned }
-
-  var lean = copy current.schedule
-  @economize(edit lean, current)
-  @stop_early(edit lean, current)
-  retimed = @retime(@attempt(lean))
-  if retimed.watches[@stage].is_dry { return retimed }
-
-  // The earlier stages may only be able to spare some water if their own pumps start sooner.
-  added = @add_late_pump(retimed.schedule, retimed)
-    else @add_late_pump(@brought_forward(retimed.schedule), retimed)
-  @search(added else retimed)
-}
-
 // Runs that would cost a stage by going on to the end may still dry this one by going part of the
 // way. The search can miss that, once it has given their pumps or their water to other sites.
 fn Job.run_on_until_dry(self, outset: Trial) -> Trial? {
@@ -232,40 +212,22 @@ fn Job.run_on_until_dry(self, outset: Trial) -> Trial? {
 
   for group in groups_to_try(outset.schedule, outset.schedule.live_runs()) {
     at_best = @attempt_unlimited(@prolonged(copy outset.schedule, group))
-    if not at_best.watches[@stage].is_dry { continue }
+    if not @is_dry(at_best) { continue }
     longer = @attempt(@tuned(outset.schedule, group, :stop, outset))
-    if longer.watches[@stage].is_dry and @is_allowed(longer, outset) { return longer }
+    if @is_dry(longer) and @is_allowed(longer, outset) { return longer }
   }
 
   none
 }
 
-fn Job.search_within_licence(self, outset: Trial) -> Trial {
-  claim if succeeds { result.schedule.owned == outset.schedule.owned }
-
-  var best = @search(@near(outset).run_on(outset) else outset)
-  while not best.watches[@stage].is_dry {
-    next = @near(best).share_again(best)
-    (before, after) = (best.watches[@stage], next.watches[@stage])
-    if not is_better(after, before) { break }
-    best = next
-    is_rationed = best.accounts().any(year => year.setting < full)
-      or @overdraws(@prolonged(@brought_forward(copy best.schedule), best.schedule.live_runs()))
-    if is_rationed and after.excess > (1.0 - least_progress) * before.excess { break }
-  }
-
-  if best.watches[@stage].is_dry { return best }
-  @near(outset).run_on_until_dry(outset) else @near(best).last_move(best, outset) else best
-}
-
-// Returns the schedule if the stages do as well as in `goal`. Otherwise, with a licence, it looks
+// Returns the schedule if the stages do as well as in `goal`. Otherwise it looks
 // for a stop that these runs could share so that they do, without using more pumps at once.
 fn Job.made_to_work(self, schedule: Schedule, indexes: [Int], goal: Trial) -> Schedule? {
   claim if succeeds and result is some(working) { working.owned == schedule.owned }
 
   var trial = @attempt_against(schedule, goal.watches)
   if @does_as_well(trial, goal) { return schedule }
-  terms = try @project.licence
+  years = @project.water_years()
   longest = @prolonged(schedule.with_fleet(schedule.most_running()), indexes)
   var stop = try indexes.map(index => schedule.runs[index].stop).max()
   var low = 0, high = try indexes.map(index => longest.runs[index].stop).max()
@@ -274,14 +236,14 @@ fn Job.made_to_work(self, schedule: Schedule, indexes: [Int], goal: Trial) -> Sc
       .find_where(i => not is_no_worse(trial.watches[i], goal.watches[i]))
     wettest = trial.watches[failed else @stage].highest_tick
     if trial.is_overdrawn() {
-      high = min(high, min(stop, terms.years[trial.accounts().size - 1].stop) - 1)
+      high = min(high, min(stop, years[trial.accounts().size - 1].stop) - 1)
     } else if wettest > stop {
       low = stop + 1
     } else {
       // Stopping sooner can only help by raising the setting of the year that leads up to that.
-      year = try terms.years.find_where(year => year.first < wettest <= year.stop)
+      year = try years.find_where(year => year.first < wettest <= year.stop)
       if trial.accounts()[year].setting == full { return none }
-      (low, high) = (max(low, wettest), min(high, min(stop, terms.years[year].stop) - 1))
+      (low, high) = (max(low, wettest), min(high, min(stop, years[year].stop) - 1))
     }
 
     if low > high { return none }
@@ -292,9 +254,31 @@ fn Job.made_to_work(self, schedule: Schedule, indexes: [Int], goal: Trial) -> Sc
   trial.schedule.with_fleet(schedule.owned)
 }
 
+// The search starts everything early. To spare the aquifer, the old runs go back toward their old
+// starts, and the new ones start together as late as they can.
+fn Job.start_late_within_licence(self, edit schedule: Schedule, old_starts: [Int], goal: Trial) {
+  claim schedule.owned == old schedule.owned
+
+  for i, start in reverse old_starts {
+    if @put_back(edit schedule, i, start, goal) { continue }
+
+    // It may still go all the way back, with another stop.
+    @delay_within_licence(edit schedule, [i], start, goal)
+  }
+
+  added = added_runs(schedule, old_starts)
+  @delay_within_licence(edit schedule, added, @project.stages[@stage].last, goal)
+}
+
 // Gives these runs the latest start, up to `limit`, that does as well as `goal` with some stop. If
 // they can't share a start, each gets its own.
-fn Job.start_late_together(self, edit schedule: Schedule, indexes: [Int], limit: Int, goal: Trial) {
+fn Job.delay_within_licence(
+  self,
+  edit schedule: Schedule,
+  indexes: [Int],
+  limit: Int,
+  goal: Trial,
+) {
   claim schedule.owned == old schedule.owned
 
   group = schedule.live_runs().filter(index => indexes.has(index))
@@ -319,6 +303,6 @@ fn Job.start_late_together(self, edit schedule: Schedule, indexes: [Int], limit:
   if latest is some(later) {
     schedule = later.with_fleet(schedule.owned)
   } else if group.size > 1 {
-    for index in reverse group { @start_late_together(edit schedule, [index], limit, goal) }
+    for index in reverse group { @delay_within_licence(edit schedule, [index], limit, goal) }
   }
 }

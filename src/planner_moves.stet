@@ -59,13 +59,17 @@ fn Job.is_worth_making(self, move: Move, current: Trial, new: Watch) -> Bool {
 }
 
 // Leaves out the moves that wouldn't be worth making even with a spare pump for the whole spell.
-fn Job.possible_moves(self, schedule: Schedule, current: Trial) -> List<Move> {
+fn Job.possible_moves(
+  self,
+  schedule: Schedule,
+  current: Trial,
+  may_stop_early: Bool,
+) -> List<Move> {
   wettest = current.watches[@stage].highest_tick
   with_spare = schedule.with_fleet(schedule.owned + 1)
   var spells = @free_spells(with_spare).filter(spell => spell.start < wettest)
 
-  // Water that's pumped after the wettest tick may be better spent before it.
-  if @is_licensed() {
+  if may_stop_early {
     spells.append(spells
       .filter(spell => spell.stop > wettest)
       .map(spell => Run { ..spell, stop: wettest }))
@@ -105,12 +109,12 @@ fn Job.made_in_full(self, move: Move, schedule: Schedule, current: Trial) -> Sch
 
 // Tries each move for one step, and those that gain most in full. Returns any that are worth
 // making.
-fn Job.worthwhile_moves(self, current: Trial) -> List<Schedule> {
+fn Job.worthwhile_moves(self, current: Trial, may_stop_early: Bool) -> List<Schedule> {
   claim if succeeds { result.all(option => option.owned == current.schedule.owned) }
 
   if current.schedule.runs.is_empty() { return [] }
   schedule = @brought_forward(copy current.schedule)
-  moves = @possible_moves(schedule, current)
+  moves = @possible_moves(schedule, current, may_stop_early)
   scores = parallel.map(moves, move => {
     @score(@attempt(move.made(schedule, current.watches[@stage].highest_tick, 1)), current)
   })
@@ -126,14 +130,17 @@ fn Job.worthwhile_moves(self, current: Trial) -> List<Schedule> {
 
 // Moves that were fitted around a closing date may be in the way. Where there could be some, this
 // also tries from `unmoved`, which is how things stood before the stage's first move.
-fn Job.last_move(self, best: Trial, unmoved: Trial) -> Trial? {
+//
+// With `may_stop_early`, each spell is also tried just up to the stage's wettest tick, since water
+// that's pumped after that may be better spent before it.
+fn Job.last_move(self, best: Trial, unmoved: Trial, may_stop_early: Bool) -> Trial? {
   proved require best.schedule.owned == unmoved.schedule.owned
   claim if succeeds and result is some(trial) { trial.schedule.owned == best.schedule.owned }
 
-  var options = @worthwhile_moves(best)
+  var options = @worthwhile_moves(best, may_stop_early)
   runs = best.schedule.runs
   if runs != unmoved.schedule.runs and runs.any(run => @is_closed_down(run)) {
-    options.extend(@worthwhile_moves(unmoved))
+    options.extend(@worthwhile_moves(unmoved, may_stop_early))
   }
 
   @most_helpful(options, best)

@@ -2,7 +2,7 @@
 import time { Date }
 import ./aquifer { Aquifer }
 import ./bore { Bore }
-import ./licence { Licence, Throttle, full }
+import ./licence { Licence, Throttle, WaterYear, full }
 import ./stage { Stage }
 
 // A place where a pump may run, from the tick `opens` up to the tick `closes`.
@@ -28,6 +28,11 @@ pub fn Project.last_tick(self) -> Int { @dates.size - 1 }
 // The length of the step that begins at `tick`.
 pub fn Project.step_days(self, tick: Int) -> F64 {
   F64(time.days_between(@dates[tick], @dates[tick + 1]))
+}
+
+// There are none without a licence.
+pub fn Project.water_years(self) -> [WaterYear] {
+  if @licence is some(terms) { terms.years } else { [] }
 }
 
 // The setting for the step that begins at `tick`, given one for each water year. Where there's no
