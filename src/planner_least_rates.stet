@@ -82,11 +82,18 @@ fn prolonged_like(take schedule: Schedule, longest: Schedule, tick: Int) -> Sche
 
 // Lets the runs go on toward `longest` for as long as the licence allows. That leaves no water for
 // another pump, so it's done only if it dries the stage.
-fn Job.run_on_in_part(self, current: Trial, longest: Schedule) -> Trial? {
+fn Job.run_on_short_of_overdraft(self, current: Trial, longest: Schedule) -> Trial? {
   claim if succeeds and result is some(trial) { trial.schedule.owned == current.schedule.owned }
 
   schedule = current.schedule
   last = bisect(0, @until(), tick => not @overdraws(prolonged_like(schedule, longest, tick)))
   longer = @attempt(prolonged_like(schedule, longest, last))
   if @is_dry(longer) and @is_allowed(longer, current) { longer } else { none }
+}
+
+// The ways to try a later start for some runs, in order, given the schedule with them at their
+// longest. If the licence can't afford that, they've been cut to fit it, and may do as well wholly
+// after the dates that they have.
+fn Job.ways_to_delay(self, longest: Schedule) -> List<Change> {
+  if @overdraws(longest) { [:start, :shift] } else { [:start] }
 }

@@ -15,11 +15,11 @@ fn Job.prolonged(self, take schedule: Schedule, indexes: [Int]) -> Schedule {
 
 // The planned runs stop as soon as the earlier stages allow. They go on for this stage before any
 // other is added, unless that would cost a stage.
-fn Job.run_on(self, current: Trial) -> Trial? {
+fn Job.run_on_before_adding(self, current: Trial) -> Trial? {
   claim if succeeds and result is some(trial) { trial.schedule.owned == current.schedule.owned }
 
   longer = @attempt(@prolonged(current.schedule, current.schedule.live_runs()))
-  if longer.is_overdrawn() { return @run_on_in_part(current, longer.schedule) }
+  if longer.is_overdrawn() { return @run_on_short_of_overdraft(current, longer.schedule) }
   if @does_as_well(longer, current) { longer } else { none }
 }
 
@@ -207,7 +207,7 @@ fn Job.add_late_pump(self, schedule: Schedule, current: Trial) -> Trial? {
 
 // Runs that would cost a stage by going on to the end may still dry this one by going part of the
 // way. The search can miss that, once it has given their pumps or their water to other sites.
-fn Job.run_on_until_dry(self, outset: Trial) -> Trial? {
+fn Job.run_on_as_last_resort(self, outset: Trial) -> Trial? {
   claim if succeeds and result is some(trial) { trial.schedule.owned == outset.schedule.owned }
 
   for group in groups_to_try(outset.schedule, outset.schedule.live_runs()) {
@@ -292,12 +292,14 @@ fn Job.delay_within_licence(
     @does_as_well(@attempt_unlimited(@changed(longest, group, :start, tick)), goal)
   })
 
-  // Runs that were cut to fit the licence may do as well wholly after the dates that they have.
-  are_cut = @overdraws(longest)
+  changes = @ways_to_delay(longest)
   latest = first_found(ticks_from(first, bound + 1).reversed(), tick => {
-    later = @made_to_work(@changed(in_use, group, :start, tick), group, goal)
-    if later is not none or not are_cut { return later }
-    @made_to_work(@changed(in_use, group, :shift, tick), group, goal)
+    for change in changes {
+      later = @made_to_work(@changed(in_use, group, change, tick), group, goal)
+      if later is not none { return later }
+    }
+
+    none
   })
 
   if latest is some(later) {

@@ -37,7 +37,7 @@ fn dry_stage_within_licence(project: Project, stage: Int, edit schedule: Schedul
   job = Job { ..unheld, at_outset: outset.watches[..stage] }
 
   // 1. Let the earlier stages' runs go on.
-  var best = job.near(outset).run_on(outset) else outset
+  var best = job.near(outset).run_on_before_adding(outset) else outset
 
   // 2. Add pumps, start them sooner and move them.
   best = job.add_and_move_within_licence(best)
@@ -48,17 +48,14 @@ fn dry_stage_within_licence(project: Project, stage: Int, edit schedule: Schedul
     (before, after) = (best.watches[stage], next.watches[stage])
     if not is_better(after, before) { break }
     best = next
-    is_rationed = best.accounts().any(year => year.setting < full)
-      or job.overdraws(
-        job.prolonged(job.brought_forward(copy best.schedule), best.schedule.live_runs())
-      )
-    if is_rationed and after.excess > (1.0 - least_progress) * before.excess { break }
+    is_slow = after.excess > (1.0 - least_progress) * before.excess
+    if is_slow and job.is_short_of_water(best) { break }
   }
 
   // 4. If the stage is still wet, go back and try the earlier stages' runs by themselves. Failing
   // that, move a pump on any day.
   if not job.is_dry(best) {
-    best = job.near(outset).run_on_until_dry(outset)
+    best = job.near(outset).run_on_as_last_resort(outset)
       else job.near(best).last_move(best, outset, may_stop_early: true)
       else best
   }
@@ -93,6 +90,14 @@ fn Job.add_pump_within_licence(self, schedule: Schedule, current: Trial) -> Tria
   options.extend(shorter)
   options.extend(@near(current).shortened_pumps(schedule, current.watches[@stage].highest_tick))
   @most_helpful(options, current)
+}
+
+// The licence can hold pumps back in two ways. It turns them down, or where their least rates
+// prevent that, it keeps their runs shorter than they could be.
+fn Job.is_short_of_water(self, trial: Trial) -> Bool {
+  if trial.accounts().any(year => year.setting < full) { return true }
+  earliest = @brought_forward(copy trial.schedule)
+  @overdraws(@prolonged(earliest, trial.schedule.live_runs()))
 }
 
 // Takes back the water and the pumps that do no good, and then tries other dates and a late pump.
