@@ -31,10 +31,10 @@ fn job_within_licence(project: Project, stage: Int) -> Job {
 fn dry_stage_within_licence(project: Project, stage: Int, edit schedule: Schedule) {
   claim schedule.owned == old schedule.owned
 
-  unheld = job_within_licence(project, stage)
-  outset = unheld.attempt(schedule)
-  if unheld.is_dry(outset) { return }
-  job = Job { ..unheld, at_outset: outset.watches[..stage] }
+  fresh = job_within_licence(project, stage)
+  outset = fresh.attempt(schedule)
+  if fresh.is_dry(outset) { return }
+  job = Job { ..fresh, at_outset: outset.watches[..stage] }
 
   // 1. Let the earlier stages' runs go on.
   var best = job.near(outset).run_on_before_adding(outset) else outset
@@ -53,7 +53,7 @@ fn dry_stage_within_licence(project: Project, stage: Int, edit schedule: Schedul
   }
 
   // 4. If the stage is still wet, go back and try the earlier stages' runs by themselves. Failing
-  // that, move a pump on any day.
+  //    that, move a pump on any day.
   if not job.is_dry(best) {
     best = job.near(outset).run_on_as_last_resort(outset)
       else job.near(best).last_move(best, outset, may_stop_early: true)

@@ -37,9 +37,8 @@ fn dry_stage_unlimited(project: Project, stage: Int, edit schedule: Schedule) {
     schedule = job.trimmed_unlimited(best, old_starts)
     if job.is_dry(best) { break }
 
-    // 4. If the stage is still wet, use a pump that's idle, as trimming can leave one. Failing
-    //    that,
-    // move one on any day. If either helps, go on from there.
+    // 4. For a stage that's still wet, use an idle pump, or else move one on any day, and go back
+    //    to 2. This comes after the trimming, which can leave pumps idle too.
     best = job.use_idle_pump(schedule, best)
       else job.last_move(best, unmoved, may_stop_early: false)
       else break

@@ -1,5 +1,5 @@
-// What least rates add to the search. Pumps that can't be turned down to the licence have to run
-// for less time.
+// Fitting runs to a licence by cutting them short. Pumps whose least rates keep them from being
+// turned down far enough have to run for less time.
 part of planner
 
 // Only least rates can overdraw a year, so other projects are spared the simulation.
@@ -70,25 +70,6 @@ fn Job.shortened_pumps(self, schedule: Schedule, wettest: Int) -> List<Schedule>
   }
 
   options
-}
-
-// Lets each run go on as it does in `longest`, but not past `tick`.
-fn prolonged_like(take schedule: Schedule, longest: Schedule, tick: Int) -> Schedule {
-  claim result.owned == old schedule.owned
-
-  for i, run in longest.runs { schedule.prolong(i, min(run.stop, tick)) }
-  schedule
-}
-
-// Lets the runs go on toward `longest` for as long as the licence allows. That leaves no water for
-// another pump, so it's done only if it dries the stage.
-fn Job.run_on_short_of_overdraft(self, current: Trial, longest: Schedule) -> Trial? {
-  claim if succeeds and result is some(trial) { trial.schedule.owned == current.schedule.owned }
-
-  schedule = current.schedule
-  last = bisect(0, @until(), tick => not @overdraws(prolonged_like(schedule, longest, tick)))
-  longer = @attempt(prolonged_like(schedule, longest, last))
-  if @is_dry(longer) and @is_allowed(longer, current) { longer } else { none }
 }
 
 // The ways to try a later start for some runs, in order, given the schedule with them at their
