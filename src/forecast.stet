@@ -1,11 +1,12 @@
 // A plan and its results, beside what would have happened with no pumps.
-import ./licence { Account, Licence, Throttle, litres }
+import ./licence { Account, Licence, Throttle }
 import ./planner
 import ./project { Project }
 import ./rationing { settle }
 import ./schedule { Run, Schedule }
 import ./simulation { Outcome, outcome }
 import ./stage { Stage }
+import ./units { CubicMetres, cubic_metres_to_litres }
 
 pub data Forecast {
   schedule: Schedule,
@@ -132,7 +133,7 @@ fn accounts_of(project: Project, settings: [Throttle], rates: [List<F64>]) -> Li
       volume += total_rate(rates, tick) * project.step_days(tick)
     }
 
-    (allowed, pumped) = (terms.allowance(accounts), litres(volume))
+    (allowed, pumped) = (terms.allowance(accounts), cubic_metres_to_litres(volume))
     if not (pumped <= allowed) {
       panic("a year's setting keeps the pumps within its allowance")
     }
@@ -145,8 +146,8 @@ fn accounts_of(project: Project, settings: [Throttle], rates: [List<F64>]) -> Li
 
 pub fn Forecast.wet_stages(self) -> Int { @pumped.watches.count(watch => not watch.is_dry) }
 
-// The cubic metres that a run pumps.
-pub fn Forecast.volume(self, project: Project, run: Int) -> F64 {
+// All that a run pumps.
+pub fn Forecast.volume(self, project: Project, run: Int) -> CubicMetres {
   List.filled_by(project.last_tick(), i => @pumped.rates[run][i] * project.step_days(i)).sum()
 }
 

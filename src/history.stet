@@ -1,9 +1,9 @@
 // The forecast date by date, as CSV for a spreadsheet.
 import csv
 import ./forecast { Forecast }
-import ./loading { litre_per_second }
 import ./project { Project }
 import ./report { fixed }
+import ./units { litre_per_second }
 
 // A site's rate is the one for the step that begins on the row's date, so the last row has none.
 pub fn history(project: Project, forecast: Forecast) -> Text {

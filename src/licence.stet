@@ -1,19 +1,20 @@
 // How much water the mine may take. Volumes here are whole numbers of litres.
 import time
+import ./units { Litres }
 
 // The part of a water year that the forecast covers, from the tick `first` up to the tick `stop`.
 pub data WaterYear {
   begins_in: Int,  // a calendar year
   first: Int,
   stop: Int,
-  grant: F64,  // what it's allowed before any carry-over
+  grant: Litres,  // what it's allowed before any carry-over
 }
 
 // The years are in order, and each step of the forecast is in just one of them.
 pub data Licence {
   first_month: time.Month,
   years: List<WaterYear>,
-  carry_over: F64,
+  carry_over: Litres,
   added_dates: List<time.Date> = [],  // These are in the calendar only because a year begins.
 }
 
@@ -22,15 +23,13 @@ pub type Throttle = Int where 0 <= it <= 1000
 
 pub const full: Throttle = 1000
 
-pub fn litres(cubic_metres: F64) -> F64 { (cubic_metres * 1000.0).round() }
-
 // A water year's figures.
-pub data Account { allowed: F64, pumped: F64, setting: Throttle }
+pub data Account { allowed: Litres, pumped: Litres, setting: Throttle }
 
-pub fn Account.left(self) -> F64 { @allowed - @pumped }
+pub fn Account.left(self) -> Litres { @allowed - @pumped }
 
 // The allowance of the year that follows these.
-pub fn Licence.allowance(self, earlier: [Account]) -> F64 {
+pub fn Licence.allowance(self, earlier: [Account]) -> Litres {
   grant = @years[earlier.size].grant
   if earlier.last() is some(before) { grant + min(before.left(), @carry_over) } else { grant }
 }
@@ -42,9 +41,9 @@ const max_guesses = 8
 // They never take less at a higher setting. Each try costs a year's simulation, so `likely` comes
 // first, and the next is guessed from the line through the last two.
 pub fn highest_setting<E>(
-  allowed: F64,
+  allowed: Litres,
   likely: Throttle,
-  pumped_at: fn(Throttle) -> F64 fails E,
+  pumped_at: fn(Throttle) -> Litres fails E,
 ) -> Throttle {
   var fits: Throttle = 0, too_high: Int = full + 1, next = likely
   var last_setting = 0.0, last_pumped = 0.0, tries = 0

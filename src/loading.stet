@@ -14,9 +14,7 @@ import ./project { Project, Site, Well }
 import ./project_file { FaultEntry, LicenceEntry, Mistake, ProjectFile, SiteEntry, StageEntry }
 import ./raster
 import ./stage { Stage }
-
-// One litre a second, in cubic metres a day.
-pub const litre_per_second = 86.4
+import ./units { Litres, litre_per_second, megalitres_to_litres }
 
 const days_per_year = 365.25
 
@@ -408,12 +406,12 @@ fn licence_of(entry: LicenceEntry, file: ProjectFile, dates: [Date]) -> Licence 
   Licence {
     first_month: entry.first_month,
     years,
-    carry_over: litres_in(entry.carry_over_ml),
+    carry_over: megalitres_to_litres(entry.carry_over_ml),
     added_dates: dates.filter(date => not other_dates.has(date)),
   }
 }
 
-fn grants_of(ml_per_year: json.Tree) -> List<F64> {
+fn grants_of(ml_per_year: json.Tree) -> List<Litres> {
   items: List<json.Tree> = if ml_per_year is :list(list) { list } else { [ml_per_year] }
   amounts = items.filter_map(item => item.as_float()).filter(ml => ml.is_finite() and ml >= 0.0)
   if items.is_empty() or amounts.size < items.size {
@@ -422,7 +420,5 @@ fn grants_of(ml_per_year: json.Tree) -> List<F64> {
     }
   }
 
-  amounts.map(ml => litres_in(ml))
+  amounts.map(ml => megalitres_to_litres(ml))
 }
-
-fn litres_in(megalitres: F64) -> F64 { (megalitres * 1e6).round() }

@@ -17,6 +17,7 @@ import ./schedule { Run, Schedule, parts_before }
 import ./searching { bisect, first_found, indexes_of, max_probes, ticks_from }
 import ./simulation { watch_stages }
 import ./stage { Stage, Watch }
+import ./units { Litres }
 
 pub fn plan(project: Project) -> Schedule {
   claim if succeeds { result.owned == project.pumps_owned }

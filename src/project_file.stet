@@ -3,6 +3,7 @@ import json { Json }
 import time { Date }
 import ./geometry { Point }
 import ./grid { Edge, Grid }
+import ./units { Megalitres }
 
 const max_cells = 1_000_000
 
@@ -12,7 +13,7 @@ pub type Margin = F64 where 0.0 <= it <= 10_000.0, "must be 0 to 10,000 metres"
 pub type Capacity = F64 where 0.0 < it <= 100_000.0, "must be above 0, and at most 100,000 L/s"
 pub type Diameter = F64 where it >= 0.01, "must be at least 0.01 metres"
 pub type Share = F64 where 0.0 <= it <= 1.0, "must be 0 to 1"
-pub type Megalitres = F64 where it >= 0.0, "must be 0 or more"
+pub type CarryOver = Megalitres where it >= 0.0, "must be 0 or more"
 pub type StepDays = Int where it >= 1, "must be at least 1"
 pub type PumpCount = Int where 0 <= it <= 1_000_000
 pub type Line = List<Point> where it.size >= 2, "needs at least 2 points"
@@ -83,7 +84,7 @@ pub data WellEntry { name: Name, at: Point }
 pub data LicenceEntry {
   ml_per_year: json.Tree,
   first_month: time.Month = 7,
-  carry_over_ml: Megalitres = 0.0,
+  carry_over_ml: CarryOver = 0.0,
 }
 
 // A mistake in the project, worded for the user.

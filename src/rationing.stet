@@ -1,15 +1,16 @@
 // Turns the pumps down, year by year, to keep a schedule within the licence.
-import ./licence { Account, Licence, Throttle, full, highest_setting, litres }
+import ./licence { Account, Licence, Throttle, full, highest_setting }
 import ./project { Project }
 import ./schedule { Run, parts_before }
 import ./simulation { rates_of_runs, step_at }
 import ./stage { Watch }
+import ./units { Litres, cubic_metres_to_litres }
 
 // How things stand when some water years have been settled. `accounts` has one for each of them.
 data Progress { levels: List<F64>, watches: List<Watch>, accounts: List<Account> }
 
-// The litres by which the latest year went over its allowance.
-fn Progress.overdraft(self) -> F64 {
+// How far the latest year went over its allowance.
+fn Progress.overdraft(self) -> Litres {
   @accounts.last().map(year => max(-year.left(), 0.0)) else 0.0
 }
 
@@ -37,7 +38,7 @@ fn Progress.after_year(
 
   next.accounts.push(Account {
     allowed: terms.allowance(@accounts),
-    pumped: litres(volume),
+    pumped: cubic_metres_to_litres(volume),
     setting,
   })
 
@@ -84,7 +85,7 @@ pub fn Settled.accounts(self) -> [Account] { @end().accounts }
 
 // This is above 0 if the pumps' least rates take more than a year's allowance, at any setting. Such
 // runs can't be used, and their watches end with that year.
-pub fn Settled.overdraft(self) -> F64 { @end().overdraft() }
+pub fn Settled.overdraft(self) -> Litres { @end().overdraft() }
 
 // Settles each water year up to the tick `until`. No run may go on past that, since all of a year's
 // pumping bears on its setting. It stops after a year that's overdrawn.

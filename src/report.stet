@@ -3,14 +3,12 @@ import printf
 import unicode
 import ./forecast { Forecast }
 import ./licence { Licence }
-import ./loading { litre_per_second }
 import ./project { Project }
 import ./stage { Stage, Watch }
+import ./units { CubicMetres, cubic_metres_to_megalitres, litre_per_second, litres_to_megalitres }
 
 // Rounding first keeps a tiny negative number from printing as -0.00.
 pub fn fixed(value: F64, places: Int) -> Text { value.round_to(places).to_fixed(places) }
-
-fn megalitres(volume: F64, places: Int = 3) -> Text { fixed(volume / 1000.0, places) }
 
 pub fn report(project: Project, forecast: Forecast) -> Text {
   proved require forecast.has_true_verdicts(project)
@@ -100,7 +98,7 @@ fn pumps(project: Project, forecast: Forecast) -> Text {
       project.stages[run.stage].name,
       "{project.dates[run.start]}",
       "{project.dates[run.stop]}",
-      megalitres(forecast.volume(project, i)),
+      fixed(cubic_metres_to_megalitres(forecast.volume(project, i)), 3),
       fixed(forecast.pumped.rates[i][run.start] / litre_per_second, 1),
       fixed(forecast.pumped.rates[i][run.stop - 1] / litre_per_second, 1),
     ])
@@ -117,9 +115,9 @@ fn water_years(terms: Licence, forecast: Forecast) -> Text {
     rows.push([
       first_of(year.begins_in, terms.first_month),
       first_of(year.begins_in + 1, terms.first_month),
-      fixed(account.allowed / 1e6, 3),
-      fixed(account.pumped / 1e6, 3),
-      fixed(account.left() / 1e6, 3),
+      fixed(litres_to_megalitres(account.allowed), 3),
+      fixed(litres_to_megalitres(account.pumped), 3),
+      fixed(litres_to_megalitres(account.left()), 3),
       if is_pumped { fixed(F64(account.setting) / 10.0, 1) } else { "-" },
     ])
   }
@@ -161,15 +159,20 @@ fn wells(project: Project, forecast: Forecast) -> Text {
 
 fn water_balance(forecast: Forecast) -> Text {
   balance = forecast.pumped.balance
-  rows: List<List<Text>> = [
-    ["recharge", megalitres(balance.flows.recharge, 6)],
-    ["in across edges", megalitres(balance.flows.edges_in, 6)],
-    ["out across edges", megalitres(-balance.flows.edges_out, 6)],
-    ["pumped", megalitres(-balance.flows.pumped, 6)],
-    ["storage change", megalitres(balance.storage_change, 6)],
-    ["mismatch", megalitres(balance.mismatch(), 6)],
-    ["tolerance", megalitres(balance.tolerance, 6)],
+  volumes: List<(Text, CubicMetres)> = [
+    ("recharge", balance.flows.recharge),
+    ("in across edges", balance.flows.edges_in),
+    ("out across edges", -balance.flows.edges_out),
+    ("pumped", -balance.flows.pumped),
+    ("storage change", balance.storage_change),
+    ("mismatch", balance.mismatch()),
+    ("tolerance", balance.tolerance),
   ]
 
+  rows = volumes.map(((name, volume)) => balance_row(name, volume))
   "Water balance (ML)\n" + unicode.format_table(rows, [:left, :right])
+}
+
+fn balance_row(name: Str, volume: CubicMetres) -> List<Text> {
+  [name, fixed(cubic_metres_to_megalitres(volume), 6)]
 }

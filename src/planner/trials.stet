@@ -31,8 +31,8 @@ fn Trial.accounts(self) -> [Account] {
   if @settled is some(years) { years.accounts() } else { [] }
 }
 
-// The litres by which the pumps would exceed the licence, even at their least rates.
-fn Trial.overdraft(self) -> F64 { @settled?.overdraft() else 0.0 }
+// How far the pumps would exceed the licence, even at their least rates.
+fn Trial.overdraft(self) -> Litres { @settled?.overdraft() else 0.0 }
 
 fn Trial.is_overdrawn(self) -> Bool { @overdraft() > 0.0 }
 
