@@ -11,12 +11,7 @@ pub data WaterYear {
 }
 
 // The years are in order, and each step of the forecast is in just one of them.
-pub data Licence {
-  first_month: time.Month,
-  years: List<WaterYear>,
-  carry_over: Litres,
-  added_dates: List<time.Date> = [],  // These are in the calendar only because a year begins.
-}
+pub data Licence { first_month: time.Month, years: List<WaterYear>, carry_over: Litres }
 
 // A setting of the pumps, in tenths of a percent of their capacity.
 pub type Throttle = Int where 0 <= it <= 1000

@@ -4,6 +4,7 @@ import json
 import time { Date }
 import ./aquifer { Aquifer, Barrier, Cell, Fault }
 import ./bore { Bore }
+import ./calendar { Calendar, tick_on }
 import ./footprint
 import ./geometry { Point, Segment, rounding }
 import ./grid { Grid }
@@ -134,7 +135,7 @@ pub fn load<E>(file: ProjectFile, read_file: fn(Str) -> Text fails E) -> Project
   }
 
   aquifer = Aquifer(grid, cells, entry.held_edges, file.faults.map(fault => fault_on(grid, fault)))
-  dates = calendar(file)
+  Calendar { dates, licence_dates } = Calendar(file)
   project = Project {
     name: file.name,
     stages: file.stages.map(stage => stage_of(stage, file, dates)).sorted_by(stage => stage.first),
@@ -144,10 +145,11 @@ pub fn load<E>(file: ProjectFile, read_file: fn(Str) -> Text fails E) -> Project
       cell: standing_cell(aquifer, file.faults, well.at, "well {well.name}"),
     }),
     pumps_owned: file.pumps_owned,
-    licence: file.licence.map(terms => licence_of(terms, file, dates)),
+    licence: file.licence.map(terms => licence_of(terms, dates)),
     aquifer,
     initial_levels,
     dates,
+    licence_dates,
   }
 
   check_spacing(file.sites, grid.cell_size)
@@ -250,65 +252,6 @@ fn barrier_of(entry: FaultEntry) -> Barrier {
   :zone(width, permeability)
 }
 
-spec fn has_stage_dates(dates: [Date], stages: [StageEntry]) -> Bool {
-  every stage in stages { dates.has(stage.start) and dates.has(stage.end) }
-}
-
-// Regular steps, which are split at each date on which a stage, a site or a water year begins or
-// ends.
-fn calendar(file: ProjectFile) -> List<Date> {
-  claim if succeeds { result.is_sorted() and has_stage_dates(result, file.stages) }
-  claim if succeeds {
-    every stage in file.stages { stage.start <= stage.end }
-  }
-
-  last_dig = file.stages.map(stage => stage.end).max() else panic("there's at least one stage")
-  end = file.end else last_dig
-  for stage in file.stages {
-    if stage.end < stage.start {
-      fail Mistake { message: "stage {stage.name} ends before it starts" }
-    }
-
-    if stage.start < file.start or stage.end > end {
-      fail Mistake { message: "stage {stage.name} is outside the forecast, {file.start} to {end}" }
-    }
-  }
-
-  var dates: List<Date> = [end]
-  for i, date in file.start.through(end) {
-    begins_year = file.licence is some(terms) and date.month == terms.first_month and date.day == 1
-    if i % file.step_days == 0 or begins_year { dates.push(date) }
-  }
-
-  for i, stage in file.stages {
-    invariant has_stage_dates(dates, file.stages[..i])
-
-    dates.extend([stage.start, stage.end])
-  }
-
-  for site in file.sites {
-    invariant has_stage_dates(dates, file.stages)
-
-    dates.extend([site.opens else file.start, site.closes else end])
-  }
-
-  dates.retain(date => file.start <= date <= end)
-  prove has_stage_dates(dates, file.stages)
-  dates.sort()
-  prove has_stage_dates(dates, file.stages)
-  dates.dedup()
-  dates
-}
-
-// A date before the forecast counts as its first tick, and one after it as its last.
-fn tick_of(dates: [Date], date: Date) -> Int {
-  claim if dates.is_sorted() and dates.has(date) {
-    dates.get(result) == date and every earlier in 0..result { dates[earlier] < date }
-  }
-
-  min(dates.partition_point(each_date => each_date < date), dates.size - 1)
-}
-
 fn stage_of(entry: StageEntry, file: ProjectFile, dates: [Date]) -> Stage {
   proved require dates.is_sorted() and dates.has(entry.start) and dates.has(entry.end)
   proved require entry.start <= entry.end
@@ -325,8 +268,8 @@ fn stage_of(entry: StageEntry, file: ProjectFile, dates: [Date]) -> Stage {
     cells,
     floor: entry.floor_m,
     margin: entry.margin_m else file.margin_m,
-    first: tick_of(dates, entry.start),
-    last: tick_of(dates, entry.end),
+    first: tick_on(dates, entry.start),
+    last: tick_on(dates, entry.end),
   }
 }
 
@@ -357,8 +300,8 @@ fn site_of(entry: SiteEntry, aquifer: Aquifer, faults: [FaultEntry], dates: [Dat
   Site {
     name: entry.name,
     bore: Bore(aquifer, cell, entry.intake_m, capacity, entry.diameter_m, least_rate),
-    opens: entry.opens.map(date => tick_of(dates, date)) else 0,
-    closes: entry.closes.map(date => tick_of(dates, date)) else dates.size - 1,
+    opens: entry.opens.map(date => tick_on(dates, date)) else 0,
+    closes: entry.closes.map(date => tick_on(dates, date)) else dates.size - 1,
   }
 }
 
@@ -385,7 +328,7 @@ fn makes_way(site: SiteEntry, next: SiteEntry) -> Bool {
   site.closes is some(closes) and next.opens is some(opens) and closes <= opens
 }
 
-fn licence_of(entry: LicenceEntry, file: ProjectFile, dates: [Date]) -> Licence {
+fn licence_of(entry: LicenceEntry, dates: [Date]) -> Licence {
   grants = grants_of(entry.ml_per_year)
   var years = List<WaterYear>()
 
@@ -402,12 +345,10 @@ fn licence_of(entry: LicenceEntry, file: ProjectFile, dates: [Date]) -> Licence 
     }
   }
 
-  other_dates = Set.of(calendar(ProjectFile { ..file, licence: none }))
   Licence {
     first_month: entry.first_month,
     years,
     carry_over: megalitres_to_litres(entry.carry_over_ml),
-    added_dates: dates.filter(date => not other_dates.has(date)),
   }
 }
 

@@ -529,6 +529,7 @@ test "by default a water year begins in July, and nothing is carried over" {
   year = WaterYear { begins_in: 2026, first: 0, stop: 8, grant: 41_472_000.0 }
   expect load_text(licensed(`"ml_per_year": 41.472`)).licence
     == Licence { first_month: 7, years: [year], carry_over: 0.0 }
+  expect load_text(licensed(`"ml_per_year": 41.472`)).licence_dates.is_empty()
   expect load_text(project_json).licence is none
 }
 

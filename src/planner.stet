@@ -10,6 +10,7 @@ part planner/trials, planner/pumps, planner/last_moves
 part planner/running_on, planner/retiming, planner/trimming, planner/least_rates
 
 import parallel
+import ./calendar { tick_on }
 import ./licence { Account, full }
 import ./project { Project }
 import ./rationing { Settled, settle }

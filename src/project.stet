@@ -2,6 +2,7 @@
 import time { Date }
 import ./aquifer { Aquifer }
 import ./bore { Bore }
+import ./calendar { tick_on }
 import ./licence { Licence, Throttle, WaterYear, full }
 import ./stage { Stage }
 
@@ -21,6 +22,7 @@ pub data Project {
   wells: List<Well>,
   pumps_owned: Size,
   licence: Licence? = none,
+  licence_dates: List<Date> = [],  // those of the dates that only the licence adds
 }
 
 pub fn Project.last_tick(self) -> Int { @dates.size - 1 }
@@ -47,29 +49,23 @@ pub fn Project.setting_at(self, settings: [Throttle], tick: Int) -> Throttle {
   settings.get(year) else full
 }
 
-// The date has to be in the calendar.
-pub fn Project.tick_on(self, date: Date) -> Int {
-  @dates.find(date) else panic("the date is in the calendar")
-}
-
 // The project as it would be loaded with no licence, and so with no steps split for one.
 pub fn Project.without_licence(self) -> Project {
-  terms = @licence else return self
-  var plain = Project { ..self, licence: none }
-  plain.dates.retain(date => not terms.added_dates.has(date))
+  var plain = Project { ..self, licence: none, licence_dates: [] }
+  plain.dates.retain(date => not @licence_dates.has(date))
   plain.stages = @stages.map(stage => {
     Stage {
       ..stage,
-      first: plain.tick_on(@dates[stage.first]),
-      last: plain.tick_on(@dates[stage.last]),
+      first: tick_on(plain.dates, @dates[stage.first]),
+      last: tick_on(plain.dates, @dates[stage.last]),
     }
   })
 
   plain.sites = @sites.map(site => {
     Site {
       ..site,
-      opens: plain.tick_on(@dates[site.opens]),
-      closes: plain.tick_on(@dates[site.closes]),
+      opens: tick_on(plain.dates, @dates[site.opens]),
+      closes: tick_on(plain.dates, @dates[site.closes]),
     }
   })
 

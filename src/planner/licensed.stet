@@ -144,8 +144,9 @@ fn plan_ignoring_licence(project: Project) -> Schedule {
   unlicensed = project.without_licence()
   var schedule = Schedule(project.pumps_owned)
   for run in plan_unlimited(unlicensed).runs {
-    (start, stop) = (unlicensed.dates[run.start], unlicensed.dates[run.stop])
-    schedule.add(Run { ..run, start: project.tick_on(start), stop: project.tick_on(stop) })
+    start = tick_on(project.dates, unlicensed.dates[run.start])
+    stop = tick_on(project.dates, unlicensed.dates[run.stop])
+    schedule.add(Run { ..run, start, stop })
   }
 
   schedule
