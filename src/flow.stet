@@ -15,7 +15,13 @@ pub data NoSolution {}
 const accuracy = 1e-7
 const negligible_rate = 1e-6  // A millilitre a day.
 
+// Each of Newton's changes is solved only until this share of the error is left. The slopes are
+// just an approximation, so a closer answer would cost time and gain little, and the next change
+// takes up the rest. It bears on speed, and not on when a step counts as solved.
+const linear_accuracy = 0.003
+
 const max_iterations = 40
+
 const max_backtracks = 20
 const max_attempts = 500
 
@@ -142,7 +148,7 @@ fn Equations.solve_from(self, start: [F64], pace: Pace) -> List<F64>? {
       return if last.error <= noise { last.levels } else { guess.levels }
     }
 
-    change = slopes.solve(guess.surplus, max(0.003 * guess.error, allowed / 2.0))
+    change = slopes.solve(guess.surplus, max(linear_accuracy * guess.error, allowed / 2.0))
     guess = match pace {
       :cautious => try @improve(guess, change)
       :bold => @move(guess, change, 1.0)

@@ -132,6 +132,10 @@ pub fn spots_inside(sides: [Segment], square: Square) -> List<Spot> {
     sides.filter(side => side.is_level_with(Square { ..square, reach: square.reach + hairline }))
   walls = level.filter(side => side.enters(square) and side.length() > hairline)
   var spots = walls.flat_map(wall => wall.spots_beside(square, walls))
+
+  // One more spot is for an overlap that fills the square. A spot right on a line could count as
+  // either side of it, so this keeps off the center and its axes. Going north by a seventh, which
+  // is unrelated to `odd_share`, keeps it off the diagonals too.
   spots.push((square.center.0 + odd_share * square.reach, square.center.1 + square.reach / 7.0))
   spots.filter(spot => encloses(level, spot))
 }

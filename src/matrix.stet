@@ -58,16 +58,25 @@ inline fn Matrix.sweep(
   value: fn(Int, F64, F64, F64) -> F64,
 ) {
   (size, columns) = (out.size, @columns)
+
+  // Positions count from the corner where the sweep begins, so they rise in either direction.
   (origin, way) = if is_backward { (size - 1, -1) } else { (0, 1) }
-  for first in 0..size by rows_in_band * columns {
-    var beside = [0.0; rows_in_band]
-    for at in first..first + columns {
-      var last = if first > 0 { out[origin + way * (at - columns)] } else { 0.0 }
+  for band_start in 0..size by rows_in_band * columns {
+    // For each of the band's rows, the new value in the column before this one.
+    var previous_column = [0.0; rows_in_band]
+    for column_start in band_start..band_start + columns {
+      // The new value in this column of the row before, which at first is in the band before.
+      var previous_row = if band_start > 0 {
+        out[origin + way * (column_start - columns)]
+      } else {
+        0.0
+      }
+
       for row in 0..rows_in_band {
-        if at + row * columns < size {
-          cell = origin + way * (at + row * columns)
-          last = value(cell, out[cell], beside[row], last)
-          (beside[row], out[cell]) = (last, last)
+        if column_start + row * columns < size {
+          cell = origin + way * (column_start + row * columns)
+          new = value(cell, out[cell], previous_column[row], previous_row)
+          (previous_column[row], previous_row, out[cell]) = (new, new, new)
         }
       }
     }

@@ -57,11 +57,16 @@ fn touches_another(faults: [FaultEntry], own: Int, end: Point) -> Bool {
   any i, fault in faults { i != own and lines_meet([end, end], fault.line) }
 }
 
+// How many metres from a line's end to look for the ground inside its ring. The ring has to have
+// some right there, and a loop farther along mustn't count, so it's only a millimetre. That's still
+// far more than the hairline by which `spots_inside` stands off a wall.
+const ring_reach = 0.001
+
 // Whether the line comes back to its first point, around some ground. One that only turns back
 // along itself has no ring.
 fn starts_on_ring(line: [Point]) -> Bool {
   start = Segment { from: line[0], to: line[0] }
-  nearby = Square { center: line[0], reach: 0.001 }
+  nearby = Square { center: line[0], reach: ring_reach }
   any i, part in segments_of(line) {
     part.meets(start, rounding) and not spots_inside(sides_of(line[..=i]), nearby).is_empty()
   }
