@@ -3,6 +3,7 @@ import server/scenarios {
   CommandResult, check_all_or_nothing, check_concurrent, read_file, run_command, start_command,
   write_file,
 }
+import ./mines { Mine, Well, tank }
 import ./samples { base_asc, basin_json, licence_json, project_json }
 
 fn with_tool(scene: fn()) {
@@ -10,9 +11,31 @@ fn with_tool(scene: fn()) {
   scenarios.run(main, autostart: false, files: files, scene)
 }
 
-fn run_edited(from: Str, to: Str) -> CommandResult {
-  write_file("tank/project.json", project_json.replace(from, to))
-  run_command("tank")
+// Plays the scene on a machine that has the mine in the folder "mine".
+fn with_mine(mine: Mine, scene: fn()) {
+  var texts: List<(Text, Text)> = [("mine/project.json", mine.json())]
+  for name, text in mine.grid_files() { texts.push(("mine/{name}", text)) }
+  var files = List<(Str, [u8])>()
+  for (path, text) in texts { files.push((path, text)) }
+  scenarios.run(main, autostart: false, files: files, scene)
+}
+
+// What the command prints for the mine, and the history that it saves.
+pub fn run_with_history(mine: Mine) -> (CommandResult, Text) {
+  var result = CommandResult {}, saved = ""
+  with_mine(mine, () => {
+    result = run_command("mine --history out.csv")
+    saved = read_file("out.csv") else ""
+  })
+
+  (result, saved)
+}
+
+pub fn forecast_for(mine: Mine) -> CommandResult { run_with_history(mine).0 }
+
+// What the command gives for bad input.
+pub fn bad_input(message: Str) -> CommandResult {
+  CommandResult { exit_code: 2, stderr: "dewater: {message}\n" }
 }
 
 // The stage needs a fall of 6 m, which takes 14 days. The last step date that leaves that long is
@@ -47,18 +70,16 @@ const tank_report = """
   """
 
 test "the report matches a forecast that was worked by hand" with scenarios {
-  with_tool(() => {
-    expect run_command("tank") == CommandResult { stdout: tank_report }
+  with_mine(tank, () => {
+    expect run_command("mine") == CommandResult { stdout: tank_report }
   })
 }
 
 test "a wet stage is named, and the exit code is 1" with scenarios {
-  with_tool(() => {
-    result = run_edited(`"pumps_owned": 1`, `"pumps_owned": 0`)
-    expect result.exit_code == 1 and result.stdout.contains("\nWET stages: 1 of 1.\n")
-    expect result.stdout.contains("  WET by 6.00 m, in 1 of 1 cell\n")
-    expect result.stdout.contains("Pumps (0 owned, at most 0 running)\nnone\n")
-  })
+  result = forecast_for(Mine { ..tank, pumps_owned: 0 })
+  expect result.exit_code == 1 and result.stdout.contains("\nWET stages: 1 of 1.\n")
+  expect result.stdout.contains("  WET by 6.00 m, in 1 of 1 cell\n")
+  expect result.stdout.contains("Pumps (0 owned, at most 0 running)\nnone\n")
 }
 
 test "water that's exactly at the margin is dry, and a miss is shown as it is" with scenarios {
@@ -76,41 +97,35 @@ test "water that's exactly at the margin is dry, and a miss is shown as it is" w
 }
 
 test "a well is flagged only while its drop is still growing" with scenarios {
-  with_tool(() => {
-    expect run_edited("2027-03-01", "2027-02-20").stdout.contains("2027-02-20  still growing\n")
-    expect not run_edited("2027-03-01", "2027-04-01").stdout.contains("still growing")
-  })
+  expect forecast_for(Mine { ..tank, end: "2027-02-20" }).stdout
+    .contains("2027-02-20  still growing\n")
+  expect not forecast_for(Mine { ..tank, end: "2027-04-01" }).stdout.contains("still growing")
 }
 
 test "a fall that would have happened anyway isn't put down to the pumps" with scenarios {
-  with_tool(() => {
-    write_file("tank/level.asc", base_asc.replace("0 1 2", "100 100 104"))
-    result = run_edited(`"initial_level_m": 100`, `"initial_level_m": "level.asc"`)
-    expect result.stdout.contains(
-      "Near    104.00          19.28  2027-03-01         17.28  2027-03-01"
-    )
-  })
-}
-
-fn refusal(message: Str) -> CommandResult {
-  CommandResult { exit_code: 2, stderr: "dewater: {message}\n" }
+  result = forecast_for(Mine { ..tank, initial_level: :file("level.asc", "100 100 104") })
+  expect result.stdout.contains(
+    "Near    104.00          19.28  2027-03-01         17.28  2027-03-01"
+  )
 }
 
 test "bad input is explained, and the exit code is 2" with scenarios {
-  with_tool(() => {
-    expect run_command("x") == refusal(`"x/project.json": no such file or folder`)
-    expect run_edited("base.asc", "b.asc") == refusal(`"tank/b.asc": no such file or folder`)
-    expect run_edited("base.asc", "../base.asc")
-      == refusal("project.json: ../base.asc isn't a file in the project's folder")
-    expect run_edited("Far", "Near") == refusal("project.json: two wells are named Near")
+  expect forecast_for(tank.with_json("aquifer.base_m", `"b.asc"`))
+    == bad_input(`"mine/b.asc": no such file or folder`)
+  expect forecast_for(tank.with_json("aquifer.base_m", `"../base.asc"`))
+    == bad_input("project.json: ../base.asc isn't a file in the project's folder")
+  expect forecast_for(Mine { ..tank, wells: tank.wells.map(well => Well { ..well, name: "Near" }) })
+    == bad_input("project.json: two wells are named Near")
+  with_mine(tank, () => {
+    expect run_command("x") == bad_input(`"x/project.json": no such file or folder`)
     expect run_command("").exit_code == 2
     expect run_command("--help").stdout.contains("usage")
   })
 }
 
 test "a reader that goes away ends the tool with 141" with scenarios {
-  with_tool(() => {
-    process = start_command("tank")
+  with_mine(tank, () => {
+    process = start_command("mine")
     process.close_output()
     expect process.wait_for_exit(1m) == 141
   })
@@ -131,39 +146,36 @@ const tank_history = """
   """
 
 test "the history has each date's levels and rates" with scenarios {
-  with_tool(() => {
-    expect run_command("tank --history out.csv") == CommandResult { stdout: tank_report }
-    expect read_file("out.csv") == tank_history
-  })
+  expect run_with_history(tank) == (CommandResult { stdout: tank_report }, tank_history)
 }
 
 test "the history never replaces an input" with scenarios {
-  input = each("tank/project.json", "tank/./base.asc")
-  with_tool(() => {
-    expect run_command("tank --history {input}")
-      == refusal("--history names one of the project's own files")
-    expect run_command("tank") == CommandResult { stdout: tank_report }
+  input = each("mine/project.json", "mine/./base.asc")
+  with_mine(tank, () => {
+    expect run_command("mine --history {input}")
+      == bad_input("--history names one of the project's own files")
+    expect run_command("mine") == CommandResult { stdout: tank_report }
   })
 }
 
 test "if the history can't be saved, the report is still printed and the exit code is 3"
     with scenarios {
-  with_tool(() => {
-    result = run_command("tank --history missing/out.csv")
+  with_mine(tank, () => {
+    result = run_command("mine --history missing/out.csv")
     expect result.exit_code == 3 and result.stdout == tank_report
     expect result.stderr.starts_with("dewater: the history wasn't saved: ")
   })
 }
 
 test "whatever fails, the history is the old one or the new one" with scenarios {
-  with_tool(() => {
+  with_mine(tank, () => {
     write_file("out.csv", "old")
-    check_all_or_nothing("tank --history out.csv")
+    check_all_or_nothing("mine --history out.csv")
   })
 }
 
 test "two runs that save the same history don't mix it up" with scenarios {
-  with_tool(() => check_concurrent("tank --history out.csv", "tank --history out.csv"))
+  with_mine(tank, () => check_concurrent("mine --history out.csv", "mine --history out.csv"))
 }
 
 fn run_basin(faults: [(Str, Str)], site_at: Str, wells: [(Str, Str)]) -> CommandResult {
@@ -401,7 +413,7 @@ test "a well on a fault's line is refused" with scenarios {
   with_tool(() => {
     result =
       run_basin([("F1", "[[440, -10], [440, 510]]")], "[150, 250]", [("Glenroy", "[440, 250]")])
-    expect result == refusal(
+    expect result == bad_input(
       "project.json: well Glenroy is cut off from every nearby cell's center, with fault F1 in "
         + "its way; move it, or use smaller cells"
     )
@@ -415,7 +427,7 @@ test "a site that's squeezed between two faults is refused" with scenarios {
       "[400, 250]",
       [],
     )
-    expect result == refusal(
+    expect result == bad_input(
       "project.json: site DW1 is cut off from every nearby cell's center, with fault F2 in "
         + "its way; move it, or use smaller cells"
     )
@@ -465,7 +477,7 @@ test "a grid with a mistyped size is refused at once" with scenarios {
       basin_json([("F1", "[[400, -10], [400, 510]]")], "[150, 250]", [("Glenroy", "[550, 250]")])
     write_file("tank/project.json", text.replace(`6, "rows": 5`, `20000, "rows": 20000`))
     expect run_command("tank")
-      == refusal("project.json: the grid has 400,000,000 cells, and the limit is 1,000,000")
+      == bad_input("project.json: the grid has 400,000,000 cells, and the limit is 1,000,000")
   })
 }
 
@@ -477,7 +489,7 @@ test "a well on a held edge is refused" with scenarios {
     ])
     write_file("tank/project.json", text.replace(`"held_edges": []`, `"held_edges": ["west"]`))
     expect run_command("tank")
-      == refusal("project.json: well Glenroy is on a held edge, where the level can't fall")
+      == bad_input("project.json: well Glenroy is on a held edge, where the level can't fall")
   })
 }
 
@@ -539,8 +551,9 @@ test "a fault that gives a leakage as well is refused" with scenarios {
   with_tool(() => {
     line =
       `[[400, -10], [400, 510]], "leakage": 0.01, "width_m": 5, "permeability_m_per_day": 0.001`
-    expect run_basin([("F1", line)], "[150, 250]", [("Glenroy", "[550, 250]")])
-      == refusal("project.json: fault F1 can't have leakage with width_m or permeability_m_per_day")
+    expect run_basin([("F1", line)], "[150, 250]", [("Glenroy", "[550, 250]")]) == bad_input(
+      "project.json: fault F1 can't have leakage with width_m or permeability_m_per_day"
+    )
   })
 }
 
@@ -792,7 +805,7 @@ test "a bore that's turned down still gives only what flows in" with scenarios {
 test "a licence with a thirteenth month is refused" with scenarios {
   with_tool(() => {
     expect run_mine(licence_json(`"ml_per_year": 80, "first_month": 13`))
-      == refusal(`project.json: "licence.first_month": must be 1 to 12`)
+      == bad_input(`project.json: "licence.first_month": must be 1 to 12`)
   })
 }
 
@@ -1217,9 +1230,9 @@ test "a least rate that's above the capacity or below 0 is refused" with scenari
   rule = "needs a min_l_per_s from 0 up to its capacity_l_per_s"
   with_tool(() => {
     expect run_mine(two_pumps(rates(15.0, 15.1), rates(14.0)))
-      == refusal("project.json: site DW1 {rule}")
+      == bad_input("project.json: site DW1 {rule}")
     expect run_mine(unlicensed(two_pumps(rates(15.0), rates(14.0, -1.0))))
-      == refusal("project.json: site DW2 {rule}")
+      == bad_input("project.json: site DW2 {rule}")
   })
 }
 
@@ -1237,7 +1250,7 @@ test "the licence isn't exceeded for pumps that can't be turned down to it" with
 }
 
 // A small mine in even rock. Each text is a piece of its project.json.
-data Mine {
+data OldMine {
   sites: List<Text>,
   stages: List<Text>,
   faults: List<Text> = [],
@@ -1255,7 +1268,7 @@ data Mine {
   held_edges: Text = "",
 }
 
-fn Mine.run(self) -> CommandResult {
+fn OldMine.run(self) -> CommandResult {
   (faults, sites, stages) = (@faults.join(", "), @sites.join(", "), @stages.join(", "))
   run_mine("""
     \{
@@ -1289,7 +1302,7 @@ fn stage_json(name: Str, start: Str, end: Str, floor: Int, outline: Str = west_p
 
 test "a standby bore beside the duty bore is refused" with scenarios {
   outline = "[[100, 100], [200, 100], [200, 200], [100, 200]]"
-  mine = Mine {
+  mine = OldMine {
     sites: [site_json("Duty", "[250, 250]", 30, 90), site_json("Standby", "[252, 250]", 30, 90)],
     stages: [stage_json("G1", "2027-03-02", "2027-03-12", 97, outline)],
     step_days: 10,
@@ -1301,7 +1314,7 @@ test "a standby bore beside the duty bore is refused" with scenarios {
   }
 
   with_tool(() => {
-    expect mine.run() == refusal(
+    expect mine.run() == bad_input(
       "project.json: sites Duty and Standby are less than a fifth of a cell apart; close one by "
         + "the date that the other opens, move one, or use smaller cells"
     )
@@ -1311,8 +1324,8 @@ test "a standby bore beside the duty bore is refused" with scenarios {
 fn fault_json(name: Str, line: Str) -> Text { "\{\"name\": \"{name}\", \"line\": {line}}" }
 
 // 2 km by 1 km, with the pit in its western half and a farm in its eastern one.
-fn valley(lines: [Str]) -> Mine {
-  Mine {
+fn valley(lines: [Str]) -> OldMine {
+  OldMine {
     sites: [site_json("A", "[450, 450]")],
     stages: [stage_json("G1", "2028-01-01", "2029-01-01", 87)],
     faults: List.filled_by(lines.size, i => fault_json("F{i + 1}", lines[i])),
@@ -1324,7 +1337,7 @@ fn valley(lines: [Str]) -> Mine {
 }
 
 fn lost_opening(end: Str, beside: Str) -> CommandResult {
-  refusal(
+  bad_input(
     "project.json: fault F1 ends at {end}, too near {beside} for the cells to keep the opening; "
       + "extend the line, or use smaller cells"
   )
@@ -1334,7 +1347,7 @@ test "a gap between two faults is refused until the cells are small enough for i
   mine = valley(["[[1000, 0], [1000, 460]]", "[[1000, 540], [1000, 1000]]"])
   with_tool(() => {
     expect mine.run() == lost_opening("(1000, 460)", "fault F2")
-    report = Mine { ..mine, cell_size: 20, columns: 100, rows: 50 }.run().stdout
+    report = OldMine { ..mine, cell_size: 20, columns: 100, rows: 50 }.run().stdout
     expect report.contains("WET by 2.58 m") and report.contains("Farm    100.00          11.44")
   })
 }
@@ -1372,7 +1385,7 @@ test "joined faults, a replaced bore and one a fifth of a cell away are accepted
     tolerance         0.001000
 
     """
-  mine = Mine {
+  mine = OldMine {
     ..valley([
       "[[1000, 0], [1000, 520]]",
       "[[1030, 490], [1030, 1000]]",
@@ -1399,7 +1412,7 @@ fn run_hillside(held_edges: Str, floor: Int, outline: Str) -> CommandResult {
     )
   }
 
-  Mine {
+  OldMine {
     sites: [],
     stages: [stage_json("G1", "2027-03-02", "2027-05-01", floor, outline)],
     cell_size: 100,
@@ -1453,8 +1466,8 @@ test "thin water that runs down a slope wets a stage at its foot" with scenarios
 }
 
 // Two cells, with a sealing fault between them.
-fn two_pits(sites: [Text], stages: [Text]) -> Mine {
-  Mine { sites, stages, faults: [fault_json("F", "[[500, 0], [500, 500]]")], columns: 2 }
+fn two_pits(sites: [Text], stages: [Text]) -> OldMine {
+  OldMine { sites, stages, faults: [fault_json("F", "[[500, 0], [500, 500]]")], columns: 2 }
 }
 
 test "the only pump doesn't wait for its site to close before it moves" with scenarios {
@@ -1528,7 +1541,7 @@ test "a pump runs on for a later stage, where a move to a weak site leaves it we
     tolerance            0.001259
 
     """
-  mine = Mine {
+  mine = OldMine {
     sites: [site_json("A", "[100, 250]"), site_json("B", "[400, 250]", 3)],
     stages: [
       stage_json("G1", "2027-03-02", "2027-05-01", 92),
@@ -1584,7 +1597,7 @@ test "a licence wets no stage if the plan with no licence fits it" with scenario
     ],
   )
 
-  mine = Mine { ..pits, licence: `{"ml_per_year": 190, "first_month": 1}` }
+  mine = OldMine { ..pits, licence: `{"ml_per_year": 190, "first_month": 1}` }
   with_tool(() => { expect mine.run() == CommandResult { stdout: expected } })
 }
 
@@ -1618,7 +1631,7 @@ test "least rates wet no stage if the plan without them turns nothing down" with
     tolerance           0.001068
 
     """
-  mine = Mine {
+  mine = OldMine {
     sites: [
       site_json("A", `[100, 250], "min_l_per_s": 10`, 10),
       site_json("B", `[250, 250], "min_l_per_s": 5`, 5),
@@ -1633,7 +1646,7 @@ test "least rates wet no stage if the plan without them turns nothing down" with
 
 test "a later closing date doesn't prevent a move when the pump is turned down" with scenarios {
   closes = each("2027-04-01", "2027-05-31", "2028-01-01")
-  mine = Mine {
+  mine = OldMine {
     sites: [
       site_json("A", `[50, 250], "opens": "2027-01-31"`, 30),
       site_json("B", "[660, 250], \"closes\": \"{closes}\""),
