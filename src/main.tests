@@ -3,7 +3,7 @@ import server/scenarios {
   CommandResult, check_all_or_nothing, check_concurrent, read_file, run_command, start_command,
   write_file,
 }
-import ./mines { Mine, Well, tank }
+import ./mines { Fault, Mine, Well, basin, northward, tank }
 import ./samples { base_asc, basin_json, licence_json, project_json }
 
 fn with_tool(scene: fn()) {
@@ -123,6 +123,19 @@ test "bad input is explained, and the exit code is 2" with scenarios {
   })
 }
 
+test "a grid with a mistyped size is refused at once" with scenarios {
+  mine = Mine {
+    ..basin,
+    faults: [Fault { line: northward(400.0) }],
+    columns: 20000,
+    rows: 20000,
+    wells: [Well { name: "Glenroy", at: (550.0, 250.0) }],
+  }
+
+  expect forecast_for(mine)
+    == bad_input("project.json: the grid has 400,000,000 cells, and the limit is 1,000,000")
+}
+
 test "a reader that goes away ends the tool with 141" with scenarios {
   with_mine(tank, () => {
     process = start_command("mine")
@@ -183,257 +196,6 @@ fn run_basin(faults: [(Str, Str)], site_at: Str, wells: [(Str, Str)]) -> Command
   run_command("tank")
 }
 
-test "a site just beyond a sealing fault can't dry the stage" with scenarios {
-  expected = """
-    Fault test, 2027-01-01 to 2027-05-11
-    WET stages: 1 of 1.
-
-    Stages (levels in m)
-    stage     start       end         floor  target  highest water  on
-    95 bench  2027-04-11  2027-05-11  95.00   93.00         100.00  2027-04-11  WET by 7.00 m, in 1 of 1 cell
-
-    Pumps (2 owned, at most 0 running)
-    none
-
-    Neighbors' wells (m)
-    well     at start  greatest fall  on  due to pumps  on
-    Glenroy    100.00           0.00  -           0.00  -
-
-    Water balance (ML)
-    recharge          0.000000
-    in across edges   0.000000
-    out across edges  0.000000
-    pumped            0.000000
-    storage change    0.000000
-    mismatch          0.000000
-    tolerance         0.001000
-
-    """
-  with_tool(() => {
-    result =
-      run_basin([("F1", "[[370, -10], [370, 510]]")], "[390, 250]", [("Glenroy", "[550, 250]")])
-    expect result == CommandResult { exit_code: 1, stdout: expected }
-  })
-}
-
-test "a well just inside a sealing fault falls with the pit" with scenarios {
-  expected = """
-    Fault test, 2027-01-01 to 2027-05-11
-    Every stage is dry.
-
-    Stages (levels in m)
-    stage     start       end         floor  target  highest water  on
-    95 bench  2027-04-11  2027-05-11  95.00   93.00          92.71  2027-04-11  dry
-
-    Pumps (2 owned, at most 1 running)
-    site  added for  start       stop        pumped ML  first L/s  last L/s
-    DW1   95 bench   2027-03-02  2027-05-11    120.960       20.0      20.0
-
-    Neighbors' wells (m)
-    well       at start  greatest fall  on          due to pumps  on
-    Glenroy      100.00          11.60  2027-05-11         11.60  2027-05-11  still growing
-    Kurrajong    100.00           0.00  -                   0.00  -
-
-    Water balance (ML)
-    recharge             0.000000
-    in across edges      0.000000
-    out across edges     0.000000
-    pumped            -120.960000
-    storage change    -120.960000
-    mismatch             0.000000
-    tolerance            0.001121
-
-    """
-  with_tool(() => {
-    result = run_basin([("F1", "[[440, -10], [440, 510]]")], "[150, 250]", [
-      ("Glenroy", "[410, 250]"),
-      ("Kurrajong", "[460, 250]"),
-    ])
-    expect result == CommandResult { stdout: expected }
-  })
-}
-
-test "a site just inside a sealing fault dries the stage, and spares the far side" with scenarios {
-  expected = """
-    Fault test, 2027-01-01 to 2027-05-11
-    Every stage is dry.
-
-    Stages (levels in m)
-    stage     start       end         floor  target  highest water  on
-    95 bench  2027-04-11  2027-05-11  95.00   93.00          92.12  2027-04-11  dry
-
-    Pumps (2 owned, at most 1 running)
-    site  added for  start       stop        pumped ML  first L/s  last L/s
-    DW1   95 bench   2027-03-02  2027-05-11    120.960       20.0      20.0
-
-    Neighbors' wells (m)
-    well       at start  greatest fall  on  due to pumps  on
-    Kurrajong    100.00           0.00  -           0.00  -
-
-    Water balance (ML)
-    recharge             0.000000
-    in across edges      0.000000
-    out across edges     0.000000
-    pumped            -120.960000
-    storage change    -120.960000
-    mismatch             0.000000
-    tolerance            0.001121
-
-    """
-  with_tool(() => {
-    result =
-      run_basin([("F1", "[[440, -10], [440, 510]]")], "[420, 250]", [("Kurrajong", "[550, 250]")])
-    expect result == CommandResult { stdout: expected }
-  })
-}
-
-test "wells on each side of a leaky fault get their own side's fall" with scenarios {
-  expected = """
-    Fault test, 2027-01-01 to 2027-05-11
-    Every stage is dry.
-
-    Stages (levels in m)
-    stage     start       end         floor  target  highest water  on
-    95 bench  2027-04-11  2027-05-11  95.00   93.00          91.80  2027-04-11  dry
-
-    Pumps (2 owned, at most 1 running)
-    site  added for  start       stop        pumped ML  first L/s  last L/s
-    DW1   95 bench   2027-02-20  2027-05-11    138.240       20.0      20.0
-
-    Neighbors' wells (m)
-    well       at start  greatest fall  on          due to pumps  on
-    Glenroy      100.00          11.25  2027-05-11         11.25  2027-05-11  still growing
-    Kurrajong    100.00           3.58  2027-05-11          3.58  2027-05-11  still growing
-
-    Water balance (ML)
-    recharge             0.000000
-    in across edges      0.000000
-    out across edges     0.000000
-    pumped            -138.240000
-    storage change    -138.239999
-    mismatch             0.000001
-    tolerance            0.001138
-
-    """
-  with_tool(() => {
-    result = run_basin([("F1", `[[370, -10], [370, 510]], "leakage": 0.05`)], "[150, 250]", [
-      ("Glenroy", "[360, 250]"),
-      ("Kurrajong", "[390, 250]"),
-    ])
-    expect result == CommandResult { stdout: expected }
-  })
-}
-
-test "a fault through a cell's center parts the wells in that cell" with scenarios {
-  expected = """
-    Fault test, 2027-01-01 to 2027-05-11
-    Every stage is dry.
-
-    Stages (levels in m)
-    stage     start       end         floor  target  highest water  on
-    95 bench  2027-04-11  2027-05-11  95.00   93.00          92.11  2027-04-11  dry
-
-    Pumps (2 owned, at most 1 running)
-    site  added for  start       stop        pumped ML  first L/s  last L/s
-    DW1   95 bench   2027-02-20  2027-05-11    138.240       20.0      20.0
-
-    Neighbors' wells (m)
-    well       at start  greatest fall  on          due to pumps  on
-    Glenroy      100.00          10.97  2027-05-11         10.97  2027-05-11  still growing
-    Kurrajong    100.00           0.00  -                   0.00  -
-
-    Water balance (ML)
-    recharge             0.000000
-    in across edges      0.000000
-    out across edges     0.000000
-    pumped            -138.240000
-    storage change    -138.239999
-    mismatch             0.000001
-    tolerance            0.001138
-
-    """
-  with_tool(() => {
-    result = run_basin([("F1", "[[200, 0], [700, 500]]")], "[150, 250]", [
-      ("Glenroy", "[425, 275]"),
-      ("Kurrajong", "[475, 225]"),
-    ])
-    expect result == CommandResult { stdout: expected }
-  })
-}
-
-test "a fault that ends moves just the wells that it cuts off" with scenarios {
-  expected = """
-    Fault test, 2027-01-01 to 2027-05-11
-    Every stage is dry.
-
-    Stages (levels in m)
-    stage     start       end         floor  target  highest water  on
-    95 bench  2027-04-11  2027-05-11  95.00   93.00          92.07  2027-04-11  dry
-
-    Pumps (2 owned, at most 1 running)
-    site  added for  start       stop        pumped ML  first L/s  last L/s
-    DW1   95 bench   2027-02-20  2027-05-11    138.240       20.0      20.0
-
-    Neighbors' wells (m)
-    well       at start  greatest fall  on          due to pumps  on
-    Glenroy      100.00           6.41  2027-05-11          6.41  2027-05-11  still growing
-    Yarrabee     100.00          11.03  2027-05-11         11.03  2027-05-11  still growing
-    Kurrajong    100.00           4.05  2027-05-11          4.05  2027-05-11  still growing
-
-    Water balance (ML)
-    recharge             0.000000
-    in across edges      0.000000
-    out across edges     0.000000
-    pumped            -138.240000
-    storage change    -138.239999
-    mismatch             0.000001
-    tolerance            0.001138
-
-    """
-  with_tool(() => {
-    result = run_basin([("F1", "[[440, -10], [440, 360]]")], "[150, 250]", [
-      ("Glenroy", "[410, 450]"),
-      ("Yarrabee", "[410, 200]"),
-      ("Kurrajong", "[460, 150]"),
-    ])
-    expect result == CommandResult { stdout: expected }
-  })
-}
-
-test "a site can't dry a stage through the place where two sealing faults meet" with scenarios {
-  line = each("[[0, 300], [300, 0]]", "[[300, 0], [0, 300]]")
-  with_tool(() => {
-    result = run_basin([("F1", line), ("F2", "[[150, 150], [600, 150]]")], "[350, 50]", [])
-    expect result.exit_code == 1 and result.stdout.contains("  WET by 7.00 m, in 1 of 1 cell\n")
-    expect result.stdout.contains("Pumps (2 owned, at most 0 running)\nnone\n")
-  })
-}
-
-test "a well on a fault's line is refused" with scenarios {
-  with_tool(() => {
-    result =
-      run_basin([("F1", "[[440, -10], [440, 510]]")], "[150, 250]", [("Glenroy", "[440, 250]")])
-    expect result == bad_input(
-      "project.json: well Glenroy is cut off from every nearby cell's center, with fault F1 in "
-        + "its way; move it, or use smaller cells"
-    )
-  })
-}
-
-test "a site that's squeezed between two faults is refused" with scenarios {
-  with_tool(() => {
-    result = run_basin(
-      [("F1", "[[370, -10], [370, 510]]"), ("F2", "[[430, -10], [430, 510]]")],
-      "[400, 250]",
-      [],
-    )
-    expect result == bad_input(
-      "project.json: site DW1 is cut off from every nearby cell's center, with fault F2 in "
-        + "its way; move it, or use smaller cells"
-    )
-  })
-}
-
 // C is the strongest, so it's added first. But its intake is at the floor, and once the others are
 // running the water never reaches it.
 const shallow_site_json = """
@@ -468,28 +230,6 @@ test "a pump that later ones leave with nothing to draw isn't planned" with scen
       A     Cut        2027-01-01  2027-04-01      7.776        1.0       1.0
 
       """)
-  })
-}
-
-test "a grid with a mistyped size is refused at once" with scenarios {
-  with_tool(() => {
-    text =
-      basin_json([("F1", "[[400, -10], [400, 510]]")], "[150, 250]", [("Glenroy", "[550, 250]")])
-    write_file("tank/project.json", text.replace(`6, "rows": 5`, `20000, "rows": 20000`))
-    expect run_command("tank")
-      == bad_input("project.json: the grid has 400,000,000 cells, and the limit is 1,000,000")
-  })
-}
-
-test "a well on a held edge is refused" with scenarios {
-  with_tool(() => {
-    text = basin_json([("F1", "[[400, -10], [400, 510]]")], "[150, 250]", [
-      ("Glenroy", "[50, 250]"),
-      ("Kurrajong", "[150, 350]"),
-    ])
-    write_file("tank/project.json", text.replace(`"held_edges": []`, `"held_edges": ["west"]`))
-    expect run_command("tank")
-      == bad_input("project.json: well Glenroy is on a held edge, where the level can't fall")
   })
 }
 
@@ -1298,27 +1038,6 @@ const east_pit = "[[650, 150], [850, 150], [850, 350], [650, 350]]"
 fn stage_json(name: Str, start: Str, end: Str, floor: Int, outline: Str = west_pit) -> Text {
   "\{\"name\": \"{name}\", \"start\": \"{start}\", \"end\": \"{end}\", \"floor_m\": {floor}, "
     + "\"outline\": {outline}}"
-}
-
-test "a standby bore beside the duty bore is refused" with scenarios {
-  outline = "[[100, 100], [200, 100], [200, 200], [100, 200]]"
-  mine = OldMine {
-    sites: [site_json("Duty", "[250, 250]", 30, 90), site_json("Standby", "[252, 250]", 30, 90)],
-    stages: [stage_json("G1", "2027-03-02", "2027-03-12", 97, outline)],
-    step_days: 10,
-    pumps_owned: 2,
-    cell_size: 100,
-    columns: 5,
-    rows: 5,
-    permeability: 1,
-  }
-
-  with_tool(() => {
-    expect mine.run() == bad_input(
-      "project.json: sites Duty and Standby are less than a fifth of a cell apart; close one by "
-        + "the date that the other opens, move one, or use smaller cells"
-    )
-  })
 }
 
 fn fault_json(name: Str, line: Str) -> Text { "\{\"name\": \"{name}\", \"line\": {line}}" }

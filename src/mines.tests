@@ -206,3 +206,29 @@ pub const tank = Mine {
   ],
   wells: [Well { name: "Near", at: (1250.0, 5050.0) }, Well { name: "Far", at: (1050.0, 5050.0) }],
 }
+
+// A closed basin of 6 by 5 cells, each 100 m wide, whose stage is the cell at [250, 250].
+pub const basin = Mine {
+  name: "Fault test",
+  step_days: 10,
+  pumps_owned: 2,
+  cell_size: 100.0,
+  columns: 6,
+  rows: 5,
+  storage: :even(0.05),
+  sites: [basin_site],
+  stages: [basin_stage],
+}
+
+pub const basin_site = Site { name: "DW1", at: (150.0, 250.0), intake_m: 40.0 }
+
+pub const basin_stage = Stage {
+  name: "95 bench",
+  start: "2027-04-11",
+  end: "2027-05-11",
+  floor_m: 95.0,
+  outline: box(200.0, 300.0, 200.0, 300.0),
+}
+
+// A line right across the basin, from south to north.
+pub fn northward(easting: F64) -> List<Place> { [(easting, -10.0), (easting, 510.0)] }
