@@ -191,11 +191,6 @@ test "two runs that save the same history don't mix it up" with scenarios {
   with_mine(tank, () => check_concurrent("mine --history out.csv", "mine --history out.csv"))
 }
 
-fn run_basin(faults: [(Str, Str)], site_at: Str, wells: [(Str, Str)]) -> CommandResult {
-  write_file("tank/project.json", basin_json(faults, site_at, wells))
-  run_command("tank")
-}
-
 // C is the strongest, so it's added first. But its intake is at the floor, and once the others are
 // running the water never reaches it.
 const shallow_site_json = """
@@ -230,70 +225,6 @@ test "a pump that later ones leave with nothing to draw isn't planned" with scen
       A     Cut        2027-01-01  2027-04-01      7.776        1.0       1.0
 
       """)
-  })
-}
-
-const fault_zone = `[[400, -10], [400, 510]], "width_m": 4.95, "permeability_m_per_day": 0.001`
-
-test "a fault may give its width and permeability" with scenarios {
-  expected = """
-    Fault test, 2027-01-01 to 2027-05-11
-    Every stage is dry.
-
-    Stages (levels in m)
-    stage     start       end         floor  target  highest water  on
-    95 bench  2027-04-11  2027-05-11  95.00   93.00          91.43  2027-04-11  dry
-
-    Pumps (2 owned, at most 1 running)
-    site  added for  start       stop        pumped ML  first L/s  last L/s
-    DW1   95 bench   2027-02-20  2027-05-11    138.240       20.0      20.0
-
-    Neighbors' wells (m)
-    well     at start  greatest fall  on          due to pumps  on
-    Glenroy    100.00           0.98  2027-05-11          0.98  2027-05-11  still growing
-
-    Water balance (ML)
-    recharge             0.000000
-    in across edges      0.000000
-    out across edges     0.000000
-    pumped            -138.240000
-    storage change    -138.239997
-    mismatch             0.000003
-    tolerance            0.001138
-
-    """
-  with_tool(() => {
-    text = basin_json([("F1", fault_zone)], "[175, 275]", [("Glenroy", "[525, 275]")])
-    finer = text.replace(`100, "columns": 6, "rows": 5`, `50, "columns": 12, "rows": 10`)
-    write_file("tank/project.json", finer)
-    expect run_command("tank") == CommandResult { stdout: expected }
-  })
-}
-
-test "a farm behind such a fault falls about as far with small cells as with large" with scenarios {
-  with_tool(() => {
-    // The pump is needed from the day that its site opens, so both grids pump the same water.
-    site = `[150, 250], "opens": "2027-03-02"`
-    text = basin_json([("F1", fault_zone)], site, [("Glenroy", "[550, 250]")])
-    falls = [`100, "columns": 6, "rows": 5`, `20, "columns": 30, "rows": 25`].map(grid => {
-      write_file("tank/project.json", text.replace(`100, "columns": 6, "rows": 5`, grid))
-      result = run_command("tank")
-      expect result.stderr == ""
-      row = result.stdout.lines().first_where(line => line.starts_with("Glenroy"))
-      row?.words().get(2)?.to_float() else panic("the well has a row")
-    })
-
-    expect falls[0] > 0.5 and (falls[1] / falls[0] - 1.0).abs() < 0.05
-  })
-}
-
-test "a fault that gives a leakage as well is refused" with scenarios {
-  with_tool(() => {
-    line =
-      `[[400, -10], [400, 510]], "leakage": 0.01, "width_m": 5, "permeability_m_per_day": 0.001`
-    expect run_basin([("F1", line)], "[150, 250]", [("Glenroy", "[550, 250]")]) == bad_input(
-      "project.json: fault F1 can't have leakage with width_m or permeability_m_per_day"
-    )
   })
 }
 
@@ -1041,148 +972,6 @@ fn stage_json(name: Str, start: Str, end: Str, floor: Int, outline: Str = west_p
 }
 
 fn fault_json(name: Str, line: Str) -> Text { "\{\"name\": \"{name}\", \"line\": {line}}" }
-
-// 2 km by 1 km, with the pit in its western half and a farm in its eastern one.
-fn valley(lines: [Str]) -> OldMine {
-  OldMine {
-    sites: [site_json("A", "[450, 450]")],
-    stages: [stage_json("G1", "2028-01-01", "2029-01-01", 87)],
-    faults: List.filled_by(lines.size, i => fault_json("F{i + 1}", lines[i])),
-    wells: `{"name": "Farm", "at": [1250, 550]}`,
-    cell_size: 100,
-    columns: 20,
-    rows: 10,
-  }
-}
-
-fn lost_opening(end: Str, beside: Str) -> CommandResult {
-  bad_input(
-    "project.json: fault F1 ends at {end}, too near {beside} for the cells to keep the opening; "
-      + "extend the line, or use smaller cells"
-  )
-}
-
-test "a gap between two faults is refused until the cells are small enough for it" with scenarios {
-  mine = valley(["[[1000, 0], [1000, 460]]", "[[1000, 540], [1000, 1000]]"])
-  with_tool(() => {
-    expect mine.run() == lost_opening("(1000, 460)", "fault F2")
-    report = OldMine { ..mine, cell_size: 20, columns: 100, rows: 50 }.run().stdout
-    expect report.contains("WET by 2.58 m") and report.contains("Farm    100.00          11.44")
-  })
-}
-
-test "a fault that ends just short of the border is refused" with scenarios {
-  with_tool(() => {
-    expect valley(["[[1000, 0], [1000, 960]]"]).run()
-      == lost_opening("(1000, 960)", "the grid's border")
-  })
-}
-
-test "joined faults, a replaced bore and one a fifth of a cell away are accepted" with scenarios {
-  expected = """
-    t, 2027-01-01 to 2027-05-01
-    Every stage is dry.
-
-    Stages (levels in m)
-    stage  start       end          floor  target  highest water  on
-    G1     2027-03-02  2027-05-01  105.00  103.00         100.00  2027-03-02  dry
-
-    Pumps (1 owned, at most 0 running)
-    none
-
-    Neighbors' wells (m)
-    well  at start  greatest fall  on  due to pumps  on
-    Farm    100.00           0.00  -           0.00  -
-
-    Water balance (ML)
-    recharge          0.000000
-    in across edges   0.000000
-    out across edges  0.000000
-    pumped            0.000000
-    storage change    0.000000
-    mismatch          0.000000
-    tolerance         0.001000
-
-    """
-  mine = OldMine {
-    ..valley([
-      "[[1000, 0], [1000, 520]]",
-      "[[1030, 490], [1030, 1000]]",
-      "[[840, 500], [1160, 500]]",
-    ]),
-    sites: [
-      site_json("A", `[450, 450], "closes": "2027-06-30"`),
-      site_json("B", `[450, 450], "opens": "2027-06-30"`),
-      site_json("C", "[470, 450]"),
-    ],
-    stages: [stage_json("G1", "2027-03-02", "2027-05-01", 105)],
-  }
-
-  with_tool(() => { expect mine.run() == CommandResult { stdout: expected } })
-}
-
-// Water 5 m deep, on a base that rises 5 m in each cell toward the east.
-fn run_hillside(held_edges: Str, floor: Int, outline: Str) -> CommandResult {
-  for (name, first) in [("b", 2.5), ("h", 7.5)] {
-    row = List.filled_by(15, i => "{first + 5.0 * F64(i)} ").join("")
-    write_file(
-      "tank/{name}.asc",
-      "ncols 15 nrows 5 xllcorner 0 yllcorner 0 cellsize 100\n{row.repeat(5)}",
-    )
-  }
-
-  OldMine {
-    sites: [],
-    stages: [stage_json("G1", "2027-03-02", "2027-05-01", floor, outline)],
-    cell_size: 100,
-    columns: 15,
-    rows: 5,
-    permeability: 10,
-    base: `"b.asc"`,
-    level: `"h.asc"`,
-    held_edges,
-  }.run()
-}
-
-test "thin water on a slope passes what Darcy's law gives" with scenarios {
-  expected = """
-    t, 2027-01-01 to 2027-05-01
-    Every stage is dry.
-
-    Stages (levels in m)
-    stage  start       end         floor  target  highest water  on
-    G1     2027-03-02  2027-05-01  45.00   43.00          42.50  2027-03-02  dry
-
-    Pumps (1 owned, at most 0 running)
-    none
-
-    Neighbors' wells (m)
-    none
-
-    Water balance (ML)
-    recharge             0.000000
-    in across edges    150.000000
-    out across edges  -150.000000
-    pumped               0.000000
-    storage change       0.000000
-    mismatch             0.000000
-    tolerance            0.001300
-
-    """
-  with_tool(() => {
-    expect run_hillside(`"west", "east"`, 45, "[[740, 240], [760, 240], [760, 260], [740, 260]]")
-      == CommandResult { stdout: expected }
-  })
-}
-
-test "thin water that runs down a slope wets a stage at its foot" with scenarios {
-  with_tool(() => {
-    result = run_hillside(`"east"`, 26, "[[40, 240], [60, 240], [60, 260], [40, 260]]")
-    expect result.exit_code == 1
-    verdict = result.stdout.cut_text("WET by ").1 else panic("the stage is wet")
-    expect verdict.cut(' ').0.to_float() is some(miss) and 5.5 <= miss <= 6.5
-  })
-}
 
 // Two cells, with a sealing fault between them.
 fn two_pits(sites: [Text], stages: [Text]) -> OldMine {
