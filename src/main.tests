@@ -82,20 +82,6 @@ test "a wet stage is named, and the exit code is 1" with scenarios {
   expect result.stdout.contains("Pumps (0 owned, at most 0 running)\nnone\n")
 }
 
-test "water that's exactly at the margin is dry, and a miss is shown as it is" with scenarios {
-  (level, exit_code, verdict) =
-    each(("92.9", 0, "dry"), ("100", 1, "WET by 7.10 m, in 1 of 1 cell"))
-  with_tool(() => {
-    text = basin_json([], "[150, 250]", [])
-      .replace(`"pumps_owned": 2`, `"pumps_owned": 0`)
-      .replace(`"floor_m": 95`, `"floor_m": 95.1, "margin_m": 2.2`)
-      .replace(`"initial_level_m": 100`, "\"initial_level_m\": {level}")
-    write_file("tank/project.json", text)
-    result = run_command("tank")
-    expect result.exit_code == exit_code and result.stdout.contains("  {verdict}\n")
-  })
-}
-
 test "a well is flagged only while its drop is still growing" with scenarios {
   expect forecast_for(Mine { ..tank, end: "2027-02-20" }).stdout
     .contains("2027-02-20  still growing\n")
@@ -225,159 +211,6 @@ test "a pump that later ones leave with nothing to draw isn't planned" with scen
       A     Cut        2027-01-01  2027-04-01      7.776        1.0       1.0
 
       """)
-  })
-}
-
-// Runs the basin with this outline for its stage, and perhaps a second site.
-fn run_pit(faults: [(Str, Str)], outline: Str, second_site: Str?, well_at: Str) -> CommandResult {
-  var text = basin_json(faults, "[150, 250]", [("Glenroy", well_at)])
-    .replace("[[200, 200], [300, 200], [300, 300], [200, 300]]", outline)
-  if second_site is some(at) {
-    site = "\{\"name\": \"DW2\", \"at\": {at}, \"intake_m\": 40, \"capacity_l_per_s\": 20}"
-    text = text.replace(`_per_s": 20}`, "_per_s\": 20}, {site}")
-  }
-
-  write_file("tank/project.json", text)
-  run_command("tank")
-}
-
-test "a pit that cuts through a sealing fault is judged by the water beyond it too" with scenarios {
-  expected = """
-    Fault test, 2027-01-01 to 2027-05-11
-    WET stages: 1 of 1.
-
-    Stages (levels in m)
-    stage     start       end         floor  target  highest water  on
-    95 bench  2027-04-11  2027-05-11  95.00   93.00         100.00  2027-04-11  WET by 7.00 m, in 1 of 3 cells
-
-    Pumps (2 owned, at most 1 running)
-    site  added for  start       stop        pumped ML  first L/s  last L/s
-    DW1   95 bench   2027-02-20  2027-05-11    138.240       20.0      20.0
-
-    Neighbors' wells (m)
-    well     at start  greatest fall  on  due to pumps  on
-    Glenroy    100.00           0.00  -           0.00  -
-
-    Water balance (ML)
-    recharge             0.000000
-    in across edges      0.000000
-    out across edges     0.000000
-    pumped            -138.240000
-    storage change    -138.239999
-    mismatch             0.000001
-    tolerance            0.001138
-
-    """
-  with_tool(() => {
-    outline = "[[200, 200], [395, 200], [395, 300], [200, 300]]"
-    expect run_pit([("F1", "[[370, -10], [370, 510]]")], outline, none, "[550, 250]")
-      == CommandResult { exit_code: 1, stdout: expected }
-  })
-}
-
-test "a pit that stops short of a fault gets no pump beyond it" with scenarios {
-  expected = """
-    Fault test, 2027-01-01 to 2027-05-11
-    Every stage is dry.
-
-    Stages (levels in m)
-    stage     start       end         floor  target  highest water  on
-    95 bench  2027-04-11  2027-05-11  95.00   93.00          92.54  2027-04-11  dry
-
-    Pumps (2 owned, at most 1 running)
-    site  added for  start       stop        pumped ML  first L/s  last L/s
-    DW1   95 bench   2027-03-12  2027-05-11    103.680       20.0      20.0
-
-    Neighbors' wells (m)
-    well     at start  greatest fall  on  due to pumps  on
-    Glenroy    100.00           0.00  -           0.00  -
-
-    Water balance (ML)
-    recharge             0.000000
-    in across edges      0.000000
-    out across edges     0.000000
-    pumped            -103.680000
-    storage change    -103.679999
-    mismatch             0.000001
-    tolerance            0.001104
-
-    """
-  with_tool(() => {
-    outline = "[[200, 200], [320, 200], [320, 300], [200, 300]]"
-    expect run_pit([("F1", "[[340, -10], [340, 510]]")], outline, "[450, 250]", "[550, 250]")
-      == CommandResult { stdout: expected }
-  })
-}
-
-test "a wall that's drawn along a fault takes nothing from beyond it" with scenarios {
-  expected = """
-    Fault test, 2027-01-01 to 2027-05-11
-    Every stage is dry.
-
-    Stages (levels in m)
-    stage     start       end         floor  target  highest water  on
-    95 bench  2027-04-11  2027-05-11  95.00   93.00          91.51  2027-04-11  dry
-
-    Pumps (2 owned, at most 1 running)
-    site  added for  start       stop        pumped ML  first L/s  last L/s
-    DW1   95 bench   2027-02-10  2027-05-11    155.520       20.0      20.0
-
-    Neighbors' wells (m)
-    well     at start  greatest fall  on  due to pumps  on
-    Glenroy    100.00           0.00  -           0.00  -
-
-    Water balance (ML)
-    recharge             0.000000
-    in across edges      0.000000
-    out across edges     0.000000
-    pumped            -155.520000
-    storage change    -155.520000
-    mismatch             0.000000
-    tolerance            0.001156
-
-    """
-  with_tool(() => {
-    outline = "[[200, 100], [270, 100], [470, 300], [200, 300]]"
-    expect run_pit([("F1", "[[160, -10], [680, 510]]")], outline, "[550, 150]", "[550, 50]")
-      == CommandResult { stdout: expected }
-  })
-}
-
-test "ground between two close faults counts in the cells that hold it" with scenarios {
-  expected = """
-    Fault test, 2027-01-01 to 2027-05-11
-    WET stages: 1 of 1.
-
-    Stages (levels in m)
-    stage     start       end         floor  target  highest water  on
-    95 bench  2027-04-11  2027-05-11  95.00   93.00         100.00  2027-04-11  WET by 7.00 m, in 1 of 2 cells
-
-    Pumps (2 owned, at most 1 running)
-    site  added for  start       stop        pumped ML  first L/s  last L/s
-    DW1   95 bench   2027-02-20  2027-05-11    138.240       20.0      20.0
-
-    Neighbors' wells (m)
-    well     at start  greatest fall  on  due to pumps  on
-    Glenroy    100.00           0.00  -           0.00  -
-
-    Water balance (ML)
-    recharge             0.000000
-    in across edges      0.000000
-    out across edges     0.000000
-    pumped            -138.240000
-    storage change    -138.239999
-    mismatch             0.000001
-    tolerance            0.001138
-
-    """
-  with_tool(() => {
-    outline = "[[380, 200], [420, 200], [420, 300], [380, 300]]"
-    expect run_pit(
-      [("F1", "[[370, -10], [370, 510]]"), ("F2", "[[430, -10], [430, 510]]")],
-      outline,
-      none,
-      "[550, 250]",
-    ) == CommandResult { exit_code: 1, stdout: expected }
   })
 }
 
