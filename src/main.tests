@@ -219,313 +219,6 @@ fn run_mine(text: Str) -> CommandResult {
   run_command("tank --history out.csv")
 }
 
-test "what a water year leaves is carried into the next" with scenarios {
-  expected = """
-    Licence test, 2027-01-01 to 2029-03-01
-    Every stage is dry.
-
-    Stages (levels in m)
-    stage     start       end         floor  target  highest water  on
-    95 bench  2027-04-11  2027-05-11  95.00   93.00          92.92  2027-04-11  dry
-
-    Pumps (2 owned, at most 1 running)
-    site  added for  start       stop        pumped ML  first L/s  last L/s
-    DW1   95 bench   2027-03-01  2027-04-11     70.848       20.0      20.0
-
-    Licence (ML)
-    from        to          allowed  pumped    left  setting %
-    2026-03-01  2027-03-01   50.000   0.000  50.000          -
-    2027-03-01  2028-03-01   75.000  70.848   4.152      100.0
-    2028-03-01  2029-03-01   49.152   0.000  49.152          -
-
-    Neighbors' wells (m)
-    well     at start  greatest fall  on          due to pumps  on
-    Glenroy    100.00           7.08  2027-04-11          7.08  2027-04-11
-
-    Water balance (ML)
-    recharge            0.000000
-    in across edges     0.000000
-    out across edges    0.000000
-    pumped            -70.848000
-    storage change    -70.848000
-    mismatch            0.000000
-    tolerance           0.001071
-
-    """
-  text = licence_json(`"ml_per_year": [50, 45], "first_month": 3, "carry_over_ml": 30`)
-    .replace(`"step_days"`, `"end": "2029-03-01", "step_days"`)
-    .replace(`"intake_m"`, `"closes": "2027-04-11", "intake_m"`)
-  with_tool(() => { expect run_mine(text) == CommandResult { stdout: expected } })
-}
-
-test "a bore that's turned down still gives only what flows in" with scenarios {
-  expected = """
-    Licence test, 2027-01-01 to 2027-01-21
-    Every stage is dry.
-
-    Stages (levels in m)
-    stage     start       end         floor  target  highest water  on
-    95 bench  2027-01-21  2027-01-21  95.00   93.00          92.70  2027-01-21  dry
-
-    Pumps (2 owned, at most 2 running)
-    site  added for  start       stop        pumped ML  first L/s  last L/s
-    DW1   95 bench   2027-01-01  2027-01-21     46.034       26.6      26.6
-    DW2   95 bench   2027-01-01  2027-01-21     26.922       17.8      13.4
-
-    Licence (ML)
-    from        to          allowed  pumped   left  setting %
-    2026-07-01  2027-07-01   73.000  72.956  0.044       88.8
-
-    Neighbors' wells (m)
-    well     at start  greatest fall  on          due to pumps  on
-    Glenroy    100.00           7.30  2027-01-21          7.30  2027-01-21  still growing
-
-    Water balance (ML)
-    recharge            0.000000
-    in across edges     0.000000
-    out across edges    0.000000
-    pumped            -72.955913
-    storage change    -72.955913
-    mismatch            0.000000
-    tolerance           0.001073
-
-    """
-  text = licence_json(`"ml_per_year": 73`)
-    .replace("2027-04-11", "2027-01-21")
-    .replace("2027-05-11", "2027-01-21")
-    .replace(
-      `"intake_m": 20,`,
-      `"intake_m": 20, "capacity_l_per_s": 30}, {"name": "DW2", "at": [400, 250], "intake_m": 86,`,
-    )
-  with_tool(() => {
-    expect run_mine(text) == CommandResult { stdout: expected }
-    expect (read_file("out.csv") else "").lines()[..2] == [
-      "date,Glenroy level m,Glenroy due to pumps m,DW1 L/s,DW2 L/s",
-      "2027-01-01,100.000,0.000,26.640,17.760",
-    ]
-  })
-}
-
-test "a licence with a thirteenth month is refused" with scenarios {
-  with_tool(() => {
-    expect run_mine(licence_json(`"ml_per_year": 80, "first_month": 13`))
-      == bad_input(`project.json: "licence.first_month": must be 1 to 12`)
-  })
-}
-
-test "a licence of nothing leaves the stage wet, even in the last year that has dates"
-    with scenarios {
-  with_tool(() => {
-    result = run_mine(licence_json(`"ml_per_year": 0, "first_month": 1`).replace("2027", "9999"))
-    expect result.exit_code == 1 and result.stdout.contains("running)\nnone\n")
-    expect result.stdout.contains("\n9999-01-01  10000-01-01    0.000   0.000  0.000          -\n")
-  })
-}
-
-test "with a licence, a pump stops as soon as its stage can do without it" with scenarios {
-  expected = """
-    Licence test, 2027-01-01 to 2027-06-20
-    Every stage is dry.
-
-    Stages (levels in m)
-    stage     start       end         floor  target  highest water  on
-    95 bench  2027-04-11  2027-06-20  95.00   93.00          92.95  2027-06-20  dry
-
-    Pumps (2 owned, at most 1 running)
-    site  added for  start       stop        pumped ML  first L/s  last L/s
-    DW1   95 bench   2027-01-31  2027-05-01    155.520       20.0      20.0
-
-    Licence (ML)
-    from        to          allowed   pumped     left  setting %
-    2026-07-01  2027-07-01  500.000  155.520  344.480      100.0
-
-    Neighbors' wells (m)
-    well     at start  greatest fall  on          due to pumps  on
-    Glenroy    100.00           9.55  2027-05-01         15.55  2027-05-01
-
-    Water balance (ML)
-    recharge            85.000000
-    in across edges      0.000000
-    out across edges     0.000000
-    pumped            -155.520000
-    storage change     -70.520000
-    mismatch             0.000000
-    tolerance            0.001241
-
-    """
-  text = licence_json(`"ml_per_year": 500`)
-    .replace("2027-05-11", "2027-06-20")
-    .replace(`"recharge_mm_per_year": 0`, `"recharge_mm_per_year": 730.5`)
-  with_tool(() => { expect run_mine(text) == CommandResult { stdout: expected } })
-}
-
-test "a run stops sooner, to spend the allowance before its stage" with scenarios {
-  expected = """
-    Licence test, 2027-01-01 to 2027-05-11
-    Every stage is dry.
-
-    Stages (levels in m)
-    stage     start       end         floor  target  highest water  on
-    95 bench  2027-04-11  2027-05-11  95.00   93.00          92.01  2027-04-11  dry
-
-    Pumps (2 owned, at most 1 running)
-    site  added for  start       stop        pumped ML  first L/s  last L/s
-    DW1   95 bench   2027-02-20  2027-04-11     79.920       18.5      18.5
-
-    Licence (ML)
-    from        to          allowed  pumped   left  setting %
-    2026-07-01  2027-07-01   80.000  79.920  0.080       92.5
-
-    Neighbors' wells (m)
-    well     at start  greatest fall  on          due to pumps  on
-    Glenroy    100.00           7.99  2027-04-11          7.99  2027-04-11
-
-    Water balance (ML)
-    recharge            0.000000
-    in across edges     0.000000
-    out across edges    0.000000
-    pumped            -79.920000
-    storage change    -79.920000
-    mismatch            0.000000
-    tolerance           0.001080
-
-    """
-  text = licence_json(`"ml_per_year": 80`)
-  with_tool(() => { expect run_mine(text) == CommandResult { stdout: expected } })
-}
-
-test "the licence isn't exceeded to dry a stage, but all of it may be taken" with scenarios {
-  expected = """
-    Licence test, 2027-01-01 to 2027-05-11
-    WET stages: 1 of 1.
-
-    Stages (levels in m)
-    stage     start       end         floor  target  highest water  on
-    95 bench  2027-04-11  2027-05-11  95.00   93.00          95.85  2027-04-11  WET by 2.86 m, in 1 of 1 cell
-
-    Pumps (2 owned, at most 1 running)
-    site  added for  start       stop        pumped ML  first L/s  last L/s
-    DW1   95 bench   2027-03-12  2027-04-11     41.472       16.0      16.0
-
-    Licence (ML)
-    from        to          allowed  pumped   left  setting %
-    2026-07-01  2027-07-01   41.472  41.472  0.000       80.0
-
-    Neighbors' wells (m)
-    well     at start  greatest fall  on          due to pumps  on
-    Glenroy    100.00           4.15  2027-04-11          4.15  2027-04-11
-
-    Water balance (ML)
-    recharge            0.000000
-    in across edges     0.000000
-    out across edges    0.000000
-    pumped            -41.472000
-    storage change    -41.472000
-    mismatch            0.000000
-    tolerance           0.001041
-
-    """
-  text = licence_json(`"ml_per_year": 41.472`)
-  with_tool(() => {
-    expect run_mine(text) == CommandResult { exit_code: 1, stdout: expected }
-  })
-}
-
-test "a run that spans two water years has a setting in each" with scenarios {
-  expected = """
-    Licence test, 2027-01-01 to 2028-09-01
-    Every stage is dry.
-
-    Stages (levels in m)
-    stage     start       end         floor  target  highest water  on
-    95 bench  2027-10-01  2028-03-01  95.00   93.00          89.93  2028-03-01  dry
-
-    Pumps (2 owned, at most 1 running)
-    site  added for  start       stop        pumped ML  first L/s  last L/s
-    DW1   95 bench   2027-05-01  2027-08-29    206.938       19.9      20.0
-
-    Licence (ML)
-    from        to          allowed   pumped     left  setting %
-    2026-07-01  2027-07-01  105.000  104.986    0.014       99.6
-    2027-07-01  2028-07-01  105.000  101.952    3.048      100.0
-    2028-07-01  2029-07-01  105.000    0.000  105.000          -
-
-    Neighbors' wells (m)
-    well     at start  greatest fall  on          due to pumps  on
-    Glenroy    100.00          14.69  2027-08-29         20.69  2027-08-29
-
-    Water balance (ML)
-    recharge           152.250000
-    in across edges      0.000000
-    out across edges     0.000000
-    pumped            -206.938368
-    storage change     -54.688368
-    mismatch             0.000000
-    tolerance            0.001359
-
-    """
-  text = licence_json(`"ml_per_year": 105`)
-    .replace(`"step_days": 10`, `"end": "2028-09-01", "step_days": 30`)
-    .replace("2027-04-11", "2027-10-01")
-    .replace("2027-05-11", "2028-03-01")
-    .replace(`"recharge_mm_per_year": 0`, `"recharge_mm_per_year": 365.25`)
-  with_tool(() => { expect run_mine(text) == CommandResult { stdout: expected } })
-}
-
-test "a new pump starts later than it could, to spare an earlier stage" with scenarios {
-  expected = """
-    Licence test, 2027-01-01 to 2027-06-20
-    Every stage is dry.
-
-    Stages (levels in m)
-    stage  start       end         floor  target  highest water  on
-    West   2027-04-11  2027-04-21  95.00   93.00          92.01  2027-04-11  dry
-    East   2027-06-10  2027-06-20  95.00   93.00          92.01  2027-06-10  dry
-
-    Pumps (2 owned, at most 1 running)
-    site  added for  start       stop        pumped ML  first L/s  last L/s
-    DW1   West       2027-02-20  2027-04-11     79.920       18.5      18.5
-    DW2   East       2027-04-21  2027-06-10     79.920       18.5      18.5
-
-    Licence (ML)
-    from        to          allowed   pumped   left  setting %
-    2026-07-01  2027-07-01  160.000  159.840  0.160       92.5
-
-    Neighbors' wells (m)
-    well     at start  greatest fall  on          due to pumps  on
-    Glenroy    100.00           7.99  2027-04-11          7.99  2027-04-11
-
-    Water balance (ML)
-    recharge             0.000000
-    in across edges      0.000000
-    out across edges     0.000000
-    pumped            -159.840000
-    storage change    -159.840000
-    mismatch             0.000000
-    tolerance            0.001160
-
-    """
-  text = licence_json(`"ml_per_year": 160`)
-    .replace(`"columns": 1`, `"columns": 2`)
-    .replace(
-      `"sites": [`,
-      `"faults": [{"name": "F1", "line": [[500, -10], [500, 510]]}], "sites": [`,
-    )
-    .replace(
-      `20}],`,
-      `20, "opens": "2027-02-20"}, {"name": "DW2", "at": [900, 250], "intake_m": 20, `
-        + `"capacity_l_per_s": 20}],`,
-    )
-    .replace("95 bench", "West")
-    .replace("2027-05-11", "2027-04-21")
-    .replace(
-      "[150, 350]]",
-      `[150, 350]]}, {"name": "East", "start": "2027-06-10", "end": "2027-06-20", "floor_m": 95, `
-        + `"outline": [[650, 150], [850, 150], [850, 350], [650, 350]]`,
-    )
-  with_tool(() => { expect run_mine(text) == CommandResult { stdout: expected } })
-}
-
 // The licence's tank, with two pumps and a stage that needs 70 ML taken in the first 30 days.
 fn two_pumps(first: Str, second: Str, terms: Str = `"ml_per_year": 72`) -> Text {
   licence_json(terms)
@@ -848,97 +541,6 @@ test "the only pump doesn't wait for its site to close before it moves" with sce
     ],
   )
 
-  with_tool(() => { expect mine.run() == CommandResult { stdout: expected } })
-}
-
-test "a pump runs on for a later stage, where a move to a weak site leaves it wet" with scenarios {
-  expected = """
-    t, 2027-01-01 to 2027-07-30
-    Every stage is dry.
-
-    Stages (levels in m)
-    stage  start       end         floor  target  highest water  on
-    G1     2027-03-02  2027-05-01  92.00   90.00          89.63  2027-03-02  dry
-    G2     2027-06-30  2027-07-30  81.00   79.00          74.08  2027-06-30  dry
-
-    Pumps (1 owned, at most 1 running)
-    site  added for  start       stop        pumped ML  first L/s  last L/s
-    A     G1         2027-01-01  2027-05-31    259.200       20.0      20.0
-
-    Licence (ML)
-    from        to          allowed   pumped    left  setting %
-    2026-10-01  2027-10-01  300.000  259.200  40.800      100.0
-
-    Neighbors' wells (m)
-    none
-
-    Water balance (ML)
-    recharge             0.000000
-    in across edges      0.000000
-    out across edges     0.000000
-    pumped            -259.200000
-    storage change    -259.200000
-    mismatch             0.000000
-    tolerance            0.001259
-
-    """
-  mine = OldMine {
-    sites: [site_json("A", "[100, 250]"), site_json("B", "[400, 250]", 3)],
-    stages: [
-      stage_json("G1", "2027-03-02", "2027-05-01", 92),
-      stage_json("G2", "2027-06-30", "2027-07-30", 81),
-    ],
-    licence: `{"ml_per_year": 300, "first_month": 10}`,
-  }
-
-  with_tool(() => { expect mine.run() == CommandResult { stdout: expected } })
-}
-
-test "a licence wets no stage if the plan with no licence fits it" with scenarios {
-  expected = """
-    t, 2027-01-01 to 2027-05-31
-    Every stage is dry.
-
-    Stages (levels in m)
-    stage  start       end          floor  target  highest water  on
-    G1     2027-03-02  2027-05-01  100.00   98.00          97.41  2027-03-02  dry
-    G2     2027-05-01  2027-05-31   94.00   92.00          89.63  2027-05-01  dry
-
-    Pumps (1 owned, at most 1 running)
-    site  added for  start       stop        pumped ML  first L/s  last L/s
-    C     G1         2027-01-01  2027-03-02     25.920        5.0       5.0
-    A     G2         2027-03-02  2027-05-01    103.680       20.0      20.0
-
-    Licence (ML)
-    from        to          allowed   pumped    left  setting %
-    2027-01-01  2028-01-01  190.000  129.600  60.400      100.0
-
-    Neighbors' wells (m)
-    none
-
-    Water balance (ML)
-    recharge             0.000000
-    in across edges      0.000000
-    out across edges     0.000000
-    pumped            -129.600000
-    storage change    -129.600000
-    mismatch             0.000000
-    tolerance            0.001130
-
-    """
-  pits = two_pits(
-    [
-      site_json("A", "[600, 250]"),
-      site_json("B", "[750, 250]", 5),
-      site_json("C", "[400, 250]", 5, 90),
-    ],
-    [
-      stage_json("G1", "2027-03-02", "2027-05-01", 100),
-      stage_json("G2", "2027-05-01", "2027-05-31", 94, east_pit),
-    ],
-  )
-
-  mine = OldMine { ..pits, licence: `{"ml_per_year": 190, "first_month": 1}` }
   with_tool(() => { expect mine.run() == CommandResult { stdout: expected } })
 }
 

@@ -232,3 +232,8 @@ pub const basin_stage = Stage {
 
 // A line right across the basin, from south to north.
 pub fn northward(easting: F64) -> List<Place> { [(easting, -10.0), (easting, 510.0)] }
+
+// Two sealed cells, of which the default stage is in the western one.
+pub const two_pits = Mine { columns: 2, faults: [Fault { line: [(500.0, 0.0), (500.0, 500.0)] }] }
+
+pub const east_pit = box(650.0, 850.0, 150.0, 350.0)
