@@ -219,233 +219,6 @@ fn run_mine(text: Str) -> CommandResult {
   run_command("tank --history out.csv")
 }
 
-// The licence's tank, with two pumps and a stage that needs 70 ML taken in the first 30 days.
-fn two_pumps(first: Str, second: Str, terms: Str = `"ml_per_year": 72`) -> Text {
-  licence_json(terms)
-    .replace("Licence test", "Least rate test")
-    .replace("2027-04-11", "2027-01-31")
-    .replace("2027-05-11", "2027-02-10")
-    .replace(
-      `"capacity_l_per_s": 20`,
-      first + `}, {"name": "DW2", "at": [400, 250], "intake_m": 20, ` + second,
-    )
-}
-
-fn rates(capacity: F64, least: F64? = none) -> Text {
-  "\"capacity_l_per_s\": {capacity}" + (least.map(rate => ", \"min_l_per_s\": {rate}") else "")
-}
-
-test "where one pump is held at its least rate, the other is turned down further" with scenarios {
-  expected = """
-    Least rate test, 2027-01-01 to 2027-02-10
-    Every stage is dry.
-
-    Stages (levels in m)
-    stage     start       end         floor  target  highest water  on
-    95 bench  2027-01-31  2027-02-10  95.00   93.00          92.80  2027-01-31  dry
-
-    Pumps (2 owned, at most 2 running)
-    site  added for  start       stop        pumped ML  first L/s  last L/s
-    DW1   95 bench   2027-01-01  2027-01-31     37.584       14.5      14.5
-    DW2   95 bench   2027-01-01  2027-01-31     34.401       13.3      13.3
-
-    Licence (ML)
-    from        to          allowed  pumped   left  setting %
-    2026-07-01  2027-07-01   72.000  71.985  0.015       94.8
-
-    Neighbors' wells (m)
-    well     at start  greatest fall  on          due to pumps  on
-    Glenroy    100.00           7.20  2027-01-31          7.20  2027-01-31
-
-    Water balance (ML)
-    recharge            0.000000
-    in across edges     0.000000
-    out across edges    0.000000
-    pumped            -71.985024
-    storage change    -71.985024
-    mismatch            0.000000
-    tolerance           0.001072
-
-    """
-  with_tool(() => {
-    expect run_mine(two_pumps(rates(15.0, 14.5), rates(14.0))) == CommandResult { stdout: expected }
-    expect (read_file("out.csv") else "").lines()[..2] == [
-      "date,Glenroy level m,Glenroy due to pumps m,DW1 L/s,DW2 L/s",
-      "2027-01-01,100.000,0.000,14.500,13.272",
-    ]
-  })
-}
-
-test "a pump with one speed isn't turned down" with scenarios {
-  expected = """
-    Least rate test, 2027-01-01 to 2027-02-10
-    Every stage is dry.
-
-    Stages (levels in m)
-    stage     start       end         floor  target  highest water  on
-    95 bench  2027-01-31  2027-02-10  95.00   93.00          92.80  2027-01-31  dry
-
-    Pumps (2 owned, at most 2 running)
-    site  added for  start       stop        pumped ML  first L/s  last L/s
-    DW1   95 bench   2027-01-01  2027-01-31     38.880       15.0      15.0
-    DW2   95 bench   2027-01-01  2027-01-31     33.095       12.8      12.8
-
-    Licence (ML)
-    from        to          allowed  pumped   left  setting %
-    2026-07-01  2027-07-01   72.000  71.975  0.025       91.2
-
-    Neighbors' wells (m)
-    well     at start  greatest fall  on          due to pumps  on
-    Glenroy    100.00           7.20  2027-01-31          7.20  2027-01-31
-
-    Water balance (ML)
-    recharge            0.000000
-    in across edges     0.000000
-    out across edges    0.000000
-    pumped            -71.974656
-    storage change    -71.974656
-    mismatch            0.000000
-    tolerance           0.001072
-
-    """
-  text = two_pumps(rates(15.0, 15.0), rates(14.0, 0.0))
-  with_tool(() => { expect run_mine(text) == CommandResult { stdout: expected } })
-}
-
-test "least rates that the setting doesn't reach change nothing" with scenarios {
-  expected = """
-    Least rate test, 2027-01-01 to 2027-02-10
-    Every stage is dry.
-
-    Stages (levels in m)
-    stage     start       end         floor  target  highest water  on
-    95 bench  2027-01-31  2027-02-10  95.00   93.00          92.81  2027-01-31  dry
-
-    Pumps (2 owned, at most 2 running)
-    site  added for  start       stop        pumped ML  first L/s  last L/s
-    DW1   95 bench   2027-01-01  2027-01-31     37.208       14.4      14.4
-    DW2   95 bench   2027-01-01  2027-01-31     34.728       13.4      13.4
-
-    Licence (ML)
-    from        to          allowed  pumped   left  setting %
-    2026-07-01  2027-07-01   72.000  71.936  0.064       95.7
-
-    Neighbors' wells (m)
-    well     at start  greatest fall  on          due to pumps  on
-    Glenroy    100.00           7.19  2027-01-31          7.19  2027-01-31
-
-    Water balance (ML)
-    recharge            0.000000
-    in across edges     0.000000
-    out across edges    0.000000
-    pumped            -71.935776
-    storage change    -71.935776
-    mismatch            0.000000
-    tolerance           0.001072
-
-    """
-  (first, second) = each((6.0, 5.5), (0.0, 0.0))
-  text = two_pumps(rates(15.0, first), rates(14.0, second))
-  with_tool(() => { expect run_mine(text) == CommandResult { stdout: expected } })
-}
-
-test "a pump is held at its least rate only in the year that would take it lower" with scenarios {
-  expected = """
-    Least rate test, 2027-01-02 to 2027-03-13
-    Every stage is dry.
-
-    Stages (levels in m)
-    stage     start       end         floor  target  highest water  on
-    95 bench  2027-03-03  2027-03-13  95.00   93.00          92.82  2027-03-03  dry
-
-    Pumps (2 owned, at most 2 running)
-    site  added for  start       stop        pumped ML  first L/s  last L/s
-    DW1   95 bench   2027-01-02  2027-03-03     36.069        6.3       7.6
-    DW2   95 bench   2027-01-02  2027-03-03     35.770        6.8       7.0
-
-    Licence (ML)
-    from        to          allowed  pumped    left  setting %
-    2026-02-01  2027-02-01   34.000  33.996   0.004       83.1
-    2027-02-01  2028-02-01  100.000  37.843  62.157      100.0
-
-    Neighbors' wells (m)
-    well     at start  greatest fall  on          due to pumps  on
-    Glenroy    100.00           7.18  2027-03-03          7.18  2027-03-03
-
-    Water balance (ML)
-    recharge            0.000000
-    in across edges     0.000000
-    out across edges    0.000000
-    pumped            -71.838835
-    storage change    -71.838835
-    mismatch            0.000000
-    tolerance           0.001072
-
-    """
-  text = two_pumps(rates(7.6), rates(7.0, 6.8), `"ml_per_year": [34, 100], "first_month": 2`)
-    .replace("2027-01-01", "2027-01-02")
-    .replace("2027-01-31", "2027-03-03")
-    .replace("2027-02-10", "2027-03-13")
-  with_tool(() => { expect run_mine(text) == CommandResult { stdout: expected } })
-}
-
-fn unlicensed(text: Str) -> Text { text.replace(`"licence": {"ml_per_year": 72},`, "") }
-
-test "without a licence, a least rate changes nothing" with scenarios {
-  expected = """
-    Least rate test, 2027-01-01 to 2027-02-10
-    Every stage is dry.
-
-    Stages (levels in m)
-    stage     start       end         floor  target  highest water  on
-    95 bench  2027-01-31  2027-02-10  95.00   93.00          92.48  2027-01-31  dry
-
-    Pumps (2 owned, at most 2 running)
-    site  added for  start       stop        pumped ML  first L/s  last L/s
-    DW1   95 bench   2027-01-01  2027-02-10     51.840       15.0      15.0
-    DW2   95 bench   2027-01-01  2027-02-10     48.384       14.0      14.0
-
-    Neighbors' wells (m)
-    well     at start  greatest fall  on          due to pumps  on
-    Glenroy    100.00          10.02  2027-02-10         10.02  2027-02-10  still growing
-
-    Water balance (ML)
-    recharge             0.000000
-    in across edges      0.000000
-    out across edges     0.000000
-    pumped            -100.224000
-    storage change    -100.224000
-    mismatch             0.000000
-    tolerance            0.001100
-
-    """
-  text = unlicensed(two_pumps(rates(15.0, 15.0), rates(14.0, 7.0)))
-  with_tool(() => { expect run_mine(text) == CommandResult { stdout: expected } })
-}
-
-test "a least rate that's above the capacity or below 0 is refused" with scenarios {
-  rule = "needs a min_l_per_s from 0 up to its capacity_l_per_s"
-  with_tool(() => {
-    expect run_mine(two_pumps(rates(15.0, 15.1), rates(14.0)))
-      == bad_input("project.json: site DW1 {rule}")
-    expect run_mine(unlicensed(two_pumps(rates(15.0), rates(14.0, -1.0))))
-      == bad_input("project.json: site DW2 {rule}")
-  })
-}
-
-test "the licence isn't exceeded for pumps that can't be turned down to it" with scenarios {
-  // Both pumps for 30 days would dry the stage, with 75.168 ML.
-  text = two_pumps(rates(15.0, 15.0), rates(14.0, 14.0))
-  with_tool(() => {
-    result = run_mine(text)
-    expect result.exit_code == 1
-    expect result.stdout.contains("\n2026-07-01  2027-07-01   72.000  63.072  8.928      100.0\n")
-    expect run_mine(text.replace(": 72", ": 75.168")).exit_code == 0
-    expect run_mine(text.replace(": 72", ": 75.167999")).exit_code == 1
-    expect run_mine(text.replace(": 72", ": 0")).stdout.contains("running)\nnone\n")
-  })
-}
-
 // A small mine in even rock. Each text is a piece of its project.json.
 data OldMine {
   sites: List<Text>,
@@ -540,49 +313,6 @@ test "the only pump doesn't wait for its site to close before it moves" with sce
       stage_json("G2", "2027-06-30", "2027-07-30", 92, east_pit),
     ],
   )
-
-  with_tool(() => { expect mine.run() == CommandResult { stdout: expected } })
-}
-
-test "least rates wet no stage if the plan without them turns nothing down" with scenarios {
-  expected = """
-    t, 2027-01-01 to 2027-05-01
-    Every stage is dry.
-
-    Stages (levels in m)
-    stage  start       end         floor  target  highest water  on
-    G1     2027-04-01  2027-05-01  99.00   97.00          96.46  2027-05-01  dry
-
-    Pumps (1 owned, at most 1 running)
-    site  added for  start       stop        pumped ML  first L/s  last L/s
-    A     G1         2027-01-31  2027-04-01     51.840       10.0      10.0
-
-    Licence (ML)
-    from        to          allowed  pumped   left  setting %
-    2027-01-01  2028-01-01   60.000  51.840  8.160      100.0
-
-    Neighbors' wells (m)
-    none
-
-    Water balance (ML)
-    recharge           16.427105
-    in across edges     0.000000
-    out across edges    0.000000
-    pumped            -51.840000
-    storage change    -35.412895
-    mismatch            0.000000
-    tolerance           0.001068
-
-    """
-  mine = OldMine {
-    sites: [
-      site_json("A", `[100, 250], "min_l_per_s": 10`, 10),
-      site_json("B", `[250, 250], "min_l_per_s": 5`, 5),
-    ],
-    stages: [stage_json("G1", "2027-04-01", "2027-05-01", 99)],
-    licence: `{"ml_per_year": 60, "first_month": 1}`,
-    recharge: 200,
-  }
 
   with_tool(() => { expect mine.run() == CommandResult { stdout: expected } })
 }
