@@ -1,15 +1,10 @@
-// These tests run the real main on a simulated machine.
+// These tests run the real main on a simulated machine. They cover its arguments, files and exit
+// codes. Those in cases/ run it in the same way, and cover its answers, subject by subject.
 import server/scenarios {
   CommandResult, check_all_or_nothing, check_concurrent, read_file, run_command, start_command,
   write_file,
 }
 import ./mines { Fault, Mine, Well, basin, northward, tank }
-import ./samples { base_asc, basin_json, licence_json, project_json }
-
-fn with_tool(scene: fn()) {
-  files: List<(Str, [u8])> = [("tank/project.json", project_json), ("tank/base.asc", base_asc)]
-  scenarios.run(main, autostart: false, files: files, scene)
-}
 
 // Plays the scene on a machine that has the mine in the folder "mine".
 fn with_mine(mine: Mine, scene: fn()) {
@@ -175,165 +170,4 @@ test "whatever fails, the history is the old one or the new one" with scenarios 
 
 test "two runs that save the same history don't mix it up" with scenarios {
   with_mine(tank, () => check_concurrent("mine --history out.csv", "mine --history out.csv"))
-}
-
-// C is the strongest, so it's added first. But its intake is at the floor, and once the others are
-// running the water never reaches it.
-const shallow_site_json = """
-  \{
-    "name": "Strip", "start": "2027-01-01", "step_days": 30, "margin_m": 0, "pumps_owned": 3,
-    "grid": \{"west": 0, "south": 0, "cell_size": 100, "columns": 4, "rows": 1},
-    "aquifer": \{
-      "permeability_m_per_day": 5, "storage": 0.01, "base_m": 0, "initial_level_m": 100,
-      "recharge_mm_per_year": 0, "held_edges": []
-    },
-    "sites": [
-      \{"name": "A", "at": [50, 50], "intake_m": 20, "capacity_l_per_s": 1},
-      \{"name": "B", "at": [80, 50], "intake_m": 85, "capacity_l_per_s": 1},
-      \{"name": "C", "at": [150, 50], "intake_m": 90, "capacity_l_per_s": 5}
-    ],
-    "stages": [\{
-      "name": "Cut", "start": "2027-01-31", "end": "2027-04-01", "floor_m": 90,
-      "outline": [[300, 0], [400, 0], [400, 100], [300, 100]]
-    }]
-  }
-  """
-
-test "a pump that later ones leave with nothing to draw isn't planned" with scenarios {
-  with_tool(() => {
-    write_file("tank/project.json", shallow_site_json)
-    result = run_command("tank")
-    expect result.exit_code == 0
-    expect result.stdout.contains("""
-      Pumps (3 owned, at most 2 running)
-      site  added for  start       stop        pumped ML  first L/s  last L/s
-      B     Cut        2027-01-01  2027-04-01      2.592        1.0       0.0
-      A     Cut        2027-01-01  2027-04-01      7.776        1.0       1.0
-
-      """)
-  })
-}
-
-fn run_mine(text: Str) -> CommandResult {
-  write_file("tank/project.json", text)
-  run_command("tank --history out.csv")
-}
-
-// A small mine in even rock. Each text is a piece of its project.json.
-data OldMine {
-  sites: List<Text>,
-  stages: List<Text>,
-  faults: List<Text> = [],
-  wells: Text = "",
-  licence: Text = "null",
-  step_days: Int = 30,
-  pumps_owned: Int = 1,
-  cell_size: Int = 500,
-  columns: Int = 1,
-  rows: Int = 1,
-  permeability: Int = 2,
-  recharge: Int = 0,
-  base: Text = "0",
-  level: Text = "100",
-  held_edges: Text = "",
-}
-
-fn OldMine.run(self) -> CommandResult {
-  (faults, sites, stages) = (@faults.join(", "), @sites.join(", "), @stages.join(", "))
-  run_mine("""
-    \{
-      "name": "t", "start": "2027-01-01", "step_days": {@step_days}, "margin_m": 2,
-      "pumps_owned": {@pumps_owned}, "licence": {@licence},
-      "grid": \{
-        "west": 0, "south": 0, "cell_size": {@cell_size}, "columns": {@columns}, "rows": {@rows}
-      },
-      "aquifer": \{
-        "permeability_m_per_day": {@permeability}, "storage": 0.04, "base_m": {@base},
-        "initial_level_m": {@level}, "recharge_mm_per_year": {@recharge},
-        "held_edges": [{@held_edges}]
-      },
-      "faults": [{faults}], "sites": [{sites}], "stages": [{stages}], "wells": [{@wells}]
-    }
-    """)
-}
-
-// More keys may follow the position.
-fn site_json(name: Str, at: Str, capacity: Int = 20, intake: Int = 20) -> Text {
-  "\{\"name\": \"{name}\", \"at\": {at}, \"intake_m\": {intake}, \"capacity_l_per_s\": {capacity}}"
-}
-
-const west_pit = "[[150, 150], [350, 150], [350, 350], [150, 350]]"
-const east_pit = "[[650, 150], [850, 150], [850, 350], [650, 350]]"
-
-fn stage_json(name: Str, start: Str, end: Str, floor: Int, outline: Str = west_pit) -> Text {
-  "\{\"name\": \"{name}\", \"start\": \"{start}\", \"end\": \"{end}\", \"floor_m\": {floor}, "
-    + "\"outline\": {outline}}"
-}
-
-fn fault_json(name: Str, line: Str) -> Text { "\{\"name\": \"{name}\", \"line\": {line}}" }
-
-// Two cells, with a sealing fault between them.
-fn two_pits(sites: [Text], stages: [Text]) -> OldMine {
-  OldMine { sites, stages, faults: [fault_json("F", "[[500, 0], [500, 500]]")], columns: 2 }
-}
-
-test "the only pump doesn't wait for its site to close before it moves" with scenarios {
-  expected = """
-    t, 2027-01-01 to 2027-07-30
-    Every stage is dry.
-
-    Stages (levels in m)
-    stage  start       end         floor  target  highest water  on
-    G1     2027-03-02  2027-05-01  92.00   90.00          89.63  2027-03-02  dry
-    G2     2027-06-30  2027-07-30  92.00   90.00          89.63  2027-06-30  dry
-
-    Pumps (1 owned, at most 1 running)
-    site  added for  start       stop        pumped ML  first L/s  last L/s
-    A     G1         2027-01-01  2027-03-02    103.680       20.0      20.0
-    B     G2         2027-05-01  2027-07-30    155.520       20.0      20.0
-
-    Neighbors' wells (m)
-    none
-
-    Water balance (ML)
-    recharge             0.000000
-    in across edges      0.000000
-    out across edges     0.000000
-    pumped            -259.200000
-    storage change    -259.200000
-    mismatch             0.000000
-    tolerance            0.001259
-
-    """
-  closes = each("2027-03-02", "2027-05-04", "2027-06-30", "2027-07-29", "2028-01-01")
-  mine = two_pits(
-    [site_json("A", "[100, 250], \"closes\": \"{closes}\""), site_json("B", "[600, 250]")],
-    [
-      stage_json("G1", "2027-03-02", "2027-05-01", 92),
-      stage_json("G2", "2027-06-30", "2027-07-30", 92, east_pit),
-    ],
-  )
-
-  with_tool(() => { expect mine.run() == CommandResult { stdout: expected } })
-}
-
-test "a later closing date doesn't prevent a move when the pump is turned down" with scenarios {
-  closes = each("2027-04-01", "2027-05-31", "2028-01-01")
-  mine = OldMine {
-    sites: [
-      site_json("A", `[50, 250], "opens": "2027-01-31"`, 30),
-      site_json("B", "[660, 250], \"closes\": \"{closes}\""),
-    ],
-    stages: [
-      stage_json("G1", "2027-04-01", "2027-04-01", 90, east_pit),
-      stage_json("G2", "2027-05-31", "2027-05-31", 92),
-      stage_json("G3", "2027-09-28", "2027-11-27", 93, "[[150, 150], [850, 150], [850, 350]]"),
-    ],
-    faults: [fault_json("F", `[[500, 0], [500, 500]], "leakage": 0.05`)],
-    licence: `{"ml_per_year": 300}`,
-    columns: 2,
-    recharge: 200,
-  }
-
-  with_tool(() => { expect mine.run().exit_code == 0 })
 }
