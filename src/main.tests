@@ -70,11 +70,20 @@ test "the report matches a forecast that was worked by hand" with scenarios {
   })
 }
 
+test "a licence of null is no licence, and a list of faults or wells may be empty" with scenarios {
+  written_out =
+    Mine {}.with_json("licence", "null").with_json("faults", "[]").with_json("wells", "[]")
+  expect forecast_for(written_out).exit_code == 0
+  expect forecast_for(written_out) == forecast_for(Mine {})
+}
+
 test "a wet stage is named, and the exit code is 1" with scenarios {
-  result = forecast_for(Mine { ..tank, pumps_owned: 0 })
-  expect result.exit_code == 1 and result.stdout.contains("\nWET stages: 1 of 1.\n")
-  expect result.stdout.contains("  WET by 6.00 m, in 1 of 1 cell\n")
-  expect result.stdout.contains("Pumps (0 owned, at most 0 running)\nnone\n")
+  with_mine(Mine { ..tank, pumps_owned: 0 }, () => {
+    result = run_command("mine")
+    expect result.exit_code == 1 and result.stdout.contains("\nWET stages: 1 of 1.\n")
+    expect result.stdout.contains("  WET by 6.00 m, in 1 of 1 cell\n")
+    expect result.stdout.contains("Pumps (0 owned, at most 0 running)\nnone\n")
+  })
 }
 
 test "a well is flagged only while its drop is still growing" with scenarios {
@@ -102,6 +111,11 @@ test "bad input is explained, and the exit code is 2" with scenarios {
     expect run_command("").exit_code == 2
     expect run_command("--help").stdout.contains("usage")
   })
+}
+
+test "a gap in a grid file is refused, even if its header names no mark for one" with scenarios {
+  expect forecast_for(Mine { columns: 2, base: :file("base.asc", "0 -9999") })
+    == bad_input("project.json: base.asc: row 1, column 2 has no data")
 }
 
 test "a grid with a mistyped size is refused at once" with scenarios {
@@ -149,6 +163,14 @@ test "the history never replaces an input" with scenarios {
     expect run_command("mine --history {input}")
       == bad_input("--history names one of the project's own files")
     expect run_command("mine") == CommandResult { stdout: tank_report }
+  })
+}
+
+test "the history doesn't replace project.json in a project with no grid files" with scenarios {
+  with_mine(Mine {}, () => {
+    expect run_command("mine --history mine/project.json")
+      == bad_input("--history names one of the project's own files")
+    expect read_file("mine/project.json") == Mine {}.json()
   })
 }
 

@@ -289,3 +289,39 @@ test "least rates wet no stage if the plan without them turns nothing down" with
 
   expect forecast_for(mine) == CommandResult { stdout: expected }
 }
+
+test "a one-speed pump runs for the whole steps that the licence allows, though its stage stays wet"
+    with scenarios {
+  expected = """
+    t, 2027-01-01 to 2027-05-01
+    WET stages: 1 of 1.
+
+    Stages (levels in m)
+    stage  start       end         floor  target  highest water  on
+    G1     2027-03-02  2027-05-01  92.00   90.00          94.82  2027-03-02  WET by 4.82 m, in 1 of 1 cell
+
+    Pumps (1 owned, at most 1 running)
+    site  added for  start       stop        pumped ML  first L/s  last L/s
+    A     G1         2027-01-31  2027-03-02     51.840       20.0      20.0
+
+    Licence (ML)
+    from        to          allowed  pumped   left  setting %
+    2026-07-01  2027-07-01   60.000  51.840  8.160      100.0
+
+    Neighbors' wells (m)
+    none
+
+    Water balance (ML)
+    recharge            0.000000
+    in across edges     0.000000
+    out across edges    0.000000
+    pumped            -51.840000
+    storage change    -51.840000
+    mismatch            0.000000
+    tolerance           0.001052
+
+    """
+  mine = Mine { sites: [Site { min_l_per_s: 20.0 }], licence: Licence { ml_per_year: [60.0] } }
+
+  expect forecast_for(mine) == CommandResult { exit_code: 1, stdout: expected }
+}

@@ -108,3 +108,152 @@ test "a later closing date doesn't prevent a move when the pump is turned down" 
 
   expect forecast_for(mine).exit_code == 0
 }
+
+test "a later stage brings an earlier one's pump forward, in place of a second pump"
+    with scenarios {
+  expected = """
+    t, 2027-01-01 to 2027-06-30
+    Every stage is dry.
+
+    Stages (levels in m)
+    stage  start       end         floor  target  highest water  on
+    G1     2027-05-01  2027-05-31  97.00   95.00          84.45  2027-05-01  dry
+    G2     2027-05-31  2027-06-30  82.00   80.00          79.26  2027-05-31  dry
+
+    Pumps (2 owned, at most 1 running)
+    site  added for  start       stop        pumped ML  first L/s  last L/s
+    A     G1         2027-01-31  2027-06-30    259.200       20.0      20.0
+
+    Neighbors' wells (m)
+    none
+
+    Water balance (ML)
+    recharge             0.000000
+    in across edges      0.000000
+    out across edges     0.000000
+    pumped            -259.200000
+    storage change    -259.200000
+    mismatch             0.000000
+    tolerance            0.001259
+
+    """
+  mine = Mine {
+    pumps_owned: 2,
+    sites: [Site {}, Site { name: "B", at: (400.0, 250.0), capacity_l_per_s: 10.0 }],
+    stages: [
+      Stage { start: "2027-05-01", end: "2027-05-31", floor_m: 97.0 },
+      Stage { name: "G2", start: "2027-05-31", end: "2027-06-30", floor_m: 82.0 },
+    ],
+  }
+
+  expect forecast_for(mine) == CommandResult { stdout: expected }
+}
+
+test "a pump goes on from a bore to the one that replaces it" with scenarios {
+  expected = """
+    t, 2027-01-01 to 2027-05-31
+    Every stage is dry.
+
+    Stages (levels in m)
+    stage  start       end         floor  target  highest water  on
+    G1     2027-05-01  2027-05-31  83.00   81.00          79.26  2027-05-01  dry
+
+    Pumps (1 owned, at most 1 running)
+    site  added for  start       stop        pumped ML  first L/s  last L/s
+    New   G1         2027-03-02  2027-05-31    155.520       20.0      20.0
+    Old   G1         2027-01-01  2027-03-02    103.680       20.0      20.0
+
+    Neighbors' wells (m)
+    none
+
+    Water balance (ML)
+    recharge             0.000000
+    in across edges      0.000000
+    out across edges     0.000000
+    pumped            -259.200000
+    storage change    -259.200000
+    mismatch             0.000000
+    tolerance            0.001259
+
+    """
+  mine = Mine {
+    sites: [Site { name: "Old", closes: "2027-03-02" }, Site { name: "New", opens: "2027-03-02" }],
+    stages: [Stage { start: "2027-05-01", end: "2027-05-31", floor_m: 83.0 }],
+  }
+
+  expect forecast_for(mine) == CommandResult { stdout: expected }
+}
+
+test "the only pump dries a later stage first, if that one's site closes early" with scenarios {
+  expected = """
+    t, 2027-01-01 to 2027-07-30
+    Every stage is dry.
+
+    Stages (levels in m)
+    stage  start       end         floor  target  highest water  on
+    G1     2027-05-01  2027-05-31  92.00   90.00          89.63  2027-05-01  dry
+    G2     2027-06-30  2027-07-30  92.00   90.00          89.63  2027-06-30  dry
+
+    Pumps (1 owned, at most 1 running)
+    site  added for  start       stop        pumped ML  first L/s  last L/s
+    A     G1         2027-03-02  2027-07-30    259.200       20.0      20.0
+    B     G2         2027-01-01  2027-03-02    103.680       20.0      20.0
+
+    Neighbors' wells (m)
+    none
+
+    Water balance (ML)
+    recharge             0.000000
+    in across edges      0.000000
+    out across edges     0.000000
+    pumped            -362.880000
+    storage change    -362.880000
+    mismatch             0.000000
+    tolerance            0.001363
+
+    """
+  mine = Mine {
+    ..two_pits,
+    sites: [Site {}, Site { name: "B", at: (600.0, 250.0), closes: "2027-03-02" }],
+    stages: [
+      Stage { start: "2027-05-01", end: "2027-05-31" },
+      Stage { name: "G2", start: "2027-06-30", end: "2027-07-30", outline: east_pit },
+    ],
+  }
+
+  expect forecast_for(mine) == CommandResult { stdout: expected }
+}
+
+test "a bore in tight rock gives only what flows in, and its stage keeps it" with scenarios {
+  expected = """
+    t, 2027-01-01 to 2027-05-01
+    WET stages: 1 of 1.
+
+    Stages (levels in m)
+    stage  start       end         floor  target  highest water  on
+    G1     2027-03-02  2027-05-01  92.00   90.00          99.41  2027-03-02  WET by 9.42 m, in 1 of 1 cell
+
+    Pumps (1 owned, at most 1 running)
+    site  added for  start       stop        pumped ML  first L/s  last L/s
+    A     G1         2027-01-01  2027-05-01     11.395        1.2       1.0
+
+    Neighbors' wells (m)
+    none
+
+    Water balance (ML)
+    recharge            0.000000
+    in across edges     0.000000
+    out across edges    0.000000
+    pumped            -11.395270
+    storage change    -11.395270
+    mismatch            0.000000
+    tolerance           0.001011
+
+    """
+  mine = Mine {
+    permeability: :even(0.1),
+    sites: [Site { intake_m: 90.0, capacity_l_per_s: 30.0, diameter_m: 0.6 }],
+  }
+
+  expect forecast_for(mine) == CommandResult { exit_code: 1, stdout: expected }
+}

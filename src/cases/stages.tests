@@ -168,3 +168,40 @@ test "ground between two close faults counts in the cells that hold it" with sce
 
   expect forecast_for(mine) == CommandResult { exit_code: 1, stdout: expected }
 }
+
+test "stages are taken in order of their starts, each with its own margin" with scenarios {
+  expected = """
+    t, 2027-01-01 to 2027-05-31
+    Every stage is dry.
+
+    Stages (levels in m)
+    stage  start       end          floor  target  highest water  on
+    Top    2027-01-31  2027-03-02  100.30  100.00         100.00  2027-01-31  dry
+    Deep   2027-05-01  2027-05-31   90.00   85.00          84.45  2027-05-01  dry
+
+    Pumps (1 owned, at most 1 running)
+    site  added for  start       stop        pumped ML  first L/s  last L/s
+    A     Deep       2027-01-31  2027-05-31    207.360       20.0      20.0
+
+    Neighbors' wells (m)
+    none
+
+    Water balance (ML)
+    recharge             0.000000
+    in across edges      0.000000
+    out across edges     0.000000
+    pumped            -207.360000
+    storage change    -207.360000
+    mismatch             0.000000
+    tolerance            0.001207
+
+    """
+  mine = Mine {
+    stages: [
+      Stage { name: "Deep", start: "2027-05-01", end: "2027-05-31", floor_m: 90.0, margin_m: 5.0 },
+      Stage { name: "Top", start: "2027-01-31", end: "2027-03-02", floor_m: 100.3, margin_m: 0.3 },
+    ],
+  }
+
+  expect forecast_for(mine) == CommandResult { stdout: expected }
+}
