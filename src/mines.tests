@@ -5,11 +5,10 @@
 // mistakes. A field that's none is left out.
 import json { Json }
 import time { Date }
+import ./geometry { Coordinate, Point }
 import ./loading
 import ./project { Project }
 import ./project_file
-
-pub type Place = (F64, F64)
 
 // By default it's one sealed cell, which falls by a metre for each 10 ML.
 pub data Mine {
@@ -43,7 +42,7 @@ pub type Values = even(F64) | file(name: Text, text: Text)
 
 pub data Fault is Json {
   name: Text = "F1",
-  line: List<Place>,
+  line: List<Point>,
   leakage: F64? = none,
   width_m: F64? = none,
   permeability_m_per_day: F64? = none,
@@ -52,7 +51,7 @@ pub data Fault is Json {
 // By default its pump takes 1.728 ML a day.
 pub data Site is Json {
   name: Text = "A",
-  at: Place = (100.0, 250.0),
+  at: Point = (100.0, 250.0),
   intake_m: F64 = 20.0,
   capacity_l_per_s: F64 = 20.0,
   min_l_per_s: F64? = none,
@@ -67,20 +66,25 @@ pub data Stage is Json {
   end: Text = "2027-05-01",
   floor_m: F64 = 92.0,
   margin_m: F64? = none,
-  outline: List<Place> = box(150.0, 350.0, 150.0, 350.0),
+  outline: List<Point> = box(150.0, 350.0, 150.0, 350.0),
 }
 
-pub data Well is Json { name: Text, at: Place }
+pub data Well is Json { name: Text, at: Point }
 
 // One grant is written as a number, and any other count as a list.
 pub data Licence { ml_per_year: List<F64>, first_month: Int? = none, carry_over_ml: F64? = none }
 
-pub fn box(west: F64, east: F64, south: F64, north: F64) -> List<Place> {
+pub fn box(
+  west: Coordinate,
+  east: Coordinate,
+  south: Coordinate,
+  north: Coordinate,
+) -> List<Point> {
   [(west, south), (east, south), (east, north), (west, north)]
 }
 
 // The date that's this many days after the default start.
-pub fn day(days: Int) -> Text {
+pub fn date_after(days: Int) -> Text {
   "{Date { year: 2027, month: 1, day: 1 }.plus_days(days) else panic("it's in range")}"
 }
 
@@ -231,7 +235,7 @@ pub const basin_stage = Stage {
 }
 
 // A line right across the basin, from south to north.
-pub fn northward(easting: F64) -> List<Place> { [(easting, -10.0), (easting, 510.0)] }
+pub fn northward(easting: Coordinate) -> List<Point> { [(easting, -10.0), (easting, 510.0)] }
 
 // Two sealed cells, of which the default stage is in the western one.
 pub const two_pits = Mine { columns: 2, faults: [Fault { line: [(500.0, 0.0), (500.0, 500.0)] }] }

@@ -1,7 +1,8 @@
 // Which pumps are planned, and when they move.
 import server/scenarios { CommandResult }
+import ../geometry { Point }
 import ../main { forecast_for }
-import ../mines { Fault, Licence, Mine, Place, Site, Stage, box, east_pit, two_pits }
+import ../mines { Fault, Licence, Mine, Site, Stage, box, east_pit, two_pits }
 
 test "a pump that later ones leave with nothing to draw isn't planned" with scenarios {
   // C is the strongest, so it's added first. But its intake is at the floor, and once the others
@@ -83,7 +84,7 @@ test "the only pump doesn't wait for its site to close before it moves" with sce
 
 test "a later closing date doesn't prevent a move when the pump is turned down" with scenarios {
   closes = each("2027-04-01", "2027-05-31", "2028-01-01")
-  both_pits: List<Place> = [(150.0, 150.0), (850.0, 150.0), (850.0, 350.0)]
+  both_pits: List<Point> = [(150.0, 150.0), (850.0, 150.0), (850.0, 350.0)]
   mine = Mine {
     ..two_pits,
     recharge: :even(200.0),

@@ -1,9 +1,8 @@
 // Which water a stage is judged by, and how near the margin it may be.
 import server/scenarios { CommandResult }
+import ../geometry { Point }
 import ../main { forecast_for }
-import ../mines {
-  Fault, Mine, Place, Site, Stage, Well, basin, basin_site, basin_stage, box, northward,
-}
+import ../mines { Fault, Mine, Site, Stage, Well, basin, basin_site, basin_stage, box, northward }
 
 test "water that's exactly at the margin is dry, and a miss is shown as it is" with scenarios {
   (level, exit_code, verdict) = each((92.9, 0, "dry"), (100.0, 1, "WET by 7.10 m, in 1 of 1 cell"))
@@ -120,7 +119,7 @@ test "a wall that's drawn along a fault takes nothing from beyond it" with scena
     tolerance            0.001156
 
     """
-  outline: List<Place> = [(200.0, 100.0), (270.0, 100.0), (470.0, 300.0), (200.0, 300.0)]
+  outline: List<Point> = [(200.0, 100.0), (270.0, 100.0), (470.0, 300.0), (200.0, 300.0)]
   mine = Mine {
     ..basin,
     faults: [Fault { line: [(160.0, -10.0), (680.0, 510.0)] }],
