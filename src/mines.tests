@@ -211,6 +211,9 @@ pub const tank = Mine {
   wells: [Well { name: "Near", at: (1250.0, 5050.0) }, Well { name: "Far", at: (1050.0, 5050.0) }],
 }
 
+// The tank with its western cell held, and so with no well there.
+pub const held_tank = Mine { ..tank, held_edges: ["west"], wells: [tank.wells[0]] }
+
 // A closed basin of 6 by 5 cells, each 100 m wide, whose stage is the cell at [250, 250].
 pub const basin = Mine {
   name: "Fault test",

@@ -1,4 +1,16 @@
-import ../samples { base_asc, project_json }
+import ../mines { Mine, Values, tank }
+
+test "rock that can't exist is refused" {
+  expect Mine { ..tank, storage: :even(0.0) }.mistake() == "storage must be 0.000001 to 1"
+  expect tank.with_json("aquifer.storage", "[]").mistake()
+    == "storage must be a number or a file's name"
+  expect Mine { ..tank, base: :file("base.asc", "0 1 2e9") }.mistake()
+    == "base.asc: row 1, column 3 is 2000000000, but base_m must be -10000 to 10000"
+  expect Mine { ..tank, base: :file("base.asc", "0 1") }.mistake()
+    == "base.asc: it has 2 values, for 3 cells"
+  expect Mine { ..tank, base: :file("base.asc", "0 101 2") }.mistake()
+    == "initial_level_m is below base_m at row 1, column 2"
+}
 
 // Ways to mark a gap in a grid file: the header's line for it, and what's in the cell.
 const gap_marks: List<(Text, Text)> = [
@@ -14,9 +26,15 @@ test "a gap is refused and located, in any property's grid file and however it's
   (property, column) = (each(Property.all), each(0..3))
   (header_line, mark) = each(gap_marks)
   values = List.filled_by(3, i => if i == column { copy mark } else { "0.5" }).join(" ")
-  text = base_asc.replace("0 1 2", "{header_line}\n{values}")
-  (grid, source) = (project_file.parse(project_json).grid, json.decode<json.Tree>(`"gap.asc"`))
-  var message = "accepted"
-  _ = values_of(property, source, grid, _ => copy text) catch e { message = e.message }
-  expect message.starts_with("gap.asc: row 1, column {column + 1} ")
+  gapped: Values = :file("gap.asc", "{header_line}\n{values}")
+  mine = match property {
+    :permeability_m_per_day => Mine { ..tank, permeability: gapped }
+    :storage => Mine { ..tank, storage: gapped }
+    :base_m => Mine { ..tank, base: gapped }
+    :initial_level_m => Mine { ..tank, initial_level: gapped }
+    :recharge_mm_per_year => Mine { ..tank, recharge: gapped }
+  }
+
+  expect mine.mistake() is some(message)
+    and message.starts_with("gap.asc: row 1, column {column + 1} ")
 }
