@@ -1,15 +1,13 @@
-import json
 import random
 import ./aquifer { Cell, Fault }
 import ./flow
 import ./forecast { Forecast }
 import ./grid { Face }
-import ./loading
+import ./mines { Mine, date_after, two_pits }
 import ./project { Well }
-import ./project_file { ProjectFile, SiteEntry, StageEntry }
 import ./samples {
-  add_licence, add_random_least_rates, add_random_licence, add_site, add_stage, grid_of,
-  licence_json, project_on, random_mine, sand, spread, uniform,
+  add_licence, add_random_least_rates, add_random_licence, add_site, add_stage, grid_of, project_on,
+  random_mine, sand, spread, uniform,
 }
 
 // A row of sealed cells, over 20 steps. A pump of 100 lowers its own cell by a metre in each step.
@@ -671,28 +669,23 @@ test "a pump goes first to a later stage's site, if that closes too soon to be s
   expect verdicts(project, plan(project)) == [true, true]
 }
 
-fn loaded(file: ProjectFile) -> Project { loading.load(file, _ => "") }
-
-// One or two sealed pits, with more sites than pumps, and a licence that may be tight. It's a file,
+// One or two sealed pits, with more sites than pumps, and a licence that may be tight. It's a Mine,
 // because a water year can add a date to the calendar.
-fn licensed_pits(seed: Int) -> ProjectFile {
+fn licensed_pits(seed: Int) -> Mine {
   var rng = random.new(u64(seed))
   pits = rng.between(1, 2)
   falls = [rng.between(2, 10), rng.between(4, 20)]
 
   // A pit falls by a metre for each 10 ML.
   needed = 10 * if pits == 1 { max(falls[0], falls[1]) } else { falls.sum() }
-  terms =
-    "\"ml_per_year\": {rng.between(needed, 3 * needed / 2)}, \"first_month\": {rng.between(4, 12)}"
-  wall = `"faults": [{"name": "F", "line": [[500, 0], [500, 500]]}], "sites"`
-  var file = project_file.parse(licence_json(terms).replace(`"sites"`, wall))
-  (file.grid.columns, file.step_days, file.pumps_owned) =
-    (2, 30, if rng.chance(0.7) { 1 } else { 2 })
-  file.aquifer.recharge_mm_per_year = json.decode<json.Tree>("{200 * rng.below(2)}")
-  file.sites = List.filled_by(3, i => {
+  var mine = copy two_pits
+  grant = F64(rng.between(needed, 3 * needed / 2))
+  mine.licence = mines.Licence { ml_per_year: [grant], first_month: rng.between(4, 12) }
+  mine.pumps_owned = if rng.chance(0.7) { 1 } else { 2 }
+  mine.recharge = :even(F64(200 * rng.below(2)))
+  mine.sites = List.filled_by(3, i => {
     capacity = F64(rng.between(3, 25))
-    SiteEntry {
-      ..file.sites[0],
+    mines.Site {
       name: "S{i}",
       at: (F64(500 * (i % pits) + 100 + 120 * i), 250.0),
       capacity_l_per_s: capacity,
@@ -700,33 +693,28 @@ fn licensed_pits(seed: Int) -> ProjectFile {
     }
   })
 
-  dates = List.filled_by(10, i => file.start.plus_days(30 * i) else panic("it's in range"))
-  file.stages = List.filled_by(2, i => {
+  mine.stages = List.filled_by(2, i => {
     (first, east) = (rng.between(2, 4) + 3 * i, F64(500 * (i % pits)))
-    StageEntry {
-      ..file.stages[0],
+    mines.Stage {
       name: "G{i}",
-      start: dates[first],
-      end: dates[first + rng.below(3)],
+      start: date_after(30 * first),
+      end: date_after(30 * (first + rng.below(3))),
       floor_m: F64(102 - falls[i]),
       outline: [(east + 150.0, 150.0), (east + 350.0, 150.0), (east + 350.0, 350.0)],
     }
   })
 
-  file
+  mine
 }
 
 // The search by stages misses only about one such mine in 300, so these two tests take a stretch of
 // seeds that has each kind of miss.
 test "no stage is wet if the plan with no licence, or with no least rates, would dry them all" {
-  file = licensed_pits(each(1200..1900))
-  project = loaded(file)
+  mine = licensed_pits(each(1200..1900))
+  project = mine.load()
   if excesses(project, plan(project).runs) == [0.0, 0.0] { return }
-  sites = file.sites.map(site => SiteEntry { ..site, min_l_per_s: 0.0 })
-  for easier in [
-    loaded(ProjectFile { ..file, licence: none }),
-    loaded(ProjectFile { ..file, sites }),
-  ] {
+  sites = mine.sites.map(site => mines.Site { ..site, min_l_per_s: 0.0 })
+  for easier in [Mine { ..mine, licence: none }.load(), Mine { ..mine, sites }.load()] {
     ticks =
       easier.dates.map(date => project.dates.find(date) else panic("a licence only adds dates"))
     runs =
@@ -736,7 +724,7 @@ test "no stage is wet if the plan with no licence, or with no least rates, would
 }
 
 test "a stage isn't left wet if an earlier run could dry it by going on" {
-  project = loaded(licensed_pits(each(1200..1900)))
+  project = licensed_pits(each(1200..1900)).load()
   var earlier = Schedule(project.pumps_owned)
   dry_stage_within_licence(project, 0, edit earlier)
   for i, run in earlier.runs {
@@ -752,7 +740,7 @@ test "a stage isn't left wet if an earlier run could dry it by going on" {
 
 test "a borrowed plan's runs stop as soon as they can too" {
   expect_no_run_to_be_too_long(
-    loaded(licensed_pits(each(1332, 2662, 2670, 2847, 7836, 9587, 10034)))
+    licensed_pits(each(1332, 2662, 2670, 2847, 7836, 9587, 10034)).load()
   )
 }
 

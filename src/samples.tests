@@ -1,4 +1,6 @@
-// Ground for the tests to share.
+// Ground and projects in the model's own terms, which are cells, ticks and cubic metres. They're
+// for testing the solver and the planner on what a file couldn't say, such as a water year of two
+// steps. A project as a user would write it is a Mine, in mines.tests.
 import random
 import time { Date }
 import ./aquifer { Aquifer, Cell, Fault }
@@ -113,56 +115,6 @@ pub fn random_mine(edit rng: random.Rng) -> Project {
   project
 }
 
-// A project with every part of the format in it. A fault seals off its western cell. The pump
-// lowers the other two cells by 0.432 m a day.
-pub const project_json = """
-  \{
-    "name": "Tank", "start": "2027-01-01", "end": "2027-03-01", "step_days": 10,
-    "margin_m": 2, "pumps_owned": 1,
-    "grid": \{"west": 1000, "south": 5000, "cell_size": 100, "columns": 3, "rows": 1},
-    "aquifer": \{
-      "permeability_m_per_day": 500, "storage": 0.1, "base_m": "base.asc",
-      "initial_level_m": 100, "recharge_mm_per_year": 0, "held_edges": []
-    },
-    "faults": [\{"name": "Wall", "line": [[1100, 4000], [1100, 6000]], "leakage": 0}],
-    "sites": [\{
-      "name": "B1", "at": [1150, 5050], "intake_m": 20, "capacity_l_per_s": 10, "diameter_m": 0.2,
-      "opens": "2027-01-05", "closes": "2030-01-01"
-    }],
-    "stages": [\{
-      "name": "Cut", "start": "2027-02-05", "end": "2027-02-20", "floor_m": 97, "margin_m": 3,
-      "outline": [[1200, 5000], [1300, 5000], [1300, 5100]]
-    }],
-    "wells": [\{"name": "Near", "at": [1250, 5050]}, \{"name": "Far", "at": [1050, 5050]}]
-  }
-  """
-
-pub const base_asc = "ncols 3 nrows 1 xllcorner 1000 yllcorner 5000 cellsize 100\n0 1 2\n"
-
-// A closed basin of 6 by 5 cells, each 100 m wide, whose stage is the cell at [250, 250]. Its one
-// site is DW1. A fault is its name and its line, which its leakage may follow.
-pub fn basin_json(faults: [(Str, Str)], site_at: Str, wells: [(Str, Str)]) -> Text {
-  fault_list = faults.map(((name, rest)) => "\{\"name\": \"{name}\", \"line\": {rest}}").join(", ")
-  well_list = wells.map(((name, at)) => "\{\"name\": \"{name}\", \"at\": {at}}").join(", ")
-  """
-    \{
-      "name": "Fault test", "start": "2027-01-01", "step_days": 10, "margin_m": 2, "pumps_owned": 2,
-      "grid": \{"west": 0, "south": 0, "cell_size": 100, "columns": 6, "rows": 5},
-      "aquifer": \{
-        "permeability_m_per_day": 2, "storage": 0.05, "base_m": 0, "initial_level_m": 100,
-        "recharge_mm_per_year": 0, "held_edges": []
-      },
-      "faults": [{fault_list}],
-      "sites": [\{"name": "DW1", "at": {site_at}, "intake_m": 40, "capacity_l_per_s": 20}],
-      "stages": [\{
-        "name": "95 bench", "start": "2027-04-11", "end": "2027-05-11", "floor_m": 95,
-        "outline": [[200, 200], [300, 200], [300, 300], [200, 300]]
-      }],
-      "wells": [{well_list}]
-    }
-    """
-}
-
 // Up to four water years for a random mine, whose grants range from nothing to plenty.
 pub fn add_random_licence(edit project: Project, edit rng: random.Rng) {
   firsts = List.filled_by(10, tick => tick).filter(tick => tick == 0 or rng.chance(0.2))
@@ -179,25 +131,4 @@ pub fn add_random_least_rates(edit project: Project, edit rng: random.Rng) {
     shares = [0.0, rng.float(), 1.0]
     site.bore.least_rate = site.bore.capacity * shares[rng.below(3)]
   }
-}
-
-// One sealed cell, which falls by a metre for each 10 ML, and a pump that takes 1.728 ML a day.
-pub fn licence_json(terms: Str) -> Text {
-  """
-    \{
-      "name": "Licence test", "start": "2027-01-01", "step_days": 10, "margin_m": 2,
-      "pumps_owned": 2, "licence": \{{terms}},
-      "grid": \{"west": 0, "south": 0, "cell_size": 500, "columns": 1, "rows": 1},
-      "aquifer": \{
-        "permeability_m_per_day": 2, "storage": 0.04, "base_m": 0, "initial_level_m": 100,
-        "recharge_mm_per_year": 0, "held_edges": []
-      },
-      "sites": [\{"name": "DW1", "at": [100, 250], "intake_m": 20, "capacity_l_per_s": 20}],
-      "stages": [\{
-        "name": "95 bench", "start": "2027-04-11", "end": "2027-05-11", "floor_m": 95,
-        "outline": [[150, 150], [350, 150], [350, 350], [150, 350]]
-      }],
-      "wells": [\{"name": "Glenroy", "at": [450, 450]}]
-    }
-    """
 }
