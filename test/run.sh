@@ -30,6 +30,9 @@ expect_text history.csv 'date,Glenroy homestead level m,'
 expect_text out 'Every stage is dry.'
 expect_text out 'Pumps (6 owned, at most 5 running)'
 
+# README.md shows that report in full.
+awk '/^```/ { inside = !inside; next } inside' "$example/../README.md" | diff - out
+
 # The example needs all five of those pumps.
 cp -R "$example" four
 sed 's/"pumps_owned": 6/"pumps_owned": 4/' "$example/project.json" > four/project.json
