@@ -7,7 +7,7 @@ You give it a folder that describes the rock, the faults, the possible pump site
     stet build -o dewater
     ./dewater example
 
-In about two seconds, it prints this report:
+In a second or two, it prints this report:
 
 ```text
 Wattle Creek pit, 2027-01-01 to 2033-01-01

@@ -1,4 +1,4 @@
-// The units of volume, and every conversion between them.
+// The units of volume, and the conversions between them.
 //
 // The model works in cubic metres, and a licence is kept in whole litres. The user writes and reads
 // megalitres, and litres a second.
